@@ -1,0 +1,130 @@
+// Beads, and the molecules that are strung from them.
+
+// A carrier is one bead of its own kind, so a reaction keeps carriers just as it keeps atoms.
+pub type Element = carbon | oxygen | nitrogen | carrier
+
+// `meal` is the number of the dyed meal that an atom came in with, or 0 if it has no dye.
+pub data Kind { element: Element, meal: Int = 0 }
+
+// `serial` lets the picture follow one bead from molecule to molecule.
+pub data Bead { kind: Kind, serial: Int }
+
+pub table Substance | label: Str {
+  sugar             | "sugar"
+  chain             | "open sugar"
+  triplet           | "triplet"
+  fuel              | "fuel"
+  six               | "six-ring"
+  five              | "five-ring"
+  four              | "four-ring"
+  soot              | "loose carbon"
+  oxygen            | "oxygen"
+  exhaust           | "exhaust"
+  fat               | "fat"
+  amino             | "amino"
+  protein           | "protein"
+  ammonia           | "ammonia"
+  waste             | "waste"
+  charged           | "charged carrier"
+  spent             | "spent carrier"
+}
+
+const c = Element.carbon
+const o = Element.oxygen
+const n = Element.nitrogen
+
+// The beads of one molecule, in the order that they're strung.
+pub fn Substance.formula(self) -> List<Element> {
+  match self {
+    :soot => [c]
+    :fuel => [c, c]
+    :triplet => [c, c, c]
+    :four => [c, c, c, c]
+    :five => [c, c, c, c, c]
+    :sugar | :chain | :six => [c, c, c, c, c, c]
+    :fat => [c, c, c, c, c, c, c, c]
+    :oxygen => [o, o]
+    :exhaust => [c, o, o]
+    :amino => [c, c, c, n]
+    :protein => [c, c, c, n, c, c, c, n, c, c, c, n]
+    :ammonia => [n]
+    :waste => [n, n]
+    :charged | :spent => [:carrier]
+  }
+}
+
+pub fn Substance.is_carrier(self) -> Bool { self is :charged | :spent }
+
+// The beads of these substances, laid end to end.
+pub spec fn spell(substances: [Substance]) -> [Element] {
+  substances.flat_map(substance => substance.formula())
+}
+
+pub type Molecule { pub readonly substance: Substance, pub readonly beads: List<Bead> }
+  // A molecule always has just the beads that its name says.
+  claim @beads.map(bead => bead.kind.element) == @substance.formula()
+
+// Its beads are numbered from `serial`.
+pub fn Molecule.new(substance: Substance, serial: Int, meal: Int = 0) -> Molecule {
+  claim result.substance == substance
+  claim every bead in result.beads { bead.kind.meal == meal }
+
+  formula = substance.formula()
+  beads = List.filled_by(formula.size, k => Bead {
+    kind: Kind { element: formula[k], meal },
+    serial: serial + k,
+  })
+
+  Molecule { substance, beads }
+}
+
+pub spec fn beads_of(molecules: [Molecule]) -> [Bead] {
+  molecules.flat_map(molecule => molecule.beads)
+}
+
+pub spec fn substances_of(molecules: [Molecule]) -> [Substance] {
+  molecules.map(molecule => molecule.substance)
+}
+
+// Every reaction lays its ingredients end to end, and cuts that string of beads in new places.
+pub fn restring(ingredients: [Molecule], products: [Substance]) -> List<Molecule> {
+  proved require spell(substances_of(ingredients)) == spell(products)
+  claim beads_of(result) == beads_of(ingredients)
+  claim substances_of(result) == products
+
+  cut(join(ingredients), products)
+}
+
+fn join(molecules: [Molecule]) -> List<Bead> {
+  claim result == beads_of(molecules)
+  claim result.map(bead => bead.kind.element) == spell(substances_of(molecules))
+
+  var string = List<Bead>()
+  for at, molecule in molecules {
+    invariant string == beads_of(molecules[..at])
+    invariant string.map(bead => bead.kind.element) == spell(substances_of(molecules[..at]))
+
+    string.extend(molecule.beads)
+  }
+
+  string
+}
+
+fn cut(string: [Bead], products: [Substance]) -> List<Molecule> {
+  proved require string.map(bead => bead.kind.element) == spell(products)
+  claim beads_of(result) == string
+  claim substances_of(result) == products
+
+  var made = List<Molecule>(), from = 0
+  for at, substance in products {
+    invariant 0 <= from <= string.size and beads_of(made) == string[..from]
+    invariant substances_of(made) == products[..at]
+    invariant string[from..].map(bead => bead.kind.element) == spell(products[at..])
+
+    to = from + substance.formula().size
+    made.push(Molecule { substance, beads: string[from..to] })
+    from = to
+  }
+
+  made
+}

@@ -1,0 +1,36 @@
+// The enzymes, and what each one takes and gives.
+import ./molecules { Substance, spell }
+
+// When two stations want the same molecule or carrier, the one that's listed first gets it.
+pub table Station | label: Str | inputs: [Substance]                          | outputs: [Substance] {
+  furnace         | "Furnace"  | [:soot, :oxygen, :spent]                     | [:exhaust, :charged]
+  opener          | "Opener"   | [:sugar, :charged, :charged]                 | [:chain, :spent, :spent]
+  splitter        | "Splitter" | [:chain]                                     | [:triplet, :triplet]
+  clipper         | "Clipper"  | [:triplet]                                   | [:fuel, :soot]
+  joiner          | "Joiner"   | [:fuel, :four]                               | [:six]
+  trimmer         | "Trimmer"  | [:six, :spent]                               | [:five, :soot, :charged]
+  shaver          | "Shaver"   | [:five]                                      | [:four, :soot]
+  press           | "Press"    | [:fuel, :fuel, :fuel, :fuel, :charged, :charged] | [:fat, :spent, :spent]
+  melter          | "Melter"   | [:fat]                                       | [:fuel, :fuel, :fuel, :fuel]
+  weaver          | "Weaver"   | [:amino, :amino, :amino, :charged, :charged] | [:protein, :spent, :spent]
+  shredder        | "Shredder" | [:protein]                                   | [:amino, :amino, :amino]
+  stripper        | "Stripper" | [:amino]                                     | [:triplet, :ammonia]
+  packer          | "Packer"   | [:ammonia, :ammonia, :charged]               | [:waste, :spent]
+  motor           | "Motor"    | [:charged, :charged]                         | [:spent, :spent]
+}
+
+// Every recipe balances, bead for bead.
+claim every station: Station { spell(station.inputs) == spell(station.outputs) }
+
+pub fn Station.needs(self, substance: Substance) -> Int {
+  @inputs.count(input => input == substance)
+}
+
+pub fn Station.makes(self, substance: Substance) -> Int {
+  @outputs.count(output => output == substance)
+}
+
+// A station gives back as many carriers as it borrows.
+claim every station: Station {
+  station.needs(:charged) + station.needs(:spent) == station.makes(:charged) + station.makes(:spent)
+}
