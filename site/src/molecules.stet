@@ -78,6 +78,16 @@ pub fn Molecule.new(substance: Substance, serial: Int, meal: Int = 0) -> Molecul
   Molecule { substance, beads }
 }
 
+pub fn Molecule.count(self, kind: Kind) -> Int { @beads.count(bead => bead.kind == kind) }
+
+pub spec fn beads_in(molecules: [Molecule], kind: Kind) -> Int {
+  molecules.sum(molecule => molecule.count(kind))
+}
+
+pub fn molecules_in(molecules: [Molecule], substance: Substance) -> Int {
+  molecules.count(molecule => molecule.substance == substance)
+}
+
 pub spec fn beads_of(molecules: [Molecule]) -> [Bead] {
   molecules.flat_map(molecule => molecule.beads)
 }
@@ -91,8 +101,20 @@ pub fn restring(ingredients: [Molecule], products: [Substance]) -> List<Molecule
   proved require spell(substances_of(ingredients)) == spell(products)
   claim beads_of(result) == beads_of(ingredients)
   claim substances_of(result) == products
+  claim every kind: Kind { beads_in(result, kind) == beads_in(ingredients, kind) }
 
-  cut(join(ingredients), products)
+  made = cut(join(ingredients), products)
+  proof counts_string(ingredients)
+  proof counts_string(made)
+  made
+}
+
+proof fn counts_string(molecules: [Molecule]) {
+  claim every kind: Kind {
+    beads_in(molecules, kind) == beads_of(molecules).count(bead => bead.kind == kind)
+  }
+
+  if molecules.size > 0 { counts_string(molecules[1..]) }
 }
 
 fn join(molecules: [Molecule]) -> List<Bead> {

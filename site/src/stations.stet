@@ -20,7 +20,13 @@ pub table Station | label: Str | inputs: [Substance]                          | 
 }
 
 // Every recipe balances, bead for bead.
-claim every station: Station { spell(station.inputs) == spell(station.outputs) }
+pub proof fn balances(station: Station) {
+  claim spell(station.inputs) == spell(station.outputs) by { cases station }
+
+  // The two longest recipes have to be spelled out for the prover.
+  prove spell(Station.press.inputs) == spell(Station.press.outputs)
+  prove spell(Station.weaver.inputs) == spell(Station.weaver.outputs)
+}
 
 pub fn Station.needs(self, substance: Substance) -> Int {
   @inputs.count(input => input == substance)
@@ -31,6 +37,9 @@ pub fn Station.makes(self, substance: Substance) -> Int {
 }
 
 // A station gives back as many carriers as it borrows.
-claim every station: Station {
-  station.needs(:charged) + station.needs(:spent) == station.makes(:charged) + station.makes(:spent)
+pub proof fn returns_carriers(station: Station) {
+  claim station.needs(:charged) + station.needs(:spent)
+      == station.makes(:charged) + station.makes(:spent) by {
+    cases station
+  }
 }

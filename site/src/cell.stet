@@ -1,0 +1,172 @@
+// All the matter in the cell. Other modules can only move it through these methods, so the rules
+// here hold whatever they do, and whenever they do it.
+import ./batches { Batch }
+import ./molecules { Kind, Molecule, Substance, beads_in, molecules_in }
+import ./stations { Station }
+
+pub const pool_size = 24
+pub const ring_count = 8
+
+// What can come in from outside.
+pub type Supply = Substance where it is :sugar | :amino | :oxygen
+
+// A molecule on its way to its platform, from a station or else from outside.
+pub data Ride { molecule: Molecule, from: Station?, since: Int }
+
+// How many beads of each kind have crossed the membrane in one way.
+pub type Tally { counts: Map<Kind, Int> = Map() }
+
+pub fn Tally.of(self, kind: Kind) -> Int { @counts.get(kind) else 0 }
+
+fn Tally.add(edit self, molecule: Molecule) {
+  claim every kind: Kind { @of(kind) == (old self).of(kind) + molecule.count(kind) }
+
+  for at, bead in molecule.beads {
+    invariant every kind: Kind {
+      @of(kind) == (old self).of(kind) + molecule.beads[..at].count(b => b.kind == kind)
+    }
+
+    @counts.get_or_insert(bead.kind, 0) += 1
+  }
+}
+
+// A molecule rides to its platform, waits there, and is then taken in a batch or leaves the cell.
+// `waiting` has the oldest first.
+pub type Cell {
+  pub readonly rides: List<Ride> = [],
+  pub readonly waiting: List<Molecule> = [],
+  pub readonly batches: List<Batch> = [],
+  pub readonly entered: Tally = Tally {},
+  pub readonly exhaled: Tally = Tally {},
+  pub readonly discarded: Tally = Tally {},
+  next_serial: Int = 0,
+}
+  // No atom is made or lost, and none changes its element or its dye.
+  claim every kind: Kind {
+    @entered.of(kind)
+      == beads_inside(@rides, @waiting, @batches, kind) + @exhaled.of(kind) + @discarded.of(kind)
+  }
+  // Charged and spent carriers always add up to the same number.
+  claim molecules_inside(@rides, @waiting, @batches, :charged)
+      + molecules_inside(@rides, @waiting, @batches, :spent)
+    == pool_size
+
+spec fn beads_inside(rides: [Ride], waiting: [Molecule], batches: [Batch], kind: Kind) -> Int {
+  rides.sum(ride => ride.molecule.count(kind))
+    + beads_in(waiting, kind)
+    + batches.sum(batch => beads_in(batch.ingredients, kind))
+}
+
+spec fn molecules_inside(
+  rides: [Ride],
+  waiting: [Molecule],
+  batches: [Batch],
+  substance: Substance,
+) -> Int {
+  rides.count(ride => ride.molecule.substance == substance)
+    + molecules_in(waiting, substance)
+    + batches.sum(batch => batch.station.needs(substance))
+}
+
+pub spec fn Cell.beads(self, kind: Kind) -> Int { beads_inside(@rides, @waiting, @batches, kind) }
+
+// This counts those on the move too.
+pub spec fn Cell.total(self, substance: Substance) -> Int {
+  molecules_inside(@rides, @waiting, @batches, substance)
+}
+
+// How many are on their platform, where a station can take them.
+pub fn Cell.at_hand(self, substance: Substance) -> Int { molecules_in(@waiting, substance) }
+
+// A new cell has only its carriers, all charged, and the rings that go round the wheel.
+pub fn Cell.new() -> Cell {
+  var waiting = List<Molecule>(), entered = Tally {}, next_serial = 0
+  for k in 0..pool_size + ring_count {
+    invariant every kind: Kind { entered.of(kind) == beads_in(waiting, kind) }
+    invariant molecules_in(waiting, :charged) == min(k, pool_size)
+      and molecules_in(waiting, :spent) == 0
+
+    molecule = Molecule(if k < pool_size { :charged } else { :four }, next_serial)
+    next_serial += molecule.beads.size
+    entered.add(molecule)
+    waiting.push(molecule)
+  }
+
+  Cell { waiting, entered, next_serial }
+}
+
+pub fn Cell.admit(edit self, supply: Supply, meal: Int, now: Int) {
+  claim every other: Substance {
+    @total(other) == (old self).total(other) + (if other == supply { 1 } else { 0 })
+  }
+
+  molecule = Molecule(supply, @next_serial, meal)
+  @next_serial += molecule.beads.size
+  @entered.add(molecule)
+  @rides.push(Ride { molecule, from: none, since: now })
+}
+
+pub fn Cell.arrive(edit self, index: Size) {
+  require index < @rides.size
+  claim every substance: Substance { @total(substance) == (old self).total(substance) }
+
+  @waiting.push(@rides.remove(index).molecule)
+}
+
+// An ingredient that the station is short of, or none if it has them all.
+pub fn Cell.shortage(self, station: Station) -> Substance? {
+  claim if result is some(lacking) { @at_hand(lacking) < station.needs(lacking) }
+  claim if result is none {
+    every substance: Substance { @at_hand(substance) >= station.needs(substance) }
+  }
+
+  station.inputs.last_where(input => @at_hand(input) < station.needs(input))
+}
+
+// The station takes its ingredients off their platforms if they're all there, and else takes none.
+pub fn Cell.fire(edit self, station: Station, now: Int) -> Bool {
+  claim result
+    == every substance: Substance { (old self).at_hand(substance) >= station.needs(substance) }
+  claim if not result { identical(self, old self) }
+  claim if result {
+    every substance: Substance {
+      @at_hand(substance) == (old self).at_hand(substance) - station.needs(substance)
+    }
+  }
+
+  claim every substance: Substance { @total(substance) == (old self).total(substance) }
+
+  if @shortage(station) is not none { return false }
+  @batches.push(Batch.gather(edit @waiting, station, now))
+  true
+}
+
+// The reaction itself.
+pub fn Cell.react(edit self, index: Size, now: Int) {
+  require index < @batches.size
+  spec station = old @batches[index].station
+  claim every substance: Substance {
+    @total(substance)
+      == (old self).total(substance) - station.needs(substance) + station.makes(substance)
+  }
+
+  claim every kind: Kind { @beads(kind) == (old self).beads(kind) }
+
+  batch = @batches.remove(index)
+  products = batch.products()
+  proof stations.returns_carriers(batch.station)
+  @rides.append(products.map(molecule => Ride { molecule, from: batch.station, since: now }))
+}
+
+// The molecule of this substance that has waited longest leaves the cell. A carrier never does.
+pub fn Cell.release(edit self, substance: Substance) -> Molecule? {
+  claim (result is none) == (substance.is_carrier() or (old self).at_hand(substance) == 0)
+  claim if result is some(gone) {
+    gone.substance == substance and @at_hand(substance) == (old self).at_hand(substance) - 1
+  }
+
+  if substance.is_carrier() { return none }
+  gone = @waiting.remove(try @waiting.find_where(molecule => molecule.substance == substance))
+  if substance == :exhaust { @exhaled.add(gone) } else { @discarded.add(gone) }
+  gone
+}

@@ -1,0 +1,46 @@
+fn finish_rides(edit cell: Cell) {
+  while not cell.rides.is_empty() { cell.arrive(0) }
+}
+
+test "the Furnace names each missing ingredient in turn, and fires only when it has them all" {
+  var cell = Cell()
+  expect cell.shortage(:furnace) == :spent and not cell.fire(:furnace, 0)
+
+  expect cell.fire(:motor, 0)
+  cell.react(0, 0)
+  cell.admit(:oxygen, 0, 0)
+  cell.admit(:amino, 0, 0)
+
+  // What's still riding is of no use to a station.
+  expect cell.shortage(:furnace) == :spent
+  finish_rides(edit cell)
+  expect cell.shortage(:furnace) == :soot and not cell.fire(:furnace, 0)
+
+  for station in [Station.stripper, :clipper, :furnace] {
+    expect cell.fire(station, 0)
+    cell.react(0, 0)
+    finish_rides(edit cell)
+  }
+
+  expect cell.at_hand(:exhaust) == 1 and cell.at_hand(:fuel) == 1 and cell.at_hand(:ammonia) == 1
+  expect cell.at_hand(:charged) == 23 and cell.at_hand(:spent) == 1
+}
+
+test "two aminos aren't enough for the Weaver, which leaves them where they are" {
+  var cell = Cell()
+  for _ in 0..2 { cell.admit(:amino, 0, 0) }
+  finish_rides(edit cell)
+  expect not cell.fire(:weaver, 0)
+  expect cell.at_hand(:amino) == 2 and cell.at_hand(:charged) == 24
+}
+
+test "the oldest molecule spills first, and a carrier never does" {
+  var cell = Cell()
+  cell.admit(:sugar, 7, 0)
+  cell.admit(:sugar, 0, 0)
+  finish_rides(edit cell)
+
+  expect cell.release(:sugar) is not none and cell.release(:charged) is none
+  expect cell.discarded.of(Kind { element: :carbon, meal: 7 }) == 6
+  expect cell.discarded.of(Kind { element: :carbon }) == 0
+}
