@@ -7,10 +7,13 @@ import ./stations { Station }
 pub const pool_size = 24
 pub const ring_count = 8
 
+const departure_gap = 22
+
 // What can come in from outside.
 pub type Supply = Substance where it is :sugar | :amino | :oxygen
 
-// A molecule on its way to its platform, from a station or else from outside.
+// A molecule on its way to its platform, from a station or else from outside. It sets off at
+// the tick `since`.
 pub data Ride { molecule: Molecule, from: Station?, since: Int }
 
 // How many beads of each kind have crossed the membrane in one way.
@@ -155,7 +158,17 @@ pub fn Cell.react(edit self, index: Size, now: Int) {
   batch = @batches.remove(index)
   products = batch.products()
   proof stations.returns_carriers(batch.station)
-  @rides.append(products.map(molecule => Ride { molecule, from: batch.station, since: now }))
+  @rides.append(dispatch(products, batch.station, now))
+}
+
+// Products that share a track leave one after another.
+fn dispatch(products: [Molecule], from: Station, now: Int) -> List<Ride> {
+  claim result.map(ride => ride.molecule) == products
+
+  List.filled_by(products.size, k => {
+    ahead = molecules_in(products[..k], products[k].substance)
+    Ride { molecule: products[k], from, since: now + ahead * departure_gap }
+  })
 }
 
 // The molecule of this substance that has waited longest leaves the cell. A carrier never does.

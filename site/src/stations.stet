@@ -1,7 +1,6 @@
 // The enzymes, and what each one takes and gives.
 import ./molecules { Substance, spell }
 
-// When two stations want the same molecule or carrier, the one that's listed first gets it.
 pub table Station | label: Str | inputs: [Substance]                          | outputs: [Substance] {
   furnace         | "Furnace"  | [:soot, :oxygen, :spent]                     | [:exhaust, :charged]
   opener          | "Opener"   | [:sugar, :charged, :charged]                 | [:chain, :spent, :spent]

@@ -1,0 +1,62 @@
+// When each station fires, and what it says when it doesn't.
+import ./cell { Cell }
+import ./molecules { Substance }
+import ./stations { Station }
+
+// `speed` is how much a station recovers, or a drip swells, in each tick.
+pub table Dial | label: Str | speed: Int {
+  closed       | "Closed"   | 0
+  slow         | "Slow"     | 1
+  normal       | "Normal"   | 3
+  fast         | "Fast"     | 8
+}
+
+// How much a station has to recover between one firing and the next. A store is broken down faster
+// the fuller it is, so that it settles at a level that follows how well the cell is fed.
+fn effort(station: Station, cell: Cell) -> Size {
+  match station {
+    :furnace => 48
+    :splitter | :clipper | :trimmer | :shaver => 150
+    :motor => 180
+    :joiner => 165
+    :opener | :packer => 360
+    :stripper => 570
+    :press | :weaver => 480
+    :melter => 200 + 6500 / (cell.at_hand(:fat) + 2)
+    :shredder => 300 + 17_000 / (cell.at_hand(:protein) + 2)
+  }
+}
+
+pub type Status = closed | working | idle(lacks: Substance)
+
+// `rest` is how much it has still to recover.
+pub data Enzyme { station: Station, dial: Dial = :normal, rest: Size = 0 }
+
+// Recovers for one tick, and then fires if it can.
+pub fn Enzyme.step(edit self, edit cell: Cell, now: Int) {
+  // A closed station takes nothing, and an open one that has recovered waits only for ingredients.
+  claim if @dial == :closed { identical(cell, old cell) }
+  claim @dial == :closed or @rest > 0 or cell.shortage(@station) is not none
+  claim @station == old @station and @dial == old @dial
+
+  if @dial == :closed { return }
+  @rest = max(@rest - @dial.speed, 0)
+  if @rest == 0 and cell.fire(@station, now) { @rest = effort(@station, cell) }
+}
+
+pub fn Enzyme.status(self, cell: Cell) -> Status {
+  // An idle station names an ingredient that it really lacks.
+  claim if result is :idle(lacking) {
+    @station.inputs.has(lacking) and cell.at_hand(lacking) < @station.needs(lacking)
+  }
+
+  // One that's open, has recovered and lacks something always says so.
+  claim (result is :idle(_))
+    == (@dial != :closed
+      and @rest == 0
+      and any input in @station.inputs { cell.at_hand(input) < @station.needs(input) })
+  claim (result == :closed) == (@dial == :closed)
+
+  if @dial == :closed { return :closed }
+  if @rest == 0 and cell.shortage(@station) is some(lacking) { :idle(lacking) } else { :working }
+}

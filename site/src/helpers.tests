@@ -1,0 +1,22 @@
+import ./metabolism { Metabolism }
+import ./stations { Station }
+import ./timetable { ticks_per_second }
+
+pub fn run_for(edit life: Metabolism, seconds: Int) { life.run(seconds * ticks_per_second) }
+
+// Runs the cell, and returns how many times the station fired meanwhile.
+pub fn firings(edit life: Metabolism, station: Station, seconds: Int) -> Int {
+  var count = 0
+  for _ in 0..seconds * ticks_per_second {
+    life.run(1)
+    count += life.cell.batches.count(batch => batch.station == station and batch.since == life.now)
+  }
+
+  count
+}
+
+pub fn running_cell(seed: Int) -> Metabolism {
+  var life = Metabolism(seed)
+  run_for(edit life, 120)
+  life
+}

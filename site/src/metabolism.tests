@@ -1,0 +1,90 @@
+import ./helpers { firings, run_for, running_cell }
+import ./molecules { Element, Kind }
+
+test "left alone, a cell keeps every station going and fills both stores" {
+  var life = running_cell(each(1..4))
+  run_for(edit life, 180)
+  expect life.cell.at_hand(:fat) >= 2 and life.cell.at_hand(:protein) >= 2
+  expect firings(edit life, :motor, 30) >= 24
+  for station in Station.all { expect firings(edit life, station, 60) > 0 }
+}
+
+test "closing the Furnace starves the Opener and the Motor of carriers, until it's opened again" {
+  var life = running_cell(each(1..4))
+  life.turn(:furnace, :closed)
+  run_for(edit life, 40)
+  expect firings(edit life, :motor, 20) <= 4
+  expect life.cell.at_hand(:soot) == 48 and life.cell.at_hand(:sugar) >= 6
+  expect life.cell.at_hand(:spent) >= 16
+
+  life.turn(:furnace, :normal)
+  run_for(edit life, 60)
+  expect firings(edit life, :motor, 20) >= 16 and life.cell.at_hand(:soot) < 24
+}
+
+test "a starved cell stops, sugar alone can't restart it, and amino can" {
+  var life = running_cell(1)
+  for food in Food.all { life.set_drip(food, :closed) }
+  run_for(edit life, 400)
+  life.set_drip(:sugar, :normal)
+  expect firings(edit life, :motor, 30) == 0
+  expect life.status(:opener) == :idle(:charged) and life.status(:splitter) == :idle(:chain)
+
+  life.set_drip(:amino, :normal)
+  run_for(edit life, 60)
+  expect firings(edit life, :motor, 20) >= 16
+}
+
+test "a dial sets how often a station fires when it has all that it needs" {
+  (dial, expected) = each((Dial.closed, 0), (Dial.slow, 2), (Dial.normal, 4), (Dial.fast, 11))
+  var life = Metabolism(1)
+  life.turn(:motor, dial)
+  expect firings(edit life, :motor, 4) == expected
+}
+
+test "a drip's dial sets how much food comes in" {
+  (dial, expected) = each((Dial.closed, 0), (Dial.slow, 10), (Dial.normal, 30), (Dial.fast, 80))
+  var life = Metabolism(1)
+  life.set_drip(:amino, dial)
+  run_for(edit life, 100)
+  expect expected
+    <= life.cell.entered.of(Kind { element: :nitrogen })
+    <= expected + min(expected, 4)
+}
+
+type Touch = turn(Station, Dial) | drip(Food, Dial) | wait(u8)
+
+fn everything_inside(cell: Cell) -> List<Molecule> {
+  cell.waiting
+    + cell.rides.map(ride => ride.molecule)
+    + cell.batches.flat_map(batch => batch.ingredients)
+}
+
+test "whatever is touched, no platform overflows, no ring is lost and no bead is in two places" (
+  touches: List<Touch>,
+) {
+  var life = Metabolism(1)
+  for touch in touches {
+    match touch {
+      :turn(station, dial) => life.turn(station, dial)
+      :drip(food, dial) => life.set_drip(food, dial)
+      :wait(ticks) => life.run(ticks)
+    }
+  }
+
+  inside = everything_inside(life.cell)
+  serials = inside.flat_map(molecule => molecule.beads.map(bead => bead.serial))
+  expect Set.of(serials).size == serials.size
+  expect inside.count(molecule => molecule.substance is :four | :five | :six) == 8
+  expect Substance.all.all(substance => life.cell.at_hand(substance) <= room(substance))
+}
+
+test "a flooded cell with any one station closed stays within bounds" {
+  var life = Metabolism(1)
+  life.turn(each(Station.all), :closed)
+  for food in Food.all { life.set_drip(food, :fast) }
+  run_for(edit life, 200)
+  expect everything_inside(life.cell).size < 330 and life.departures.size < 60
+  expect everything_inside(life.cell).count(molecule => molecule.substance is :four | :five | :six)
+    == 8
+}
