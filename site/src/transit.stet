@@ -20,7 +20,7 @@ pub table platform(substance: Substance) -> Vec2 {
   :four    => vec2(869, 485)
   :soot    => wheel
   :oxygen  => vec2(1225, 420)
-  :exhaust => vec2(1335, 790)
+  :exhaust => vec2(1310, 765)
   :fat     => vec2(1085, 170)
   :amino   => vec2(240, 400)
   :protein => vec2(240, 690)
@@ -67,8 +67,8 @@ fn corners(station: Station, substance: Substance) -> List<Vec2> {
 // How far a station's wire bows out, so as to keep clear of other stops.
 table bow(station: Station) -> F32 {
   :furnace => 0.36
-  :trimmer => 0.1
-  :press   => -0.06
+  :trimmer => 0.125
+  :press   => -0.13
   :weaver  => -0.1
   :opener  => 0.07
   else     => 0.05
@@ -89,11 +89,13 @@ fn link(station: Station, substance: Substance, is_inbound: Bool) -> Path {
   }
 }
 
-// A supply comes in level with its platform, from beyond the nearer edge of the map.
-fn inlet(substance: Substance) -> Path {
-  to = platform(substance)
-  Path.through([vec2(if to.x < size.x / 2 { -20 } else { size.x + 20 }, to.y), to])
+// A supply starts level with its platform, at the nearer edge of the map.
+pub fn source(supply: Substance) -> Vec2 {
+  to = platform(supply)
+  vec2(if to.x < size.x / 2 { 38 } else { size.x - 28 }, to.y)
 }
+
+fn inlet(supply: Substance) -> Path { Path.through([source(supply), platform(supply)]) }
 
 // Every journey is looked up many times a second, so they're all worked out when the page is built.
 const inbound_links =

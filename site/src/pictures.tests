@@ -1,0 +1,39 @@
+// Helpers for tests that look at what the GPU has drawn.
+import shading { Rgb, Vec2 }
+import test_tabs { BrowserTab, TestColor, css, open_blank_tab, wait }
+import ./transit
+
+// Drawing in software is slow, so it's only turned on by `look`.
+pub fn open_cell(width: Int = 1300, height: Int = 700) -> BrowserTab {
+  tab = open_blank_tab()
+  tab.add_gpu()
+  tab.resize(width, height)
+  tab.visit("/")
+  look(tab)
+  tab
+}
+
+pub fn look(tab: BrowserTab) {
+  tab.set_gpu_drawing(true)
+  wait(50ms)
+  tab.set_gpu_drawing(false)
+}
+
+// The picture's color under a place on the map.
+pub fn color_on_map(tab: BrowserTab, at: Vec2) -> TestColor {
+  (map, canvas) = (tab.bounding_box(css("#map")), tab.bounding_box(css("canvas")))
+  scale = map.width / F64(transit.size.x)
+  tab.color_at(
+    css("canvas"),
+    map.x - canvas.x + F64(at.x) * scale,
+    map.y - canvas.y + F64(at.y) * scale,
+  )
+}
+
+pub fn looks_like(seen: TestColor, color: Rgb, slack: F32 = 24) -> Bool {
+  wanted = color.to_srgb() * 255
+  max(
+    (F32(seen.r) - wanted.r).abs(),
+    max((F32(seen.g) - wanted.g).abs(), (F32(seen.b) - wanted.b).abs()),
+  ) <= slack
+}

@@ -1,0 +1,63 @@
+// The canvas, and the map that lies over it. The canvas fills the stage, and each frame is drawn to
+// line up with wherever the map then is.
+import browser
+import gpu
+import graphics
+import page
+import shading { Camera2d, vec2 }
+import extra/zoomable { Zoomable }
+import ./scene
+import ./transit
+
+var screen: HTMLCanvasElement? = none
+var has_gpu: Bool? = none
+
+// A browser may take its GPU away, as after a long sleep, and then have none for a while.
+task find_gpu {
+  loop {
+    @has_gpu = await gpu.start()
+    if @has_gpu == true {
+      await gpu.lost()
+      @has_gpu = none
+    }
+
+    await sleep(2s)
+  }
+}
+
+task paint {
+  run while @has_gpu == true and @screen is some(canvas)
+
+  loop {
+    now = await Window.next_frame()
+    graphics.resize_to_display(canvas)
+    if find_camera() is some(camera) { scene.draw(canvas, camera, F32(now / 1000.0)) }
+  }
+}
+
+fn find_camera() -> Camera2d? {
+  (window, map) = (try page.rect("#picture"), try page.rect("#map"))
+  if map.width < 1.0 or window.height < 1.0 { return none }
+  units_per_pixel = transit.size.x / F32(map.width)
+  Camera2d {
+    top_left: vec2(F32(window.x - map.x), F32(window.y - map.y)) * units_per_pixel,
+    size: vec2(F32(window.width), F32(window.height)) * units_per_pixel,
+  }
+}
+
+pub view Stage() {
+  <div class="stage">
+    <canvas
+      id="picture"
+      role="img"
+      aria-label="A cell drawn as a transit map, with molecules of beads riding between its stations"
+      on.mount={@screen = element}
+    ></canvas>
+    <Zoomable label="Map of the cell" most={4.0} fills={true} wheel_zooms={true}>
+      <div id="map"></div>
+    </Zoomable>
+    if @has_gpu == false {
+      <p class="alert" role="alert">"This page needs WebGPU to draw the cell."</p>
+    }
+  </div>
+}
