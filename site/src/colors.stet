@@ -1,6 +1,6 @@
 // The colors of the picture. style.css has the same ones for the words that go with them.
 import shading { Rgb, srgb }
-import ./molecules { Substance }
+import ./molecules { Element, Substance }
 
 pub const water = srgb(0x060d18)
 pub const cytoplasm = srgb(0x10243a)
@@ -8,6 +8,11 @@ pub const membrane = srgb(0x4f93ad)
 pub const ink = srgb(0x081220)
 pub const paper = srgb(0xf1ede2)
 pub const charge = srgb(0xffcf3d)
+pub const spent = srgb(0x8d8468)
+
+const element_colors = [paper, srgb(0xff5a5f), srgb(0x5fb4ff), charge]
+
+pub fn of_element(element: Element) -> Rgb { element_colors[Int(element)] }
 
 pub table Line | color: Rgb {
   sugar        | srgb(0xe8783a)

@@ -18,12 +18,12 @@ fn effort(station: Station, cell: Cell) -> Size {
     :furnace => 48
     :splitter | :clipper | :trimmer | :shaver => 150
     :motor => 180
-    :joiner => 165
+    :joiner => 195
     :opener | :packer => 360
     :stripper => 570
     :press | :weaver => 480
-    :melter => 200 + 6500 / (cell.at_hand(:fat) + 2)
-    :shredder => 300 + 17_000 / (cell.at_hand(:protein) + 2)
+    :melter => 200 + 5500 / (cell.at_hand(:fat) + 2)
+    :shredder => 300 + 14_000 / (cell.at_hand(:protein) + 2)
   }
 }
 

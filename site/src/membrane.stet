@@ -15,6 +15,12 @@ pub fn distance_to(at: Vec2) -> F32 {
   beyond.max(Vec2.zero()).length() + min(max(beyond.x, beyond.y), 0) - corner_radius
 }
 
+// The direction of the shortest way out.
+pub fn outward(at: Vec2) -> Vec2 {
+  here = distance_to(at)
+  vec2(distance_to(at + vec2(1, 0)) - here, distance_to(at + vec2(0, 1)) - here).normalize_or_zero()
+}
+
 pub fn color_at(at: Vec2, time: F32, grain: F32) -> Rgb {
   outside = distance_to(at)
   body = if outside > 0 { water(at, outside, time) } else { cytoplasm(at, -outside, time, grain) }

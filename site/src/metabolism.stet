@@ -10,7 +10,7 @@ import ./timetable { approach_ticks, reaction_ticks, ride_ticks, room }
 const drop_gap = 32
 
 // The cell breathes in whenever it has less oxygen than this, but only once in so many ticks.
-const oxygen_wanted = 14
+const oxygen_wanted = 12
 const breath_ticks = 18
 
 // How long a molecule that has left is remembered, so that it can be seen drifting away.
@@ -43,6 +43,16 @@ pub fn Metabolism.new(seed: Int) -> Metabolism {
     drips: Food.all.map(food => Drip { food }),
     rng: random.new(seed),
   }
+}
+
+// The cell that a visitor first sees. A new one is empty, so this one has had a minute to fill its
+// tracks and its stores.
+pub fn Metabolism.settled() -> Metabolism {
+  var life = Metabolism(1)
+  for station in [Station.melter, :shredder] { life.turn(station, :closed) }
+  life.run(70 * timetable.ticks_per_second)
+  for station in Station.all { life.turn(station, :normal) }
+  life
 }
 
 pub fn Metabolism.dial(self, station: Station) -> Dial { @enzymes[Int(station)].dial }

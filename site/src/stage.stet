@@ -7,6 +7,7 @@ import page
 import shading { Camera2d, vec2 }
 import extra/zoomable { Zoomable }
 import ./scene
+import ./session
 import ./transit
 
 var screen: HTMLCanvasElement? = none
@@ -31,7 +32,9 @@ task paint {
   loop {
     now = await Window.next_frame()
     graphics.resize_to_display(canvas)
-    if find_camera() is some(camera) { scene.draw(canvas, camera, F32(now / 1000.0)) }
+    if find_camera() is some(camera) {
+      scene.draw(canvas, camera, session.crowd, F32(now / 1000.0))
+    }
   }
 }
 

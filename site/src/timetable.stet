@@ -10,22 +10,25 @@ pub const approach_ticks = 56
 pub const reaction_ticks = 18
 
 const carrier_ticks = 44
-const track_units_per_tick: F32 = 1.2
+
+// In the map's units for each tick. The gases have the busiest tracks, and would crowd them.
+fn speed(substance: Substance) -> F32 {
+  if substance is :oxygen | :exhaust { 1.9 } else { 1.2 }
+}
 
 pub fn ride_ticks(ride: Ride) -> Int {
   substance = ride.molecule.substance
   if substance.is_carrier() { return carrier_ticks }
-  (transit.way_out(ride.from, substance).length / track_units_per_tick).to_int_clamped(1, 1000)
+  (transit.way_out(ride.from, substance).length / speed(substance)).to_int_clamped(1, 1000)
 }
 
 // How many molecules a platform can hold. When there are more, the oldest leaves the cell. The
 // wheel has room for all of its rings, and the pool for all of its carriers.
 pub table room(substance: Substance) -> Int {
-  :exhaust or :waste            => 0
-  :protein                      => 10
-  :sugar or :chain or :fat      => 14
-  :triplet or :amino or :oxygen => 20
-  :fuel or :charged or :spent   => 28
-  :four or :five or :six        => 8
-  :soot or :ammonia             => 48
+  :exhaust or :waste                 => 0
+  :protein or :four or :five or :six => 8
+  :sugar or :chain or :fat           => 12
+  :triplet or :amino or :oxygen      => 16
+  :fuel or :charged or :spent        => 24
+  :soot or :ammonia                  => 48
 }

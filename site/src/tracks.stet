@@ -8,6 +8,10 @@ import ./strokes { Stroke, disc }
 import ./transit { platform, way_in, way_out }
 
 const track_radius: F32 = 4.5
+
+// Tracks are darker than their line's color, so that the beads stand out on them.
+pub const track_shade: F32 = 0.62
+
 const wire_dot_spacing: F32 = 9
 
 // Wires lie under tracks, and tracks under platforms.
@@ -49,7 +53,7 @@ fn track(path: Path, color: Rgb) -> List<Stroke> {
     from: path.points[k],
     to: path.points[k + 1],
     radius: track_radius,
-    color,
+    color: color * track_shade,
   })
 
   (tip, heading) = (path.at(0.5), path.heading(0.5))

@@ -1,0 +1,158 @@
+// Where every bead is drawn. The cell only says which track, platform or station a molecule is at.
+// Each bead eases toward its place there, and so is seen to pass from one molecule into the next.
+import math { tau }
+import shading { Vec2, direction, random, saturate, smoothstep }
+import ./batches { Batch }
+import ./cell { Ride }
+import ./membrane
+import ./metabolism { Departure, Metabolism, departure_ticks }
+import ./molecules { Molecule, molecules_in }
+import ./shapes { bead_spacing, middle_of, shape_of }
+import ./timetable { approach_ticks, ride_ticks }
+import ./transit
+
+// The share of the way to its place that a bead has still to go after a tick.
+const lag: F32 = 0.8
+
+// Like ingredients set off for their station this many ticks apart.
+const queue_ticks = 9
+
+// A molecule, with a place for each of its beads.
+pub data Figure { molecule: Molecule, places: List<Vec2>, opacity: F32 = 1 }
+
+// `places` has where each bead was last drawn, by its serial number.
+pub type Crowd { pub readonly figures: List<Figure> = [], places: Map<Int, Vec2> = Map() }
+
+pub fn Crowd.new(life: Metabolism) -> Crowd {
+  // The heaps take a moment to spread out.
+  var crowd = Crowd {}
+  for _ in 0..80 { crowd.follow(life, 3) }
+  crowd
+}
+
+// Catches up with the cell, which has run for `ticks` since the last call.
+pub fn Crowd.follow(edit self, life: Metabolism, ticks: Int) {
+  now = life.now
+  var figures = life.departures.map(departure => drifting(departure, now))
+  figures.append(@heaped(life.cell.waiting, now))
+  for ride in life.cell.rides { figures.push(riding(ride, now)) }
+  for batch in life.cell.batches { figures.append(reacting(batch, now)) }
+
+  var places = Map<Int, Vec2>()
+  behind = lag.pow(F32(ticks))
+  for edit figure in figures {
+    for k, bead in figure.molecule.beads {
+      if @places.get(bead.serial) is some(before) {
+        figure.places[k] = figure.places[k].mix(before, behind)
+      }
+
+      places[bead.serial] = figure.places[k]
+    }
+  }
+
+  (@figures, @places) = (figures, places)
+}
+
+// A number from 0 to 1 that stays with a molecule, to keep it out of step with the others.
+fn quirk(molecule: Molecule) -> F32 { random(molecule.beads[0].serial) }
+
+// Each molecule tumbles slowly, at its own rate.
+fn figure_at(molecule: Molecule, center: Vec2, now: Int) -> Figure {
+  turns = F64(quirk(molecule) - 0.5) * F64(now) / 500.0
+  facing = direction((quirk(molecule) + F32(turns - turns.floor())) * tau)
+  Figure {
+    molecule,
+    places: shape_of(molecule.substance).offsets.map(offset => center + offset.rotate(facing)),
+  }
+}
+
+fn riding(ride: Ride, now: Int) -> Figure {
+  progress = F32(now - ride.since) / F32(ride_ticks(ride))
+  figure =
+    figure_at(ride.molecule, transit.way_out(ride.from, ride.molecule.substance).at(progress), now)
+
+  // Food that's still in its dropper can't be seen.
+  Figure {
+    ..figure,
+    opacity: if ride.from is none { saturate(F32(now - ride.since) / 12) } else { 1 },
+  }
+}
+
+// The ingredients ride in, and are then strung into one spinning ring round their carriers.
+fn reacting(batch: Batch, now: Int) -> List<Figure> {
+  age = now - batch.since
+  if age >= approach_ticks { return strung(batch, age) }
+  List.filled_by(batch.ingredients.size, k => {
+    molecule = batch.ingredients[k]
+    delay = molecules_in(batch.ingredients[..k], molecule.substance) * queue_ticks
+    duration = approach_ticks - (batch.station.needs(molecule.substance) - 1) * queue_ticks
+    way = transit.way_in(batch.station, molecule.substance)
+    figure_at(molecule, way.at(F32(age - delay) / F32(duration)), now)
+  })
+}
+
+fn strung(batch: Batch, age: Int) -> List<Figure> {
+  (center, spin) = (transit.stop(batch.station), direction(F32(age) * 0.09))
+  ring = shapes.ring(batch.ingredients.sum(molecule => molecule.beads.size))
+  var figures = List<Figure>(), from = 0
+  for molecule in batch.ingredients {
+    to = from + molecule.beads.size
+    places = ring[from..to].map(offset => center + offset.rotate(spin) * bead_spacing)
+    figures.push(Figure { molecule, places })
+    from = to
+  }
+
+  figures
+}
+
+// A molecule that has left heads out through the nearest part of the membrane, and fades there.
+fn drifting(departure: Departure, now: Int) -> Figure {
+  (molecule, progress) = (departure.molecule, F32(now - departure.since) / F32(departure_ticks))
+  start = transit.platform(molecule.substance)
+  heading = membrane.outward(start).rotate(direction((quirk(molecule) - 0.5) * 1.4))
+  reach = max(-membrane.distance_to(start), 0) * 1.4 + 110
+  figure = figure_at(molecule, start + heading * (reach * progress), now)
+  Figure { ..figure, opacity: smoothstep(1, 0.7, progress) }
+}
+
+// Waiting molecules are drawn toward their platform, and shoulder each other aside.
+fn Crowd.heaped(self, waiting: [Molecule], now: Int) -> List<Figure> {
+  bodies = waiting.map(molecule => Body {
+    center: @center_of(molecule),
+    radius: shape_of(molecule.substance).radius,
+  })
+
+  List.filled_by(waiting.size, k => {
+    (molecule, body) = (waiting[k], bodies[k])
+    pull = (transit.platform(molecule.substance) - body.center) * 0.03
+    figure_at(molecule, body.center + pull + body.shove(bodies) + body.rebound(), now)
+  })
+}
+
+// One that hasn't been drawn yet starts a little off its platform, so that no two coincide.
+fn Crowd.center_of(self, molecule: Molecule) -> Vec2 {
+  places = molecule.beads.filter_map(bead => @places.get(bead.serial))
+  if not places.is_empty() { return middle_of(places) }
+  transit.platform(molecule.substance) + direction(quirk(molecule) * 99) * (quirk(molecule) * 30)
+}
+
+data Body { center: Vec2, radius: F32 }
+
+// How far the membrane pushes it back in.
+fn Body.rebound(self) -> Vec2 {
+  overlap = membrane.distance_to(@center) + @radius + 8
+  if overlap > 0 { membrane.outward(@center) * -overlap } else { Vec2.zero() }
+}
+
+// How far the bodies that overlap this one push it. It doesn't push itself, being no way off.
+fn Body.shove(self, others: [Body]) -> Vec2 {
+  var shove = Vec2.zero()
+  for other in others {
+    (away, touching) = (@center - other.center, @radius + other.radius)
+    if away.length_squared() < touching * touching {
+      shove += away.normalize_or_zero() * ((touching - away.length()) * 0.8)
+    }
+  }
+
+  shove
+}

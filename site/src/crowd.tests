@@ -1,0 +1,67 @@
+import ./helpers { run_for }
+import ./molecules { Substance }
+import ./stations { Station }
+
+// Runs the cell as the page does, with the crowd following each tick.
+fn play(edit life: Metabolism, edit crowd: Crowd, ticks: Int) {
+  for _ in 0..ticks {
+    life.run(1)
+    crowd.follow(life, 1)
+  }
+}
+
+test "every molecule in the cell is in the crowd once, whole" {
+  var life = Metabolism.settled(), crowd = Crowd(life)
+  for _ in 0..20 {
+    play(edit life, edit crowd, 17)
+    inside = life.cell.waiting.size
+      + life.cell.rides.size
+      + life.cell.batches.sum(batch => batch.ingredients.size)
+    expect crowd.figures.size == inside + life.departures.size
+    expect crowd.places.size == crowd.figures.sum(figure => figure.molecule.beads.size)
+    expect crowd.figures.count(figure => figure.molecule.substance.is_carrier()) == 24
+  }
+}
+
+test "no bead ever jumps, even as it passes into another molecule" {
+  var life = Metabolism.settled(), crowd = Crowd(life)
+  for _ in 0..600 {
+    before = crowd.places
+    play(edit life, edit crowd, 1)
+    for serial, place in crowd.places {
+      if before.get(serial) is some(last) { expect (place - last).length() < 24 }
+    }
+  }
+}
+
+test "leftovers heap up round the platform before a closed station, without piling on each other" {
+  (station, substance) = each(
+    (Station.opener, Substance.sugar),
+    (Station.furnace, Substance.soot),
+    (Station.melter, Substance.fat),
+  )
+  var life = Metabolism.settled()
+  life.turn(station, :closed)
+  life.set_drip(:sugar, :fast)
+  run_for(edit life, 200)
+  var crowd = Crowd(life)
+  play(edit life, edit crowd, 60)
+
+  heap = life.cell.waiting
+    .filter(molecule => molecule.substance == substance)
+    .map(molecule => crowd.center_of(molecule))
+  expect heap.size == timetable.room(substance)
+  for k, center in heap {
+    expect (center - transit.platform(substance)).length() < 95
+      and membrane.distance_to(center) < -15
+    expect heap[..k].all(other => (other - center).length() > shape_of(substance).radius)
+  }
+}
+
+test "whatever spills is outside the cell before it has faded" (substance: Substance, serial: u8) {
+  figure = drifting(
+    Departure { molecule: Molecule(substance, serial), since: 0 },
+    departure_ticks * 9 / 10,
+  )
+  expect figure.opacity > 0.1 and membrane.distance_to(middle_of(figure.places)) > 0
+}

@@ -1,0 +1,26 @@
+// The cell that's on the page, and the clock that runs it.
+import ./crowd { Crowd }
+import ./metabolism { Metabolism }
+import ./timetable { ticks_per_second }
+
+pub var life = Metabolism.settled()
+pub var crowd = Crowd(@life)
+
+task keep_time {
+  var last_frame = await Window.next_frame(), unspent = 0.25
+  loop {
+    now = await Window.next_frame()
+
+    // A hidden tab gets no frames, so the gap is limited.
+    unspent += min(now - last_frame, 100.0) / 1000.0 * F64(ticks_per_second)
+    last_frame = now
+    ticks = unspent.to_int_clamped(0, ticks_per_second)
+    unspent -= F64(ticks)
+    if ticks > 0 { advance(ticks) }
+  }
+}
+
+fn advance(ticks: Int) {
+  @life.run(ticks)
+  @crowd.follow(@life, ticks)
+}
