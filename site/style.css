@@ -10,3 +10,14 @@ main { display: grid; height: 100dvh; }
 .stage canvas, .stage .zoomable { position: absolute; inset: 0; width: 100%; height: 100%; }
 .stage .alert { position: absolute; inset: 1rem 1rem auto; }
 #map { position: relative; width: min(100cqw, 100cqh * 14 / 9); aspect-ratio: 14 / 9; }
+#map { --unit: calc(min(100cqw, 100cqh * 14 / 9) / 1400); user-select: none; }
+
+/* These match src/colors.stet, though a line's is lighter here so that its words can be read. */
+:root { --paper: #f1ede2; --charge: #ffcf3d; --closed: #ff6b63; }
+.line-sugar { --line: #f5a273; }
+.line-amino { --line: #86b6f7; }
+.line-fat { --line: #d0a0f0; }
+.line-wheel { --line: #5fd6c8; }
+.line-carbon { --line: #b0bccd; }
+.line-air { --line: #f28b9a; }
+.line-nitrogen { --line: #a9a8f5; }

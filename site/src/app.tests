@@ -1,15 +1,18 @@
-import shading { vec2 }
-import test_tabs { css, open_tab, wait }
+import shading { direction, vec2 }
+import test_tabs { BrowserTab, css, open_tab, wait }
 import ./colors { Line }
 import ./crowd { Crowd }
 import ./metabolism { Metabolism }
 import ./molecules { Substance }
-import ./pictures { color_on_map, look, looks_like, open_cell }
+import ./pictures { color_on_map, look, looks_like, open_cell, play }
+import ./stops
+import ./transit
 import ./tracks { track_shade }
 
 with test_tabs
 
 test "the cell and its lines are drawn under the map, even when it's zoomed" {
+  set_time_limit(2m)
   tab = open_cell()
   expect looks_like(color_on_map(tab, vec2(700, 20)), colors.water, slack: 10)
   expect looks_like(color_on_map(tab, vec2(700, 130)), colors.cytoplasm, slack: 14)
@@ -25,6 +28,7 @@ test "the cell and its lines are drawn under the map, even when it's zoomed" {
 
 // The page has run for a moment by the first picture, but what's in a heap has hardly moved.
 test "each waiting bead is drawn in its place, in its element's color" {
+  set_time_limit(2m)
   tab = open_cell()
   life = Metabolism.settled()
   for substance in [Substance.fat, :protein, :oxygen] {
@@ -40,6 +44,65 @@ test "each waiting bead is drawn in its place, in its element's color" {
       )
     }
   }
+}
+
+fn lit_pips(tab: BrowserTab, center: shading.Vec2) -> Int {
+  [F32(0), 1, 2].count(
+    k => looks_like(
+      color_on_map(
+        tab,
+        center + direction(stops.first_pip + k * stops.pip_angle) * stops.pip_radius,
+      ),
+      colors.paper,
+      slack: 50,
+    )
+  )
+}
+
+test "a station's buttons turn its dial, and its ring shows the setting" {
+  set_time_limit(2m)
+  tab = open_cell()
+  press = transit.stop(:press)
+  expect lit_pips(tab, press) == 2
+
+  tab.click("Press")
+  tab.click("Turn the Press up")
+  look(tab)
+  expect lit_pips(tab, press) == 3 and tab.is_disabled("Turn the Press up")
+
+  for _ in 0..3 { tab.click("Turn the Press down") }
+  play(tab, 3s)
+  expect lit_pips(tab, press) == 0 and tab.texts(css("#stop-press small")) == ["closed"]
+  expect looks_like(color_on_map(tab, press), colors.closed)
+  expect lit_pips(tab, transit.stop(:packer)) == 2
+
+  // Those quick presses weren't taken for a call to zoom.
+  expect tab.is_disabled("Zoom out")
+}
+
+test "a dropper has a dial too" {
+  set_time_limit(2m)
+  tab = open_cell()
+  tab.hover(css("#dropper-amino"))
+  tab.click("Turn the amino drip down")
+  look(tab)
+  expect lit_pips(tab, transit.source(:amino)) == 1 and lit_pips(tab, transit.source(:sugar)) == 2
+}
+
+test "leftovers heap up before a closed station, and the next one goes dark and says why" {
+  set_time_limit(2m)
+  tab = open_cell()
+  tab.click("Opener")
+  for _ in 0..2 { tab.click("Turn the Opener down") }
+  play(tab, 45s)
+
+  expect tab.texts(css("#stop-splitter small")) == ["short of open sugar"]
+  expect looks_like(color_on_map(tab, transit.stop(:splitter) + vec2(0, 22)), colors.idle)
+  expect tab.texts(css(".platform", showing: "sugar")) == ["sugar 12", "open sugar"]
+
+  // A row across the heap, well above the track, crosses several beads.
+  row = List.filled_by(25, k => transit.platform(:sugar) + vec2(F32(k) * 4 - 50, -32))
+  expect row.count(at => looks_like(color_on_map(tab, at), colors.paper, slack: 60)) >= 4
 }
 
 test "a browser without WebGPU is told so" {

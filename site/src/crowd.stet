@@ -6,7 +6,7 @@ import ./batches { Batch }
 import ./cell { Ride }
 import ./membrane
 import ./metabolism { Departure, Metabolism, departure_ticks }
-import ./molecules { Molecule, molecules_in }
+import ./molecules { Molecule, Substance, molecules_in }
 import ./shapes { bead_spacing, middle_of, shape_of }
 import ./timetable { approach_ticks, ride_ticks }
 import ./transit
@@ -33,10 +33,14 @@ pub fn Crowd.new(life: Metabolism) -> Crowd {
 // Catches up with the cell, which has run for `ticks` since the last call.
 pub fn Crowd.follow(edit self, life: Metabolism, ticks: Int) {
   now = life.now
+  moving = life.cell.rides.map(ride => riding(ride, now))
+    + life.cell.batches.flat_map(batch => reacting(batch, now))
   var figures = life.departures.map(departure => drifting(departure, now))
-  figures.append(@heaped(life.cell.waiting, now))
-  for ride in life.cell.rides { figures.push(riding(ride, now)) }
-  for batch in life.cell.batches { figures.append(reacting(batch, now)) }
+  for substance in Substance.all {
+    figures.append(@heap(substance, life.cell.waiting, moving, now))
+  }
+
+  figures.append(moving)
 
   var places = Map<Int, Vec2>()
   behind = lag.pow(F32(ticks))
@@ -57,9 +61,13 @@ pub fn Crowd.follow(edit self, life: Metabolism, ticks: Int) {
 fn quirk(molecule: Molecule) -> F32 { random(molecule.beads[0].serial) }
 
 // Each molecule tumbles slowly, at its own rate.
-fn figure_at(molecule: Molecule, center: Vec2, now: Int) -> Figure {
+fn facing_of(molecule: Molecule, now: Int) -> Vec2 {
   turns = F64(quirk(molecule) - 0.5) * F64(now) / 500.0
-  facing = direction((quirk(molecule) + F32(turns - turns.floor())) * tau)
+  direction((quirk(molecule) + F32(turns - turns.floor())) * tau)
+}
+
+fn figure_at(molecule: Molecule, center: Vec2, now: Int) -> Figure {
+  facing = facing_of(molecule, now)
   Figure {
     molecule,
     places: shape_of(molecule.substance).offsets.map(offset => center + offset.rotate(facing)),
@@ -78,10 +86,10 @@ fn riding(ride: Ride, now: Int) -> Figure {
   }
 }
 
-// The ingredients ride in, and are then strung into one spinning ring round their carriers.
+// The ingredients ride in, and are then strung into one ring inside the station.
 fn reacting(batch: Batch, now: Int) -> List<Figure> {
   age = now - batch.since
-  if age >= approach_ticks { return strung(batch, age) }
+  if age >= approach_ticks { return strung(batch, now) }
   List.filled_by(batch.ingredients.size, k => {
     molecule = batch.ingredients[k]
     delay = molecules_in(batch.ingredients[..k], molecule.substance) * queue_ticks
@@ -91,8 +99,8 @@ fn reacting(batch: Batch, now: Int) -> List<Figure> {
   })
 }
 
-fn strung(batch: Batch, age: Int) -> List<Figure> {
-  (center, spin) = (transit.stop(batch.station), direction(F32(age) * 0.09))
+fn strung(batch: Batch, now: Int) -> List<Figure> {
+  (center, spin) = (transit.stop(batch.station), facing_of(batch.ingredients[0], now))
   ring = shapes.ring(batch.ingredients.sum(molecule => molecule.beads.size))
   var figures = List<Figure>(), from = 0
   for molecule in batch.ingredients {
@@ -115,17 +123,32 @@ fn drifting(departure: Departure, now: Int) -> Figure {
   Figure { ..figure, opacity: smoothstep(1, 0.7, progress) }
 }
 
-// Waiting molecules are drawn toward their platform, and shoulder each other aside.
-fn Crowd.heaped(self, waiting: [Molecule], now: Int) -> List<Figure> {
-  bodies = waiting.map(molecule => Body {
-    center: @center_of(molecule),
-    radius: shape_of(molecule.substance).radius,
+// Waiting molecules are drawn toward their platform. They shoulder each other aside, and make way
+// for those that are passing.
+fn Crowd.heap(
+  self,
+  substance: Substance,
+  waiting: [Molecule],
+  moving: [Figure],
+  now: Int,
+) -> List<Figure> {
+  heap = waiting.filter(molecule => molecule.substance == substance)
+  centers = heap.map(molecule => @center_of(molecule))
+  neighbors = centers + moving.filter_map(figure => if figure.molecule.substance == substance {
+    @center_of(figure.molecule)
+  } else {
+    none
   })
 
-  List.filled_by(waiting.size, k => {
-    (molecule, body) = (waiting[k], bodies[k])
-    pull = (transit.platform(molecule.substance) - body.center) * 0.03
-    figure_at(molecule, body.center + pull + body.shove(bodies) + body.rebound(), now)
+  radius = shape_of(substance).radius
+  List.filled_by(heap.size, k => {
+    center = centers[k]
+    pull = (transit.platform(substance) - center) * 0.03
+    figure_at(
+      heap[k],
+      center + pull + shove(center, radius, neighbors) + rebound(center, radius),
+      now,
+    )
   })
 }
 
@@ -136,23 +159,21 @@ fn Crowd.center_of(self, molecule: Molecule) -> Vec2 {
   transit.platform(molecule.substance) + direction(quirk(molecule) * 99) * (quirk(molecule) * 30)
 }
 
-data Body { center: Vec2, radius: F32 }
-
-// How far the membrane pushes it back in.
-fn Body.rebound(self) -> Vec2 {
-  overlap = membrane.distance_to(@center) + @radius + 8
-  if overlap > 0 { membrane.outward(@center) * -overlap } else { Vec2.zero() }
-}
-
-// How far the bodies that overlap this one push it. It doesn't push itself, being no way off.
-fn Body.shove(self, others: [Body]) -> Vec2 {
-  var shove = Vec2.zero()
-  for other in others {
-    (away, touching) = (@center - other.center, @radius + other.radius)
-    if away.length_squared() < touching * touching {
-      shove += away.normalize_or_zero() * ((touching - away.length()) * 0.8)
+// How far a molecule is pushed by those that overlap it. It doesn't push itself, being no way off.
+fn shove(center: Vec2, radius: F32, neighbors: [Vec2]) -> Vec2 {
+  var sum = Vec2.zero()
+  for neighbor in neighbors {
+    overlap = 2 * radius - (center - neighbor).length()
+    if overlap > 0 {
+      sum += (center - neighbor).normalize_or_zero() * (overlap * 0.8)
     }
   }
 
-  shove
+  sum
+}
+
+// How far the membrane pushes a molecule back in.
+fn rebound(center: Vec2, radius: F32) -> Vec2 {
+  overlap = membrane.distance_to(center) + radius + 8
+  if overlap > 0 { membrane.outward(center) * -overlap } else { Vec2.zero() }
 }

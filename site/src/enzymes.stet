@@ -11,6 +11,11 @@ pub table Dial | label: Str | speed: Int {
   fast         | "Fast"     | 8
 }
 
+// The setting that's this many notches higher, or the last that there is.
+pub fn Dial.nudged(self, notches: Int) -> Dial {
+  Dial.all[(Int(self) + notches).clamp(0, Dial.all.size - 1)]
+}
+
 // How much a station has to recover between one firing and the next. A store is broken down faster
 // the fuller it is, so that it settles at a level that follows how well the cell is fed.
 fn effort(station: Station, cell: Cell) -> Size {

@@ -49,9 +49,11 @@ pub fn Metabolism.new(seed: Int) -> Metabolism {
 // tracks and its stores.
 pub fn Metabolism.settled() -> Metabolism {
   var life = Metabolism(1)
-  for station in [Station.melter, :shredder] { life.turn(station, :closed) }
-  life.run(70 * timetable.ticks_per_second)
+  for station in [Station.melter, :shredder, :motor] { life.turn(station, :closed) }
+  life.turn(:stripper, :slow)
+  life.run(55 * timetable.ticks_per_second)
   for station in Station.all { life.turn(station, :normal) }
+  life.run(15 * timetable.ticks_per_second)
   life
 }
 

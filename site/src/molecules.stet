@@ -12,21 +12,21 @@ pub data Bead { kind: Kind, serial: Int }
 pub table Substance | label: Str {
   sugar             | "sugar"
   chain             | "open sugar"
-  triplet           | "triplet"
+  triplet           | "triplets"
   fuel              | "fuel"
-  six               | "six-ring"
-  five              | "five-ring"
-  four              | "four-ring"
+  six               | "six-rings"
+  five              | "five-rings"
+  four              | "four-rings"
   soot              | "loose carbon"
   oxygen            | "oxygen"
   exhaust           | "exhaust"
   fat               | "fat"
-  amino             | "amino"
+  amino             | "aminos"
   protein           | "protein"
   ammonia           | "ammonia"
   waste             | "waste"
-  charged           | "charged carrier"
-  spent             | "spent carrier"
+  charged           | "charged carriers"
+  spent             | "spent carriers"
 }
 
 const c = Element.carbon

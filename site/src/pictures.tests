@@ -19,6 +19,14 @@ pub fn look(tab: BrowserTab) {
   tab.set_gpu_drawing(false)
 }
 
+// Lets the cell run, in few frames so that it's quick, and then draws it.
+pub fn play(tab: BrowserTab, time: Duration) {
+  tab.set_frame_rate(10)
+  wait(time)
+  tab.set_frame_rate(60)
+  look(tab)
+}
+
 // The picture's color under a place on the map.
 pub fn color_on_map(tab: BrowserTab, at: Vec2) -> TestColor {
   (map, canvas) = (tab.bounding_box(css("#map")), tab.bounding_box(css("canvas")))

@@ -1,10 +1,24 @@
 // The cell that's on the page, and the clock that runs it.
 import ./crowd { Crowd }
-import ./metabolism { Metabolism }
+import ./metabolism { Food, Metabolism }
+import ./enzymes { Dial }
+import ./stations { Station }
 import ./timetable { ticks_per_second }
 
 pub var life = Metabolism.settled()
 pub var crowd = Crowd(@life)
+
+// The station that was last clicked.
+pub var chosen = Station.furnace
+
+pub fn choose(station: Station) { @chosen = station }
+
+pub fn turn(station: Station, dial: Dial) {
+  @life.turn(station, dial)
+  @chosen = station
+}
+
+pub fn set_drip(food: Food, dial: Dial) { @life.set_drip(food, dial) }
 
 task keep_time {
   var last_frame = await Window.next_frame(), unspent = 0.25

@@ -35,7 +35,7 @@ fn sketch(substance: Substance) -> List<Vec2> {
   match substance {
     :sugar | :four | :five => ring(count)
     :six => [vec2(0, 0), vec2(1, 0), vec2(2, 0), vec2(1.5, 0.87), vec2(1, 1.73), vec2(0.5, 0.87)]
-    :chain => List.filled_by(count, k => direction(F32(k) * 0.74) * 1.4)
+    :chain => ring(count + 2)[..count]
     :exhaust => [vec2(0, 0), vec2(-1, 0), vec2(1, 0)]
     :fat | :protein => fold(count, 4)
     else => List.filled_by(count, k => vec2(F32(k) * 0.87, F32(k % 2) * 0.5))

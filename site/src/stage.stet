@@ -6,6 +6,7 @@ import graphics
 import page
 import shading { Camera2d, vec2 }
 import extra/zoomable { Zoomable }
+import ./labels { Labels }
 import ./scene
 import ./session
 import ./transit
@@ -33,7 +34,7 @@ task paint {
     now = await Window.next_frame()
     graphics.resize_to_display(canvas)
     if find_camera() is some(camera) {
-      scene.draw(canvas, camera, session.crowd, F32(now / 1000.0))
+      scene.draw(canvas, camera, session.life, session.crowd, F32(now / 1000.0))
     }
   }
 }
@@ -57,7 +58,7 @@ pub view Stage() {
       on.mount={@screen = element}
     ></canvas>
     <Zoomable label="Map of the cell" most={4.0} fills={true} wheel_zooms={true}>
-      <div id="map"></div>
+      <div id="map"><Labels/></div>
     </Zoomable>
     if @has_gpu == false {
       <p class="alert" role="alert">"This page needs WebGPU to draw the cell."</p>

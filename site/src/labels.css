@@ -1,0 +1,63 @@
+/* --unit is one of the map's units, so that labels grow and shrink with the picture. */
+.stop, .platform { position: absolute; width: 0; height: 0; --reach: 34; line-height: 1.15; }
+.platform { pointer-events: none; }
+
+.words {
+  position: absolute;
+  display: grid;
+  width: max-content;
+  max-width: calc(132 * var(--unit));
+  font-size: calc(17 * var(--unit));
+  -webkit-text-stroke: 0.28em #0b1a2c;
+  paint-order: stroke;
+  pointer-events: none;
+  --away: calc((var(--reach) + 3) * var(--unit));
+  transition: transform 0.6s;
+}
+
+/* A station's name stays put when a line about it appears. */
+.above .words { bottom: 0; transform: translate(-50%, calc(-1 * var(--away))); text-align: center; }
+.above .words small { order: -1; }
+.below .words { top: 0; transform: translate(-50%, var(--away)); text-align: center; }
+.left .words { right: 0; transform: translate(calc(-1 * var(--away)), -0.6em); text-align: right; }
+.right .words { left: 0; transform: translate(var(--away), -0.6em); }
+
+.stop .words { color: var(--paper); }
+.dropper .words { width: min-content; font-size: calc(15 * var(--unit)); }
+.platform .words { display: block; font-size: calc(15 * var(--unit)); font-style: italic; color: var(--line); }
+.platform b { font-style: normal; color: var(--paper); }
+
+small { font-size: 0.82em; color: #9fb1c6; }
+small.closed { color: var(--closed); font-weight: 600; }
+small.carrier { color: var(--charge); font-weight: 600; }
+
+/* A busy station is often idle for a moment, and its label would flicker. */
+small.lack { animation: appear 0.4s 1s backwards; }
+@keyframes appear { from { opacity: 0; } }
+
+.ring, .nudge { position: absolute; translate: -50% -50%; padding: 0; min-height: 0; border-radius: 50%; cursor: pointer; }
+.ring { width: calc(76 * var(--unit)); height: calc(76 * var(--unit)); }
+.ring:hover, .ring[aria-pressed="true"] { background: #ffffff0d; box-shadow: 0 0 0 1px #f1ede266; }
+
+.nudge {
+  display: grid;
+  place-content: center;
+  width: calc(30 * var(--unit));
+  height: calc(30 * var(--unit));
+  font-size: calc(22 * var(--unit));
+  font-weight: 700;
+  color: #081220;
+  background: var(--paper);
+  --out: calc(48 * var(--unit));
+  opacity: 0;
+  pointer-events: none;
+  z-index: 1;
+}
+
+.stop:is(:hover, :focus-within, :has([aria-pressed="true"])) .nudge { opacity: 1; pointer-events: auto; }
+.nudge:disabled { background: #4b5a6e; cursor: default; }
+:is(.above, .below) .down { left: calc(-1 * var(--out)); }
+:is(.above, .below) .up { left: var(--out); }
+:is(.left, .right) .down { top: var(--out); }
+:is(.left, .right) .up { top: calc(-1 * var(--out)); }
+.stop.dropper .nudge { --out: calc(18 * var(--unit)); top: calc(-50 * var(--unit)); }

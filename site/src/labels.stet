@@ -1,0 +1,133 @@
+// The words and buttons that lie over the map.
+import shading { Vec2 }
+import ./colors { line_of }
+import ./enzymes { Dial, Status }
+import ./metabolism { Food }
+import ./molecules { Substance }
+import ./session
+import ./shapes { shape_of }
+import ./stations { Station }
+import ./transit
+
+// Each label goes on a side of its stop that's clear of tracks.
+type Side = above | below | left | right
+
+table station_side(station: Station) -> Side {
+  :opener or :splitter or :clipper or :stripper or :press => :above
+  :joiner or :trimmer                                     => :below
+  :weaver or :packer or :shaver                           => :left
+  :furnace or :melter or :shredder or :motor              => :right
+}
+
+table platform_side(substance: Substance) -> Side {
+  :triplet or :five or :protein or :fuel or :soot => :below
+  :four or :exhaust                  => :left
+  :six or :fat or :ammonia or :waste => :right
+  else                               => :above
+}
+
+pub fn describe(status: Status) -> Text {
+  match status {
+    :closed => "closed"
+    :working => "working"
+    :idle(lacking) => "short of {lacking.label}"
+  }
+}
+
+pub view Labels() {
+  for substance in Substance.all {
+    if not substance.is_carrier() { <PlatformLabel substance={substance}/> }
+  }
+  for food in Food.all {
+    <Pin at={transit.source(food.supply)} class="stop dropper below">
+      <span class="ring" id="dropper-{food.name}"></span>
+      <span class="words"><b>"{food.label} drip"</b></span>
+      <Nudges
+        name="the {food.name} drip"
+        dial={session.life.drip(food)}
+        on.turn={session.set_drip(food, value)}
+      />
+    </Pin>
+  }
+  for station in Station.all { <StationLabel station={station}/> }
+}
+
+// Two quick presses of a button mustn't reach the map, which would take them as a call to zoom.
+view Pin(at: Vec2, children: view(), ...div) {
+  <div
+    style.left="{100 * at.x / transit.size.x}%"
+    style.top="{100 * at.y / transit.size.y}%"
+    on.pointerdown={event.stop_propagation()}
+    on.dblclick={event.stop_propagation()}
+    ...
+  >
+    children()
+  </div>
+}
+
+// The name keeps out of the way of the heap as that grows.
+view PlatformLabel(substance: Substance) {
+  live count = session.life.cell.at_hand(substance)
+  live heap_radius = shape_of(substance).radius * (F32(max(@count, 1)) / 0.7).sqrt()
+
+  <Pin
+    at={transit.platform(substance)}
+    class="platform {platform_side(substance).name} line-{line_of(substance).name}"
+  >
+    <span class="words" style.--reach={max(@heap_radius, 14).to_int_clamped()}>
+      {substance.label}
+      if @count > 1 { " " <b>{@count}</b> }
+    </span>
+  </Pin>
+}
+
+view StationLabel(station: Station) {
+  live status = session.life.status(station)
+
+  <Pin
+    at={transit.stop(station)}
+    class="stop {station_side(station).name}"
+    id="stop-{station.name}"
+  >
+    <button
+      class="plain ring"
+      aria-label={station.label}
+      aria-pressed={session.chosen == station}
+      on.click={session.choose(station)}
+    ></button>
+    <span class="words">
+      <b>{station.label}</b>
+      match @status {
+        :working => {}
+        :closed => <small class="closed">{describe(@status)}</small>
+        :idle(lacking) => <small class="lack" class.carrier={lacking.is_carrier()}>
+          {describe(@status)}
+        </small>
+      }
+    </span>
+    <Nudges
+      name="the {station.label}"
+      dial={session.life.dial(station)}
+      on.turn={session.turn(station, value)}
+    />
+  </Pin>
+}
+
+view Nudges(name: Str, dial: Dial, on.turn: Dial) {
+  <button
+    class="plain nudge down"
+    aria-label="Turn {name} down"
+    disabled={dial == :closed}
+    on.click={on.turn(dial.nudged(-1))}
+  >
+    "−"
+  </button>
+  <button
+    class="plain nudge up"
+    aria-label="Turn {name} up"
+    disabled={dial == :fast}
+    on.click={on.turn(dial.nudged(1))}
+  >
+    "+"
+  </button>
+}

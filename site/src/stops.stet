@@ -1,0 +1,94 @@
+// Draws the stations and the droppers, each as a ring that shows what it's doing.
+import gpu
+import graphics { RenderPass }
+import math
+import shading { Quad, Rgb, Rgba, Vec2, abs, exp, round, saturate, sin, smoothstep }
+import ./colors { line_of }
+import ./enzymes { Dial, Status }
+import ./metabolism { Food, Metabolism }
+import ./stations { Station }
+import ./strokes { coverage }
+import ./timetable { approach_ticks, reaction_ticks }
+import ./transit
+
+pub const radius: F32 = 24
+
+// The marks for the dial's setting are this far out, and this many radians apart.
+pub const pip_radius = radius + 6.5
+pub const first_pip: F32 = -1.15
+pub const pip_angle: F32 = 0.36
+
+// `pips` is how many of the dial's three marks are lit. `flash` rises to 1 as a reaction ends.
+data Stop { at: Vec2, color: Rgb, pips: F32, spin: F32 = 0, flash: F32 = 0 }
+
+pub fn draw(edit pass: RenderPass, life: Metabolism, grain: F32) {
+  stops = Station.all.map(station => station_stop(station, life))
+    + Food.all.map(food => dropper(food, life))
+  pass.draw_quads(
+    gpu.Buffer.of(stops),
+    :premultiplied,
+    stop => Quad.square(stop.at, radius * 2.2),
+    (pixel, stop) => stop.color_at(pixel.position_2d() - stop.at, grain),
+  )
+}
+
+fn station_stop(station: Station, life: Metabolism) -> Stop {
+  ages = life.cell.batches.filter_map(batch => if batch.station == station {
+    life.now - batch.since
+  } else {
+    none
+  })
+
+  age = ages.max() else 0
+  Stop {
+    at: transit.stop(station),
+    color: ring_color(life.status(station), not ages.is_empty()),
+    pips: F32(Int(life.dial(station))),
+    spin: F32(age) / F32(approach_ticks + reaction_ticks),
+    flash: saturate(F32(age - approach_ticks) / F32(reaction_ticks)),
+  }
+}
+
+// A station that can't start another reaction stays lit until it has finished those under way.
+table ring_color(status: Status, is_reacting: Bool) -> Rgb {
+  :closed  | _     => colors.closed
+  :idle(_) | false => colors.idle
+  _        | _     => colors.paper
+}
+
+fn dropper(food: Food, life: Metabolism) -> Stop {
+  dial = life.drip(food)
+  color = if dial == :closed { colors.closed } else { line_of(food.supply).color }
+  Stop { at: transit.source(food.supply), color, pips: F32(Int(dial)) }
+}
+
+fn Stop.color_at(self, offset: Vec2, grain: F32) -> Rgba {
+  outside = offset.length() - radius
+  halo = (
+    @color * (0.25 * @flash * exp(-outside / 6) * smoothstep(radius, radius / 2, outside))
+  ).with_alpha(0)
+  body = colors.ink.mix(@color, max(coverage(abs(outside + 2) - 2.2, grain), @face(offset, grain)))
+  @with_pips(halo, offset, grain).mix(body.opaque(), coverage(outside - 2.5, grain))
+}
+
+// A closed stop has a bar across it, and an open one a rotor that turns as it works.
+fn Stop.face(self, offset: Vec2, grain: F32) -> F32 {
+  if @pips == 0 {
+    return coverage(max(abs(offset.x) - 13, abs(offset.y) - 3.5), grain)
+  }
+
+  blades = sin((offset.y.atan2(offset.x + 1e-4) - @spin * math.tau) * 3 + offset.length() * 0.16)
+  0.1 * coverage(max(blades * offset.length() / 3, abs(offset.length() - 10.5) - 6), grain)
+}
+
+// The marks are three dashes at the top right.
+fn Stop.with_pips(self, under: Rgba, offset: Vec2, grain: F32) -> Rgba {
+  along = (offset.y.atan2(offset.x + 1e-4) - first_pip) / pip_angle
+  nearest = shading.clamp(round(along), 0, 2)
+  outside = max(
+    abs(offset.length() - pip_radius) - 2,
+    (abs(along - nearest) - 0.39) * pip_angle * pip_radius,
+  )
+  color = if nearest < @pips { colors.paper } else { colors.idle * 0.3 }
+  under.mix(color.opaque(), coverage(outside, grain))
+}
