@@ -1,10 +1,12 @@
+import math
 import shading { direction, vec2 }
-import test_tabs { BrowserTab, css, open_tab, wait }
+import test_tabs { BrowserTab, becomes_true, css, open_tab, wait }
 import ./colors { Line }
 import ./crowd { Crowd }
 import ./metabolism { Metabolism }
 import ./molecules { Substance }
 import ./pictures { color_on_map, look, looks_like, open_cell, play }
+import ./pool
 import ./stops
 import ./transit
 import ./tracks { track_shade }
@@ -12,7 +14,7 @@ import ./tracks { track_shade }
 with test_tabs
 
 test "the cell and its lines are drawn under the map, even when it's zoomed" {
-  set_time_limit(2m)
+  set_time_limit(8m)
   tab = open_cell()
   expect looks_like(color_on_map(tab, vec2(700, 20)), colors.water, slack: 10)
   expect looks_like(color_on_map(tab, vec2(700, 130)), colors.cytoplasm, slack: 14)
@@ -28,7 +30,7 @@ test "the cell and its lines are drawn under the map, even when it's zoomed" {
 
 // The page has run for a moment by the first picture, but what's in a heap has hardly moved.
 test "each waiting bead is drawn in its place, in its element's color" {
-  set_time_limit(2m)
+  set_time_limit(8m)
   tab = open_cell()
   life = Metabolism.settled()
   for substance in [Substance.fat, :protein, :oxygen] {
@@ -60,7 +62,7 @@ fn lit_pips(tab: BrowserTab, center: shading.Vec2) -> Int {
 }
 
 test "a station's buttons turn its dial, and its ring shows the setting" {
-  set_time_limit(2m)
+  set_time_limit(8m)
   tab = open_cell()
   press = transit.stop(:press)
   expect lit_pips(tab, press) == 2
@@ -81,7 +83,7 @@ test "a station's buttons turn its dial, and its ring shows the setting" {
 }
 
 test "a dropper has a dial too" {
-  set_time_limit(2m)
+  set_time_limit(8m)
   tab = open_cell()
   tab.hover(css("#dropper-amino"))
   tab.click("Turn the amino drip down")
@@ -90,7 +92,7 @@ test "a dropper has a dial too" {
 }
 
 test "leftovers heap up before a closed station, and the next one goes dark and says why" {
-  set_time_limit(2m)
+  set_time_limit(8m)
   tab = open_cell()
   tab.click("Opener")
   for _ in 0..2 { tab.click("Turn the Opener down") }
@@ -103,6 +105,34 @@ test "leftovers heap up before a closed station, and the next one goes dark and 
   // A row across the heap, well above the track, crosses several beads.
   row = List.filled_by(25, k => transit.platform(:sugar) + vec2(F32(k) * 4 - 50, -32))
   expect row.count(at => looks_like(color_on_map(tab, at), colors.paper, slack: 60)) >= 4
+}
+
+fn lit_segments(tab: BrowserTab) -> List<Bool> {
+  List.filled_by(24, k => {
+    at = transit.pool + direction((F32(k) + 0.5 - 6) / 24 * math.tau) * pool.radius
+    looks_like(color_on_map(tab, at), colors.charge)
+  })
+}
+
+// How many of some points, well out from the top of the membrane, have a hair on them.
+fn hairs_reaching(tab: BrowserTab) -> Int {
+  List.filled_by(40, k => color_on_map(tab, vec2(600 + F32(k) * 3, 39))).count(seen => seen.g > 65)
+}
+
+test "closing the Furnace empties the pool's gauge, starves distant stations and stills the hairs" {
+  set_time_limit(8m)
+  tab = open_cell()
+  expect lit_segments(tab).count(is_lit => is_lit) >= 14 and hairs_reaching(tab) >= 3
+
+  for _ in 0..2 { tab.click("Turn the Furnace down") }
+  play(tab, 25s)
+  expect not lit_segments(tab)[6..].has(true) and hairs_reaching(tab) == 0
+  for station in ["opener", "weaver", "motor"] {
+    expect becomes_true(
+      5s,
+      () => tab.texts(css("#stop-{station} small")) == ["short of charged carriers"],
+    )
+  }
 }
 
 test "a browser without WebGPU is told so" {

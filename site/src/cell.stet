@@ -78,6 +78,21 @@ pub spec fn Cell.total(self, substance: Substance) -> Int {
   molecules_inside(@rides, @waiting, @batches, substance)
 }
 
+// How many carriers are charged and how many are spent, wherever they are.
+pub fn Cell.carriers(self) -> (Int, Int) {
+  claim result == (@total(:charged), @total(:spent)) and result.0 + result.1 == pool_size
+
+  (@count(:charged), @count(:spent))
+}
+
+fn Cell.count(self, substance: Substance) -> Int {
+  claim result == @total(substance)
+
+  @rides.count(ride => ride.molecule.substance == substance)
+    + @at_hand(substance)
+    + @batches.sum(batch => batch.station.needs(substance))
+}
+
 // How many are on their platform, where a station can take them.
 pub fn Cell.at_hand(self, substance: Substance) -> Int { molecules_in(@waiting, substance) }
 

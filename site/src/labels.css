@@ -1,5 +1,5 @@
 /* --unit is one of the map's units, so that labels grow and shrink with the picture. */
-.stop, .platform { position: absolute; width: 0; height: 0; --reach: 34; line-height: 1.15; }
+.stop, .platform, .pool { position: absolute; width: 0; height: 0; --reach: 34; line-height: 1.15; }
 .platform { pointer-events: none; }
 
 .words {
@@ -22,6 +22,7 @@
 .left .words { right: 0; transform: translate(calc(-1 * var(--away)), -0.6em); text-align: right; }
 .right .words { left: 0; transform: translate(var(--away), -0.6em); }
 
+.pool { --reach: 92; color: var(--charge); }
 .stop .words { color: var(--paper); }
 .dropper .words { width: min-content; font-size: calc(15 * var(--unit)); }
 .platform .words { display: block; font-size: calc(15 * var(--unit)); font-style: italic; color: var(--line); }

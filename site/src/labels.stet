@@ -7,6 +7,7 @@ import ./molecules { Substance }
 import ./session
 import ./shapes { shape_of }
 import ./stations { Station }
+import ./tracks
 import ./transit
 
 // Each label goes on a side of its stop that's clear of tracks.
@@ -26,6 +27,13 @@ table platform_side(substance: Substance) -> Side {
   else                               => :above
 }
 
+// The least distance from a platform to its label.
+table clearance(substance: Substance) -> F32 {
+  :fat or :protein => tracks.store_radius
+  :soot            => 44
+  else             => 14
+}
+
 pub fn describe(status: Status) -> Text {
   match status {
     :closed => "closed"
@@ -38,6 +46,9 @@ pub view Labels() {
   for substance in Substance.all {
     if not substance.is_carrier() { <PlatformLabel substance={substance}/> }
   }
+  <Pin at={transit.pool} class="pool above">
+    <span class="words"><b>"Carrier pool"</b></span>
+  </Pin>
   for food in Food.all {
     <Pin at={transit.source(food.supply)} class="stop dropper below">
       <span class="ring" id="dropper-{food.name}"></span>
@@ -74,7 +85,7 @@ view PlatformLabel(substance: Substance) {
     at={transit.platform(substance)}
     class="platform {platform_side(substance).name} line-{line_of(substance).name}"
   >
-    <span class="words" style.--reach={max(@heap_radius, 14).to_int_clamped()}>
+    <span class="words" style.--reach={max(@heap_radius, clearance(substance)).to_int_clamped()}>
       {substance.label}
       if @count > 1 { " " <b>{@count}</b> }
     </span>

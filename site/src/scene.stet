@@ -3,30 +3,48 @@ import browser
 import graphics { Frame }
 import shading { Camera2d }
 import ./beads
+import ./cell { pool_size }
+import ./cilia { Swimmer }
 import ./colors
 import ./crowd { Crowd }
-import ./membrane
+import ./membrane { Weather }
 import ./metabolism { Metabolism }
+import ./pool
 import ./stops
 import ./strokes
+import ./timetable { ticks_per_second }
 import ./tracks
 
 const map_strokes = tracks.strokes()
 
-pub fn draw(
-  canvas: HTMLCanvasElement,
-  camera: Camera2d,
-  life: Metabolism,
-  crowd: Crowd,
-  time: F32,
-) {
+// What the picture has to remember from one frame to the next. None of it affects the cell.
+pub type Scene { crowd: Crowd, swimmer: Swimmer = Swimmer {} }
+
+pub fn Scene.new(life: Metabolism) -> Scene { Scene { crowd: Crowd(life) } }
+
+// Catches up with the cell, which has run for `ticks` since the last call.
+pub fn Scene.follow(edit self, life: Metabolism, ticks: Int) {
+  @crowd.follow(life, ticks)
+  @swimmer.follow(life, ticks)
+}
+
+pub fn Scene.draw(self, canvas: HTMLCanvasElement, camera: Camera2d, life: Metabolism) {
   frame = Frame.new(canvas)
   grain = camera.size.y / F32(frame.height)
+  (charged, _) = life.cell.carriers()
+  weather = Weather {
+    time: F32(life.now) / ticks_per_second,
+    swum: F32(@swimmer.distance),
+    charge: F32(charged) / pool_size,
+  }
+
   frame.render_to_screen(colors.water, (edit pass) => {
     pass.camera = camera
-    pass.fill(pixel => membrane.color_at(pixel.position_2d(), time, grain))
+    pass.fill(pixel => membrane.color_at(pixel.position_2d(), weather, grain))
+    cilia.draw(edit pass, @swimmer, grain)
     strokes.draw(edit pass, map_strokes, grain)
+    pool.draw(edit pass, charged, grain)
     stops.draw(edit pass, life, grain)
-    beads.draw(edit pass, crowd.figures, grain)
+    beads.draw(edit pass, @crowd.figures, grain)
   })
 }

@@ -1,12 +1,12 @@
 // The cell that's on the page, and the clock that runs it.
-import ./crowd { Crowd }
 import ./metabolism { Food, Metabolism }
 import ./enzymes { Dial }
+import ./scene { Scene }
 import ./stations { Station }
 import ./timetable { ticks_per_second }
 
 pub var life = Metabolism.settled()
-pub var crowd = Crowd(@life)
+pub var picture = Scene(@life)
 
 // The station that was last clicked.
 pub var chosen = Station.furnace
@@ -36,5 +36,5 @@ task keep_time {
 
 fn advance(ticks: Int) {
   @life.run(ticks)
-  @crowd.follow(@life, ticks)
+  @picture.follow(@life, ticks)
 }

@@ -7,7 +7,6 @@ import page
 import shading { Camera2d, vec2 }
 import extra/zoomable { Zoomable }
 import ./labels { Labels }
-import ./scene
 import ./session
 import ./transit
 
@@ -31,11 +30,9 @@ task paint {
   run while @has_gpu == true and @screen is some(canvas)
 
   loop {
-    now = await Window.next_frame()
+    _ = await Window.next_frame()
     graphics.resize_to_display(canvas)
-    if find_camera() is some(camera) {
-      scene.draw(canvas, camera, session.life, session.crowd, F32(now / 1000.0))
-    }
+    if find_camera() is some(camera) { session.picture.draw(canvas, camera, session.life) }
   }
 }
 

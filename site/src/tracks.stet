@@ -1,6 +1,7 @@
 // The parts of the map that never change: its tracks, wires and platforms.
 import shading { Rgb, direction }
 import ./colors { Line, line_of }
+import ./membrane
 import ./molecules { Substance }
 import ./paths { Path }
 import ./stations { Station }
@@ -12,14 +13,18 @@ const track_radius: F32 = 4.5
 // Tracks are darker than their line's color, so that the beads stand out on them.
 pub const track_shade: F32 = 0.62
 
+pub const store_radius: F32 = 84
 const wire_dot_spacing: F32 = 9
 
 // Wires lie under tracks, and tracks under platforms.
 pub fn strokes() -> List<Stroke> {
-  var all = Station.all.flat_map(station => wire(station, Line.wire.color, 0.55))
+  var all = [Substance.fat, :protein].flat_map(store) + drive_shaft()
+  all.append(Station.all.flat_map(station => wire(station, Line.wire.color, 0.55)))
   for supply in [Substance.sugar, :amino, :oxygen] {
     all.append(track(way_out(none, supply), line_of(supply).color))
   }
+
+  all.push(disc(transit.source(:oxygen), 11, Line.air.color))
 
   // Going backward puts the wheel's loose carbon over the ring that it crosses.
   for station in reverse Station.all { all.append(tracks_of(station)) }
@@ -75,6 +80,22 @@ pub fn wire(station: Station, color: Rgb, opacity: F32) -> List<Stroke> {
   path = way_in(station, carrier)
   dots = (path.length / wire_dot_spacing).to_int_clamped(1, 500)
   List.filled_by(dots, k => disc(path.at(F32(k) / F32(dots)), 1.3, color, opacity))
+}
+
+// A store is a sac round its platform.
+fn store(substance: Substance) -> List<Stroke> {
+  (at, color) = (platform(substance), line_of(substance).color)
+  [
+    disc(at, store_radius, color, opacity: 0.07),
+    disc(at, store_radius - 2, colors.ink, opacity: 0.6),
+  ]
+}
+
+// The Motor drives the hairs on the membrane.
+fn drive_shaft() -> List<Stroke> {
+  from = transit.stop(:motor)
+  to = from - membrane.outward(from) * (membrane.distance_to(from) + 7)
+  [Stroke { from, to, radius: track_radius, color: colors.membrane }]
 }
 
 fn marker(substance: Substance) -> List<Stroke> {

@@ -21,13 +21,13 @@ pub table platform(substance: Substance) -> Vec2 {
   :soot    => wheel
   :oxygen  => vec2(1225, 420)
   :exhaust => vec2(1310, 765)
-  :fat     => vec2(1085, 170)
+  :fat     => vec2(1085, 175)
   :amino   => vec2(240, 400)
-  :protein => vec2(240, 690)
+  :protein => vec2(240, 680)
   :ammonia => vec2(440, 650)
   :waste   => vec2(440, 872)
-  :charged => pool - vec2(32, 0)
-  :spent   => pool + vec2(32, 0)
+  :charged => pool - vec2(34, 0)
+  :spent   => pool + vec2(34, 0)
 }
 
 pub table stop(station: Station) -> Vec2 {
@@ -38,7 +38,7 @@ pub table stop(station: Station) -> Vec2 {
   :trimmer  => vec2(1111, 625)
   :shaver   => vec2(869, 625)
   :furnace  => vec2(1225, 555)
-  :press    => vec2(940, 170)
+  :press    => vec2(935, 175)
   :melter   => vec2(1040, 320)
   :weaver   => vec2(170, 540)
   :shredder => vec2(310, 540)
@@ -57,8 +57,8 @@ fn corners(station: Station, substance: Substance) -> List<Vec2> {
     (:press, :fuel) => [vec2(895, 215)]
     (:melter, :fat) => [vec2(1085, 275)]
     (:weaver, :amino) => [vec2(170, 470)]
-    (:weaver, :protein) => [vec2(170, 620)]
-    (:shredder, :protein) => [vec2(310, 620)]
+    (:weaver, :protein) => [vec2(170, 610)]
+    (:shredder, :protein) => [vec2(310, 610)]
     (:shredder, :amino) => [vec2(310, 470)]
     else => []
   }
@@ -68,7 +68,7 @@ fn corners(station: Station, substance: Substance) -> List<Vec2> {
 table bow(station: Station) -> F32 {
   :furnace => 0.36
   :trimmer => 0.125
-  :press   => -0.13
+  :press   => 0.02
   :weaver  => -0.1
   :opener  => 0.07
   else     => 0.05
