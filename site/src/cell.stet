@@ -78,6 +78,19 @@ pub spec fn Cell.total(self, substance: Substance) -> Int {
   molecules_inside(@rides, @waiting, @batches, substance)
 }
 
+// Everything in the cell, wherever it is.
+pub fn Cell.molecules(self) -> List<Molecule> {
+  claim every kind: Kind { beads_in(result, kind) == @beads(kind) }
+
+  var all = @waiting + @rides.map(ride => ride.molecule)
+  for at, batch in @batches {
+    invariant every kind: Kind { beads_in(all, kind) == beads_inside(@rides, @waiting, @batches[..at], kind) }
+    all.extend(batch.ingredients)
+  }
+
+  all
+}
+
 // How many carriers are charged and how many are spent, wherever they are.
 pub fn Cell.carriers(self) -> (Int, Int) {
   claim result == (@total(:charged), @total(:spent)) and result.0 + result.1 == pool_size

@@ -16,10 +16,11 @@ const breath_ticks = 18
 // How long a molecule that has left is remembered, so that it can be seen drifting away.
 pub const departure_ticks = 240
 
-// `effort` is how much a food's drip has to swell for each molecule that it lets in.
-pub table Food | label: Str | supply: Supply | effort: Int {
-  sugar        | "Sugar"    | :sugar         | 600
-  amino        | "Amino"    | :amino         | 600
+// `effort` is how much a food's drip has to swell for each molecule that it lets in. `serving` is
+// how many molecules make a meal, which comes to 24 beads of either food.
+pub table Food | label: Str | supply: Supply | effort: Int | serving: Int {
+  sugar        | "Sugar"    | :sugar         | 600         | 4
+  amino        | "Amino"    | :amino         | 600         | 6
 }
 
 // `wait` is how much it has still to swell before its next drop.
@@ -27,10 +28,12 @@ data Drip { food: Food, dial: Dial = :normal, wait: Int = 0 }
 
 pub data Departure { molecule: Molecule, since: Int }
 
+// `meal` is the number of the last dyed meal, or 0 if there hasn't been one.
 pub type Metabolism {
   pub readonly cell: Cell,
   pub readonly now: Int = 0,
   pub readonly departures: List<Departure> = [],
+  pub readonly meal: Int = 0,
   enzymes: List<Enzyme>,
   drips: List<Drip>,
   rng: random.Rng,
@@ -66,6 +69,12 @@ pub fn Metabolism.turn(edit self, station: Station, dial: Dial) {
 pub fn Metabolism.drip(self, food: Food) -> Dial { @drips[Int(food)].dial }
 
 pub fn Metabolism.set_drip(edit self, food: Food, dial: Dial) { @drips[Int(food)].dial = dial }
+
+// Serves a meal of dyed food, on top of what drips in.
+pub fn Metabolism.dye(edit self, food: Food) {
+  @meal += 1
+  for k in 0..food.serving { @cell.admit(food.supply, @meal, @now + k * drop_gap) }
+}
 
 pub fn Metabolism.status(self, station: Station) -> Status { @enzymes[Int(station)].status(@cell) }
 

@@ -52,13 +52,7 @@ test "a drip's dial sets how much food comes in" {
     <= expected + min(expected, 4)
 }
 
-type Touch = turn(Station, Dial) | drip(Food, Dial) | wait(u8)
-
-fn everything_inside(cell: Cell) -> List<Molecule> {
-  cell.waiting
-    + cell.rides.map(ride => ride.molecule)
-    + cell.batches.flat_map(batch => batch.ingredients)
-}
+type Touch = turn(Station, Dial) | drip(Food, Dial) | dye(Food) | wait(u8)
 
 test "whatever is touched, no platform overflows, no ring is lost and no bead is in two places" (
   touches: List<Touch>,
@@ -68,11 +62,12 @@ test "whatever is touched, no platform overflows, no ring is lost and no bead is
     match touch {
       :turn(station, dial) => life.turn(station, dial)
       :drip(food, dial) => life.set_drip(food, dial)
+      :dye(food) => life.dye(food)
       :wait(ticks) => life.run(ticks)
     }
   }
 
-  inside = everything_inside(life.cell)
+  inside = life.cell.molecules()
   serials = inside.flat_map(molecule => molecule.beads.map(bead => bead.serial))
   expect Set.of(serials).size == serials.size
   expect inside.count(molecule => molecule.substance is :four | :five | :six) == 8
@@ -84,7 +79,6 @@ test "a flooded cell with any one station closed stays within bounds" {
   life.turn(each(Station.all), :closed)
   for food in Food.all { life.set_drip(food, :fast) }
   run_for(edit life, 200)
-  expect everything_inside(life.cell).size < 330 and life.departures.size < 60
-  expect everything_inside(life.cell).count(molecule => molecule.substance is :four | :five | :six)
-    == 8
+  expect life.cell.molecules().size < 330 and life.departures.size < 60
+  expect life.cell.molecules().count(molecule => molecule.substance is :four | :five | :six) == 8
 }
