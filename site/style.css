@@ -3,7 +3,14 @@
 @palette { color: #4f93ad }
 
 html, body { margin: 0; height: 100%; background: #060d18; }
-main { display: grid; height: 100dvh; }
+main { display: grid; grid-template-columns: 1fr 21rem; height: 100dvh; font-size: 0.875rem; line-height: 1.4; }
+h2 { font-size: 0.75rem; letter-spacing: 0.07em; text-transform: uppercase; color: #7f9cba; }
+p { margin: 0; color: #b4c3d6; }
+
+.dial { display: grid; grid-template-columns: repeat(4, 1fr); width: 100%; }
+.dial button { padding-inline: 0; }
+.dial [aria-pressed="true"] { color: #081220; background: var(--paper); }
+.dial .closes[aria-pressed="true"] { background: var(--closed); }
 
 /* The map is as large as fits the stage, and the canvas lies under both. */
 .stage { position: relative; container-type: size; overflow: hidden; }
@@ -13,7 +20,7 @@ main { display: grid; height: 100dvh; }
 #map { --unit: calc(min(100cqw, 100cqh * 14 / 9) / 1400); user-select: none; }
 
 /* These match src/colors.stet, though a line's is lighter here so that its words can be read. */
-:root { --paper: #f1ede2; --charge: #ffcf3d; --closed: #ff6b63; }
+:root { --paper: #f1ede2; --charge: #ffcf3d; --closed: #ff6b63; --dye: #5dff7a; }
 .line-sugar { --line: #f5a273; }
 .line-amino { --line: #86b6f7; }
 .line-fat { --line: #d0a0f0; }

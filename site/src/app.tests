@@ -3,10 +3,10 @@ import shading { direction, vec2 }
 import test_tabs { BrowserTab, becomes_true, css, open_tab, wait }
 import ./colors { Line }
 import ./crowd { Crowd }
-import ./metabolism { Metabolism }
 import ./molecules { Substance }
 import ./pictures { color_on_map, look, looks_like, open_cell, play }
 import ./pool
+import ./session
 import ./stops
 import ./transit
 import ./tracks { track_shade }
@@ -32,7 +32,7 @@ test "the cell and its lines are drawn under the map, even when it's zoomed" {
 test "each waiting bead is drawn in its place, in its element's color" {
   set_time_limit(8m)
   tab = open_cell()
-  life = Metabolism.settled()
+  life = session.first_cell()
   for substance in [Substance.fat, :protein, :oxygen] {
     newest = life.cell.waiting.last_where(molecule => molecule.substance == substance)
       else panic("the heap is empty")
@@ -89,6 +89,11 @@ test "a dropper has a dial too" {
   tab.click("Turn the amino drip down")
   look(tab)
   expect lit_pips(tab, transit.source(:amino)) == 1 and lit_pips(tab, transit.source(:sugar)) == 2
+  expect tab.attribute("Amino drip: Slow", "aria-pressed") == "true"
+
+  tab.click("Sugar drip: Fast")
+  look(tab)
+  expect lit_pips(tab, transit.source(:sugar)) == 3
 }
 
 test "leftovers heap up before a closed station, and the next one goes dark and says why" {
@@ -133,6 +138,45 @@ test "closing the Furnace empties the pool's gauge, starves distant stations and
       () => tab.texts(css("#stop-{station} small")) == ["short of charged carriers"],
     )
   }
+}
+
+// The points along the sugar line, from its dropper to the Opener, that are this color.
+fn on_sugar_line(tab: BrowserTab, color: shading.Rgb) -> Int {
+  List
+    .filled_by(40, k => vec2(70 + F32(k) * 5, 177))
+    .count(at => looks_like(color_on_map(tab, at), color, slack: 60))
+}
+
+// A trail is green, but much dimmer than a dyed bead.
+fn trail_beside_amino_line(tab: BrowserTab) -> Int {
+  List
+    .filled_by(24, k => color_on_map(tab, vec2(100 + F32(k) * 3, 408)))
+    .count(seen => seen.b + 10 < seen.g < 180)
+}
+
+test "a dyed meal is drawn green, leaves a trail, and loses its dye when another is served" {
+  set_time_limit(8m)
+  tab = open_cell()
+  expect on_sugar_line(tab, colors.dye) >= 2
+  expect tab.texts(css(".fates li")) == ["Food 24", "Fuel 0", "Stores 0", "Exhaust 0", "Waste 0"]
+  expect trail_beside_amino_line(tab) == 0
+
+  tab.click("Dye aminos")
+  tab.set_frame_rate(10)
+  tab.set_gpu_drawing(true)
+  wait(2s)
+  expect on_sugar_line(tab, colors.dye) == 0 and tab.count(css(".beads .nitrogen")) == 6
+  expect trail_beside_amino_line(tab) >= 8
+}
+
+test "the panel follows a dyed meal into fuel, stores and exhaust" {
+  set_time_limit(8m)
+  tab = open_tab("/")
+  tab.set_frame_rate(10)
+  wait(30s)
+  counts = tab.texts(css(".fates b")).map(text => text.to_int() else panic("it's a number"))
+  expect counts.sum() == 24 and counts[0] == 0 and counts[1..4].all(count => count > 0)
+  expect tab.count(css(".fates li:nth-child(3) i")) == counts[2]
 }
 
 test "a browser without WebGPU is told so" {

@@ -7,11 +7,11 @@ import ./crowd { Figure }
 import ./shapes { bead_radius, bead_spacing, carrier_radius, shape_of }
 import ./strokes { Stroke, coverage }
 
-data Ball { at: Vec2, color: Rgb, opacity: F32 }
+data Ball { at: Vec2, color: Rgb, heart: Rgb, opacity: F32 }
 
 data Carrier { at: Vec2, is_charged: Bool }
 
-pub fn draw(edit pass: RenderPass, figures: [Figure], grain: F32) {
+pub fn draw(edit pass: RenderPass, figures: [Figure], meal: Int, grain: F32) {
   var threads = List<Stroke>(), balls = List<Ball>(), carriers = List<Carrier>()
   for figure in figures {
     substance = figure.molecule.substance
@@ -19,7 +19,7 @@ pub fn draw(edit pass: RenderPass, figures: [Figure], grain: F32) {
       carriers.push(Carrier { at: figure.places[0], is_charged: substance == :charged })
     } else {
       threads.append(threads_of(figure))
-      balls.append(balls_of(figure))
+      balls.append(balls_of(figure, meal))
     }
   }
 
@@ -38,11 +38,19 @@ pub fn draw(edit pass: RenderPass, figures: [Figure], grain: F32) {
   )
 }
 
-fn balls_of(figure: Figure) -> List<Ball> {
-  List.filled_by(figure.places.size, k => Ball {
-    at: figure.places[k],
-    color: colors.of_element(figure.molecule.beads[k].kind.element),
-    opacity: figure.opacity,
+// A dyed carbon is green all through. A dyed nitrogen keeps a blue heart, to be told from it.
+fn balls_of(figure: Figure, meal: Int) -> List<Ball> {
+  List.filled_by(figure.places.size, k => {
+    bead = figure.molecule.beads[k]
+    plain = colors.of_element(bead.kind.element)
+    color = if bead.is_dyed(meal) { colors.dye } else { plain }
+    heart = if bead.is_dyed(meal) and bead.kind.element == :nitrogen {
+      plain * plain
+    } else {
+      color
+    }
+
+    Ball { at: figure.places[k], color, heart, opacity: figure.opacity }
   })
 }
 
@@ -72,7 +80,8 @@ fn threads_of(figure: Figure) -> List<Stroke> {
 fn Ball.color_at(self, at: Vec2, grain: F32) -> Rgba {
   offset = (at - @at) / bead_radius
   from_light = (offset - vec2(-0.35, -0.4)).length()
-  lit = @color * (1.1 - 0.36 * from_light * from_light)
+  color = @color.mix(@heart, smoothstep(0.7, 0.55, offset.length()))
+  lit = color * (1.1 - 0.36 * from_light * from_light)
     + white * (0.3 * smoothstep(0.45, 0.1, from_light))
   lit.with_alpha(@opacity * coverage((offset.length() - 1) * bead_radius, grain))
 }

@@ -84,7 +84,10 @@ pub fn Cell.molecules(self) -> List<Molecule> {
 
   var all = @waiting + @rides.map(ride => ride.molecule)
   for at, batch in @batches {
-    invariant every kind: Kind { beads_in(all, kind) == beads_inside(@rides, @waiting, @batches[..at], kind) }
+    invariant every kind: Kind {
+      beads_in(all, kind) == beads_inside(@rides, @waiting, @batches[..at], kind)
+    }
+
     all.extend(batch.ingredients)
   }
 

@@ -8,6 +8,7 @@ pub const membrane = srgb(0x4f93ad)
 pub const ink = srgb(0x081220)
 pub const paper = srgb(0xf1ede2)
 pub const charge = srgb(0xffcf3d)
+pub const dye = srgb(0x5dff7a)
 pub const closed = srgb(0xff6b63)
 pub const idle = srgb(0x71839b)
 pub const spent = srgb(0x8d8468)

@@ -25,7 +25,7 @@ pub fn outward(at: Vec2) -> Vec2 {
 }
 
 // `swum` is how far the water has streamed past, and `charge` is the share of the carriers that are
-// charged, whose light warms the whole cell.
+// charged, whose light fills the whole cell.
 pub data Weather { time: F32, swum: F32, charge: F32 }
 
 pub fn color_at(at: Vec2, weather: Weather, grain: F32) -> Rgb {
@@ -54,5 +54,5 @@ fn cytoplasm(at: Vec2, depth: F32, weather: Weather, grain: F32) -> Rgb {
   grid = coverage(((at / 35).map(fract) - 0.5).length() * 35 - 0.9, grain)
   colors.cytoplasm * ((0.72 + clouds * 0.4 + grid * 0.9) * (0.62 + weather.charge * 0.55))
     + colors.membrane * (0.06 * exp(-depth / 30))
-    + colors.charge * (weather.charge * exp(-(at - transit.pool).length() / 36))
+    + colors.membrane * (0.16 * weather.charge * exp(-(at - transit.pool).length() / 130))
 }

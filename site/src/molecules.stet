@@ -9,6 +9,11 @@ pub data Kind { element: Element, meal: Int = 0 }
 // `serial` lets the picture follow one bead from molecule to molecule.
 pub data Bead { kind: Kind, serial: Int }
 
+// Only the latest meal's dye shows.
+pub fn Bead.is_dyed(self, latest_meal: Int) -> Bool {
+  @kind.meal != 0 and @kind.meal == latest_meal
+}
+
 pub table Substance | label: Str {
   sugar             | "sugar"
   chain             | "open sugar"

@@ -4,7 +4,7 @@ import test_tabs { BrowserTab, TestColor, css, open_blank_tab, wait }
 import ./transit
 
 // Drawing in software is slow, so it's only turned on by `look`.
-pub fn open_cell(width: Int = 1300, height: Int = 700) -> BrowserTab {
+pub fn open_cell(width: Int = 1320, height: Int = 640) -> BrowserTab {
   tab = open_blank_tab()
   tab.add_gpu()
   tab.resize(width, height)

@@ -14,6 +14,7 @@ import ./stops
 import ./strokes
 import ./timetable { ticks_per_second }
 import ./tracks
+import ./trails
 
 const map_strokes = tracks.strokes()
 
@@ -28,8 +29,9 @@ pub fn Scene.follow(edit self, life: Metabolism, ticks: Int) {
   @swimmer.follow(life, ticks)
 }
 
-pub fn Scene.draw(self, canvas: HTMLCanvasElement, camera: Camera2d, life: Metabolism) {
-  frame = Frame.new(canvas)
+// `ticks` is how long the cell has run since the last frame.
+pub fn Scene.draw(self, canvas: HTMLCanvasElement, camera: Camera2d, life: Metabolism, ticks: Int) {
+  var frame = Frame.new(canvas)
   grain = camera.size.y / F32(frame.height)
   (charged, _) = life.cell.carriers()
   weather = Weather {
@@ -38,13 +40,15 @@ pub fn Scene.draw(self, canvas: HTMLCanvasElement, camera: Camera2d, life: Metab
     charge: F32(charged) / pool_size,
   }
 
+  glow = trails.extend(edit frame, @crowd.figures, life.meal, ticks)
   frame.render_to_screen(colors.water, (edit pass) => {
     pass.camera = camera
     pass.fill(pixel => membrane.color_at(pixel.position_2d(), weather, grain))
     cilia.draw(edit pass, @swimmer, grain)
     strokes.draw(edit pass, map_strokes, grain)
+    trails.draw(edit pass, glow)
     pool.draw(edit pass, charged, grain)
     stops.draw(edit pass, life, grain)
-    beads.draw(edit pass, @crowd.figures, grain)
+    beads.draw(edit pass, @crowd.figures, life.meal, grain)
   })
 }

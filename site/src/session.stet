@@ -5,11 +5,19 @@ import ./scene { Scene }
 import ./stations { Station }
 import ./timetable { ticks_per_second }
 
-pub var life = Metabolism.settled()
+pub var life = first_cell()
 pub var picture = Scene(@life)
 
 // The station that was last clicked.
 pub var chosen = Station.furnace
+
+// A visitor arrives just as a dyed meal does.
+pub fn first_cell() -> Metabolism {
+  var cell = Metabolism.settled()
+  cell.dye(:sugar)
+  cell.run(100)
+  cell
+}
 
 pub fn choose(station: Station) { @chosen = station }
 
@@ -19,6 +27,8 @@ pub fn turn(station: Station, dial: Dial) {
 }
 
 pub fn set_drip(food: Food, dial: Dial) { @life.set_drip(food, dial) }
+
+pub fn dye(food: Food) { @life.dye(food) }
 
 task keep_time {
   var last_frame = await Window.next_frame(), unspent = 0.25

@@ -29,10 +29,13 @@ task find_gpu {
 task paint {
   run while @has_gpu == true and @screen is some(canvas)
 
+  var painted_at = session.life.now
   loop {
     _ = await Window.next_frame()
     graphics.resize_to_display(canvas)
-    if find_camera() is some(camera) { session.picture.draw(canvas, camera, session.life) }
+    camera = find_camera() else continue
+    session.picture.draw(canvas, camera, session.life, (session.life.now - painted_at).abs())
+    painted_at = session.life.now
   }
 }
 

@@ -19,7 +19,7 @@ const wire_dot_spacing: F32 = 9
 // Wires lie under tracks, and tracks under platforms.
 pub fn strokes() -> List<Stroke> {
   var all = [Substance.fat, :protein].flat_map(store) + drive_shaft()
-  all.append(Station.all.flat_map(station => wire(station, Line.wire.color, 0.55)))
+  all.append(Station.all.flat_map(wire))
   for supply in [Substance.sugar, :amino, :oxygen] {
     all.append(track(way_out(none, supply), line_of(supply).color))
   }
@@ -75,11 +75,11 @@ fn track(path: Path, color: Rgb) -> List<Stroke> {
 }
 
 // The dotted line from the pool to a station, if it uses carriers.
-pub fn wire(station: Station, color: Rgb, opacity: F32) -> List<Stroke> {
+fn wire(station: Station) -> List<Stroke> {
   carrier = station.inputs.first_where(input => input.is_carrier()) else return []
   path = way_in(station, carrier)
   dots = (path.length / wire_dot_spacing).to_int_clamped(1, 500)
-  List.filled_by(dots, k => disc(path.at(F32(k) / F32(dots)), 1.3, color, opacity))
+  List.filled_by(dots, k => disc(path.at(F32(k) / F32(dots)), 1.3, Line.wire.color, opacity: 0.6))
 }
 
 // A store is a sac round its platform.

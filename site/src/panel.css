@@ -1,0 +1,29 @@
+aside {
+  display: flex;
+  flex-direction: column;
+  gap: 0.9rem;
+  padding: 1rem 1.1rem;
+  overflow-y: auto;
+  background: #0b1727;
+  border-left: 1px solid #1d3350;
+}
+
+h1 { font-size: 1.4rem; color: var(--paper); }
+header p { margin-top: 0.25rem; }
+section { display: grid; gap: 0.45rem; }
+
+.setting { display: grid; grid-template-columns: 3.4rem 1fr; align-items: center; }
+.setting b { color: var(--line); }
+
+.pair { display: grid; grid-template-columns: 1fr 1fr; gap: 0.5rem; }
+.dye { color: var(--dye); background: #5dff7a14; border: 1px solid #5dff7a70; font-weight: 600; }
+.dye:hover { background: #5dff7a2b; }
+
+.fates { margin: 0; padding: 0; }
+.fates li { display: grid; grid-template-columns: 3.9rem 1fr 1.3rem; align-items: center; margin: 0; }
+.fates b { text-align: right; font-variant-numeric: tabular-nums; }
+
+/* There's room for a whole meal of 24 beads. */
+.beads { display: grid; grid-template-columns: repeat(24, 1fr); gap: 1px; }
+.beads i { aspect-ratio: 1; border-radius: 50%; background: var(--dye); }
+.beads .nitrogen { background: #2f7fe0; box-shadow: inset 0 0 0 1.5px var(--dye); }

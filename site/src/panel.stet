@@ -1,0 +1,65 @@
+// The controls and readings beside the map.
+import ./dials { DialButtons }
+import ./fates { Fate }
+import ./metabolism { Food }
+import ./molecules { Element, Kind }
+import ./session
+
+pub view Panel() {
+  <aside>
+    <header>
+      <h1>"Where the Carbon Goes"</h1>
+      <p>
+        "An invented cell. Each bead is an atom, and each station an enzyme. Click one to turn it up or down."
+      </p>
+    </header>
+    <Feeding/>
+    <Dyeing/>
+  </aside>
+}
+
+view Feeding() {
+  <section>
+    <h2>"Food"</h2>
+    for food in Food.all {
+      <div class="setting">
+        <b class="line-{food.name}">{food.label}</b>
+        <DialButtons
+          name="{food.label} drip"
+          dial={session.life.drip(food)}
+          on.turn={session.set_drip(food, value)}
+        />
+      </div>
+    }
+  </section>
+}
+
+view Dyeing() {
+  live carbon = fates.count(session.life.cell, Kind { element: :carbon, meal: session.life.meal })
+  live nitrogen =
+    fates.count(session.life.cell, Kind { element: :nitrogen, meal: session.life.meal })
+
+  <section>
+    <h2>"Follow one meal"</h2>
+    <div class="pair">
+      <button class="dye" on.click={session.dye(:sugar)}>"Dye sugar"</button>
+      <button class="dye" on.click={session.dye(:amino)}>"Dye aminos"</button>
+    </div>
+    <ul class="fates" aria-label="Where the dyed atoms are">
+      for fate in Fate.all {
+        <FateRow fate={fate} carbon={@carbon[Int(fate)]} nitrogen={@nitrogen[Int(fate)]}/>
+      }
+    </ul>
+  </section>
+}
+
+view FateRow(fate: Fate, carbon: Int, nitrogen: Int) {
+  <li>
+    <span>{fate.label}</span>
+    <span class="beads">
+      for _ in 0..carbon { <i></i> }
+      for _ in 0..nitrogen { <i class="nitrogen"></i> }
+    </span>
+    <b>" {carbon + nitrogen}"</b>
+  </li>
+}
