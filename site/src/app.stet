@@ -1,4 +1,5 @@
 // The page.
+import widgets/tooltips { Tooltips }
 import ./panel { Panel }
 import ./stage { Stage }
 
@@ -6,5 +7,6 @@ view Page() {
   <main class="dark">
     <Stage/>
     <Panel/>
+    <Tooltips/>
   </main>
 }

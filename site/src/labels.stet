@@ -34,7 +34,7 @@ table clearance(substance: Substance) -> F32 {
   else             => 14
 }
 
-pub fn describe(status: Status) -> Text {
+fn describe(status: Status) -> Text {
   match status {
     :closed => "closed"
     :working => "working"

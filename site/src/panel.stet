@@ -1,6 +1,7 @@
 // The controls and readings beside the map.
 import ./dials { DialButtons }
 import ./fates { Fate }
+import ./inspector { Inspector }
 import ./metabolism { Food }
 import ./molecules { Element, Kind }
 import ./session
@@ -15,6 +16,7 @@ pub view Panel() {
     </header>
     <Feeding/>
     <Dyeing/>
+    <Inspector station={session.chosen}/>
   </aside>
 }
 

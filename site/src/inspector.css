@@ -1,0 +1,17 @@
+.inspector { display: grid; gap: 0.5rem; }
+b { color: var(--paper); }
+.closed { color: var(--closed); }
+.carrier { color: var(--charge); }
+
+.recipe { padding: 0.1rem 0.6rem; border-radius: 0.5rem; background: #10243a; }
+.parts { display: flex; align-items: center; gap: 4px; }
+.parts small { width: 2.5rem; flex: none; color: #7f9cba; }
+
+.carbon { fill: var(--paper); }
+.oxygen { fill: #ff5a5f; }
+.nitrogen { fill: #5fb4ff; }
+.charged { fill: var(--charge); }
+.spent { fill: #081220; stroke: #8d8468; stroke-width: 1.6; }
+
+/* What's below mustn't jump about as the station starts and stops. */
+#state { min-height: 2.8em; }

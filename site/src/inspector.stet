@@ -1,0 +1,83 @@
+// The chosen station: its recipe in beads, its dial, and why it's idle if it is.
+import ./causes
+import ./dials { DialButtons }
+import ./enzymes { Status }
+import ./molecules { Substance }
+import ./session
+import ./shapes { bead_radius, shape_of }
+import ./stations { Station }
+
+table purpose(station: Station) -> Str {
+  :furnace  => "Burns loose carbon, and recharges most of the cell's carriers."
+  :opener   => "Spends charge to crack a sugar open. It pays off later."
+  :splitter => "Cuts an open sugar in half."
+  :clipper  => "Clips a carbon off a triplet, which leaves fuel."
+  :joiner   => "Loads fuel on to one of the wheel's eight rings."
+  :trimmer  => "Trims off the ring's oldest carbon, and recharges a carrier."
+  :shaver   => "Shaves off another carbon, so the ring can go round again."
+  :press    => "Presses spare fuel into fat."
+  :melter   => "Melts fat back into fuel, faster when there's more of it."
+  :weaver   => "Weaves spare aminos into protein."
+  :shredder => "Shreds protein back into aminos, faster when there's more of it."
+  :stripper => "Strips an amino of its nitrogen. It needs no charge to start."
+  :packer   => "Packs ammonia into waste, which can leave the cell."
+  :motor    => "Spends charge to beat the hairs that the cell swims with."
+}
+
+pub view Inspector(station: Station) {
+  live status = session.life.status(station)
+  live cause = causes.find(session.life, station)?.sentence()
+
+  <div class="inspector">
+    <p><b>{station.label}</b> " {purpose(station)}"</p>
+    <DialButtons
+      name={station.label}
+      dial={session.life.dial(station)}
+      on.turn={session.turn(station, value)}
+    />
+    <div class="recipe">
+      <Parts label="Takes" substances={station.inputs}/>
+      <Parts label="Gives" substances={station.outputs}/>
+    </div>
+    <p id="state">
+      match @status {
+        :closed => <b class="closed">"Closed."</b>
+        :working => <b>"Working."</b>
+        :idle(lacking) => <b class.carrier={lacking.is_carrier()}>
+          "Short of {lacking.label}: it has {session.life.cell.at_hand(lacking)} of {station.needs(lacking)}."
+        </b>
+      }
+      if @cause is some(sentence) { " {sentence}" }
+    </p>
+  </div>
+}
+
+view Parts(label: Str, substances: [Substance]) {
+  <div class="parts" role="group" aria-label={label}>
+    <small>{label}</small>
+    for k, substance in substances key k { <Sketch substance={substance}/> }
+  </div>
+}
+
+// A molecule in the shape that it has on the map.
+pub view Sketch(substance: Substance) {
+  offsets = shape_of(substance).offsets
+  half_width = (offsets.map(offset => offset.x.abs()).max() else 0) + 8
+
+  <svg
+    viewBox="{-half_width} -19 {2 * half_width} 38"
+    width={2 * half_width}
+    height="38"
+    role="img"
+    aria-label={substance.label}
+    data-tip={substance.label}
+  >
+    if substance.is_carrier() {
+      <path class={substance.name} d="M0 -7.5 L7 0 L0 7.5 L-7 0 Z"/>
+    } else {
+      for k, element in substance.formula() key k {
+        <circle class={element.name} cx={offsets[k].x} cy={offsets[k].y} r={bead_radius}/>
+      }
+    }
+  </svg>
+}
