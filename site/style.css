@@ -9,7 +9,7 @@ p { margin: 0; color: #b4c3d6; }
 
 .dial { display: grid; grid-template-columns: repeat(4, 1fr); width: 100%; }
 .dial button { padding-inline: 0; }
-.dial [aria-pressed="true"] { color: #081220; background: var(--paper); }
+.segmented [aria-pressed="true"] { color: #081220; background: var(--paper); }
 .dial .closes[aria-pressed="true"] { background: var(--closed); }
 
 /* The map is as large as fits the stage, and the canvas lies under both. */

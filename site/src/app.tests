@@ -3,10 +3,10 @@ import shading { direction, vec2 }
 import test_tabs { BrowserTab, becomes_true, css, open_tab, wait }
 import ./colors { Line }
 import ./crowd { Crowd }
+import ./experiments { first_cell }
 import ./molecules { Substance }
 import ./pictures { color_on_map, look, looks_like, open_cell, play }
 import ./pool
-import ./session
 import ./stops
 import ./transit
 import ./tracks { track_shade }
@@ -32,7 +32,7 @@ test "the cell and its lines are drawn under the map, even when it's zoomed" {
 test "each waiting bead is drawn in its place, in its element's color" {
   set_time_limit(8m)
   tab = open_cell()
-  life = session.first_cell()
+  life = first_cell()
   for substance in [Substance.fat, :protein, :oxygen] {
     newest = life.cell.waiting.last_where(molecule => molecule.substance == substance)
       else panic("the heap is empty")

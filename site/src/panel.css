@@ -12,6 +12,9 @@ h1 { font-size: 1.4rem; color: var(--paper); }
 header p { margin-top: 0.25rem; }
 section { display: grid; gap: 0.45rem; }
 
+.pacing { display: flex; align-items: center; gap: 0.8rem; }
+.pacing time { flex: 1; font-variant-numeric: tabular-nums; color: #b4c3d6; }
+
 .setting { display: grid; grid-template-columns: 3.4rem 1fr; align-items: center; }
 .setting b { color: var(--line); }
 

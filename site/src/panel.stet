@@ -1,10 +1,13 @@
 // The controls and readings beside the map.
+import icons { Icon }
+import widgets/tabs
 import ./dials { DialButtons }
 import ./fates { Fate }
 import ./inspector { Inspector }
+import ./lab { Lab }
 import ./metabolism { Food }
 import ./molecules { Element, Kind }
-import ./session
+import ./session { Drawer, Pace }
 
 pub view Panel() {
   <aside>
@@ -14,10 +17,43 @@ pub view Panel() {
         "An invented cell. Each bead is an atom, and each station an enzyme. Click one to turn it up or down."
       </p>
     </header>
+    <Pacing/>
     <Feeding/>
     <Dyeing/>
-    <Inspector station={session.chosen}/>
+    <Drawers/>
   </aside>
+}
+
+view Pacing() {
+  <div class="pacing">
+    <div class="segmented" role="group" aria-label="Speed">
+      for pace in Pace.all {
+        <button class="small" aria-label={pace.label} data-tip={pace.label} aria-pressed={session.pace == pace} on.click={session.set_pace(pace)}>
+          match pace {
+            :paused => <Icon name={icons.pause}/>
+            :playing => <Icon name={icons.play}/>
+            :hurrying => <Icon name={icons.fast_forward}/>
+          }
+        </button>
+      }
+    </div>
+    <time>"{session.seconds / 60}:{(session.seconds % 60).zero_pad(2)}"</time>
+    <button class="small ghost" on.click={session.start(none)}><Icon name={icons.rotate_ccw}/>"Start over"</button>
+  </div>
+}
+
+view Drawers() {
+  <section>
+    <tabs.Tabs id="drawers" aria-label="Details" items={Drawer.all} selected={session.drawer} on.select={session.open(value)}>
+      view label(drawer) { {drawer.label} }
+    </tabs.Tabs>
+    <tabs.Panel id="drawers">
+      match session.drawer {
+        :station => <Inspector station={session.chosen}/>
+        :experiments => <Lab/>
+      }
+    </tabs.Panel>
+  </section>
 }
 
 view Feeding() {

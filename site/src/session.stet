@@ -1,25 +1,50 @@
 // The cell that's on the page, and the clock that runs it.
-import ./metabolism { Food, Metabolism }
 import ./enzymes { Dial }
+import ./experiments { Experiment, first_cell }
+import ./metabolism { Food, Metabolism }
 import ./scene { Scene }
 import ./stations { Station }
 import ./timetable { ticks_per_second }
 
-pub var life = first_cell()
-pub var picture = Scene(@life)
-
-// The station that was last clicked.
-pub var chosen = Station.furnace
-
-// A visitor arrives just as a dyed meal does.
-pub fn first_cell() -> Metabolism {
-  var cell = Metabolism.settled()
-  cell.dye(:sugar)
-  cell.run(100)
-  cell
+pub table Pace | label: Str | rate: F64 {
+  paused | "Pause" | 0.0
+  playing | "Play" | 1.0
+  hurrying | "Three times as fast" | 3.0
 }
 
-pub fn choose(station: Station) { @chosen = station }
+// The parts of the panel that take turns at its foot.
+pub table Drawer | label: Str {
+  station | "Station"
+  experiments | "Experiments"
+}
+
+pub var life = first_cell()
+pub var picture = Scene(@life)
+pub var pace = Pace.playing
+pub var drawer = Drawer.station
+pub var chosen = Station.furnace
+pub var experiment: Experiment? = none
+
+var started_at = @life.now
+pub live seconds = (@life.now - @started_at) / ticks_per_second
+
+// Starts over with a fresh cell, and sets it up for the experiment if there is one.
+pub fn start(chosen: Experiment?) {
+  @life = first_cell()
+  @picture = Scene(@life)
+  (@experiment, @started_at) = (chosen, @life.now)
+  if @pace == :paused { @pace = :playing }
+  if chosen is some(trial) {
+    trial.set_up(edit @life)
+    @chosen = trial.watched
+  }
+}
+
+pub fn set_pace(pace: Pace) { @pace = pace }
+
+pub fn open(drawer: Drawer) { @drawer = drawer }
+
+pub fn choose(station: Station) { (@chosen, @drawer) = (station, :station) }
 
 pub fn turn(station: Station, dial: Dial) {
   @life.turn(station, dial)
@@ -31,12 +56,14 @@ pub fn set_drip(food: Food, dial: Dial) { @life.set_drip(food, dial) }
 pub fn dye(food: Food) { @life.dye(food) }
 
 task keep_time {
+  run while @pace != :paused
+
   var last_frame = await Window.next_frame(), unspent = 0.25
   loop {
     now = await Window.next_frame()
 
     // A hidden tab gets no frames, so the gap is limited.
-    unspent += min(now - last_frame, 100.0) / 1000.0 * F64(ticks_per_second)
+    unspent += min(now - last_frame, 100.0) / 1000.0 * F64(ticks_per_second) * @pace.rate
     last_frame = now
     ticks = unspent.to_int_clamped(0, ticks_per_second)
     unspent -= F64(ticks)

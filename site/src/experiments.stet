@@ -1,0 +1,42 @@
+// Things for a student to try. Each one changes a dial or two, and says what to watch for.
+import ./metabolism { Food, Metabolism }
+import ./stations { Station }
+
+pub table Experiment | title: Str          | watched: Station {
+  smother            | "Close the Furnace" | :opener
+  jam                | "Jam the wheel"     | :press
+  rest               | "Lie still"         | :trimmer
+  sprint             | "Sprint"            | :motor
+  fast               | "Stop eating"       | :melter
+  clog               | "Close the Packer"  | :packer
+}
+
+pub table lesson(experiment: Experiment) -> Str {
+  :smother => "Loose carbon heaps up and the pool goes dark. Far across the cell, the Opener runs short of carriers, and sugar heaps up too."
+  :jam     => "With the Joiner closed, fuel heaps up. The Press could turn it into fat, but it needs carriers that the wheel would have recharged."
+  :rest    => "With the Motor closed, most carriers stay charged. The wheel backs up for want of spent ones, and the cell grows fat."
+  :sprint  => "After a burst, the cell swims little faster, since the Motor can only spend what's recharged. The Press and the Weaver go hungry."
+  :fast    => "The cell lives on its stores, and then stops. When it has, try sugar alone, and then aminos. Which one restarts it, and why?"
+  :clog    => "Ammonia heaps up and spills, but the Packer recharged nothing, so the rest of the cell carries on. Compare the Furnace."
+}
+
+// The page and every experiment begin with this cell, which a dyed meal is just entering.
+pub fn first_cell() -> Metabolism {
+  var cell = Metabolism.settled()
+  cell.dye(:sugar)
+  cell.run(100)
+  cell
+}
+
+pub fn Experiment.set_up(self, edit life: Metabolism) {
+  match self {
+    :smother => life.turn(:furnace, :closed)
+    :jam => life.turn(:joiner, :closed)
+    :rest => life.turn(:motor, :closed)
+    :sprint => life.turn(:motor, :fast)
+    :fast => {
+      for food in Food.all { life.set_drip(food, :closed) }
+    }
+    :clog => life.turn(:packer, :closed)
+  }
+}

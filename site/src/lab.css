@@ -1,0 +1,3 @@
+.lab { display: grid; grid-template-columns: 1fr 1fr; gap: 0.4rem; }
+button[aria-pressed="true"] { color: #081220; background: var(--paper); }
+p { grid-column: 1 / -1; margin-top: 0.2rem; }
