@@ -20,7 +20,16 @@ p { margin: 0; color: #b4c3d6; }
 #map { --unit: calc(min(100cqw, 100cqh * 14 / 9) / 1400); user-select: none; }
 
 /* These match src/colors.stet, though a line's is lighter here so that its words can be read. */
-:root { --paper: #f1ede2; --charge: #ffcf3d; --closed: #ff6b63; --dye: #5dff7a; }
+:root {
+  --paper: #f1ede2;
+  --oxygen: #ff5a5f;
+  --nitrogen: #5fb4ff;
+  --charge: #ffcf3d;
+  --spent: #8d8468;
+  --closed: #ff6b63;
+  --dye: #5dff7a;
+}
+
 .line-sugar { --line: #f5a273; }
 .line-amino { --line: #86b6f7; }
 .line-fat { --line: #d0a0f0; }

@@ -1,4 +1,3 @@
-import ./enzymes { Dial }
 import ./helpers { run_for }
 
 test "a shortage is traced through idle stations to the one that's closed" {

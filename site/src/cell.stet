@@ -1,7 +1,7 @@
 // All the matter in the cell. Other modules can only move it through these methods, so the rules
 // here hold whatever they do, and whenever they do it.
 import ./batches { Batch }
-import ./molecules { Kind, Molecule, Substance, beads_in, molecules_in }
+import ./molecules { Element, Kind, Molecule, Substance, beads_in, molecules_in }
 import ./stations { Station }
 
 pub const pool_size = 24
@@ -20,6 +20,16 @@ pub data Ride { molecule: Molecule, from: Station?, since: Int }
 pub type Tally { counts: Map<Kind, Int> = Map() }
 
 pub fn Tally.of(self, kind: Kind) -> Int { @counts.get(kind) else 0 }
+
+// This counts dyed and plain beads together.
+pub fn Tally.of_element(self, element: Element) -> Int {
+  var total = 0
+  for kind, count in @counts {
+    if kind.element == element { total += count }
+  }
+
+  total
+}
 
 fn Tally.add(edit self, molecule: Molecule) {
   claim every kind: Kind { @of(kind) == (old self).of(kind) + molecule.count(kind) }

@@ -8,10 +8,10 @@ b { color: var(--paper); }
 .parts small { width: 2.5rem; flex: none; color: #7f9cba; }
 
 .carbon { fill: var(--paper); }
-.oxygen { fill: #ff5a5f; }
-.nitrogen { fill: #5fb4ff; }
+.oxygen { fill: var(--oxygen); }
+.nitrogen { fill: var(--nitrogen); }
 .charged { fill: var(--charge); }
-.spent { fill: #081220; stroke: #8d8468; stroke-width: 1.6; }
+.spent { fill: #081220; stroke: var(--spent); stroke-width: 1.6; }
 
 /* What's below mustn't jump about as the station starts and stops. */
 #state { min-height: 2.8em; }

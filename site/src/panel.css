@@ -12,6 +12,15 @@ h1 { font-size: 1.4rem; color: var(--paper); }
 header p { margin-top: 0.25rem; }
 section { display: grid; gap: 0.45rem; }
 
+.key { display: flex; justify-content: space-between; margin: 0.45rem 0 0; padding: 0; font-size: 0.75rem; }
+.key li { display: flex; align-items: center; gap: 0.3em; margin: 0; }
+.key li::before { content: ""; width: 0.75em; height: 0.75em; border-radius: 50%; background: var(--paper); }
+.key .key-oxygen::before { background: var(--oxygen); }
+.key .key-nitrogen::before { background: var(--nitrogen); }
+.key .key-charged::before { background: var(--charge); }
+.key .key-spent::before { background: none; box-shadow: inset 0 0 0 1.5px var(--spent); }
+.key :is(.key-charged, .key-spent)::before { border-radius: 1px; rotate: 45deg; }
+
 .pacing { display: flex; align-items: center; gap: 0.8rem; }
 .pacing time { flex: 1; font-variant-numeric: tabular-nums; color: #b4c3d6; }
 

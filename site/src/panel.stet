@@ -5,6 +5,7 @@ import ./dials { DialButtons }
 import ./fates { Fate }
 import ./inspector { Inspector }
 import ./lab { Lab }
+import ./ledger { Ledger }
 import ./metabolism { Food }
 import ./molecules { Element, Kind }
 import ./session { Drawer, Pace }
@@ -14,8 +15,13 @@ pub view Panel() {
     <header>
       <h1>"Where the Carbon Goes"</h1>
       <p>
-        "An invented cell. Each bead is an atom, and each station an enzyme. Click one to turn it up or down."
+        "Beads are atoms, diamonds carry charge, and stations are enzymes. Click a station to turn it up or down."
       </p>
+      <ul class="key" aria-label="Key">
+        for name in ["carbon", "oxygen", "nitrogen", "charged", "spent"] {
+          <li class="key-{name}">{name}</li>
+        }
+      </ul>
     </header>
     <Pacing/>
     <Feeding/>
@@ -28,7 +34,13 @@ view Pacing() {
   <div class="pacing">
     <div class="segmented" role="group" aria-label="Speed">
       for pace in Pace.all {
-        <button class="small" aria-label={pace.label} data-tip={pace.label} aria-pressed={session.pace == pace} on.click={session.set_pace(pace)}>
+        <button
+          class="small"
+          aria-label={pace.label}
+          data-tip={pace.label}
+          aria-pressed={session.pace == pace}
+          on.click={session.set_pace(pace)}
+        >
           match pace {
             :paused => <Icon name={icons.pause}/>
             :playing => <Icon name={icons.play}/>
@@ -38,19 +50,28 @@ view Pacing() {
       }
     </div>
     <time>"{session.seconds / 60}:{(session.seconds % 60).zero_pad(2)}"</time>
-    <button class="small ghost" on.click={session.start(none)}><Icon name={icons.rotate_ccw}/>"Start over"</button>
+    <button class="small ghost" on.click={session.start(none)}>
+      <Icon name={icons.rotate_ccw}/>"Start over"
+    </button>
   </div>
 }
 
 view Drawers() {
   <section>
-    <tabs.Tabs id="drawers" aria-label="Details" items={Drawer.all} selected={session.drawer} on.select={session.open(value)}>
+    <tabs.Tabs
+      id="drawers"
+      aria-label="Details"
+      items={Drawer.all}
+      selected={session.drawer}
+      on.select={session.open(value)}
+    >
       view label(drawer) { {drawer.label} }
     </tabs.Tabs>
     <tabs.Panel id="drawers">
       match session.drawer {
         :station => <Inspector station={session.chosen}/>
         :experiments => <Lab/>
+        :ledger => <Ledger/>
       }
     </tabs.Panel>
   </section>

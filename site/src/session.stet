@@ -6,16 +6,19 @@ import ./scene { Scene }
 import ./stations { Station }
 import ./timetable { ticks_per_second }
 
-pub table Pace | label: Str | rate: F64 {
-  paused | "Pause" | 0.0
-  playing | "Play" | 1.0
-  hurrying | "Three times as fast" | 3.0
+pub const history_seconds = 90
+
+pub table Pace | label: Str            | rate: F64 {
+  paused       | "Pause"               | 0.0
+  playing      | "Play"                | 1.0
+  hurrying     | "Three times as fast" | 3.0
 }
 
 // The parts of the panel that take turns at its foot.
 pub table Drawer | label: Str {
-  station | "Station"
-  experiments | "Experiments"
+  station        | "Station"
+  experiments    | "Experiments"
+  ledger         | "Ledger"
 }
 
 pub var life = first_cell()
@@ -25,6 +28,9 @@ pub var drawer = Drawer.station
 pub var chosen = Station.furnace
 pub var experiment: Experiment? = none
 
+// How many carriers were charged at each of the last so many seconds, oldest first.
+pub var history: List<Int> = [@life.cell.carriers().0]
+
 var started_at = @life.now
 pub live seconds = (@life.now - @started_at) / ticks_per_second
 
@@ -32,6 +38,7 @@ pub live seconds = (@life.now - @started_at) / ticks_per_second
 pub fn start(chosen: Experiment?) {
   @life = first_cell()
   @picture = Scene(@life)
+  @history = [@life.cell.carriers().0]
   (@experiment, @started_at) = (chosen, @life.now)
   if @pace == :paused { @pace = :playing }
   if chosen is some(trial) {
@@ -74,4 +81,8 @@ task keep_time {
 fn advance(ticks: Int) {
   @life.run(ticks)
   @picture.follow(@life, ticks)
+
+  is_new_second = @life.now % ticks_per_second < ticks
+  if is_new_second { @history.push(@life.cell.carriers().0) }
+  if @history.size > history_seconds + 1 { _ = @history.remove(0) }
 }

@@ -1,0 +1,33 @@
+import test_tabs { css, open_tab, wait }
+import ./experiments { first_cell }
+
+with test_tabs
+
+test "the ledger shows the cell's own figures" {
+  tab = open_tab("/")
+  tab.click("Pause")
+  tab.click("Ledger")
+  cell = first_cell().cell
+  (nitrogen, (charged, spent)) = (accounts.of(cell, :nitrogen), cell.carriers())
+  lines = tab.texts(css(".ledger p"))
+  expect lines[2]
+    == "nitrogen {nitrogen.inside} inside + {nitrogen.left} out = {nitrogen.entered} in"
+  expect lines[3] == "carriers {charged} charged + {spent} spent = 24"
+}
+
+test "the chart falls when the Furnace is closed, and keeps only the latest readings" {
+  set_time_limit(2m)
+  tab = open_tab("/")
+  tab.set_frame_rate(10)
+  tab.click("Furnace: Closed")
+  tab.click("Three times as fast")
+  tab.click("Ledger")
+  wait(10s)
+  early = tab.attribute(css("polyline"), "points") else ""
+  heights = early.split(' ').list().map(point => 24 - (point.cut(',').1?.to_int() else 99))
+  expect heights[0] == first_cell().cell.carriers().0 and 0 <= heights[heights.size - 1] <= 5
+
+  wait(25s)
+  points = (tab.attribute(css("polyline"), "points") else "").split(' ').list()
+  expect points.size == 91 and points[0].starts_with("0,") and points[90].starts_with("90,")
+}
