@@ -4,6 +4,7 @@ import math { tau }
 import shading { Vec2, direction, random, saturate, smoothstep }
 import ./batches { Batch }
 import ./cell { Ride }
+import ./heaps
 import ./membrane
 import ./metabolism { Departure, Metabolism, departure_ticks }
 import ./molecules { Molecule, Substance, molecules_in }
@@ -123,8 +124,7 @@ fn drifting(departure: Departure, now: Int) -> Figure {
   Figure { ..figure, opacity: smoothstep(1, 0.7, progress) }
 }
 
-// Waiting molecules are drawn toward their platform. They shoulder each other aside, and make way
-// for those that are passing.
+// A heap makes way for molecules that are passing. The pool has so much traffic that it doesn't.
 fn Crowd.heap(
   self,
   substance: Substance,
@@ -132,23 +132,18 @@ fn Crowd.heap(
   moving: [Figure],
   now: Int,
 ) -> List<Figure> {
-  heap = waiting.filter(molecule => molecule.substance == substance)
-  centers = heap.map(molecule => @center_of(molecule))
-  neighbors = centers + moving.filter_map(figure => if figure.molecule.substance == substance {
-    @center_of(figure.molecule)
-  } else {
-    none
-  })
+  var neighbors = List<Vec2>()
+  for molecule in waiting {
+    if heaps.are_together(molecule.substance, substance) { neighbors.push(@center_of(molecule)) }
+  }
 
-  radius = shape_of(substance).radius
-  List.filled_by(heap.size, k => {
-    center = centers[k]
-    pull = (transit.platform(substance) - center) * 0.03
-    figure_at(
-      heap[k],
-      center + pull + shove(center, radius, neighbors) + rebound(center, radius),
-      now,
-    )
+  for figure in moving {
+    is_passing = figure.molecule.substance == substance and not substance.is_carrier()
+    if is_passing { neighbors.push(@center_of(figure.molecule)) }
+  }
+
+  waiting.filter(molecule => molecule.substance == substance).map(molecule => {
+    figure_at(molecule, heaps.jostle(substance, @center_of(molecule), neighbors), now)
   })
 }
 
@@ -157,23 +152,4 @@ fn Crowd.center_of(self, molecule: Molecule) -> Vec2 {
   places = molecule.beads.filter_map(bead => @places.get(bead.serial))
   if not places.is_empty() { return middle_of(places) }
   transit.platform(molecule.substance) + direction(quirk(molecule) * 99) * (quirk(molecule) * 30)
-}
-
-// How far a molecule is pushed by those that overlap it. It doesn't push itself, being no way off.
-fn shove(center: Vec2, radius: F32, neighbors: [Vec2]) -> Vec2 {
-  var sum = Vec2.zero()
-  for neighbor in neighbors {
-    overlap = 2 * radius - (center - neighbor).length()
-    if overlap > 0 {
-      sum += (center - neighbor).normalize_or_zero() * (overlap * 0.8)
-    }
-  }
-
-  sum
-}
-
-// How far the membrane pushes a molecule back in.
-fn rebound(center: Vec2, radius: F32) -> Vec2 {
-  overlap = membrane.distance_to(center) + radius + 8
-  if overlap > 0 { membrane.outward(center) * -overlap } else { Vec2.zero() }
 }

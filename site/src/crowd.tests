@@ -1,5 +1,6 @@
 import ./helpers { run_for }
 import ./molecules { Substance }
+import ./pool
 import ./stations { Station }
 
 // Runs the cell as the page does, with the crowd following each tick.
@@ -64,4 +65,19 @@ test "whatever spills is outside the cell before it has faded" (substance: Subst
     departure_ticks * 9 / 10,
   )
   expect figure.opacity > 0.1 and membrane.distance_to(middle_of(figure.places)) > 0
+}
+
+test "the carriers stay inside the pool, even when they're all of one kind" {
+  var life = Metabolism.settled()
+  life.turn(each(Station.motor, Station.furnace), :closed)
+  run_for(edit life, 30)
+  var crowd = Crowd(life)
+  for _ in 0..10 {
+    play(edit life, edit crowd, 30)
+    for molecule in life.cell.waiting {
+      if molecule.substance.is_carrier() {
+        expect (crowd.center_of(molecule) - transit.pool).length() < pool.radius - 8
+      }
+    }
+  }
 }

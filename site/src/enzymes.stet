@@ -32,6 +32,7 @@ fn effort(station: Station, cell: Cell) -> Size {
   }
 }
 
+// A station is working while it has a reaction under way, or has all that it needs for the next.
 pub type Status = closed | working | idle(lacks: Substance)
 
 // `rest` is how much it has still to recover.
@@ -55,13 +56,13 @@ pub fn Enzyme.status(self, cell: Cell) -> Status {
     @station.inputs.has(lacking) and cell.at_hand(lacking) < @station.needs(lacking)
   }
 
-  // One that's open, has recovered and lacks something always says so.
-  claim (result is :idle(_))
-    == (@dial != :closed
-      and @rest == 0
-      and any input in @station.inputs { cell.at_hand(input) < @station.needs(input) })
+  // One that's open, has no reaction under way and lacks something always says so.
+  spec is_empty_handed = every batch in cell.batches { batch.station != @station }
+  spec is_short = any input in @station.inputs { cell.at_hand(input) < @station.needs(input) }
+  claim (result is :idle(_)) == (@dial != :closed and is_empty_handed and is_short)
   claim (result == :closed) == (@dial == :closed)
 
   if @dial == :closed { return :closed }
-  if @rest == 0 and cell.shortage(@station) is some(lacking) { :idle(lacking) } else { :working }
+  if cell.batches.any(batch => batch.station == @station) { return :working }
+  if cell.shortage(@station) is some(lacking) { :idle(lacking) } else { :working }
 }

@@ -4,7 +4,7 @@ b { color: var(--paper); }
 .carrier { color: var(--charge); }
 
 .recipe { padding: 0.1rem 0.6rem; border-radius: 0.5rem; background: #10243a; }
-.parts { display: flex; align-items: center; gap: 4px; }
+.parts { display: flex; align-items: center; gap: 8px; }
 .parts small { width: 2.5rem; flex: none; color: #7f9cba; }
 
 .carbon { fill: var(--paper); }

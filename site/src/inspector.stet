@@ -8,20 +8,20 @@ import ./shapes { bead_radius, shape_of }
 import ./stations { Station }
 
 table purpose(station: Station) -> Str {
-  :furnace  => "Burns loose carbon, and recharges most of the cell's carriers."
-  :opener   => "Spends charge to crack a sugar open. It pays off later."
-  :splitter => "Cuts an open sugar in half."
-  :clipper  => "Clips a carbon off a triplet, which leaves fuel."
-  :joiner   => "Loads fuel on to one of the wheel's eight rings."
-  :trimmer  => "Trims off the ring's oldest carbon, and recharges a carrier."
-  :shaver   => "Shaves off another carbon, so the ring can go round again."
-  :press    => "Presses spare fuel into fat."
-  :melter   => "Melts fat back into fuel, faster when there's more of it."
-  :weaver   => "Weaves spare aminos into protein."
-  :shredder => "Shreds protein back into aminos, faster when there's more of it."
-  :stripper => "Strips an amino of its nitrogen. It needs no charge to start."
-  :packer   => "Packs ammonia into waste, which can leave the cell."
-  :motor    => "Spends charge to beat the hairs that the cell swims with."
+  :furnace  => "burns loose carbon, and recharges most of the cell's carriers."
+  :opener   => "spends charge to crack a sugar open. It pays off later."
+  :splitter => "cuts an open sugar in half."
+  :clipper  => "cuts a carbon off a triplet, which leaves fuel."
+  :joiner   => "loads fuel on to one of the wheel's eight rings."
+  :trimmer  => "cuts off the ring's oldest carbon, and recharges a carrier."
+  :shaver   => "cuts off another carbon, so the ring can go round again."
+  :press    => "packs spare fuel into fat."
+  :melter   => "breaks fat back into fuel, faster when there's more of it."
+  :weaver   => "strings spare aminos into protein."
+  :shredder => "cuts protein back into aminos, faster when there's more of it."
+  :stripper => "takes the nitrogen off an amino. It needs no charge to start."
+  :packer   => "binds ammonia into waste, which can leave the cell."
+  :motor    => "spends charge to beat the hairs that the cell swims with."
 }
 
 pub view Inspector(station: Station) {
@@ -29,7 +29,7 @@ pub view Inspector(station: Station) {
   live cause = causes.find(session.life, station)?.sentence()
 
   <div class="inspector">
-    <p><b>{station.label}</b> " {purpose(station)}"</p>
+    <p><b>"The {station.label}"</b> " {purpose(station)}"</p>
     <DialButtons
       name={station.label}
       dial={session.life.dial(station)}
@@ -60,7 +60,7 @@ view Parts(label: Str, substances: [Substance]) {
 }
 
 // A molecule in the shape that it has on the map.
-pub view Sketch(substance: Substance) {
+view Sketch(substance: Substance) {
   offsets = shape_of(substance).offsets
   half_width = (offsets.map(offset => offset.x.abs()).max() else 0) + 8
 

@@ -22,7 +22,7 @@ test "clicking a station on the map brings its details to the front" {
   tab.click("Experiments")
   expect tab.count(css("#state")) == 0
   tab.click("Press")
-  expect tab.has_text(css(".inspector"), "Presses spare fuel into fat.")
+  expect tab.has_text(css(".inspector"), "The Press packs spare fuel into fat.")
 }
 
 test "the cell stands still while it's paused, and runs three times as fast when asked" {

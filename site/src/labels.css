@@ -33,7 +33,7 @@ small.closed { color: var(--closed); font-weight: 600; }
 small.carrier { color: var(--charge); font-weight: 600; }
 
 /* A busy station is often idle for a moment, and its label would flicker. */
-small.lack { animation: appear 0.4s 1s backwards; }
+small.lack { animation: appear 0.4s 0.6s backwards; }
 @keyframes appear { from { opacity: 0; } }
 
 .ring, .nudge { position: absolute; translate: -50% -50%; padding: 0; min-height: 0; border-radius: 50%; cursor: pointer; }

@@ -10,7 +10,7 @@ import ./crowd { Crowd }
 import ./membrane { Weather }
 import ./metabolism { Metabolism }
 import ./pool
-import ./stops
+import ./stops { Rotors }
 import ./strokes
 import ./timetable { ticks_per_second }
 import ./tracks
@@ -19,13 +19,14 @@ import ./trails
 const map_strokes = tracks.strokes()
 
 // What the picture has to remember from one frame to the next. None of it affects the cell.
-pub type Scene { crowd: Crowd, swimmer: Swimmer = Swimmer {} }
+pub type Scene { crowd: Crowd, rotors: Rotors, swimmer: Swimmer = Swimmer {} }
 
-pub fn Scene.new(life: Metabolism) -> Scene { Scene { crowd: Crowd(life) } }
+pub fn Scene.new(life: Metabolism) -> Scene { Scene { crowd: Crowd(life), rotors: Rotors() } }
 
 // Catches up with the cell, which has run for `ticks` since the last call.
 pub fn Scene.follow(edit self, life: Metabolism, ticks: Int) {
   @crowd.follow(life, ticks)
+  @rotors.follow(life, ticks)
   @swimmer.follow(life, ticks)
 }
 
@@ -48,7 +49,7 @@ pub fn Scene.draw(self, canvas: HTMLCanvasElement, camera: Camera2d, life: Metab
     strokes.draw(edit pass, map_strokes, grain)
     trails.draw(edit pass, glow)
     pool.draw(edit pass, charged, grain)
-    stops.draw(edit pass, life, grain)
+    stops.draw(edit pass, life, @rotors, grain)
     beads.draw(edit pass, @crowd.figures, life.meal, grain)
   })
 }

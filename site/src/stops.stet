@@ -21,8 +21,21 @@ pub const pip_angle: F32 = 0.36
 // `pips` is how many of the dial's three marks are lit. `flash` rises to 1 as a reaction ends.
 data Stop { at: Vec2, color: Rgb, pips: F32, spin: F32 = 0, flash: F32 = 0 }
 
-pub fn draw(edit pass: RenderPass, life: Metabolism, grain: F32) {
-  stops = Station.all.map(station => station_stop(station, life))
+// How far round each station's rotor is. It turns at its dial's speed while the station works.
+pub type Rotors { turns: List<F32> }
+
+pub fn Rotors.new() -> Rotors { Rotors { turns: List.filled(Station.all.size, F32(0)) } }
+
+pub fn Rotors.follow(edit self, life: Metabolism, ticks: Int) {
+  for station in Station.all {
+    if life.status(station) != :working { continue }
+    edit turn = @turns[Int(station)]
+    turn = shading.fract(turn + F32(life.dial(station).speed * ticks) * 0.0025)
+  }
+}
+
+pub fn draw(edit pass: RenderPass, life: Metabolism, rotors: Rotors, grain: F32) {
+  stops = Station.all.map(station => station_stop(station, life, rotors))
     + Food.all.map(food => dropper(food, life))
   pass.draw_quads(
     gpu.Buffer.of(stops),
@@ -32,28 +45,22 @@ pub fn draw(edit pass: RenderPass, life: Metabolism, grain: F32) {
   )
 }
 
-fn station_stop(station: Station, life: Metabolism) -> Stop {
-  ages = life.cell.batches.filter_map(batch => if batch.station == station {
-    life.now - batch.since
-  } else {
-    none
-  })
-
-  age = ages.max() else 0
+fn station_stop(station: Station, life: Metabolism, rotors: Rotors) -> Stop {
+  oldest = life.cell.batches.find_where(batch => batch.station == station)
+  age = oldest.map(index => life.now - life.cell.batches[index].since) else 0
   Stop {
     at: transit.stop(station),
-    color: ring_color(life.status(station), not ages.is_empty()),
+    color: ring_color(life.status(station)),
     pips: F32(Int(life.dial(station))),
-    spin: F32(age) / F32(approach_ticks + reaction_ticks),
+    spin: rotors.turns[Int(station)],
     flash: saturate(F32(age - approach_ticks) / F32(reaction_ticks)),
   }
 }
 
-// A station that can't start another reaction stays lit until it has finished those under way.
-table ring_color(status: Status, is_reacting: Bool) -> Rgb {
-  :closed  | _     => colors.closed
-  :idle(_) | false => colors.idle
-  _        | _     => colors.paper
+table ring_color(status: Status) -> Rgb {
+  :closed  => colors.closed
+  :idle(_) => colors.idle
+  :working => colors.paper
 }
 
 fn dropper(food: Food, life: Metabolism) -> Stop {

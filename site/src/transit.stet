@@ -26,8 +26,8 @@ pub table platform(substance: Substance) -> Vec2 {
   :protein => vec2(240, 680)
   :ammonia => vec2(440, 650)
   :waste   => vec2(440, 872)
-  :charged => pool - vec2(34, 0)
-  :spent   => pool + vec2(34, 0)
+  :charged => pool - vec2(27, 0)
+  :spent   => pool + vec2(27, 0)
 }
 
 pub table stop(station: Station) -> Vec2 {
