@@ -3,10 +3,11 @@
 @palette { color: #4f93ad }
 
 html, body { margin: 0; height: 100%; background: #060d18; }
-main { display: grid; grid-template-columns: 1fr 21rem; height: 100dvh; font-size: 0.875rem; line-height: 1.4; }
+main { display: grid; grid-template-columns: minmax(0, 1fr) 21rem; grid-template-rows: minmax(0, 1fr); height: 100dvh; font-size: 0.875rem; line-height: 1.4; }
 h2 { font-size: 0.75rem; letter-spacing: 0.07em; text-transform: uppercase; color: #7f9cba; }
 p { margin: 0; color: #b4c3d6; }
 
+.segmented { background: #16293f; }
 .dial { display: grid; grid-template-columns: repeat(4, 1fr); width: 100%; }
 .dial button { padding-inline: 0; }
 .segmented [aria-pressed="true"] { color: #081220; background: var(--paper); }
@@ -37,3 +38,8 @@ p { margin: 0; color: #b4c3d6; }
 .line-carbon { --line: #b0bccd; }
 .line-air { --line: #f28b9a; }
 .line-nitrogen { --line: #a9a8f5; }
+
+/* On a tall screen the panel goes below the map. */
+@media (max-aspect-ratio: 1 / 1) {
+  main { grid-template: min(76vw, 60dvh) minmax(0, 1fr) / minmax(0, 1fr); }
+}

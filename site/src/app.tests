@@ -28,6 +28,27 @@ test "the cell and its lines are drawn under the map, even when it's zoomed" {
   expect looks_like(color_on_map(tab, vec2(440, 490)), Line.nitrogen.color * track_shade)
 }
 
+test "a charged carrier is drawn solid, and a spent one hollow" {
+  set_time_limit(8m)
+  tab = open_cell()
+  life = first_cell()
+  figures = Crowd(life).figures.filter(figure => life.cell.waiting.has(figure.molecule))
+  charged =
+    figures.filter(figure => figure.molecule.substance == :charged).map(figure => figure.places[0])
+  spent =
+    figures.filter(figure => figure.molecule.substance == :spent).map(figure => figure.places[0])
+
+  // The pool is busy, so a few have been called away or jostled by now.
+  expect charged.count(at => color_on_map(tab, at).r > 240) * 2 > charged.size
+  expect spent.count(at => color_on_map(tab, at).r < 60 and has_rim(tab, at)) * 2 > spent.size
+}
+
+fn has_rim(tab: BrowserTab, center: shading.Vec2) -> Bool {
+  [F32(6), 7, 8, 9].any(
+    reach => looks_like(color_on_map(tab, center + vec2(reach, 0)), colors.spent, slack: 40)
+  )
+}
+
 // The page has run for a moment by the first picture, but what's in a heap has hardly moved.
 test "each waiting bead is drawn in its place, in its element's color" {
   set_time_limit(8m)
@@ -177,6 +198,25 @@ test "the panel follows a dyed meal into fuel, stores and exhaust" {
   counts = tab.texts(css(".fates b")).map(text => text.to_int() else panic("it's a number"))
   expect counts.sum() == 24 and counts[0] == 0 and counts[1..4].all(count => count > 0)
   expect tab.count(css(".fates li:nth-child(3) i")) == counts[2]
+}
+
+test "on a phone, the whole map fits above the panel" {
+  set_time_limit(8m)
+  tab = open_cell(width: 390, height: 800)
+  (map, panel) = (tab.bounding_box(css("#map")), tab.bounding_box(css("aside")))
+  expect map.x >= 0.0 and 380.0 < map.width <= 390.0 and map.y + map.height <= panel.y
+  expect not tab.overflows_horizontally(css("html"))
+    and not tab.overflows_horizontally(css("aside"))
+  expect looks_like(color_on_map(tab, vec2(440, 490)), Line.nitrogen.color * track_shade)
+}
+
+test "the same cell is drawn again after the GPU has been lost" {
+  set_time_limit(8m)
+  tab = open_cell()
+  tab.click("Furnace: Closed")
+  tab.lose_gpu(missing_for: 1s)
+  play(tab, 4s)
+  expect looks_like(color_on_map(tab, transit.stop(:furnace)), colors.closed)
 }
 
 test "a browser without WebGPU is told so" {

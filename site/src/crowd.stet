@@ -119,7 +119,7 @@ fn drifting(departure: Departure, now: Int) -> Figure {
   (molecule, progress) = (departure.molecule, F32(now - departure.since) / F32(departure_ticks))
   start = transit.platform(molecule.substance)
   heading = membrane.outward(start).rotate(direction((quirk(molecule) - 0.5) * 1.4))
-  reach = max(-membrane.distance_to(start), 0) * 1.4 + 110
+  reach = max(-membrane.distance_to(start), 0) * 1.4 + 150
   figure = figure_at(molecule, start + heading * (reach * progress), now)
   Figure { ..figure, opacity: smoothstep(1, 0.7, progress) }
 }
