@@ -152,6 +152,7 @@ pub fn Cell.admit(edit self, supply: Supply, meal: Int, now: Int) {
 
 pub fn Cell.arrive(edit self, index: Size) {
   require index < @rides.size
+  claim every kind: Kind { @beads(kind) == (old self).beads(kind) }
   claim every substance: Substance { @total(substance) == (old self).total(substance) }
 
   @waiting.push(@rides.remove(index).molecule)
@@ -172,6 +173,11 @@ pub fn Cell.fire(edit self, station: Station, now: Int) -> Bool {
   claim result
     == every substance: Substance { (old self).at_hand(substance) >= station.needs(substance) }
   claim if not result { identical(self, old self) }
+  claim if result {
+    @batches.map(batch => batch.station) == (old @batches).map(batch => batch.station) + [station]
+  }
+
+  claim every kind: Kind { @beads(kind) == (old self).beads(kind) }
   claim if result {
     every substance: Substance {
       @at_hand(substance) == (old self).at_hand(substance) - station.needs(substance)
@@ -218,6 +224,8 @@ pub fn Cell.release(edit self, substance: Substance) -> Molecule? {
   claim if result is some(gone) {
     gone.substance == substance and @at_hand(substance) == (old self).at_hand(substance) - 1
   }
+
+  claim @total(:charged) == (old self).total(:charged)
 
   if substance.is_carrier() { return none }
   gone = @waiting.remove(try @waiting.find_where(molecule => molecule.substance == substance))

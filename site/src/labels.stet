@@ -30,7 +30,7 @@ table platform_side(substance: Substance) -> Side {
 // The least distance from a platform to its label.
 table clearance(substance: Substance) -> F32 {
   :fat or :protein => tracks.store_radius
-  :oxygen => 58
+  :oxygen          => 58
   :sugar or :amino => 30
   :soot            => 44
   else             => 14

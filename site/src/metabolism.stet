@@ -38,6 +38,8 @@ pub type Metabolism {
   drips: List<Drip>,
   rng: random.Rng,
 }
+  claim @enzymes.size == Station.all.size
+  claim every station: Station { @enzymes[Int(station)].station == station }
 
 pub fn Metabolism.new(seed: Int) -> Metabolism {
   Metabolism {
@@ -76,7 +78,12 @@ pub fn Metabolism.dye(edit self, food: Food) {
   for k in 0..food.serving { @cell.admit(food.supply, @meal, @now + k * drop_gap) }
 }
 
-pub fn Metabolism.status(self, station: Station) -> Status { @enzymes[Int(station)].status(@cell) }
+// This is what the page shows, so the rule is claimed again of the station that it asks about.
+pub fn Metabolism.status(self, station: Station) -> Status {
+  claim if result is :idle(lacking) { @cell.at_hand(lacking) < station.needs(lacking) }
+
+  @enzymes[Int(station)].status(@cell)
+}
 
 pub fn Metabolism.run(edit self, ticks: Int) {
   for _ in 0..ticks { @step() }
