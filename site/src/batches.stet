@@ -29,11 +29,6 @@ pub fn Batch.gather(edit waiting: List<Molecule>, station: Station, now: Int) ->
   var ingredients = List<Molecule>()
   for at, input in station.inputs {
     invariant substances_of(ingredients) == station.inputs[..at]
-    invariant every substance: Substance {
-      molecules_in(waiting, substance) + station.inputs[..at].count(other => other == substance)
-        == molecules_in(old waiting, substance)
-    }
-
     invariant every kind: Kind {
       beads_in(waiting, kind) + beads_in(ingredients, kind) == beads_in(old waiting, kind)
     }

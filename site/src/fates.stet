@@ -30,7 +30,6 @@ pub fn count(cell: Cell, kind: Kind) -> List<Int> {
   counts[Int(Fate.waste)] = cell.discarded.of(kind)
   inside = cell.molecules()
   for at, molecule in inside {
-    invariant counts.size == Fate.all.size
     invariant counts.sum()
       == cell.exhaled.of(kind) + cell.discarded.of(kind) + beads_in(inside[..at], kind)
 

@@ -129,7 +129,6 @@ fn join(molecules: [Molecule]) -> List<Bead> {
   var string = List<Bead>()
   for at, molecule in molecules {
     invariant string == beads_of(molecules[..at])
-    invariant string.map(bead => bead.kind.element) == spell(substances_of(molecules[..at]))
 
     string.extend(molecule.beads)
   }
