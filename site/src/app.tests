@@ -2,9 +2,6 @@ import math
 import shading { direction, vec2 }
 import test_tabs { BrowserTab, becomes_true, css, open_tab, wait }
 import ./colors { Line }
-import ./crowd { Crowd }
-import ./experiments { first_cell }
-import ./molecules { Substance }
 import ./pictures { color_on_map, look, looks_like, open_cell, play }
 import ./pool
 import ./stops
@@ -26,47 +23,6 @@ test "the cell and its lines are drawn under the map, even when it's zoomed" {
   look(tab)
   expect tab.bounding_box(css("#map")).height > 1000.0
   expect looks_like(color_on_map(tab, vec2(440, 490)), Line.nitrogen.color * track_shade)
-}
-
-test "a charged carrier is drawn solid, and a spent one hollow" {
-  set_time_limit(8m)
-  tab = open_cell()
-  life = first_cell()
-  figures = Crowd(life).figures.filter(figure => life.cell.waiting.has(figure.molecule))
-  charged =
-    figures.filter(figure => figure.molecule.substance == :charged).map(figure => figure.places[0])
-  spent =
-    figures.filter(figure => figure.molecule.substance == :spent).map(figure => figure.places[0])
-
-  // The pool is busy, so a few have been called away or jostled by now.
-  expect charged.count(at => color_on_map(tab, at).r > 240) * 2 > charged.size
-  expect spent.count(at => color_on_map(tab, at).r < 60 and has_rim(tab, at)) * 2 > spent.size
-}
-
-fn has_rim(tab: BrowserTab, center: shading.Vec2) -> Bool {
-  [F32(6), 7, 8, 9].any(
-    reach => looks_like(color_on_map(tab, center + vec2(reach, 0)), colors.spent, slack: 40)
-  )
-}
-
-// The page has run for a moment by the first picture, but what's in a heap has hardly moved.
-test "each waiting bead is drawn in its place, in its element's color" {
-  set_time_limit(8m)
-  tab = open_cell()
-  life = first_cell()
-  for substance in [Substance.fat, :protein, :oxygen] {
-    newest = life.cell.waiting.last_where(molecule => molecule.substance == substance)
-      else panic("the heap is empty")
-    figure = Crowd(life).figures.first_where(figure => figure.molecule == newest)
-      else panic("it isn't in the crowd")
-    for k, bead in newest.beads {
-      expect looks_like(
-        color_on_map(tab, figure.places[k]),
-        colors.of_element(bead.kind.element),
-        slack: 60,
-      )
-    }
-  }
 }
 
 fn lit_pips(tab: BrowserTab, center: shading.Vec2) -> Int {

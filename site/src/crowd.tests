@@ -81,3 +81,18 @@ test "the carriers stay inside the pool, even when they're all of one kind" {
     }
   }
 }
+
+test "a molecule is halfway along its track when half of its time has passed" {
+  fuel = Molecule(:fuel, 0)
+  ride = Ride { molecule: fuel, from: :clipper, since: 100 }
+  halfway = transit.stop(:clipper).mix(transit.platform(:fuel), 0.5)
+  expect (middle_of(riding(ride, 100 + ride_ticks(ride) / 2).places) - halfway).length() < 2
+}
+
+test "a batch goes from its platform into its station" {
+  var waiting: List<Molecule> = [Molecule(:triplet, 0)]
+  batch = Batch.gather(edit waiting, :clipper, 100)
+  (ticks, share) = each((0, F32(0)), (approach_ticks / 2, F32(0.5)), (approach_ticks + 5, F32(1)))
+  expected = transit.platform(:triplet).mix(transit.stop(:clipper), share)
+  expect (middle_of(reacting(batch, 100 + ticks)[0].places) - expected).length() < 2
+}

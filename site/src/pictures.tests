@@ -4,11 +4,12 @@ import test_tabs { BrowserTab, TestColor, css, open_blank_tab, wait }
 import ./transit
 
 // Drawing in software is slow, so it's only turned on by `look`.
-pub fn open_cell(width: Int = 1320, height: Int = 640) -> BrowserTab {
+pub fn open_cell(width: Int = 1320, height: Int = 640, is_paused: Bool = false) -> BrowserTab {
   tab = open_blank_tab()
   tab.add_gpu()
   tab.resize(width, height)
   tab.visit("/")
+  if is_paused { tab.click("Pause") }
   look(tab)
   tab
 }
