@@ -100,3 +100,16 @@ test "a wire runs from the pool to the Opener, and each store has its sac" {
   sac = color_on_map(tab, transit.platform(:fat) + vec2(55, -52))
   expect sac.r > sac.g
 }
+
+test "a molecule has a dark casing, which sets it off from its track" {
+  set_time_limit(8m)
+  tab = open_cell(width: 1760, height: 900, is_paused: true)
+  soot = Crowd(first_cell()).figures
+      .first_where(figure => figure.molecule.substance == :soot and figure.places[0].y < 500)
+    else panic("no loose carbon is on its way down from the Clipper")
+  (casing, track) = (
+    color_on_map(tab, soot.places[0] + vec2(0, 6.3)),
+    color_on_map(tab, soot.places[0] + vec2(0, 10)),
+  )
+  expect casing.b + 40 < track.b
+}
