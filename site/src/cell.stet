@@ -1,12 +1,14 @@
 // All the matter in the cell. Other modules can only move it through these methods, so the rules
 // here hold whatever they do, and whenever they do it.
 import ./batches { Batch }
-import ./molecules { Element, Kind, Molecule, Substance, beads_in, molecules_in }
+import ./molecules { Kind, Molecule, Substance, beads_in, molecules_in }
 import ./stations { Station }
+import ./tally { Tally }
 
 pub const pool_size = 24
-pub const ring_count = 8
+const ring_count = 8
 
+// Like products leave their station this many ticks apart.
 const departure_gap = 22
 
 // What can come in from outside.
@@ -16,42 +18,15 @@ pub type Supply = Substance where it is :sugar | :amino | :oxygen
 // the tick `since`.
 pub data Ride { molecule: Molecule, from: Station?, since: Int }
 
-// How many beads of each kind have crossed the membrane in one way.
-pub type Tally { counts: Map<Kind, Int> = Map() }
-
-pub fn Tally.of(self, kind: Kind) -> Int { @counts.get(kind) else 0 }
-
-// This counts dyed and plain beads together.
-pub fn Tally.of_element(self, element: Element) -> Int {
-  var total = 0
-  for kind, count in @counts {
-    if kind.element == element { total += count }
-  }
-
-  total
-}
-
-fn Tally.add(edit self, molecule: Molecule) {
-  claim every kind: Kind { @of(kind) == (old self).of(kind) + molecule.count(kind) }
-
-  for at, bead in molecule.beads {
-    invariant every kind: Kind {
-      @of(kind) == (old self).of(kind) + molecule.beads[..at].count(b => b.kind == kind)
-    }
-
-    @counts.get_or_insert(bead.kind, 0) += 1
-  }
-}
-
 // A molecule rides to its platform, waits there, and is then taken in a batch or leaves the cell.
 // `waiting` has the oldest first.
 pub type Cell {
   pub readonly rides: List<Ride> = [],
   pub readonly waiting: List<Molecule> = [],
   pub readonly batches: List<Batch> = [],
-  pub readonly entered: Tally = Tally {},
-  pub readonly exhaled: Tally = Tally {},
-  pub readonly discarded: Tally = Tally {},
+  pub readonly entered: Tally = Tally(),
+  pub readonly exhaled: Tally = Tally(),
+  pub readonly discarded: Tally = Tally(),
   next_serial: Int = 0,
 }
   // No atom is made or lost, and none changes its element or its dye.
@@ -124,7 +99,7 @@ pub fn Cell.at_hand(self, substance: Substance) -> Int { molecules_in(@waiting, 
 
 // A new cell has only its carriers, all charged, and the rings that go round the wheel.
 pub fn Cell.new() -> Cell {
-  var waiting = List<Molecule>(), entered = Tally {}, next_serial = 0
+  var waiting = List<Molecule>(), entered = Tally(), next_serial = 0
   for k in 0..pool_size + ring_count {
     invariant every kind: Kind { entered.of(kind) == beads_in(waiting, kind) }
     invariant molecules_in(waiting, :charged) == min(k, pool_size)
@@ -208,7 +183,6 @@ pub fn Cell.react(edit self, index: Size, now: Int) {
   @rides.append(dispatch(products, batch.station, now))
 }
 
-// Products that share a track leave one after another.
 fn dispatch(products: [Molecule], from: Station, now: Int) -> List<Ride> {
   claim result.map(ride => ride.molecule) == products
 

@@ -1,7 +1,7 @@
 // The words and buttons that lie over the map.
 import shading { Vec2 }
 import ./colors { line_of }
-import ./enzymes { Dial, Status }
+import ./enzymes { Dial }
 import ./metabolism { Food }
 import ./molecules { Substance }
 import ./session
@@ -34,14 +34,6 @@ table clearance(substance: Substance) -> F32 {
   :sugar or :amino => 30
   :soot            => 44
   else             => 14
-}
-
-fn describe(status: Status) -> Text {
-  match status {
-    :closed => "closed"
-    :working => "working"
-    :idle(lacking) => "short of {lacking.label}"
-  }
 }
 
 pub view Labels() {
@@ -112,9 +104,9 @@ view StationLabel(station: Station) {
       <b>{station.label}</b>
       match @status {
         :working => {}
-        :closed => <small class="closed">{describe(@status)}</small>
+        :closed => <small class="closed">"closed"</small>
         :idle(lacking) => <small class="lack" class.carrier={lacking.is_carrier()}>
-          {describe(@status)}
+          "short of {lacking.label}"
         </small>
       }
     </span>

@@ -74,11 +74,16 @@ test "whatever is touched, no platform overflows, no ring is lost and no bead is
   expect Substance.all.all(substance => life.cell.at_hand(substance) <= room(substance))
 }
 
-test "a flooded cell with any one station closed stays within bounds" {
+test "a flooded cell with any one station closed stays within bounds, and recovers afterward" {
   var life = Metabolism(1)
   life.turn(each(Station.all), :closed)
   for food in Food.all { life.set_drip(food, :fast) }
   run_for(edit life, 200)
   expect life.cell.molecules().size < 330 and life.departures.size < 60
   expect life.cell.molecules().count(molecule => molecule.substance is :four | :five | :six) == 8
+
+  for station in Station.all { life.turn(station, :normal) }
+  for food in Food.all { life.set_drip(food, :normal) }
+  run_for(edit life, 120)
+  expect firings(edit life, :motor, 30) >= 20
 }
