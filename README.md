@@ -15,9 +15,9 @@ An invented cell, drawn as a transit map by WebGPU. Molecules are strings of bea
 
 ## The rules
 These are proved, for any order in which food comes and stations fire:
-- **Atoms are conserved.** Every reaction gives back the very beads that it took. For each element, with each meal's dye or none, what has come in equals what's inside plus what has left. A molecule always has just the beads that its name says.
+- **Atoms are conserved.** Every reaction gives back as many beads of each kind as it took. For each element, with each meal's dye or none, what has come in equals what's inside plus what has left. A molecule always has just the beads that its name says.
 - **Charged and spent carriers always add up to 24,** counting those on their way to or from a station.
-- **A station fires only with all its ingredients waiting on their platforms,** and then takes just those. If one is missing it takes nothing. A closed station takes nothing either, and an open one that has rested fires on its turn if it can.
+- **A station fires only with all its ingredients waiting on their platforms,** and then takes just those. If one is missing it takes nothing. A closed station takes nothing either.
 - **An idle station names an ingredient that it really lacks,** meaning that fewer are waiting than its recipe needs. Molecules that are still on their way don't count. Every open station that lacks something, and has no reaction under way, is idle.
 - **A dyed meal's fates add up** to the atoms that came in with it. Which fate each atom is put under is only tested.
 
