@@ -143,7 +143,8 @@ fn Crowd.heap(
   }
 
   waiting.filter(molecule => molecule.substance == substance).map(molecule => {
-    figure_at(molecule, heaps.jostle(substance, @center_of(molecule), neighbors), now)
+    lean = direction(quirk(molecule) * tau) * 3
+    figure_at(molecule, heaps.jostle(substance, @center_of(molecule), lean, neighbors), now)
   })
 }
 

@@ -96,3 +96,17 @@ test "a batch goes from its platform into its station" {
   expected = transit.platform(:triplet).mix(transit.stop(:clipper), share)
   expect (middle_of(reacting(batch, 100 + ticks)[0].places) - expected).length() < 2
 }
+
+test "single beads that all arrive along one line still spread into a heap" {
+  var life = Metabolism(1), crowd = Crowd(life)
+  life.turn(:packer, :closed)
+  for _ in 0..200 {
+    life.run(12)
+    crowd.follow(life, 12)
+  }
+
+  heap = life.cell.waiting.filter(molecule => molecule.substance == :ammonia)
+  off_track =
+    heap.count(molecule => (crowd.center_of(molecule).x - transit.platform(:ammonia).x).abs() > 6)
+  expect heap.size >= 8 and off_track >= heap.size / 2
+}

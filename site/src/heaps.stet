@@ -11,11 +11,12 @@ pub fn are_together(one: Substance, other: Substance) -> Bool {
   one == other or (one.is_carrier() and other.is_carrier())
 }
 
-// Where a molecule goes next. It's drawn toward its platform, and pushed by its neighbors.
-pub fn jostle(substance: Substance, center: Vec2, neighbors: [Vec2]) -> Vec2 {
+// Where a molecule goes next. It's drawn toward its platform, and pushed by its neighbors. Each
+// has its own `lean` to one side, or those that came down one track would stay in a line.
+pub fn jostle(substance: Substance, center: Vec2, lean: Vec2, neighbors: [Vec2]) -> Vec2 {
   radius = shape_of(substance).radius
-  pull: F32 = if substance.is_carrier() { 0.07 } else { 0.03 }
-  center.mix(transit.platform(substance), pull)
+  pull: F32 = if substance.is_carrier() { 0.07 } else { 0.04 }
+  center.mix(transit.platform(substance) + lean, pull)
     + shove(center, radius, neighbors)
     + rebound(substance, center, radius)
 }

@@ -35,10 +35,6 @@ pub view Inspector(station: Station) {
       dial={session.life.dial(station)}
       on.turn={session.turn(station, value)}
     />
-    <div class="recipe">
-      <Parts label="Takes" substances={station.inputs}/>
-      <Parts label="Gives" substances={station.outputs}/>
-    </div>
     <p id="state">
       match @status {
         :closed => <b class="closed">"Closed."</b>
@@ -49,6 +45,10 @@ pub view Inspector(station: Station) {
       }
       if @cause is some(sentence) { " {sentence}" }
     </p>
+    <div class="recipe">
+      <Parts label="Takes" substances={station.inputs}/>
+      <Parts label="Gives" substances={station.outputs}/>
+    </div>
   </div>
 }
 

@@ -27,7 +27,8 @@ pub fn ride_ticks(ride: Ride) -> Int {
 pub table room(substance: Substance) -> Int {
   :exhaust or :waste                 => 0
   :protein or :four or :five or :six => 8
-  :sugar or :chain or :fat           => 12
+  :fat                               => 10
+  :sugar or :chain                   => 12
   :triplet or :amino or :oxygen      => 16
   :fuel or :charged or :spent        => 24
   :soot or :ammonia                  => 48
