@@ -63,8 +63,13 @@ pub spec fn Cell.total(self, substance: Substance) -> Int {
   molecules_inside(@rides, @waiting, @batches, substance)
 }
 
+pub spec fn Cell.contents(self) -> [Molecule] {
+  @waiting + @rides.map(ride => ride.molecule) + @batches.flat_map(batch => batch.ingredients)
+}
+
 // Everything in the cell, wherever it is.
 pub fn Cell.molecules(self) -> List<Molecule> {
+  claim result == @contents()
   claim every kind: Kind { beads_in(result, kind) == @beads(kind) }
 
   var all = @waiting + @rides.map(ride => ride.molecule)
@@ -200,6 +205,13 @@ pub fn Cell.release(edit self, substance: Substance) -> Molecule? {
   }
 
   claim @total(:charged) == (old self).total(:charged)
+
+  // Exhaust is exhaled, and anything else is discarded.
+  claim if substance == :exhaust {
+    identical(@discarded, old @discarded)
+  } else {
+    identical(@exhaled, old @exhaled)
+  }
 
   if substance.is_carrier() { return none }
   gone = @waiting.remove(try @waiting.find_where(molecule => molecule.substance == substance))

@@ -1,6 +1,4 @@
-fn finish_rides(edit cell: Cell) {
-  while not cell.rides.is_empty() { cell.arrive(0) }
-}
+import ./helpers { finish_rides }
 
 test "the Furnace names each missing ingredient in turn, and fires only when it has them all" {
   var cell = Cell()

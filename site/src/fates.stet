@@ -1,6 +1,7 @@
 // Where the atoms that came in have got to.
 import ./cell { Cell }
-import ./molecules { Kind, Substance, beads_in }
+import ./molecules { Kind, Molecule, Substance, beads_in }
+import ./stations { Station }
 
 pub table Fate | label: Str {
   food         | "Food"
@@ -19,11 +20,47 @@ pub table fate_of(substance: Substance) -> Fate {
   else                       => :fuel
 }
 
+// The table agrees with what the stations do. Whatever it leaves as fuel is plain carbon.
+pub proof fn follows_the_recipes(substance: Substance) {
+  require substance != :oxygen and not substance.is_carrier()
+
+  spec fate = fate_of(substance)
+  claim (fate == :food) == (substance is :sugar | :amino or Station.opener.outputs.has(substance))
+  claim (fate == :stores)
+    == (Station.press.outputs.has(substance) or Station.weaver.outputs.has(substance))
+  claim (fate == :exhaust) == Station.furnace.outputs.has(substance)
+  claim (fate == :waste) == not substance.formula().has(:carbon)
+  claim if fate == :fuel {
+    every element in substance.formula() { element == :carbon }
+  }
+}
+
+spec fn inside_as(fate: Fate, molecules: [Molecule], kind: Kind) -> Int {
+  molecules.sum(molecule => if fate_of(molecule.substance) == fate {
+    molecule.count(kind)
+  } else {
+    0
+  })
+}
+
+spec fn gone_as(fate: Fate, cell: Cell, kind: Kind) -> Int {
+  match fate {
+    :exhaust => cell.exhaled.of(kind)
+    :waste => cell.discarded.of(kind)
+    else => 0
+  }
+}
+
 // How many beads of a kind have met each fate, in the order of Fate.all. Any that have spilled out
 // of the cell count as waste.
 pub fn count(cell: Cell, kind: Kind) -> List<Int> {
   // Every bead that came in is accounted for, once.
   claim result.size == Fate.all.size and result.sum() == cell.entered.of(kind)
+
+  // Each is under the fate of the molecule that it's in, or of the way that it left.
+  claim every fate: Fate {
+    result[Int(fate)] == inside_as(fate, cell.contents(), kind) + gone_as(fate, cell, kind)
+  }
 
   var counts = List.filled(Fate.all.size, 0)
   counts[Int(Fate.exhaust)] = cell.exhaled.of(kind)
@@ -32,6 +69,9 @@ pub fn count(cell: Cell, kind: Kind) -> List<Int> {
   for at, molecule in inside {
     invariant counts.sum()
       == cell.exhaled.of(kind) + cell.discarded.of(kind) + beads_in(inside[..at], kind)
+    invariant every fate: Fate {
+      counts[Int(fate)] == inside_as(fate, inside[..at], kind) + gone_as(fate, cell, kind)
+    }
 
     counts[Int(fate_of(molecule.substance))] += molecule.count(kind)
   }

@@ -1,10 +1,57 @@
-import ./helpers { run_for }
+import ./cell { Supply }
+import ./helpers { finish_rides, run_for }
 import ./metabolism { Food, Metabolism }
 import ./molecules { Element }
-import ./stations { Station }
 
 fn dyed(life: Metabolism, element: Element) -> List<Int> {
   count(life.cell, Kind { element, meal: life.meal })
+}
+
+// A cell that has had some dyed food, and one reaction at each of these stations in turn.
+fn after_reactions(supply: Supply, count: Int, route: [Station]) -> Cell {
+  var cell = Cell()
+  for _ in 0..count { cell.admit(supply, 1, 0) }
+  cell.admit(:oxygen, 0, 0)
+  for station in route {
+    finish_rides(edit cell)
+    if not cell.fire(station, 0) { panic("the {station.label} can't fire") }
+    cell.react(0, 0)
+  }
+
+  cell
+}
+
+const dyed_carbon = Kind { element: :carbon, meal: 1 }
+const dyed_nitrogen = Kind { element: :nitrogen, meal: 1 }
+
+test "two sugars' carbon changes its fate, station by station" {
+  to_fuel: List<Station> = [
+    :opener, :opener, :splitter, :splitter, :clipper, :clipper, :clipper, :clipper,
+  ]
+  expect count(after_reactions(:sugar, 2, [:opener]), dyed_carbon) == [12, 0, 0, 0, 0]
+  expect count(after_reactions(:sugar, 2, [:opener, :splitter]), dyed_carbon) == [6, 6, 0, 0, 0]
+  for wheel in 0..=3 {
+    route = to_fuel + [Station.joiner, :trimmer, :shaver][..wheel]
+    expect count(after_reactions(:sugar, 2, route), dyed_carbon) == [0, 12, 0, 0, 0]
+  }
+
+  expect count(after_reactions(:sugar, 2, to_fuel + [:press, :furnace]), dyed_carbon)
+    == [0, 3, 8, 1, 0]
+}
+
+test "protein is a store, and ammonia is waste before it has left" {
+  cell = after_reactions(:amino, 5, [:weaver, :stripper])
+  expect count(cell, dyed_carbon) == [3, 3, 9, 0, 0]
+  expect count(cell, dyed_nitrogen) == [1, 0, 3, 0, 1]
+}
+
+test "loose carbon that spills before a closed Furnace is waste, and none of it is exhaust" {
+  var life = Metabolism.settled()
+  life.turn(:furnace, :closed)
+  life.dye(:amino)
+  run_for(edit life, 120)
+  [_, _, _, exhaust, waste] = dyed(life, :carbon) else panic("there are five fates")
+  expect exhaust == 0 and waste > 0
 }
 
 test "a dyed sugar meal scatters into fuel, stores and exhaust" {

@@ -1,6 +1,11 @@
+import ./cell { Cell }
 import ./metabolism { Metabolism }
 import ./stations { Station }
 import ./timetable { ticks_per_second }
+
+pub fn finish_rides(edit cell: Cell) {
+  while not cell.rides.is_empty() { cell.arrive(0) }
+}
 
 pub fn run_for(edit life: Metabolism, seconds: Int) { life.run(seconds * ticks_per_second) }
 
