@@ -18,7 +18,8 @@ These are proved, for any order in which food comes and stations fire:
 - **Atoms are conserved.** Every reaction gives back as many beads of each kind as it took. For each element, with each meal's dye or none, what has come in equals what's inside plus what has left. A molecule always has just the beads that its name says.
 - **Charged and spent carriers always add up to 24,** counting those on their way to or from a station.
 - **A station fires only with all its ingredients waiting on their platforms,** and then takes just those. If one is missing it takes nothing. A closed station takes nothing either.
-- **An idle station names an ingredient that it really lacks,** meaning that fewer are waiting than its recipe needs. Molecules that are still on their way don't count. Every open station that lacks something, and has no reaction under way, is idle.
+- **An idle station names an ingredient that it really lacks,** meaning that fewer are waiting than its recipe needs. Molecules that are still on their way don't count. Every open station that lacks something, and has no reaction under way, is idle, and one says that it's closed only if it is.
+- **A dial sets its own station or drip,** and nothing else.
 - **A dyed meal's fates add up** to the atoms that came in with it. Each atom is under the fate of the molecule that it's in: Stores are what the Press and the Weaver make, and Exhaust is what the Furnace makes. Anything else that has left the cell is Waste.
 
 These are only tested:

@@ -13,6 +13,8 @@ pub table Dial | label: Str | speed: Int {
 
 // The setting that's this many notches higher, or the last that there is.
 pub fn Dial.nudged(self, notches: Int) -> Dial {
+  claim Int(result) == min(max(Int(self) + notches, Int(Dial.closed)), Int(Dial.fast))
+
   Dial.all[(Int(self) + notches).clamp(0, Dial.all.size - 1)]
 }
 

@@ -40,6 +40,8 @@ pub type Metabolism {
 }
   claim @enzymes.size == Station.all.size
   claim every station: Station { @enzymes[Int(station)].station == station }
+  claim @drips.size == Food.all.size
+  claim every food: Food { @drips[Int(food)].food == food }
 
 pub fn Metabolism.new(seed: Int) -> Metabolism {
   Metabolism {
@@ -65,12 +67,27 @@ pub fn Metabolism.settled() -> Metabolism {
 pub fn Metabolism.dial(self, station: Station) -> Dial { @enzymes[Int(station)].dial }
 
 pub fn Metabolism.turn(edit self, station: Station, dial: Dial) {
+  // It sets this station's dial, and changes nothing else.
+  claim every other: Station {
+    @dial(other) == if other == station { dial } else { (old self).dial(other) }
+  }
+
+  claim identical(self, Metabolism { ..old self, enzymes: @enzymes })
+
   @enzymes[Int(station)].dial = dial
 }
 
 pub fn Metabolism.drip(self, food: Food) -> Dial { @drips[Int(food)].dial }
 
-pub fn Metabolism.set_drip(edit self, food: Food, dial: Dial) { @drips[Int(food)].dial = dial }
+pub fn Metabolism.set_drip(edit self, food: Food, dial: Dial) {
+  claim every other: Food {
+    @drip(other) == if other == food { dial } else { (old self).drip(other) }
+  }
+
+  claim identical(self, Metabolism { ..old self, drips: @drips })
+
+  @drips[Int(food)].dial = dial
+}
 
 // Serves a meal of dyed food, on top of what drips in.
 pub fn Metabolism.dye(edit self, food: Food) {
@@ -78,9 +95,17 @@ pub fn Metabolism.dye(edit self, food: Food) {
   for k in 0..food.serving { @cell.admit(food.supply, @meal, @now + k * drop_gap) }
 }
 
-// This is what the page shows, so the rule is claimed again of the station that it asks about.
+// This is what the page shows, so the rules are claimed again of the station that it asks about.
 pub fn Metabolism.status(self, station: Station) -> Status {
-  claim if result is :idle(lacking) { @cell.at_hand(lacking) < station.needs(lacking) }
+  claim if result is :idle(lacking) {
+    station.inputs.has(lacking) and @cell.at_hand(lacking) < station.needs(lacking)
+  }
+
+  // One that's open, has no reaction under way and lacks something always says so.
+  spec is_empty_handed = every batch in @cell.batches { batch.station != station }
+  spec is_short = any input in station.inputs { @cell.at_hand(input) < station.needs(input) }
+  claim (result is :idle(_)) == (@dial(station) != :closed and is_empty_handed and is_short)
+  claim (result == :closed) == (@dial(station) == :closed)
 
   @enzymes[Int(station)].status(@cell)
 }
