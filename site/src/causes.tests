@@ -1,3 +1,4 @@
+import ./enzymes { Dial }
 import ./helpers { run_for }
 
 test "a shortage is traced through idle stations to the one that's closed" {
@@ -42,4 +43,50 @@ test "whatever is blamed is closed, and each station on the way lacks what the n
       expect life.status(chain[k - 1]) is :idle(lacking) and chain[k].outputs.has(lacking)
     }
   }
+}
+
+test "nothing is blamed for being slow or fast" {
+  dial = each(Dial.slow, Dial.fast)
+  var life = Metabolism(1)
+  for station in Station.all { life.turn(station, dial) }
+  for food in Food.all { life.set_drip(food, dial) }
+  expect life.status(:opener) == :idle(:sugar) and life.status(:splitter) == :idle(:chain)
+  expect Station.all.all(station => find(life, station) is none)
+}
+
+// How many idle stations lie between this one and the nearest closure, by trying every route.
+fn distance_to_closure(life: Metabolism, station: Station, passed: [Station]) -> Int? {
+  :idle(lacking) = life.status(station) else return none
+  makers = Station.all.filter(maker => maker.makes(lacking) > 0 and not passed.has(maker))
+  if makers.any(maker => life.dial(maker) == :closed) { return 0 }
+  if lacking == :sugar and life.drip(:sugar) == :closed { return 0 }
+  if lacking == :amino and life.drip(:amino) == :closed { return 0 }
+  makers
+    .filter_map(maker => distance_to_closure(life, maker, passed + [station]))
+    .min()
+    .map(n => n + 1)
+}
+
+test "the nearest closure is found whenever there is one, however the dials are set" (
+  turns: List<(Station, Dial)>,
+  sugar: Dial,
+  amino: Dial,
+  ticks: u8,
+) {
+  var life = Metabolism(1)
+  for (station, dial) in turns { life.turn(station, dial) }
+  life.set_drip(:sugar, sugar)
+  life.set_drip(:amino, amino)
+  life.run(Int(ticks) * 4)
+  for station in Station.all {
+    expect find(life, station).map(cause => cause.through.size)
+      == distance_to_closure(life, station, [])
+  }
+}
+
+test "a long chain is told in order" {
+  var life = Metabolism(1)
+  life.set_drip(:sugar, :closed)
+  expect find(life, :clipper)?.sentence()
+    == "It waits on the Splitter, which waits on the Opener, which waits on the sugar drip, which is closed."
 }
