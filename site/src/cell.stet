@@ -100,7 +100,16 @@ fn Cell.count(self, substance: Substance) -> Int {
 }
 
 // How many are on their platform, where a station can take them.
-pub fn Cell.at_hand(self, substance: Substance) -> Int { molecules_in(@waiting, substance) }
+pub fn Cell.at_hand(self, substance: Substance) -> Int {
+  claim if substance.is_carrier() { result <= pool_size }
+
+  prove every other: Substance { @total(other) >= molecules_in(@waiting, other) }
+  molecules_in(@waiting, substance)
+}
+
+pub spec fn Cell.under_way(self, station: Station) -> Int {
+  @batches.count(batch => batch.station == station)
+}
 
 // A new cell has only its carriers, all charged, and the rings that go round the wheel.
 pub fn Cell.new() -> Cell {
@@ -204,6 +213,11 @@ pub fn Cell.release(edit self, substance: Substance) -> Molecule? {
     gone.substance == substance and @at_hand(substance) == (old self).at_hand(substance) - 1
   }
 
+  claim every other: Substance {
+    other == substance or @at_hand(other) == (old self).at_hand(other)
+  }
+
+  claim if result is none { identical(self, old self) }
   claim @total(:charged) == (old self).total(:charged)
 
   // Exhaust is exhaled, and anything else is discarded.

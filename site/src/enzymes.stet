@@ -47,6 +47,12 @@ pub fn Enzyme.step(edit self, edit cell: Cell, now: Int) {
   claim @dial == :closed or @rest > 0 or cell.shortage(@station) is not none
   claim @station == old @station and @dial == old @dial
 
+  // It only ever takes, and only for itself.
+  claim every substance: Substance { cell.at_hand(substance) <= (old cell).at_hand(substance) }
+  claim every other: Station {
+    other == @station or cell.under_way(other) == (old cell).under_way(other)
+  }
+
   if @dial == :closed { return }
   @rest = max(@rest - @dial.speed, 0)
   if @rest == 0 and cell.fire(@station, now) { @rest = effort(@station, cell) }

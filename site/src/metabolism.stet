@@ -41,7 +41,9 @@ pub type Metabolism {
   claim @enzymes.size == Station.all.size
   claim every station: Station { @enzymes[Int(station)].station == station }
   claim @drips.size == Food.all.size
-  claim every food: Food { @drips[Int(food)].food == food }
+  claim every food: Food {
+    @drips[Int(food)].food == food and @drips[Int(food)].wait >= 0
+  }
 
 pub fn Metabolism.new(seed: Int) -> Metabolism {
   Metabolism {
@@ -110,11 +112,54 @@ pub fn Metabolism.status(self, station: Station) -> Status {
   @enzymes[Int(station)].status(@cell)
 }
 
+// Whether the station is closed, is recovering from a firing, or lacks something.
+spec fn Metabolism.has_had_turn(self, station: Station) -> Bool {
+  @dial(station) == :closed
+    or @enzymes[Int(station)].rest > 0
+    or any input in station.inputs { @cell.at_hand(input) < station.needs(input) }
+}
+
+spec fn Metabolism.has_dials_of(self, before: Metabolism) -> Bool {
+  (every station: Station { @dial(station) == before.dial(station) })
+    and every food: Food { @drip(food) == before.drip(food) }
+}
+
 pub fn Metabolism.run(edit self, ticks: Int) {
+  // A closed station never reaches for its ingredients, and so begins no reaction.
+  claim before Cell.fire(_, station, _) { (old self).dial(station) != :closed }
+  claim every station: Station {
+    if @dial(station) == :closed { @cell.under_way(station) <= (old @cell).under_way(station) }
+  }
+
+  // A closed drip lets nothing in.
+  claim before Cell.admit(_, supply, _, _) {
+    every food: Food { food.supply != supply or (old self).drip(food) != :closed }
+  }
+
+  // Only the visitor turns dials, and no station is passed over.
+  claim @has_dials_of(old self)
+  claim if ticks > 0 {
+    every station: Station { @has_had_turn(station) }
+  }
+
+  // Only a full platform spills, and none is left overflowing.
+  claim before Cell.release(cell, substance) { cell.at_hand(substance) > room(substance) }
+  claim if ticks > 0 {
+    every substance: Substance { @cell.at_hand(substance) <= room(substance) }
+  }
+
   for _ in 0..ticks { @step() }
 }
 
 fn Metabolism.step(edit self) {
+  claim every station: Station {
+    if @dial(station) == :closed { @cell.under_way(station) <= (old @cell).under_way(station) }
+  }
+
+  claim @has_dials_of(old self)
+  claim every station: Station { @has_had_turn(station) }
+  claim every substance: Substance { @cell.at_hand(substance) <= room(substance) }
+
   @now += 1
   @feed()
   @breathe()
@@ -124,6 +169,8 @@ fn Metabolism.step(edit self) {
 }
 
 fn Metabolism.feed(edit self) {
+  claim identical(@cell.batches, old @cell.batches)
+
   for edit drip in @drips {
     drip.wait -= drip.dial.speed
     if drip.wait >= 0 { continue }
@@ -140,9 +187,13 @@ fn Metabolism.breathe(edit self) {
 }
 
 fn Metabolism.finish_journeys(edit self) {
+  claim every station: Station { @cell.under_way(station) <= (old @cell).under_way(station) }
+
   now = @now
   while @cell.batches.find_where(batch => now >= batch.since + approach_ticks + reaction_ticks)
       is some(index) {
+    invariant every station: Station { @cell.under_way(station) <= (old @cell).under_way(station) }
+
     @cell.react(index, now)
   }
 
@@ -154,18 +205,60 @@ fn Metabolism.finish_journeys(edit self) {
 // The Furnace has first call on spent carriers, or loose carbon would heap up in a healthy cell.
 // The other stations draw lots for whatever is scarce.
 fn Metabolism.fire_stations(edit self) {
+  claim every station: Station {
+    if @dial(station) == :closed { @cell.under_way(station) == (old @cell).under_way(station) }
+  }
+
+  claim every station: Station { @has_had_turn(station) }
+
   var others = Station.all.filter(station => station != :furnace)
   @rng.shuffle(edit others)
-  for station in [Station.furnace] + others { @enzymes[Int(station)].step(edit @cell, @now) }
+  order = [Station.furnace] + others
+  prove every station: Station { order.has(station) }
+  for at, station in order {
+    invariant every other: Station {
+      if @dial(other) == :closed { @cell.under_way(other) == (old @cell).under_way(other) }
+    }
+
+    invariant every done in order[..at] { @has_had_turn(done) }
+
+    @enzymes[Int(station)].step(edit @cell, @now)
+  }
 }
 
 fn Metabolism.spill(edit self) {
+  claim identical(@cell.batches, old @cell.batches)
+  claim every substance: Substance {
+    @cell.at_hand(substance) == min((old @cell).at_hand(substance), room(substance))
+  }
+
   now = @now
   @departures.retain(departure => now < departure.since + departure_ticks)
-  for substance in Substance.all {
-    while @cell.at_hand(substance) > room(substance)
-        and @cell.release(substance) is some(molecule) {
-      @departures.push(Departure { molecule, since: now })
+  for at, substance in Substance.all {
+    invariant every other: Substance {
+      had = (old @cell).at_hand(other)
+      @cell.at_hand(other) == if Int(other) < at { min(had, room(other)) } else { had }
     }
+
+    @spill_platform(substance)
+  }
+}
+
+fn Metabolism.spill_platform(edit self, substance: Substance) {
+  claim identical(@cell.batches, old @cell.batches)
+  claim every other: Substance {
+    had = (old @cell).at_hand(other)
+    @cell.at_hand(other) == if other == substance { min(had, room(other)) } else { had }
+  }
+
+  while @cell.at_hand(substance) > room(substance) and @cell.release(substance) is some(molecule) {
+    invariant min((old @cell).at_hand(substance), room(substance))
+      <= @cell.at_hand(substance)
+      <= (old @cell).at_hand(substance)
+    invariant every other: Substance {
+      other == substance or @cell.at_hand(other) == (old @cell).at_hand(other)
+    }
+
+    @departures.push(Departure { molecule, since: @now })
   }
 }

@@ -42,6 +42,15 @@ test "a dial sets how often a station fires when it has all that it needs" {
   expect firings(edit life, :motor, 4) == expected
 }
 
+test "a station that's closed in mid-reaction finishes that one, and begins no other" {
+  station = each(Station.all)
+  var life = Metabolism.settled()
+  while life.cell.batches.all(batch => batch.station != station) { life.run(1) }
+  life.turn(station, :closed)
+  expect life.status(station) == :closed and firings(edit life, station, 20) == 0
+  expect life.cell.batches.all(batch => batch.station != station)
+}
+
 test "a drip's dial sets how much food comes in" {
   (dial, expected) = each((Dial.closed, 0), (Dial.slow, 10), (Dial.normal, 30), (Dial.fast, 80))
   var life = Metabolism(1)
