@@ -111,6 +111,11 @@ pub spec fn Cell.under_way(self, station: Station) -> Int {
   @batches.count(batch => batch.station == station)
 }
 
+// How many carriers are charged, or will be by reactions that are under way.
+pub spec fn Cell.charge_in_sight(self) -> Int {
+  @total(:charged) + @batches.sum(batch => batch.station.makes(:charged))
+}
+
 // A new cell has only its carriers, all charged, and the rings that go round the wheel.
 pub fn Cell.new() -> Cell {
   var waiting = List<Molecule>(), entered = Tally(), next_serial = 0

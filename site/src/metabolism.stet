@@ -124,12 +124,19 @@ spec fn Metabolism.has_dials_of(self, before: Metabolism) -> Bool {
     and every food: Food { @drip(food) == before.drip(food) }
 }
 
+spec fn Metabolism.has_chargers_closed(self) -> Bool {
+  @dial(:furnace) == :closed and @dial(:trimmer) == :closed
+}
+
 pub fn Metabolism.run(edit self, ticks: Int) {
   // A closed station never reaches for its ingredients, and so begins no reaction.
   claim before Cell.fire(_, station, _) { (old self).dial(station) != :closed }
   claim every station: Station {
     if @dial(station) == :closed { @cell.under_way(station) <= (old @cell).under_way(station) }
   }
+
+  // Nothing but the Furnace and the Trimmer recharges a carrier.
+  claim if @has_chargers_closed() { @cell.charge_in_sight() <= (old @cell).charge_in_sight() }
 
   // A closed drip lets nothing in.
   claim before Cell.admit(_, supply, _, _) {
@@ -156,6 +163,7 @@ fn Metabolism.step(edit self) {
     if @dial(station) == :closed { @cell.under_way(station) <= (old @cell).under_way(station) }
   }
 
+  claim if @has_chargers_closed() { @cell.charge_in_sight() <= (old @cell).charge_in_sight() }
   claim @has_dials_of(old self)
   claim every station: Station { @has_had_turn(station) }
   claim every substance: Substance { @cell.at_hand(substance) <= room(substance) }
@@ -170,6 +178,7 @@ fn Metabolism.step(edit self) {
 
 fn Metabolism.feed(edit self) {
   claim identical(@cell.batches, old @cell.batches)
+  claim @cell.total(:charged) == (old @cell).total(:charged)
 
   for edit drip in @drips {
     drip.wait -= drip.dial.speed
@@ -187,6 +196,7 @@ fn Metabolism.breathe(edit self) {
 }
 
 fn Metabolism.finish_journeys(edit self) {
+  claim @cell.charge_in_sight() <= (old @cell).charge_in_sight()
   claim every station: Station { @cell.under_way(station) <= (old @cell).under_way(station) }
 
   now = @now
@@ -205,6 +215,7 @@ fn Metabolism.finish_journeys(edit self) {
 // The Furnace has first call on spent carriers, or loose carbon would heap up in a healthy cell.
 // The other stations draw lots for whatever is scarce.
 fn Metabolism.fire_stations(edit self) {
+  claim if @has_chargers_closed() { @cell.charge_in_sight() == (old @cell).charge_in_sight() }
   claim every station: Station {
     if @dial(station) == :closed { @cell.under_way(station) == (old @cell).under_way(station) }
   }
@@ -228,6 +239,7 @@ fn Metabolism.fire_stations(edit self) {
 
 fn Metabolism.spill(edit self) {
   claim identical(@cell.batches, old @cell.batches)
+  claim @cell.total(:charged) == (old @cell).total(:charged)
   claim every substance: Substance {
     @cell.at_hand(substance) == min((old @cell).at_hand(substance), room(substance))
   }
@@ -246,6 +258,7 @@ fn Metabolism.spill(edit self) {
 
 fn Metabolism.spill_platform(edit self, substance: Substance) {
   claim identical(@cell.batches, old @cell.batches)
+  claim @cell.total(:charged) == (old @cell).total(:charged)
   claim every other: Substance {
     had = (old @cell).at_hand(other)
     @cell.at_hand(other) == if other == substance { min(had, room(other)) } else { had }

@@ -22,6 +22,19 @@ test "closing the Furnace starves the Opener and the Motor of carriers, until it
   expect firings(edit life, :motor, 20) >= 16 and life.cell.at_hand(:soot) < 24
 }
 
+test "with the Furnace and the Trimmer closed the charge runs out, and either one brings it back" {
+  var life = Metabolism.settled()
+  for station in [Station.furnace, :trimmer] { life.turn(station, :closed) }
+  run_for(edit life, 30)
+  expect life.cell.carriers().0 <= 1 and firings(edit life, :motor, 10) == 0
+
+  // Two seconds is too soon for any station to have spent the new charge.
+  left = life.cell.carriers().0
+  life.turn(each(Station.furnace, Station.trimmer), :normal)
+  run_for(edit life, 2)
+  expect life.cell.carriers().0 > left
+}
+
 test "a starved cell stops, sugar alone can't restart it, and amino can" {
   var life = running_cell(1)
   for food in Food.all { life.set_drip(food, :closed) }

@@ -42,3 +42,11 @@ pub proof fn returns_carriers(station: Station) {
     cases station
   }
 }
+
+// No station can recharge the carriers that it spends. Only the Furnace and the Trimmer recharge
+// any, and five others spend them.
+pub proof fn relies_on_others(station: Station) {
+  claim station.needs(:charged) == 0 or station.makes(:charged) == 0
+  claim (station.makes(:charged) > 0) == (station is :furnace | :trimmer)
+  claim (station.needs(:charged) > 0) == (station is :opener | :press | :weaver | :packer | :motor)
+}
