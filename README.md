@@ -16,6 +16,7 @@ An invented cell, drawn as a transit map by WebGPU. Molecules are strings of bea
 ## The rules
 These are proved, for any order in which food comes and stations fire:
 - **Atoms are conserved.** Every reaction gives back as many beads of each kind as it took. For each element, with each meal's dye or none, what has come in equals what's inside plus what has left. A molecule always has just the beads that its name says.
+- **The ledger's sums are right.** For each element, its figures count the beads that are inside, that have left and that came in, and the first two add up to the third.
 - **Charged and spent carriers always add up to 24,** counting those on their way to or from a station.
 - **Only other stations can recharge what a station spends.** The Furnace and the Trimmer recharge carriers and spend none, and no other station recharges any. While both are closed, no carrier is recharged, except by a reaction that they'd already begun.
 - **A station fires only with all its ingredients waiting on their platforms,** and then takes just those. If one is missing it takes nothing.

@@ -1,7 +1,13 @@
-import test_tabs { css, open_tab, wait }
+import test_tabs { BrowserTab, css, open_tab, wait }
 import ./experiments { first_cell }
 
 with test_tabs
+
+// The three numbers on each of the ledger's lines.
+fn figures(tab: BrowserTab) -> List<List<Int>> {
+  tab.texts(css(".ledger p span"))
+    .map(line => line.replace(",", "").words().list().filter_map(word => word.to_int()))
+}
 
 test "the ledger shows the cell's own figures" {
   tab = open_tab("/")
@@ -13,6 +19,26 @@ test "the ledger shows the cell's own figures" {
   expect lines[2]
     == "nitrogen {nitrogen.inside} inside + {nitrogen.left} out = {nitrogen.entered} in"
   expect lines[3] == "carriers {charged} charged + {spent} spent = 24"
+}
+
+test "each element's line has that element's figures" {
+  tab = open_tab("/")
+  tab.click("Pause")
+  tab.click("Ledger")
+  before = figures(tab)
+  cell = first_cell().cell
+  for k, element in [Element.carbon, :oxygen, :nitrogen] {
+    inside =
+      cell.molecules().sum(molecule => molecule.substance.formula().count(bead => bead == element))
+    expect tab.texts(css(".ledger p b"))[k].trim() == element.name and before[k][0] == inside
+    expect before[k][1] > 0 and before[k][0] + before[k][1] == before[k][2]
+  }
+
+  // Six aminos have 18 carbons and 6 nitrogens, and they count from when they're served.
+  tab.click("Dye aminos")
+  for k, added in [18, 0, 6] {
+    expect figures(tab)[k] == [before[k][0] + added, before[k][1], before[k][2] + added]
+  }
 }
 
 test "the chart falls when the Furnace is closed, and keeps only the latest readings" {

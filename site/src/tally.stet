@@ -1,20 +1,30 @@
 // A count of the beads of each kind that have crossed the membrane in one way.
 import ./molecules { Element, Kind, Molecule }
 
-pub type Tally { counts: Map<Kind, Int> = Map() }
+// `kinds` has an item for each bead, which ties the count of each element to those of its kinds.
+pub type Tally {
+  counts: Map<Kind, Int> = Map(),
+  pub readonly kinds: ProofOnly<List<Kind>> = proof_only([]),
+}
+  claim every kind: Kind { (@counts.get(kind) else 0) == @kinds.count_of(kind) }
+  claim every element: Element {
+    @counts.entry_list().sum(entry => if entry.key.element == element { entry.value } else { 0 })
+      == @kinds.count(kind => kind.element == element)
+  }
 
 pub fn Tally.new() -> Tally { Tally {} }
 
-pub fn Tally.of(self, kind: Kind) -> Int { @counts.get(kind) else 0 }
+pub fn Tally.of(self, kind: Kind) -> Int {
+  claim result == @kinds.count_of(kind)
+
+  @counts.get(kind) else 0
+}
 
 // This counts dyed and plain beads together.
 pub fn Tally.of_element(self, element: Element) -> Int {
-  var total = 0
-  for kind, count in @counts {
-    if kind.element == element { total += count }
-  }
+  claim result == @kinds.count(kind => kind.element == element)
 
-  total
+  @counts.entry_list().sum(entry => if entry.key.element == element { entry.value } else { 0 })
 }
 
 pub fn Tally.add(edit self, molecule: Molecule) {
@@ -26,5 +36,6 @@ pub fn Tally.add(edit self, molecule: Molecule) {
     }
 
     @counts.get_or_insert(bead.kind, 0) += 1
+    @kinds = proof_only(@kinds + [bead.kind])
   }
 }
