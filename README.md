@@ -25,7 +25,7 @@ These are proved, for any order in which food comes and stations fire:
 - **An idle station names an ingredient that it really lacks,** meaning that fewer are waiting than its recipe needs. Molecules that are still on their way don't count. Every open station that lacks something, and has no reaction under way, is idle, and one says that it's closed only if it is.
 - **Whatever is blamed for a shortage is closed,** and each station named on the way to it is idle for lack of something that the next one gives. A station whose own supplier is closed is always told so.
 - **A dial sets its own station or drip,** and nothing else. No dial moves as the cell runs.
-- **A dyed meal's fates add up** to the atoms that came in with it. Each atom is under the fate of the molecule that it's in: Stores are what the Press and the Weaver make, and Exhaust is what the Furnace makes. Anything else that has left the cell is Waste.
+- **A dyed meal's fates add up to 24,** since its dye is on no other atom. Each atom is under the fate of the molecule that it's in: Stores are what the Press and the Weaver make, and Exhaust is what the Furnace makes. Anything else that has left the cell is Waste.
 
 These are only tested:
 - Dials and drips set the rates, and journeys end. The wheel keeps its eight rings.

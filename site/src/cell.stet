@@ -118,6 +118,8 @@ pub spec fn Cell.charge_in_sight(self) -> Int {
 
 // A new cell has only its carriers, all charged, and the rings that go round the wheel.
 pub fn Cell.new() -> Cell {
+  claim every kind: Kind { kind.meal == 0 or result.entered.of(kind) == 0 }
+
   var waiting = List<Molecule>(), entered = Tally(), next_serial = 0
   for k in 0..pool_size + ring_count {
     invariant every kind: Kind { entered.of(kind) == beads_in(waiting, kind) }
@@ -136,6 +138,11 @@ pub fn Cell.new() -> Cell {
 pub fn Cell.admit(edit self, supply: Supply, meal: Int, now: Int) {
   claim every other: Substance {
     @total(other) == (old self).total(other) + (if other == supply { 1 } else { 0 })
+  }
+
+  claim every kind: Kind {
+    added = if kind.meal == meal { supply.formula().count_of(kind.element) } else { 0 }
+    @entered.of(kind) == (old @entered).of(kind) + added
   }
 
   molecule = Molecule(supply, @next_serial, meal)

@@ -1,5 +1,6 @@
 // Where the atoms that came in have got to.
 import ./cell { Cell }
+import ./metabolism { Metabolism, meal_beads }
 import ./molecules { Kind, Molecule, Substance, beads_in }
 import ./stations { Station }
 
@@ -77,4 +78,14 @@ pub fn count(cell: Cell, kind: Kind) -> List<Int> {
   }
 
   counts
+}
+
+// The latest meal's carbon and its nitrogen, each counted by fate. This is what the panel shows.
+pub fn of_meal(life: Metabolism) -> (List<Int>, List<Int>) {
+  claim life.meal == 0 or result.0.sum() + result.1.sum() == meal_beads
+
+  (
+    count(life.cell, Kind { element: :carbon, meal: life.meal }),
+    count(life.cell, Kind { element: :nitrogen, meal: life.meal }),
+  )
 }

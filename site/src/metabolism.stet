@@ -2,9 +2,12 @@
 import random
 import ./cell { Cell, Supply }
 import ./enzymes { Dial, Enzyme, Status }
-import ./molecules { Molecule, Substance }
+import ./molecules { Kind, Molecule, Substance }
 import ./stations { Station }
 import ./timetable { approach_ticks, reaction_ticks, ride_ticks, room }
+
+// A meal of either food has this many beads.
+pub const meal_beads = 24
 
 // A drop holds from one to four molecules, which follow each other this many ticks apart.
 const drop_gap = 32
@@ -17,7 +20,7 @@ const breath_ticks = 18
 pub const departure_ticks = 240
 
 // `effort` is how much a food's drip has to swell for each molecule that it lets in. `serving` is
-// how many molecules make a meal, which comes to 24 beads of either food.
+// how many molecules make a meal, which comes to `meal_beads`.
 pub table Food | label: Str | supply: Supply | effort: Int | serving: Int {
   sugar        | "Sugar"    | :sugar         | 600         | 4
   amino        | "Amino"    | :amino         | 600         | 6
@@ -44,6 +47,16 @@ pub type Metabolism {
   claim every food: Food {
     @drips[Int(food)].food == food and @drips[Int(food)].wait >= 0
   }
+  // The latest meal's dye is on just one meal's worth of beads, and later dyes are on none yet.
+  claim @meal >= 0
+  claim @meal == 0 or dyed_beads(@cell, @meal) == meal_beads
+  claim every kind: Kind { kind.meal <= @meal or @cell.entered.of(kind) == 0 }
+
+// How many beads have come in with this meal's dye.
+pub spec fn dyed_beads(cell: Cell, meal: Int) -> Int {
+  cell.entered.of(Kind { element: :carbon, meal })
+    + cell.entered.of(Kind { element: :nitrogen, meal })
+}
 
 pub fn Metabolism.new(seed: Int) -> Metabolism {
   Metabolism {
@@ -93,8 +106,18 @@ pub fn Metabolism.set_drip(edit self, food: Food, dial: Dial) {
 
 // Serves a meal of dyed food, on top of what drips in.
 pub fn Metabolism.dye(edit self, food: Food) {
+  claim @meal == old @meal + 1
+  claim @cell.total(food.supply) == (old @cell).total(food.supply) + food.serving
+
+  spec beads_each = if food == :sugar { 6 } else { 4 }
+  prove food.supply.formula().count_of(:carbon) + food.supply.formula().count_of(:nitrogen) == beads_each by { cases food }
   @meal += 1
-  for k in 0..food.serving { @cell.admit(food.supply, @meal, @now + k * drop_gap) }
+  for k in 0..food.serving {
+    invariant dyed_beads(@cell, @meal) == k * beads_each
+    invariant every kind: Kind { kind.meal <= @meal or @cell.entered.of(kind) == 0 }
+
+    @cell.admit(food.supply, @meal, @now + k * drop_gap)
+  }
 }
 
 // This is what the page shows, so the rules are claimed again of the station that it asks about.

@@ -73,6 +73,10 @@ pub type Molecule { pub readonly substance: Substance, pub readonly beads: List<
 pub fn Molecule.new(substance: Substance, serial: Int, meal: Int = 0) -> Molecule {
   claim result.substance == substance
   claim every bead in result.beads { bead.kind.meal == meal }
+  claim every kind: Kind {
+    result.count(kind)
+      == if kind.meal == meal { substance.formula().count_of(kind.element) } else { 0 }
+  }
 
   formula = substance.formula()
   beads = List.filled_by(formula.size, k => Bead {

@@ -7,7 +7,6 @@ import ./inspector { Inspector }
 import ./lab { Lab }
 import ./ledger { Ledger }
 import ./metabolism { Food }
-import ./molecules { Element, Kind }
 import ./session { Drawer, Pace }
 
 pub view Panel() {
@@ -94,9 +93,7 @@ view Feeding() {
 }
 
 view Dyeing() {
-  live carbon = fates.count(session.life.cell, Kind { element: :carbon, meal: session.life.meal })
-  live nitrogen =
-    fates.count(session.life.cell, Kind { element: :nitrogen, meal: session.life.meal })
+  live dyed = fates.of_meal(session.life)
 
   <section>
     <h2>"Follow one meal"</h2>
@@ -106,7 +103,7 @@ view Dyeing() {
     </div>
     <ul class="fates" aria-label="Where the dyed atoms are">
       for fate in Fate.all {
-        <FateRow fate={fate} carbon={@carbon[Int(fate)]} nitrogen={@nitrogen[Int(fate)]}/>
+        <FateRow fate={fate} carbon={@dyed.0[Int(fate)]} nitrogen={@dyed.1[Int(fate)]}/>
       }
     </ul>
   </section>
