@@ -21,14 +21,14 @@ These are proved, for any order in which food comes and stations fire:
 - **Only other stations can recharge what a station spends.** The Furnace and the Trimmer recharge carriers and spend none, and no other station recharges any. While both are closed, no carrier is recharged, except by a reaction that they'd already begun.
 - **A station fires only with all its ingredients waiting on their platforms,** and then takes just those. If one is missing it takes nothing.
 - **A closed station takes nothing,** however long the cell runs, and a closed drip lets nothing in. No open station is passed over: after each tick, it's either recovering from a firing or short of something.
-- **Only a full platform spills,** and none is overflowing after a tick.
+- **Only a full platform spills,** and none is overflowing after a tick. The wheel always has its eight rings, and only exhaust counts as exhaled.
 - **An idle station names an ingredient that it really lacks,** meaning that fewer are waiting than its recipe needs. Molecules that are still on their way don't count. Every open station that lacks something, and has no reaction under way, is idle, and one says that it's closed only if it is.
 - **Whatever is blamed for a shortage is closed,** and each station named on the way to it is idle for lack of something that the next one gives. A station whose own supplier is closed is always told so.
 - **A dial sets its own station or drip,** and nothing else. No dial moves as the cell runs.
 - **A dyed meal's fates add up to 24,** since its dye is on no other atom. Each atom is under the fate of the molecule that it's in: Stores are what the Press and the Weaver make, and Exhaust is what the Furnace makes. Anything else that has left the cell is Waste.
 
 These are only tested:
-- Dials and drips set the rates, and journeys end. The wheel keeps its eight rings.
+- Dials and drips set the rates, and journeys end.
 - A cell that's left alone keeps running, and one that was flooded and blocked recovers. Each experiment does what its lesson says.
 - A closure that's further upstream is found whenever idle stations lead to it, and the nearest is the one that's blamed.
 - The page shows what the cell holds. Tests read its words, and look in the picture for beads, carriers, stations, tracks, the gauge, the hairs and the dye's trails. The rotors, the flash of a reaction and the streaming water have only been looked at.

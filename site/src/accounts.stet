@@ -11,7 +11,7 @@ spec fn kinds_in(molecules: [Molecule]) -> [Kind] { beads_of(molecules).map(bead
 pub fn of(cell: Cell, element: Element) -> Account {
   // The sum that a student reads is right, and its figures count this element's beads.
   claim result.inside + result.left == result.entered
-  claim result.entered == cell.entered.kinds.count(kind => kind.element == element)
+  claim result.entered == cell.entered.atoms(element)
   claim result.inside == kinds_in(cell.contents()).count(kind => kind.element == element)
 
   molecules = cell.molecules()

@@ -6,7 +6,7 @@ import ./stations { Station }
 import ./tally { Tally }
 
 pub const pool_size = 24
-const ring_count = 8
+pub const ring_count = 8
 
 // Like products leave their station this many ticks apart.
 const departure_gap = 22
@@ -38,6 +38,8 @@ pub type Cell {
   claim molecules_inside(@rides, @waiting, @batches, :charged)
       + molecules_inside(@rides, @waiting, @batches, :spent)
     == pool_size
+  // Only whole exhaust is ever exhaled, with two oxygens to each carbon.
+  claim @exhaled.atoms(:oxygen) == 2 * @exhaled.atoms(:carbon) and @exhaled.atoms(:nitrogen) == 0
 
 spec fn beads_inside(rides: [Ride], waiting: [Molecule], batches: [Batch], kind: Kind) -> Int {
   rides.sum(ride => ride.molecule.count(kind))
@@ -102,6 +104,7 @@ fn Cell.count(self, substance: Substance) -> Int {
 // How many are on their platform, where a station can take them.
 pub fn Cell.at_hand(self, substance: Substance) -> Int {
   claim if substance.is_carrier() { result <= pool_size }
+  claim if substance is :four | :five | :six { result <= @rings() }
 
   prove every other: Substance { @total(other) >= molecules_in(@waiting, other) }
   molecules_in(@waiting, substance)
@@ -116,15 +119,20 @@ pub spec fn Cell.charge_in_sight(self) -> Int {
   @total(:charged) + @batches.sum(batch => batch.station.makes(:charged))
 }
 
+pub spec fn Cell.rings(self) -> Int { @total(:four) + @total(:five) + @total(:six) }
+
 // A new cell has only its carriers, all charged, and the rings that go round the wheel.
 pub fn Cell.new() -> Cell {
   claim every kind: Kind { kind.meal == 0 or result.entered.of(kind) == 0 }
+  claim result.rings() == ring_count
 
   var waiting = List<Molecule>(), entered = Tally(), next_serial = 0
   for k in 0..pool_size + ring_count {
     invariant every kind: Kind { entered.of(kind) == beads_in(waiting, kind) }
     invariant molecules_in(waiting, :charged) == min(k, pool_size)
       and molecules_in(waiting, :spent) == 0
+    invariant molecules_in(waiting, :four) == max(k - pool_size, 0)
+      and molecules_in(waiting, :five) + molecules_in(waiting, :six) == 0
 
     molecule = Molecule(if k < pool_size { :charged } else { :four }, next_serial)
     next_serial += molecule.beads.size
@@ -203,9 +211,12 @@ pub fn Cell.react(edit self, index: Size, now: Int) {
 
   claim every kind: Kind { @beads(kind) == (old self).beads(kind) }
 
+  claim @rings() == (old self).rings()
+
   batch = @batches.remove(index)
   products = batch.products()
   proof stations.returns_carriers(batch.station)
+  proof stations.returns_rings(batch.station)
   @rides.append(dispatch(products, batch.station, now))
 }
 
@@ -230,6 +241,10 @@ pub fn Cell.release(edit self, substance: Substance) -> Molecule? {
   }
 
   claim if result is none { identical(self, old self) }
+  claim every other: Substance {
+    other == substance or @total(other) == (old self).total(other)
+  }
+
   claim @total(:charged) == (old self).total(:charged)
 
   // Exhaust is exhaled, and anything else is discarded.
@@ -241,6 +256,9 @@ pub fn Cell.release(edit self, substance: Substance) -> Molecule? {
 
   if substance.is_carrier() { return none }
   gone = @waiting.remove(try @waiting.find_where(molecule => molecule.substance == substance))
+  prove gone.substance == substance
+  prove Substance.exhaust.formula().count_of(:carbon) == 1
+  prove Substance.exhaust.formula().count_of(:oxygen) == 2
   if substance == :exhaust { @exhaled.add(gone) } else { @discarded.add(gone) }
   gone
 }

@@ -50,6 +50,7 @@ pub fn Enzyme.step(edit self, edit cell: Cell, now: Int) {
   // It only ever takes, and only for itself.
   claim @station is :furnace | :trimmer or cell.charge_in_sight() == (old cell).charge_in_sight()
   claim every substance: Substance { cell.at_hand(substance) <= (old cell).at_hand(substance) }
+  claim cell.rings() == (old cell).rings()
   claim every other: Station {
     other == @station or cell.under_way(other) == (old cell).under_way(other)
   }

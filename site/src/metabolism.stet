@@ -1,6 +1,6 @@
 // The cell as time passes: food drips in, molecules arrive, stations fire and full platforms spill.
 import random
-import ./cell { Cell, Supply }
+import ./cell { Cell, Supply, ring_count }
 import ./enzymes { Dial, Enzyme, Status }
 import ./molecules { Kind, Molecule, Substance }
 import ./stations { Station }
@@ -47,6 +47,8 @@ pub type Metabolism {
   claim every food: Food {
     @drips[Int(food)].food == food and @drips[Int(food)].wait >= 0
   }
+  // Nothing makes rings, so the wheel would stop for good if it lost them.
+  claim @cell.rings() == ring_count
   // The latest meal's dye is on just one meal's worth of beads, and later dyes are on none yet.
   claim @meal >= 0
   claim @meal == 0 or dyed_beads(@cell, @meal) == meal_beads
@@ -110,7 +112,11 @@ pub fn Metabolism.dye(edit self, food: Food) {
   claim @cell.total(food.supply) == (old @cell).total(food.supply) + food.serving
 
   spec beads_each = if food == :sugar { 6 } else { 4 }
-  prove food.supply.formula().count_of(:carbon) + food.supply.formula().count_of(:nitrogen) == beads_each by { cases food }
+  prove food.supply.formula().count_of(:carbon) + food.supply.formula().count_of(:nitrogen)
+      == beads_each by {
+    cases food
+  }
+
   @meal += 1
   for k in 0..food.serving {
     invariant dyed_beads(@cell, @meal) == k * beads_each
@@ -254,6 +260,7 @@ fn Metabolism.fire_stations(edit self) {
       if @dial(other) == :closed { @cell.under_way(other) == (old @cell).under_way(other) }
     }
 
+    invariant @cell.rings() == ring_count
     invariant every done in order[..at] { @has_had_turn(done) }
 
     @enzymes[Int(station)].step(edit @cell, @now)

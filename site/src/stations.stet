@@ -43,6 +43,13 @@ pub proof fn returns_carriers(station: Station) {
   }
 }
 
+pub proof fn returns_rings(station: Station) {
+  claim station.needs(:four) + station.needs(:five) + station.needs(:six)
+      == station.makes(:four) + station.makes(:five) + station.makes(:six) by {
+    cases station
+  }
+}
+
 // No station can recharge the carriers that it spends. Only the Furnace and the Trimmer recharge
 // any, and five others spend them.
 pub proof fn relies_on_others(station: Station) {

@@ -5,17 +5,16 @@ part of accounts
 // agrees.
 proof fn balances(cell: Cell, element: Element) {
   require every kind: Kind { beads_in(cell.contents(), kind) == cell.beads(kind) }
-  claim cell.entered.kinds.count(kind => kind.element == element)
+  claim cell.entered.atoms(element)
     == cell.contents().sum(molecule => molecule.beads.count(bead => bead.kind.element == element))
-      + cell.exhaled.kinds.count(kind => kind.element == element)
-      + cell.discarded.kinds.count(kind => kind.element == element)
+      + cell.exhaled.atoms(element)
+      + cell.discarded.atoms(element)
 
   spec found = kinds_in(cell.contents()) + cell.exhaled.kinds + cell.discarded.kinds
   counts_kinds(cell.contents(), element)
   prove every kind: Kind { found.count_of(kind) == cell.entered.kinds.count_of(kind) }
   prove is_permutation(found, cell.entered.kinds)
-  prove found.count(kind => kind.element == element)
-    == cell.entered.kinds.count(kind => kind.element == element)
+  prove found.count(kind => kind.element == element) == cell.entered.atoms(element)
 }
 
 proof fn counts_kinds(molecules: [Molecule], element: Element) {
