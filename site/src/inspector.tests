@@ -1,4 +1,5 @@
 import test_tabs { becomes_true, css, open_tab, role, wait }
+import ./experiments { first_cell }
 
 with test_tabs
 
@@ -24,4 +25,37 @@ test "an idle station says what it lacks, and which closure is to blame" {
   wait(20s)
   blame = "Short of charged carriers: it has 1 of 2. It waits on the Furnace, which is closed."
   expect becomes_true(20s, () => tab.texts(css("#state")) == [blame])
+}
+
+test "each station's state is its own, and no dial is blamed until it's closed" {
+  tab = open_tab("/")
+  tab.click("Pause")
+  cell = first_cell().cell
+  var idle = 0
+  for setting in ["Slow", "Fast"] {
+    for name in ["Sugar drip", "Amino drip"] { tab.click("{name}: {setting}") }
+    for station in Station.all {
+      tab.click(station.label)
+      tab.click("{station.label}: {setting}")
+    }
+
+    for station in Station.all {
+      tab.click(station.label)
+      shortages = station.inputs.filter_map(input => {
+        has = cell.waiting.count(molecule => molecule.substance == input)
+        needs = station.inputs.count(other => other == input)
+        if has < needs { some("Short of {input.label}: it has {has} of {needs}.") } else { none }
+      })
+
+      state = tab.texts(css("#state"))[0]
+      if shortages.is_empty() or cell.batches.any(batch => batch.station == station) {
+        expect state == "Working."
+      } else {
+        expect shortages.has(state)
+        idle += 1
+      }
+    }
+  }
+
+  expect idle >= 4
 }

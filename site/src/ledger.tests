@@ -57,3 +57,18 @@ test "the chart falls when the Furnace is closed, and keeps only the latest read
   points = (tab.attribute(css("polyline"), "points") else "").split(' ').list()
   expect points.size == 91 and points[0].starts_with("0,") and points[90].starts_with("90,")
 }
+
+test "the sums on the page hold, whatever is pressed while the cell runs" {
+  set_time_limit(4m)
+  tab = open_tab("/")
+  tab.set_frame_rate(10)
+  for _ in 0..8 {
+    tab.run_random_steps(10)
+    tab.click("Three times as fast")
+    wait(1s)
+    tab.click("Ledger")
+    lines = figures(tab)
+    expect lines.size == 4 and lines.all(line => line[0] + line[1] == line[2]) and lines[3][2] == 24
+    expect tab.count(css(".fates i")) == 24
+  }
+}
