@@ -29,6 +29,8 @@ pub fn Batch.gather(edit waiting: List<Molecule>, station: Station, now: Int) ->
   var ingredients = List<Molecule>()
   for at, input in station.inputs {
     invariant substances_of(ingredients) == station.inputs[..at]
+
+    // Each bead that leaves a platform goes into the batch.
     invariant every kind: Kind {
       beads_in(waiting, kind) + beads_in(ingredients, kind) == beads_in(old waiting, kind)
     }

@@ -71,13 +71,10 @@ pub fn find(life: Metabolism, station: Station) -> Cause? {
 
     prove lead.is_sound(life, station)
     for maker in makers_of(lead.lacking) {
-      invariant every queued in leads { queued.is_sound(life, station) }
-
       if not seen.has(maker) and life.status(maker) is :idle(lacking) {
         prove leads_to(life, station, lead.through, :station(maker))
         seen.add(maker)
         leads.push_back(Lead { through: lead.through + [maker], lacking })
-        prove leads[leads.size - 1].is_sound(life, station)
       }
     }
   }

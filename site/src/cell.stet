@@ -161,6 +161,7 @@ pub fn Cell.admit(edit self, supply: Supply, meal: Int, now: Int) {
 
 pub fn Cell.arrive(edit self, index: Size) {
   require index < @rides.size
+  claim identical(@batches, old @batches)
   claim every kind: Kind { @beads(kind) == (old self).beads(kind) }
   claim every substance: Substance { @total(substance) == (old self).total(substance) }
 
@@ -212,12 +213,20 @@ pub fn Cell.react(edit self, index: Size, now: Int) {
   claim every kind: Kind { @beads(kind) == (old self).beads(kind) }
 
   claim @rings() == (old self).rings()
+  claim @charge_in_sight() <= (old self).charge_in_sight()
+  claim every other: Station { @under_way(other) <= (old self).under_way(other) }
 
   batch = @batches.remove(index)
   products = batch.products()
   proof stations.returns_carriers(batch.station)
   proof stations.returns_rings(batch.station)
   @rides.append(dispatch(products, batch.station, now))
+
+  // This keeps the proofs about carriers and rings short.
+  prove every substance: Substance {
+    molecules_inside(@rides, @waiting, @batches, substance)
+      == (old self).total(substance) - station.needs(substance) + station.makes(substance)
+  }
 }
 
 fn dispatch(products: [Molecule], from: Station, now: Int) -> List<Ride> {

@@ -113,9 +113,7 @@ pub fn Metabolism.dye(edit self, food: Food) {
 
   spec beads_each = if food == :sugar { 6 } else { 4 }
   prove food.supply.formula().count_of(:carbon) + food.supply.formula().count_of(:nitrogen)
-      == beads_each by {
-    cases food
-  }
+    == beads_each
 
   @meal += 1
   for k in 0..food.serving {
@@ -231,12 +229,18 @@ fn Metabolism.finish_journeys(edit self) {
   now = @now
   while @cell.batches.find_where(batch => now >= batch.since + approach_ticks + reaction_ticks)
       is some(index) {
-    invariant every station: Station { @cell.under_way(station) <= (old @cell).under_way(station) }
+    // A reaction that ends only delivers the charge that was already in sight.
+    invariant @cell.charge_in_sight() <= (old @cell).charge_in_sight()
+      and every station: Station { @cell.under_way(station) <= (old @cell).under_way(station) }
 
     @cell.react(index, now)
   }
 
   while @cell.rides.find_where(ride => now >= ride.since + ride_ticks(ride)) is some(index) {
+    // An arrival changes neither.
+    invariant @cell.charge_in_sight() <= (old @cell).charge_in_sight()
+      and every station: Station { @cell.under_way(station) <= (old @cell).under_way(station) }
+
     @cell.arrive(index)
   }
 }
@@ -298,9 +302,6 @@ fn Metabolism.spill_platform(edit self, substance: Substance) {
     invariant min((old @cell).at_hand(substance), room(substance))
       <= @cell.at_hand(substance)
       <= (old @cell).at_hand(substance)
-    invariant every other: Substance {
-      other == substance or @cell.at_hand(other) == (old @cell).at_hand(other)
-    }
 
     @departures.push(Departure { molecule, since: @now })
   }

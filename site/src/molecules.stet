@@ -131,11 +131,7 @@ fn join(molecules: [Molecule]) -> List<Bead> {
   claim result.map(bead => bead.kind.element) == spell(substances_of(molecules))
 
   var string = List<Bead>()
-  for at, molecule in molecules {
-    invariant string == beads_of(molecules[..at])
-
-    string.extend(molecule.beads)
-  }
+  for molecule in molecules { string.extend(molecule.beads) }
 
   string
 }
