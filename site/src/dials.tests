@@ -25,6 +25,17 @@ test "each station's buttons, on the map and in the panel, turn that station alo
   }
 }
 
+test "a button on the map turns its own station, even while another is chosen" {
+  tab = open_tab("/")
+  tab.click("Pause")
+  tab.hover("Motor")
+  tab.click("Turn the Motor up")
+  expect pressed(tab, "Motor") == ["Fast"]
+
+  tab.click("Furnace")
+  expect pressed(tab, "Furnace") == ["Normal"]
+}
+
 test "each drip's buttons turn that drip alone" {
   (name, other) = each(("Sugar drip", "Amino drip"), ("Amino drip", "Sugar drip"))
   tab = open_tab("/")

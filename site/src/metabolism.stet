@@ -52,7 +52,12 @@ pub type Metabolism {
   // The latest meal's dye is on just one meal's worth of beads, and later dyes are on none yet.
   claim @meal >= 0
   claim @meal == 0 or dyed_beads(@cell, @meal) == meal_beads
-  claim every kind: Kind { kind.meal <= @meal or @cell.entered.of(kind) == 0 }
+  claim every kind: Kind { may_have_entered(kind, @meal) or @cell.entered.of(kind) == 0 }
+
+// Only food is dyed, so oxygen and carriers never are.
+spec fn may_have_entered(kind: Kind, latest_meal: Int) -> Bool {
+  kind.meal == 0 or (kind.meal <= latest_meal and kind.element is :carbon | :nitrogen)
+}
 
 // How many beads have come in with this meal's dye.
 pub spec fn dyed_beads(cell: Cell, meal: Int) -> Int {
@@ -118,7 +123,7 @@ pub fn Metabolism.dye(edit self, food: Food) {
   @meal += 1
   for k in 0..food.serving {
     invariant dyed_beads(@cell, @meal) == k * beads_each
-    invariant every kind: Kind { kind.meal <= @meal or @cell.entered.of(kind) == 0 }
+    invariant every kind: Kind { may_have_entered(kind, @meal) or @cell.entered.of(kind) == 0 }
 
     @cell.admit(food.supply, @meal, @now + k * drop_gap)
   }
