@@ -14,7 +14,7 @@ An invented cell, drawn as a transit map by WebGPU. Molecules are strings of bea
 - **Check the ledger,** pause, hurry, or zoom in to count the beads.
 
 ## The rules
-These are proved, for any order in which food comes and stations fire:
+These are proved, however the dials are turned, and for any order in which food comes and stations fire:
 - **Atoms are conserved.** Every reaction gives back as many beads of each kind as it took. For each element, with each meal's dye or none, what has come in equals what's inside plus what has left. A molecule always has just the beads that its name says.
 - **The ledger's sums are right.** For each element, its figures count the beads that are inside, that have left and that came in, and the first two add up to the third.
 - **Charged and spent carriers always add up to 24,** counting those on their way to or from a station.
@@ -23,24 +23,27 @@ These are proved, for any order in which food comes and stations fire:
 - **A closed station takes nothing,** however long the cell runs, and a closed drip lets nothing in. No open station is passed over: after each tick, it's either recovering from a firing or short of something.
 - **Only a full platform spills,** and none is overflowing after a tick. The wheel always has its eight rings, and only exhaust counts as exhaled.
 - **An idle station names an ingredient that it really lacks,** meaning that fewer are waiting than its recipe needs. Molecules that are still on their way don't count. Every open station that lacks something, and has no reaction under way, is idle, and one says that it's closed only if it is.
-- **Whatever is blamed for a shortage is closed,** and each station named on the way to it is idle for lack of something that the next one gives. A station whose own supplier is closed is always told so.
-- **A dial sets its own station or drip,** and nothing else. No dial moves as the cell runs.
-- **A dyed meal's fates add up to 24,** since its dye is on no other atom. Each atom is under the fate of the molecule that it's in: Stores are what the Press and the Weaver make, and Exhaust is what the Furnace makes. Anything else that has left the cell is Waste.
+- **Whatever is blamed for a shortage is closed,** and each station named on the way to it is idle for lack of something that the next one gives. If a closed station or drip gives the very ingredient that an idle station names, such a closure is always the one that's blamed.
+- **A dial sets its own station or drip,** and no other. No dial moves as the cell runs.
+- **A dyed meal's fates add up to 24,** since its dye is on no other atom. Each atom is under the fate of the molecule that it's in: Food is sugar, open or not, and aminos. Stores are what the Press and the Weaver make, and Exhaust is what the Furnace makes. Waste is what has no carbon, and anything but exhaust that has left the cell. The rest is Fuel.
+
+The proofs stop at the calls that the page makes: `Metabolism`'s methods, `Cell.carriers`, `accounts.of`, `fates.of_meal` and `causes.find`. They cover every call that returns, and don't show that a call can't panic or run forever. Indexes and sums that aren't proved safe are checked at run time. They also take the recipes as given, beyond what the rules above say of them.
 
 These are only tested:
-- Dials and drips set the rates, and journeys end.
+- Dials and drips set the rates, a station recovers from each firing, and journeys end. A station that's closed in mid-reaction finishes that one.
 - A cell that's left alone keeps running, and one that was flooded and blocked recovers. Each experiment does what its lesson says.
-- A closure that's further upstream is found whenever idle stations lead to it, and the nearest is the one that's blamed.
+- A closure that's further upstream is found whenever idle stations lead to it, and the nearest is the one that's blamed. The panel's sentence names the stations in order.
+- Each button turns the dial that it's labeled with, and each figure is printed in its place.
 - The page shows what the cell holds. Tests read its words, and look in the picture for beads, carriers, stations, tracks, the gauge, the hairs and the dye's trails. The rotors, the flash of a reaction and the streaming water have only been looked at.
 
 The tests draw on a software GPU, so the frame rate on a real one hasn't been measured.
 
 ## The code
-It's all in site/src.
+It's all in site/src. Each claim is on the type or function that it's about, and the ledger's lemmas are in site/src/proofs.
 
 | Part | Files |
 |-|-|
-| Matter, where most of the proofs are | molecules, stations, batches, tally, cell |
+| Matter | molecules, stations, batches, tally, cell |
 | Time | enzymes, timetable, metabolism |
 | Questions about the cell | fates, accounts, causes, experiments |
 | The map, and where each bead is on it | paths, transit, shapes, crowd, heaps |
