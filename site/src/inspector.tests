@@ -27,6 +27,23 @@ test "an idle station says what it lacks, and which closure is to blame" {
   expect becomes_true(20s, () => tab.texts(css("#state")) == [blame])
 }
 
+test "a closure that hardly matters doesn't hide the one that has stopped the wheel" {
+  set_time_limit(2m)
+  tab = open_tab("/")
+  tab.set_frame_rate(10)
+  for station in ["Packer", "Motor"] {
+    tab.click(station)
+    tab.click("{station}: Closed")
+  }
+
+  tab.click("Trimmer")
+  wait(20s)
+  expect becomes_true(20s, () => tab.has_text(css("#state"), "Short of spent carriers"))
+  expect tab.texts(css("#state")) == [
+    "Short of spent carriers: it has 0 of 1. It waits on the Packer, which is closed. It also waits on the Motor, which is closed.",
+  ]
+}
+
 test "each station's state is its own, and no dial is blamed until it's closed" {
   tab = open_tab("/")
   tab.click("Pause")
