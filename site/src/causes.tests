@@ -84,6 +84,39 @@ test "the nearest closure is found whenever there is one, however the dials are 
   }
 }
 
+// The name of each closure that idle stations lead to from this one, by trying every route.
+fn closures_behind(life: Metabolism, station: Station, passed: [Station]) -> List<Text> {
+  :idle(lacking) = life.status(station) else return []
+  var names = List<Text>()
+  if lacking == :sugar and life.drip(:sugar) == :closed { names.push("sugar drip") }
+  if lacking == :amino and life.drip(:amino) == :closed { names.push("amino drip") }
+  for maker in Station.all {
+    if maker.makes(lacking) == 0 or passed.has(maker) { continue }
+    if life.dial(maker) == :closed { names.push(maker.label) }
+    names.append(closures_behind(life, maker, passed + [station]))
+  }
+
+  names
+}
+
+test "the panel names once each closure that holds a station up, and no other" (
+  stations: List<Station>,
+  foods: List<Food>,
+  ticks: u8,
+) {
+  var life = Metabolism(1)
+  for station in stations { life.turn(station, :closed) }
+  for food in foods { life.set_drip(food, :closed) }
+  life.run(Int(ticks) * 4)
+  closed = stations.map(station => "{station.label}") + foods.map(food => "{food.name} drip")
+  for station in Station.all {
+    (told, behind) = (find(life, station)?.sentence() else "", closures_behind(life, station, []))
+    for name in closed {
+      expect told.split_text(name).list().size - 1 == if behind.has(name) { 1 } else { 0 }
+    }
+  }
+}
+
 test "a long chain is told in order" {
   var life = Metabolism(1)
   life.set_drip(:sugar, :closed)
