@@ -23,7 +23,7 @@ These are proved, however the dials are turned, and for any order in which food 
 - **A closed station takes nothing,** however long the cell runs, and a closed drip lets nothing in. No open station is passed over: after each tick, it's either recovering from a firing or short of something.
 - **Only a full platform spills,** and none is overflowing after a tick. The wheel always has its eight rings, and only exhaust counts as exhaled.
 - **An idle station names an ingredient that it really lacks,** meaning that fewer are waiting than its recipe needs. Molecules that are still on their way don't count. Every open station that lacks something, and has no reaction under way, is idle, and one says that it's closed only if it is.
-- **Whatever is blamed for a shortage is closed,** and each station named on the way to it is idle for lack of something that the next one gives. If a closed station or drip gives the very ingredient that an idle station names, such a closure is always the one that's blamed.
+- **Whatever is blamed for a shortage is closed,** and each station named on the way to it is idle for lack of something that the next one gives. Every closure that idle stations lead to in that way is blamed, however far upstream it is. If one gives the very ingredient that an idle station names, such a closure comes first. A closure is blamed even if an open station gives that ingredient too, so it may be only part of the cause.
 - **A dial sets its own station or drip,** and no other. No dial moves as the cell runs.
 - **A dyed meal's fates add up to 24,** since its dye is on no other atom. Each atom is under the fate of the molecule that it's in: Food is sugar, open or not, and aminos. Stores are what the Press and the Weaver make, and Exhaust is what the Furnace makes. Waste is what has no carbon, and anything but exhaust that has left the cell. The rest is Fuel.
 
@@ -32,14 +32,14 @@ The proofs stop at the calls that the page makes: `Metabolism`'s methods, `Cell.
 These are only tested:
 - Dials and drips set the rates, a station recovers from each firing, and journeys end. A station that's closed in mid-reaction finishes that one.
 - A cell that's left alone keeps running, and one that was flooded and blocked recovers. Each experiment does what its lesson says.
-- A closure that's further upstream is found whenever idle stations lead to it, and the nearest is the one that's blamed. The panel's sentence names the stations in order.
+- Of the closures that are further upstream, the nearest comes first. The panel names the stations on the way to it in order, and then each other closure once.
 - Each button turns the dial that it's labeled with, and each figure is printed in its place.
 - The page shows what the cell holds. Tests read its words, and look in the picture for beads, carriers, stations, tracks, the gauge, the hairs and the dye's trails. The rotors, the flash of a reaction and the streaming water have only been looked at.
 
 The tests draw on a software GPU, so the frame rate on a real one hasn't been measured.
 
 ## The code
-It's all in site/src. Each claim is on the type or function that it's about, and the ledger's lemmas are in site/src/proofs.
+It's all in site/src. Each claim is on the type or function that it's about, and the lemmas about the ledger and about blame are in site/src/proofs.
 
 | Part | Files |
 |-|-|

@@ -1,7 +1,9 @@
-// Traces an idle station's shortage back to something that's been closed.
+// Traces an idle station's shortage back to whatever has been closed.
 import ./metabolism { Food, Metabolism }
 import ./molecules { Substance }
 import ./stations { Station }
+
+part proofs/causes
 
 pub type Culprit = station(Station) | drip(Food)
 
@@ -42,44 +44,113 @@ spec fn Lead.is_sound(self, life: Metabolism, first: Station) -> Bool {
   }
 }
 
-// Follows only the suppliers that are idle themselves, and finds the nearest closure among them.
-// It's none if there isn't one, as when a station is just waiting for its next delivery.
-pub fn find(life: Metabolism, station: Station) -> Cause? {
+// Whether the leads also have whatever each of their idle suppliers lacks.
+spec fn is_followed(life: Metabolism, lead: Lead, leads: [Lead]) -> Bool {
+  every maker: Station {
+    if maker.outputs.has(lead.lacking) and life.status(maker) is :idle(lacking) {
+      leads.any(other => other.lacking == lacking)
+    }
+  }
+}
+
+// Follows only the suppliers that are idle themselves, and finds every closure among them, nearest
+// first. There's none when a station is just waiting for its next delivery.
+pub fn find(life: Metabolism, station: Station) -> List<Cause> {
   // Whatever is blamed is closed, and each station on the way to it waits on the next.
-  claim if result is some(cause) {
+  claim every cause in result {
     is_closed(life, cause.culprit) and leads_to(life, station, cause.through, cause.culprit)
   }
 
-  // A station that waits directly on something closed is always told so.
+  // No closure that holds the station up goes unnamed, however far upstream it is.
   claim every supplier: Culprit {
-    if waits_on(life, station, supplier) and is_closed(life, supplier) {
-      result is some(cause) and cause.through.is_empty()
-    }
-  }
-
-  :idle(first) = life.status(station) else return none
-  var leads = Deque<Lead>(), seen = Set.of([station])
-  leads.push_back(Lead { through: [], lacking: first })
-  while leads.pop_front() is some(lead) {
-    invariant every queued in leads { queued.is_sound(life, station) }
-    invariant closed_source(life, first) is none
-      or (leads.size == 1 and leads[0] == Lead { through: [], lacking: first })
-
-    if closed_source(life, lead.lacking) is some(culprit) {
-      return Cause { through: lead.through, culprit }
-    }
-
-    prove lead.is_sound(life, station)
-    for maker in makers_of(lead.lacking) {
-      if not seen.has(maker) and life.status(maker) is :idle(lacking) {
-        prove leads_to(life, station, lead.through, :station(maker))
-        seen.add(maker)
-        leads.push_back(Lead { through: lead.through + [maker], lacking })
+    every through: List<Station> {
+      if is_closed(life, supplier) and leads_to(life, station, through, supplier) {
+        result.any(cause => cause.culprit == supplier)
       }
     }
   }
 
-  none
+  // A station that waits directly on something closed is told that first.
+  claim every supplier: Culprit {
+    if waits_on(life, station, supplier) and is_closed(life, supplier) {
+      result.first() is some(cause) and cause.through.is_empty()
+    }
+  }
+
+  leads = trace_back(life, station)
+  var causes = List<Cause>()
+  for at, lead in leads {
+    invariant every cause in causes {
+      is_closed(life, cause.culprit) and leads_to(life, station, cause.through, cause.culprit)
+    }
+
+    invariant every supplier: Culprit {
+      if is_closed(life, supplier) and leads[..at].any(done => supplies(supplier, done.lacking)) {
+        causes.any(cause => cause.culprit == supplier)
+      }
+    }
+
+    invariant if at == 0 {
+      causes.is_empty()
+    } else if not closed_sources(life, leads[0].lacking).is_empty() {
+      causes.first() is some(cause) and cause.through == leads[0].through
+    }
+
+    unnamed = closed_sources(life, lead.lacking)
+      .filter(culprit => not causes.any(cause => cause.culprit == culprit))
+    causes.append(unnamed.map(culprit => Cause { through: lead.through, culprit }))
+  }
+
+  prove every supplier: Culprit {
+    every through: List<Station> {
+      if leads_to(life, station, through, supplier) {
+        leads.any(lead => supplies(supplier, lead.lacking))
+      }
+    }
+  } by {
+    reaches(life, station, leads, through, supplier)
+  }
+
+  causes
+}
+
+// What the station lacks, then what the idle makers of that lack, and so on.
+fn trace_back(life: Metabolism, station: Station) -> List<Lead> {
+  claim every lead in result {
+    lead.is_sound(life, station) and is_followed(life, lead, result)
+  }
+
+  claim if life.status(station) is :idle(lacking) {
+    result.first() == Lead { through: [], lacking }
+  }
+
+  :idle(first) = life.status(station) else return []
+  var leads: List<Lead> = [Lead { through: [], lacking: first }], next = 0
+  while next < leads.size {
+    invariant 0 <= next <= leads.size and leads.first() == Lead { through: [], lacking: first }
+    invariant every lead in leads { lead.is_sound(life, station) }
+    invariant every done in leads[..next] { is_followed(life, done, leads) }
+
+    lead = copy leads[next]
+    makers = makers_of(lead.lacking)
+    spec before = leads
+    for at, maker in makers {
+      invariant leads.size >= before.size and leads[..before.size] == before
+      invariant every other in leads { other.is_sound(life, station) }
+      invariant every done in makers[..at] {
+        if life.status(done) is :idle(lacking) { leads.any(other => other.lacking == lacking) }
+      }
+
+      :idle(lacking) = life.status(maker) else continue
+      if leads.any(other => other.lacking == lacking) { continue }
+      prove leads_to(life, station, lead.through, :station(maker))
+      leads.push(Lead { through: lead.through + [maker], lacking })
+    }
+
+    next += 1
+  }
+
+  leads
 }
 
 fn makers_of(substance: Substance) -> List<Station> {
@@ -88,28 +159,30 @@ fn makers_of(substance: Substance) -> List<Station> {
   Station.all.filter(station => station.outputs.has(substance))
 }
 
-fn closed_source(life: Metabolism, substance: Substance) -> Culprit? {
-  claim if result is some(culprit) { is_closed(life, culprit) and supplies(culprit, substance) }
-  claim if result is none {
-    every supplier: Culprit {
-      not (is_closed(life, supplier) and supplies(supplier, substance))
-    }
+fn closed_sources(life: Metabolism, substance: Substance) -> List<Culprit> {
+  claim every supplier: Culprit {
+    result.has(supplier) == (is_closed(life, supplier) and supplies(supplier, substance))
   }
 
-  if Food.all.first_where(food => food.supply == substance and life.drip(food) == :closed)
-      is some(food) {
-    return Culprit.drip(food)
-  }
-
-  Culprit.station(try makers_of(substance).first_where(maker => life.dial(maker) == :closed))
+  drips = Food.all.filter(food => food.supply == substance and life.drip(food) == :closed)
+  makers = makers_of(substance).filter(maker => life.dial(maker) == :closed)
+  drips.map(food => Culprit.drip(food)) + makers.map(maker => Culprit.station(maker))
 }
 
-pub fn Cause.sentence(self) -> Text {
-  closed = match @culprit {
+fn Culprit.title(self) -> Text {
+  match self {
     :station(station) => "the {station.label}"
     :drip(food) => "the {food.name} drip"
   }
+}
 
-  steps = @through.map(station => "the {station.label}, which waits on ").join("")
-  "It waits on {steps}{closed}, which is closed."
+// Tells the way to the nearest closure, and then names the others.
+pub fn explain(causes: [Cause]) -> Text? {
+  nearest = try causes.first()
+  steps = nearest.through.map(station => "the {station.label}, which waits on ").join("")
+  opening = "It waits on {steps}{nearest.culprit.title()}, which is closed."
+  var others = causes[1..].map(cause => cause.culprit.title())
+  last = others.pop() else return opening
+  if others.is_empty() { return "{opening} It also waits on {last}, which is closed." }
+  "{opening} It also waits on {others.join(", ")} and {last}, which are closed."
 }

@@ -6,16 +6,19 @@ test "a shortage is traced through idle stations to the one that's closed" {
   life.turn(:opener, :closed)
   life.turn(:stripper, :closed)
   run_for(edit life, 20)
-  expect find(life, :splitter)?.sentence() == "It waits on the Opener, which is closed."
-  expect find(life, :clipper) == Cause { through: [], culprit: :station(:stripper) }
-  expect find(life, :opener) is none
+  expect explain(find(life, :splitter)) == "It waits on the Opener, which is closed."
+  expect find(life, :clipper) == [
+    Cause { through: [], culprit: :station(:stripper) },
+    Cause { through: [:splitter], culprit: :station(:opener) },
+  ]
+  expect find(life, :opener).is_empty()
 }
 
 test "a shortage can be traced to a drip" {
   var life = Metabolism.settled()
   life.set_drip(:sugar, :closed)
   run_for(edit life, 20)
-  expect find(life, :splitter)?.sentence()
+  expect explain(find(life, :splitter))
     == "It waits on the Opener, which waits on the sugar drip, which is closed."
 }
 
@@ -24,7 +27,7 @@ test "the Motor's hunger is traced across the cell to the Furnace" {
   life.turn(:furnace, :closed)
   run_for(edit life, 40)
   while life.status(:motor) == :working { life.run(1) }
-  expect find(life, :motor) == Cause { through: [], culprit: :station(:furnace) }
+  expect find(life, :motor) == [Cause { through: [], culprit: :station(:furnace) }]
 }
 
 test "whatever is blamed is closed, and each station on the way lacks what the next one makes" (
@@ -35,12 +38,13 @@ test "whatever is blamed is closed, and each station on the way lacks what the n
   for station in closed { life.turn(station, :closed) }
   life.run(Int(ticks) * 4)
   for station in Station.all {
-    cause = find(life, station) else continue
-    :station(culprit) = cause.culprit else panic("no drip is closed")
-    expect closed.has(culprit)
-    chain = [station] + cause.through + [culprit]
-    for k in 1..chain.size {
-      expect life.status(chain[k - 1]) is :idle(lacking) and chain[k].outputs.has(lacking)
+    for cause in find(life, station) {
+      :station(culprit) = cause.culprit else panic("no drip is closed")
+      expect closed.has(culprit)
+      chain = [station] + cause.through + [culprit]
+      for k in 1..chain.size {
+        expect life.status(chain[k - 1]) is :idle(lacking) and chain[k].outputs.has(lacking)
+      }
     }
   }
 }
@@ -51,7 +55,7 @@ test "nothing is blamed for being slow or fast" {
   for station in Station.all { life.turn(station, dial) }
   for food in Food.all { life.set_drip(food, dial) }
   expect life.status(:opener) == :idle(:sugar) and life.status(:splitter) == :idle(:chain)
-  expect Station.all.all(station => find(life, station) is none)
+  expect Station.all.all(station => find(life, station).is_empty())
 }
 
 // How many idle stations lie between this one and the nearest closure, by trying every route.
@@ -79,7 +83,7 @@ test "the nearest closure is found whenever there is one, however the dials are 
   life.set_drip(:amino, amino)
   life.run(Int(ticks) * 4)
   for station in Station.all {
-    expect find(life, station).map(cause => cause.through.size)
+    expect find(life, station).first().map(cause => cause.through.size)
       == distance_to_closure(life, station, [])
   }
 }
@@ -110,7 +114,7 @@ test "the panel names once each closure that holds a station up, and no other" (
   life.run(Int(ticks) * 4)
   closed = stations.map(station => "{station.label}") + foods.map(food => "{food.name} drip")
   for station in Station.all {
-    (told, behind) = (find(life, station)?.sentence() else "", closures_behind(life, station, []))
+    (told, behind) = (explain(find(life, station)) else "", closures_behind(life, station, []))
     for name in closed {
       expect told.split_text(name).list().size - 1 == if behind.has(name) { 1 } else { 0 }
     }
@@ -120,6 +124,14 @@ test "the panel names once each closure that holds a station up, and no other" (
 test "a long chain is told in order" {
   var life = Metabolism(1)
   life.set_drip(:sugar, :closed)
-  expect find(life, :clipper)?.sentence()
+  expect explain(find(life, :clipper))
     == "It waits on the Splitter, which waits on the Opener, which waits on the sugar drip, which is closed."
+}
+
+test "the other closures are listed after the nearest" {
+  var life = Metabolism(1)
+  for station in [Station.melter, :opener, :shredder] { life.turn(station, :closed) }
+  life.set_drip(:amino, :closed)
+  expect explain(find(life, :joiner))
+    == "It waits on the Melter, which is closed. It also waits on the Opener, the amino drip and the Shredder, which are closed."
 }

@@ -26,7 +26,7 @@ table purpose(station: Station) -> Str {
 
 pub view Inspector(station: Station) {
   live status = session.life.status(station)
-  live cause = causes.find(session.life, station)?.sentence()
+  live cause = causes.explain(causes.find(session.life, station))
 
   <div class="inspector">
     <p><b>"The {station.label}"</b> " {purpose(station)}"</p>
