@@ -146,6 +146,28 @@ test "a dyed meal is drawn green, leaves a trail, and loses its dye when another
   expect trail_beside_amino_line(tab) >= 8
 }
 
+// A cell in which a dyed amino meal has just left its trail. It goes on being drawn.
+fn open_amino_trail() -> BrowserTab {
+  tab = open_cell()
+  tab.click("Dye aminos")
+  tab.set_frame_rate(10)
+  tab.set_gpu_drawing(true)
+  wait(2s)
+  tab
+}
+
+test "a meal's trail stays while the cell is paused, and goes when another meal is dyed" {
+  set_time_limit(8m)
+  tab = open_amino_trail()
+  tab.click("Pause")
+  wait(200ms)
+  expect trail_beside_amino_line(tab) >= 8
+
+  tab.click("Dye sugar")
+  wait(200ms)
+  expect trail_beside_amino_line(tab) == 0
+}
+
 test "the panel follows a dyed meal into fuel, stores and exhaust" {
   set_time_limit(8m)
   tab = open_tab("/")
