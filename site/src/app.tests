@@ -168,6 +168,18 @@ test "a meal's trail stays while the cell is paused, and goes when another meal 
   expect trail_beside_amino_line(tab) == 0
 }
 
+test "however the dye comes to be on another meal, nothing glows where that one hasn't been" {
+  set_time_limit(8m)
+  button = each("Dye sugar", "Dye aminos", "Start over", "Sprint")
+  tab = open_amino_trail()
+  tab.click("Experiments")
+  expect trail_beside_amino_line(tab) >= 8
+
+  tab.click(button)
+  wait(200ms)
+  expect trail_beside_amino_line(tab) == 0
+}
+
 test "the panel follows a dyed meal into fuel, stores and exhaust" {
   set_time_limit(8m)
   tab = open_tab("/")
