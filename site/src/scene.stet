@@ -30,8 +30,14 @@ pub fn Scene.follow(edit self, life: Metabolism, ticks: Int) {
   @swimmer.follow(life, ticks)
 }
 
-// `ticks` is how long the cell has run since the last frame.
-pub fn Scene.draw(self, canvas: HTMLCanvasElement, camera: Camera2d, life: Metabolism, ticks: Int) {
+// `ticks` is how long the cell has run since the last frame, or none if this is a meal's first.
+pub fn Scene.draw(
+  self,
+  canvas: HTMLCanvasElement,
+  camera: Camera2d,
+  life: Metabolism,
+  ticks: Int?,
+) {
   var frame = Frame.new(canvas)
   grain = camera.size.y / F32(frame.height)
   (charged, _) = life.cell.carriers()

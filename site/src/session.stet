@@ -31,6 +31,9 @@ pub var experiment: Experiment? = none
 // How many carriers were charged at each of the last so many seconds, oldest first.
 pub var history: List<Int> = [@life.cell.carriers().0]
 
+// How many times the dye has moved to another meal, in this cell or in a fresh one.
+pub var dyeings = 0
+
 var started_at = @life.now
 pub live seconds = (@life.now - @started_at) / ticks_per_second
 
@@ -38,6 +41,7 @@ pub live seconds = (@life.now - @started_at) / ticks_per_second
 pub fn start(chosen: Experiment?) {
   @life = first_cell()
   @picture = Scene(@life)
+  @dyeings += 1
   @history = [@life.cell.carriers().0]
   (@experiment, @started_at) = (chosen, @life.now)
   if @pace == :paused { @pace = :playing }
@@ -60,7 +64,10 @@ pub fn turn(station: Station, dial: Dial) {
 
 pub fn set_drip(food: Food, dial: Dial) { @life.set_drip(food, dial) }
 
-pub fn dye(food: Food) { @life.dye(food) }
+pub fn dye(food: Food) {
+  @life.dye(food)
+  @dyeings += 1
+}
 
 task keep_time {
   run while @pace != :paused

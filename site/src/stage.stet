@@ -26,16 +26,19 @@ task find_gpu {
   }
 }
 
+// It starts afresh for each dyed meal, so that the last one's trails are wiped.
 task paint {
   run while @has_gpu == true and @screen is some(canvas)
+  restart on session.dyeings
 
-  var painted_at = session.life.now
+  var painted_at: Int? = none
   loop {
     _ = await Window.next_frame()
     graphics.resize_to_display(canvas)
     camera = find_camera() else continue
-    session.picture.draw(canvas, camera, session.life, (session.life.now - painted_at).abs())
-    painted_at = session.life.now
+    now = session.life.now
+    session.picture.draw(canvas, camera, session.life, painted_at.map(then => now - then))
+    painted_at = now
   }
 }
 

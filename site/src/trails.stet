@@ -11,9 +11,10 @@ const whole_map = Camera2d { top_left: Vec2.zero(), size: transit.size }
 const spot_radius: F32 = 15
 const fade_ticks: F32 = 130
 
-// Fades the last frame's trails by `ticks`, and adds a spot under each bead of this meal.
-pub fn extend(edit frame: Frame, figures: [Figure], meal: Int, ticks: Int) -> Texture {
-  kept = exp(-F32(ticks) / fade_ticks)
+// Fades the last frame's trails by `ticks`, or wipes them if that's none, and adds a spot under
+// each bead of this meal.
+pub fn extend(edit frame: Frame, figures: [Figure], meal: Int, ticks: Int?) -> Texture {
+  kept = ticks.map(passed => exp(-F32(passed) / fade_ticks)) else 0
   spots = figures.flat_map(figure => dyed_places(figure, meal))
   frame.render_to_persistent_texture(0, 700, 450, (edit pass, before) => {
     pass.camera = whole_map
