@@ -23,3 +23,11 @@ test "each fate's row has its own count, and a bead for each carbon and nitrogen
   expect tab.count(css(".fates li:nth-child(3) i")) == 24
   expect tab.count(css(".fates li:nth-child(3) .nitrogen")) == 6
 }
+
+test "whatever has a tooltip can be reached by the keyboard, in every drawer" {
+  tab = open_tab("/")
+  tab.click("Pause")
+  tab.click(each(session.Drawer.all).label)
+  tips = tab.count(css("[data-tip]"))
+  expect tips > 0 and tab.count(css("[data-tip]:is(button:enabled, [tabindex='0'])")) == tips
+}
