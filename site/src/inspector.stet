@@ -70,6 +70,7 @@ view Sketch(substance: Substance) {
     height="38"
     role="img"
     aria-label={substance.label}
+    tabindex="0"
     data-tip={substance.label}
   >
     if substance.is_carrier() {
