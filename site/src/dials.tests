@@ -1,4 +1,4 @@
-import test_tabs { BrowserTab, css, open_tab }
+import test_tabs { BoundingBox, BrowserTab, css, open_tab }
 import ./stations { Station }
 
 with test_tabs
@@ -43,4 +43,37 @@ test "each drip's buttons turn that drip alone" {
     tab.click("{name}: {setting}")
     expect pressed(tab, name) == [setting] and pressed(tab, other) == ["Normal"]
   }
+}
+
+fn middle(box: BoundingBox) -> (F64, F64) { (box.x + box.width / 2.0, box.y + box.height / 2.0) }
+
+// Moves the pointer a pixel at a time from a stop's ring to one of its buttons, and presses it. As
+// a hand would, it misses the button's middle, here by `miss` times its width to the side.
+fn glide_and_press(tab: BrowserTab, ring: Str, button: Str, miss: F64) {
+  tab.hover(ring)
+  target = tab.bounding_box(button)
+  ((from_x, from_y), (to_x, to_y)) = (middle(tab.bounding_box(ring)), middle(target))
+  (across, down) = (to_x - from_x, to_y - from_y)
+  length = (across * across + down * down).sqrt()
+  aside = miss * target.width / length
+  for step in 0..=length.to_int_clamped() {
+    share = F64(step) / length
+    tab.point_at(
+      css("main"),
+      from_x + (across - down * aside) * share,
+      from_y + (down + across * aside) * share,
+    )
+  }
+
+  tab.pointer_down()
+  tab.pointer_up()
+}
+
+test "a dropper's button is still there when a slow pointer gets to it" {
+  set_time_limit(4m)
+  tab = open_tab("/")
+  tab.resize(1920, 1000)
+  tab.click("Pause")
+  glide_and_press(tab, css("#dropper-amino"), "Turn the amino drip up", -0.25)
+  expect pressed(tab, "Amino drip") == ["Fast"]
 }
