@@ -77,3 +77,18 @@ test "a dropper's button is still there when a slow pointer gets to it" {
   glide_and_press(tab, css("#dropper-amino"), "Turn the amino drip up", -0.25)
   expect pressed(tab, "Amino drip") == ["Fast"]
 }
+
+test "each stop's buttons overlap its ring, so the pointer never leaves the stop on the way" {
+  set_time_limit(4m)
+  tab = open_tab("/")
+  tab.click("Pause")
+  rings = tab.bounding_boxes(css(".stop .ring"))
+  expect rings.size == Station.all.size + 2
+  for side in ["down", "up"] {
+    for k, button in tab.bounding_boxes(css(".stop .{side}")) {
+      ((ring_x, ring_y), (x, y)) = (middle(rings[k]), middle(button))
+      apart = ((x - ring_x) * (x - ring_x) + (y - ring_y) * (y - ring_y)).sqrt()
+      expect (rings[k].width + button.width) / 2.0 - apart >= button.width / 8.0
+    }
+  }
+}
