@@ -40,6 +40,7 @@ small.lack { animation: appear 0.4s 0.6s backwards; }
 .ring { width: calc(76 * var(--unit)); height: calc(76 * var(--unit)); }
 .ring:hover, .ring[aria-pressed="true"] { background: #ffffff0d; box-shadow: 0 0 0 1px #f1ede266; }
 
+/* Each overlaps its ring, or it would vanish as the pointer crossed from one to the other. */
 .nudge {
   display: grid;
   place-content: center;
@@ -61,4 +62,4 @@ small.lack { animation: appear 0.4s 0.6s backwards; }
 :is(.above, .below) .up { left: var(--out); }
 :is(.left, .right) .down { top: var(--out); }
 :is(.left, .right) .up { top: calc(-1 * var(--out)); }
-.stop.dropper .nudge { --out: calc(18 * var(--unit)); top: calc(-50 * var(--unit)); }
+.stop.dropper .nudge { --out: calc(18 * var(--unit)); top: calc(-44 * var(--unit)); }
