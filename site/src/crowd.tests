@@ -110,3 +110,35 @@ test "single beads that all arrive along one line still spread into a heap" {
     heap.count(molecule => (crowd.center_of(molecule).x - transit.platform(:ammonia).x).abs() > 6)
   expect heap.size >= 8 and off_track >= heap.size / 2
 }
+
+// Lets heaps build up before a closed station, and then closes everything, so nothing disturbs
+// them.
+fn frozen_behind(closed: Station) -> Metabolism {
+  var life = Metabolism.settled()
+  life.turn(closed, :closed)
+  run_for(edit life, 60)
+  for station in Station.all { life.turn(station, :closed) }
+  for food in metabolism.Food.all { life.set_drip(food, :closed) }
+  run_for(edit life, 15)
+  life
+}
+
+// How far the most restless molecule moves in a frame of this many ticks, once they've had time to
+// settle.
+fn shake(take frozen: Metabolism, ticks: Int) -> F32 {
+  var life = frozen, crowd = Crowd(life), before = List<Vec2>()
+  for _ in 0..150 {
+    before = crowd.figures.map(figure => middle_of(figure.places))
+    life.run(ticks)
+    crowd.follow(life, ticks)
+  }
+
+  moves =
+    List.filled_by(before.size, k => (middle_of(crowd.figures[k].places) - before[k]).length())
+  moves.max() else panic("there are always carriers")
+}
+
+test "the heaps behind a closed Furnace lie still when the cell is hurried" {
+  // That's three times as fast, at 60 frames a second.
+  expect shake(frozen_behind(:furnace), 3) < 0.5
+}
