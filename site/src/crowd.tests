@@ -142,3 +142,14 @@ test "the heaps behind a closed Furnace lie still when the cell is hurried" {
   // That's three times as fast, at 60 frames a second.
   expect shake(frozen_behind(:furnace), 3) < 0.5
 }
+
+// The page runs at most 18 ticks in a frame.
+type FrameTicks = Int where 1 <= it <= 18
+
+test "any heap comes to rest, however many ticks there are to a frame" (
+  closed: Station,
+  ticks: FrameTicks,
+) {
+  set_time_limit(4m)
+  expect shake(frozen_behind(closed), ticks) < 0.5
+}
