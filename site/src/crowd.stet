@@ -15,6 +15,10 @@ import ./transit
 // The share of the way to its place that a bead has still to go after a tick.
 const lag: F32 = 0.8
 
+// The most of a push that a molecule in a heap takes in one frame, which is about two ticks' worth.
+// With more it overshoots, is pushed back in the next frame, and so shakes.
+const most_push: F32 = 0.35
+
 // Like ingredients set off for their station this many ticks apart.
 const queue_ticks = 9
 
@@ -36,15 +40,16 @@ pub fn Crowd.follow(edit self, life: Metabolism, ticks: Int) {
   now = life.now
   moving = life.cell.rides.map(ride => riding(ride, now))
     + life.cell.batches.flat_map(batch => reacting(batch, now))
+  behind = lag.pow(F32(ticks))
+  strength = min(most_push / (1 - behind), 1)
   var figures = life.departures.map(departure => drifting(departure, now))
   for substance in Substance.all {
-    figures.append(@heap(substance, life.cell.waiting, moving, now))
+    figures.append(@heap(substance, life.cell.waiting, moving, now, strength))
   }
 
   figures.append(moving)
 
   var places = Map<Int, Vec2>()
-  behind = lag.pow(F32(ticks))
   for edit figure in figures {
     for k, bead in figure.molecule.beads {
       if @places.get(bead.serial) is some(before) {
@@ -131,6 +136,7 @@ fn Crowd.heap(
   waiting: [Molecule],
   moving: [Figure],
   now: Int,
+  strength: F32,
 ) -> List<Figure> {
   var neighbors = List<Vec2>()
   for molecule in waiting {
@@ -144,7 +150,8 @@ fn Crowd.heap(
 
   waiting.filter(molecule => molecule.substance == substance).map(molecule => {
     lean = direction(quirk(molecule) * tau) * 3
-    figure_at(molecule, heaps.jostle(substance, @center_of(molecule), lean, neighbors), now)
+    center = heaps.jostle(substance, @center_of(molecule), lean, neighbors, strength)
+    figure_at(molecule, center, now)
   })
 }
 

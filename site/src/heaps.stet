@@ -13,11 +13,18 @@ pub fn are_together(one: Substance, other: Substance) -> Bool {
 
 // Where a molecule goes next. It's drawn toward its platform, and pushed by its neighbors. Each
 // has its own `lean` to one side, or those that came down one track would stay in a line.
-pub fn jostle(substance: Substance, center: Vec2, lean: Vec2, neighbors: [Vec2]) -> Vec2 {
+// `strength` scales the pull and the pushes, but a wall always puts it right back.
+pub fn jostle(
+  substance: Substance,
+  center: Vec2,
+  lean: Vec2,
+  neighbors: [Vec2],
+  strength: F32,
+) -> Vec2 {
   radius = shape_of(substance).radius
   pull: F32 = if substance.is_carrier() { 0.07 } else { 0.04 }
-  center.mix(transit.platform(substance) + lean, pull)
-    + shove(center, radius, neighbors)
+  center.mix(transit.platform(substance) + lean, pull * strength)
+    + shove(center, radius, neighbors) * strength
     + rebound(substance, center, radius)
 }
 
