@@ -20,7 +20,7 @@ These are proved, however the dials are turned, and for any order in which food 
 - **Charged and spent carriers always add up to 24,** counting those on their way to or from a station.
 - **Only other stations can recharge what a station spends.** The Furnace and the Trimmer recharge carriers and spend none, and no other station recharges any. While both are closed, no carrier is recharged, except by a reaction that they'd already begun.
 - **A station fires only with all its ingredients waiting on their platforms,** and then takes just those. If one is missing it takes nothing.
-- **A closed station takes nothing,** however long the cell runs, and a closed drip lets nothing in. No open station is passed over: after each tick, it's either recovering from a firing or short of something.
+- **A closed station takes nothing,** however long the cell runs, and a closed drip lets nothing in. No open station is passed over: in each tick, it fires, recovers further from its last firing, or is left short of something. Nothing but a firing sets it back.
 - **Only a full platform spills,** and none is overflowing after a tick. The wheel always has its eight rings, and only exhaust counts as exhaled.
 - **An idle station names an ingredient that it really lacks,** meaning that fewer are waiting than its recipe needs. Molecules that are still on their way don't count. Every open station that lacks something, and has no reaction under way, is idle, and one says that it's closed only if it is.
 - **Whatever is blamed for a shortage is closed,** and each station named on the way to it is idle for lack of something that the next one gives. Every closure that idle stations lead to in that way is blamed, however far upstream it is. If one gives the very ingredient that an idle station names, such a closure comes first. A closure is blamed even if an open station gives that ingredient too, so it may be only part of the cause.

@@ -114,6 +114,11 @@ pub spec fn Cell.under_way(self, station: Station) -> Int {
   @batches.count(batch => batch.station == station)
 }
 
+// Whether the station took the ingredients for a reaction at this tick.
+pub spec fn Cell.has_begun(self, station: Station, tick: Int) -> Bool {
+  @batches.any(batch => batch.station == station and batch.since == tick)
+}
+
 // How many carriers are charged, or will be by reactions that are under way.
 pub spec fn Cell.charge_in_sight(self) -> Int {
   @total(:charged) + @batches.sum(batch => batch.station.makes(:charged))

@@ -47,6 +47,20 @@ pub fn Enzyme.step(edit self, edit cell: Cell, now: Int) {
   claim @dial == :closed or @rest > 0 or cell.shortage(@station) is not none
   claim @station == old @station and @dial == old @dial
 
+  // It fires whenever it's ready, and nothing but a firing sets it back.
+  spec recovered = max(old @rest - (old @dial).speed, 0)
+  spec is_ready =
+    old @dial != :closed and recovered == 0 and (old cell).shortage(old @station) is none
+  claim if is_ready {
+    cell.has_begun(@station, now)
+  } else {
+    @rest == recovered and identical(cell, old cell)
+  }
+
+  claim every other: Station {
+    if (old cell).has_begun(other, now) { cell.has_begun(other, now) }
+  }
+
   // It only ever takes, and only for itself.
   claim @station is :furnace | :trimmer or cell.charge_in_sight() == (old cell).charge_in_sight()
   claim every substance: Substance { cell.at_hand(substance) <= (old cell).at_hand(substance) }

@@ -151,6 +151,12 @@ spec fn Metabolism.has_had_turn(self, station: Station) -> Bool {
     or any input in station.inputs { @cell.at_hand(input) < station.needs(input) }
 }
 
+// Whether the station has recovered by a tick's worth since `before`, or else has just fired.
+spec fn Metabolism.has_moved_on(self, before: Metabolism, station: Station) -> Bool {
+  @enzymes[Int(station)].rest <= max(before.enzymes[Int(station)].rest - @dial(station).speed, 0)
+    or @cell.has_begun(station, @now)
+}
+
 spec fn Metabolism.has_dials_of(self, before: Metabolism) -> Bool {
   (every station: Station { @dial(station) == before.dial(station) })
     and every food: Food { @drip(food) == before.drip(food) }
@@ -181,6 +187,8 @@ pub fn Metabolism.run(edit self, ticks: Int) {
     every station: Station { @has_had_turn(station) }
   }
 
+  claim @now == old @now + max(ticks, 0)
+
   // Only a full platform spills, and none is left overflowing.
   claim before Cell.release(cell, substance) { cell.at_hand(substance) > room(substance) }
   claim if ticks > 0 {
@@ -197,7 +205,8 @@ fn Metabolism.step(edit self) {
 
   claim if @has_chargers_closed() { @cell.charge_in_sight() <= (old @cell).charge_in_sight() }
   claim @has_dials_of(old self)
-  claim every station: Station { @has_had_turn(station) }
+  claim every station: Station { @has_had_turn(station) and @has_moved_on(old self, station) }
+  claim @now == old @now + 1
   claim every substance: Substance { @cell.at_hand(substance) <= room(substance) }
 
   @now += 1
@@ -258,7 +267,7 @@ fn Metabolism.fire_stations(edit self) {
     if @dial(station) == :closed { @cell.under_way(station) == (old @cell).under_way(station) }
   }
 
-  claim every station: Station { @has_had_turn(station) }
+  claim every station: Station { @has_had_turn(station) and @has_moved_on(old self, station) }
 
   var others = Station.all.filter(station => station != :furnace)
   @rng.shuffle(edit others)
@@ -271,6 +280,10 @@ fn Metabolism.fire_stations(edit self) {
 
     invariant @cell.rings() == ring_count
     invariant every done in order[..at] { @has_had_turn(done) }
+    invariant every done in order[..at] { @has_moved_on(old self, done) }
+    invariant every other: Station {
+      @enzymes[Int(other)].rest <= (old @enzymes)[Int(other)].rest or @cell.has_begun(other, @now)
+    }
 
     @enzymes[Int(station)].step(edit @cell, @now)
   }
