@@ -9,7 +9,7 @@ An invented cell, drawn as a transit map by WebGPU. Molecules are strings of bea
 ## What you can do
 - **Feed it.** Turn the sugar and amino drips up or down. The cell breathes by itself.
 - **Click a station** to see its recipe in beads, and to slow, speed or close it. Leftovers heap up before it, and spill out of the cell once their platform is full. An idle station says what it's short of, and the panel traces that back to whatever you closed.
-- **Dye a meal,** and watch its 24 atoms scatter into fuel, stores, exhaust and waste. Only the latest meal's dye shows.
+- **Dye a meal,** and watch its 24 atoms scatter into fuel, stores, exhaust and waste. Only the latest meal's dye shows. A meal is served on top of the drip, even if that's closed.
 - **Try an experiment,** such as starving the cell and finding which food restarts it.
 - **Check the ledger,** pause, hurry, or zoom in to count the beads.
 
@@ -20,17 +20,17 @@ These are proved, however the dials are turned, and for any order in which food 
 - **Charged and spent carriers always add up to 24,** counting those on their way to or from a station.
 - **Only other stations can recharge what a station spends.** The Furnace and the Trimmer recharge carriers and spend none, and no other station recharges any. While both are closed, no carrier is recharged, except by a reaction that they'd already begun.
 - **A station fires only with all its ingredients waiting on their platforms,** and then takes just those. If one is missing it takes nothing.
-- **A closed station takes nothing,** however long the cell runs, and a closed drip lets nothing in. No open station is passed over: in each tick, it fires, recovers further from its last firing, or is left short of something. Nothing but a firing sets it back.
+- **A closed station takes nothing,** however long the cell runs, and a closed drip starts no new drop. No open station is passed over: in each tick, it fires, recovers further from its last firing, or is left short of something. Nothing but a firing sets it back.
 - **Only a full platform spills,** and none is overflowing after a tick. The wheel always has its eight rings, and only exhaust counts as exhaled.
 - **An idle station names an ingredient that it really lacks,** meaning that fewer are waiting than its recipe needs. Molecules that are still on their way don't count. Every open station that lacks something, and has no reaction under way, is idle, and one says that it's closed only if it is.
 - **Whatever is blamed for a shortage is closed,** and each station named on the way to it is idle for lack of something that the next one gives. Every closure that idle stations lead to in that way is blamed, however far upstream it is. If one gives the very ingredient that an idle station names, such a closure comes first. A closure is blamed even if an open station gives that ingredient too, so it may be only part of the cause.
-- **A dial sets its own station or drip,** and no other. No dial moves as the cell runs.
+- **A dial sets its own station or drip,** and no other. No dial moves as the cell runs, or when a meal is dyed.
 - **A dyed meal's fates add up to 24,** since its dye is on no other atom. Each atom is under the fate of the molecule that it's in: Food is sugar, open or not, and aminos. Stores are what the Press and the Weaver make, and Exhaust is what the Furnace makes. Waste is what has no carbon, and anything but exhaust that has left the cell. The rest is Fuel.
 
 The proofs stop at the calls that the page makes: `Metabolism`'s methods, `Cell.carriers`, `accounts.of`, `fates.of_meal` and `causes.find`. They cover every call that returns, and don't show that a call can't panic or run forever. Indexes and sums that aren't proved safe are checked at run time. They also take the recipes as given, beyond what the rules above say of them.
 
 These are only tested:
-- Dials and drips set the rates, a station recovers from each firing, and journeys end. A station that's closed in mid-reaction finishes that one.
+- Dials and drips set the rates, a station recovers from each firing, and journeys end. A station that's closed in mid-reaction finishes that one, and a drip that's closed in mid-drop lets the rest of that drop in.
 - A cell that's left alone keeps running, and one that was flooded and blocked recovers. Each experiment does what its lesson says.
 - Of the closures that are further upstream, the nearest comes first. The panel names the stations on the way to it in order, and then each other closure once.
 - Each button turns the dial that it's labeled with, and each figure is printed in its place.

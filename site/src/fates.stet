@@ -52,6 +52,10 @@ spec fn gone_as(fate: Fate, cell: Cell, kind: Kind) -> Int {
   }
 }
 
+spec fn beads_as(fate: Fate, cell: Cell, kind: Kind) -> Int {
+  inside_as(fate, cell.contents(), kind) + gone_as(fate, cell, kind)
+}
+
 // How many beads of a kind have met each fate, in the order of Fate.all. Any that have spilled out
 // of the cell count as waste.
 pub fn count(cell: Cell, kind: Kind) -> List<Int> {
@@ -59,9 +63,7 @@ pub fn count(cell: Cell, kind: Kind) -> List<Int> {
   claim result.size == Fate.all.size and result.sum() == cell.entered.of(kind)
 
   // Each is under the fate of the molecule that it's in, or of the way that it left.
-  claim every fate: Fate {
-    result[Int(fate)] == inside_as(fate, cell.contents(), kind) + gone_as(fate, cell, kind)
-  }
+  claim every fate: Fate { result[Int(fate)] == beads_as(fate, cell, kind) }
 
   var counts = List.filled(Fate.all.size, 0)
   counts[Int(Fate.exhaust)] = cell.exhaled.of(kind)
@@ -83,6 +85,11 @@ pub fn count(cell: Cell, kind: Kind) -> List<Int> {
 // The latest meal's carbon and its nitrogen, each counted by fate. This is what the panel shows.
 pub fn of_meal(life: Metabolism) -> (List<Int>, List<Int>) {
   claim life.meal == 0 or result.0.sum() + result.1.sum() == meal_beads
+  claim every fate: Fate {
+    result.0[Int(fate)] == beads_as(fate, life.cell, Kind { element: :carbon, meal: life.meal })
+      and result.1[Int(fate)]
+        == beads_as(fate, life.cell, Kind { element: :nitrogen, meal: life.meal })
+  }
 
   (
     count(life.cell, Kind { element: :carbon, meal: life.meal }),

@@ -94,6 +94,7 @@ pub fn Metabolism.turn(edit self, station: Station, dial: Dial) {
     @dial(other) == if other == station { dial } else { (old self).dial(other) }
   }
 
+  claim @enzymes.map(enzyme => enzyme.rest) == (old @enzymes).map(enzyme => enzyme.rest)
   claim identical(self, Metabolism { ..old self, enzymes: @enzymes })
 
   @enzymes[Int(station)].dial = dial
@@ -106,15 +107,23 @@ pub fn Metabolism.set_drip(edit self, food: Food, dial: Dial) {
     @drip(other) == if other == food { dial } else { (old self).drip(other) }
   }
 
+  claim @drips.map(drip => drip.wait) == (old @drips).map(drip => drip.wait)
   claim identical(self, Metabolism { ..old self, drips: @drips })
 
   @drips[Int(food)].dial = dial
 }
 
-// Serves a meal of dyed food, on top of what drips in.
+// Serves a meal of dyed food, on top of what drips in, and even if that drip is closed.
 pub fn Metabolism.dye(edit self, food: Food) {
   claim @meal == old @meal + 1
-  claim @cell.total(food.supply) == (old @cell).total(food.supply) + food.serving
+  claim every substance: Substance {
+    served = if substance == food.supply { food.serving } else { 0 }
+    @cell.total(substance) == (old @cell).total(substance) + served
+  }
+
+  // It turns no dial, and no station takes anything meanwhile.
+  claim identical(self, Metabolism { ..old self, cell: @cell, meal: @meal })
+  claim identical(@cell.waiting, old @cell.waiting) and identical(@cell.batches, old @cell.batches)
 
   spec beads_each = if food == :sugar { 6 } else { 4 }
   prove food.supply.formula().count_of(:carbon) + food.supply.formula().count_of(:nitrogen)

@@ -109,3 +109,14 @@ test "a flooded cell with any one station closed stays within bounds, and recove
   run_for(edit life, 120)
   expect firings(edit life, :motor, 30) >= 20
 }
+
+test "a closed drip lets in the rest of its drop and a dyed meal, and nothing else" {
+  var life = Metabolism(1)
+  for station in Station.all { life.turn(station, :closed) }
+  life.run(1)
+  drop = life.cell.rides.count(ride => ride.molecule.substance == :sugar)
+  life.set_drip(:sugar, :closed)
+  life.dye(:sugar)
+  run_for(edit life, 60)
+  expect drop > 1 and life.cell.at_hand(:sugar) == drop + 4
+}
