@@ -27,7 +27,7 @@ These are proved, however the dials are turned, and for any order in which food 
 - **A dial sets its own station or drip,** and no other. No dial moves as the cell runs, or when a meal is dyed.
 - **A dyed meal's fates add up to 24,** since its dye is on no other atom. Each atom is under the fate of the molecule that it's in: Food is sugar, open or not, and aminos. Stores are what the Press and the Weaver make, and Exhaust is what the Furnace makes. Waste is what has no carbon, and anything but exhaust that has left the cell. The rest is Fuel.
 
-The proofs stop at the calls that the page makes: `Metabolism`'s methods, `Cell.carriers`, `accounts.of`, `fates.of_meal` and `causes.find`. They cover every call that returns, and don't show that a call can't panic or run forever. Indexes and sums that aren't proved safe are checked at run time. They also take the recipes as given, beyond what the rules above say of them.
+The proofs stop at the calls that the page makes: `Metabolism`'s methods, `Cell.carriers`, `accounts.of`, `fates.of_meal` and `causes.find`. They cover every call that returns, and running the cell and tracing a shortage always end. They don't show that a call can't panic. Indexes and sums that aren't proved safe are checked at run time. They also take the recipes as given, beyond what the rules above say of them.
 
 These are only tested:
 - Dials and drips set the rates, a station recovers from each firing, and journeys end. A station that's closed in mid-reaction finishes that one, and a drip that's closed in mid-drop lets the rest of that drop in.

@@ -56,6 +56,8 @@ spec fn is_followed(life: Metabolism, lead: Lead, leads: [Lead]) -> Bool {
 // Follows only the suppliers that are idle themselves, and finds every closure among them, nearest
 // first. There's none when a station is just waiting for its next delivery.
 pub fn find(life: Metabolism, station: Station) -> List<Cause> {
+  claim terminates
+
   // Whatever is blamed is closed, and each station on the way to it waits on the next.
   claim every cause in result {
     is_closed(life, cause.culprit) and leads_to(life, station, cause.through, cause.culprit)
@@ -127,6 +129,7 @@ fn trace_back(life: Metabolism, station: Station) -> List<Lead> {
   :idle(first) = life.status(station) else return []
   var leads: List<Lead> = [Lead { through: [], lacking: first }], next = 0
   while next < leads.size {
+    decreases unlisted(Substance.all, leads) + leads.size - next
     invariant 0 <= next <= leads.size and leads.first() == Lead { through: [], lacking: first }
     invariant every lead in leads { lead.is_sound(life, station) }
     invariant every done in leads[..next] { is_followed(life, done, leads) }
@@ -136,6 +139,8 @@ fn trace_back(life: Metabolism, station: Station) -> List<Lead> {
     spec before = leads
     for at, maker in makers {
       invariant leads.size >= before.size and leads[..before.size] == before
+      invariant unlisted(Substance.all, leads) + leads.size
+        <= unlisted(Substance.all, before) + before.size
       invariant every other in leads { other.is_sound(life, station) }
       invariant every done in makers[..at] {
         if life.status(done) is :idle(lacking) { leads.any(other => other.lacking == lacking) }
@@ -144,7 +149,13 @@ fn trace_back(life: Metabolism, station: Station) -> List<Lead> {
       :idle(lacking) = life.status(maker) else continue
       if leads.any(other => other.lacking == lacking) { continue }
       prove leads_to(life, station, lead.through, :station(maker))
-      leads.push(Lead { through: lead.through + [maker], lacking })
+      found = Lead { through: lead.through + [maker], lacking }
+      proof lists_one_more(Substance.all, leads, found)
+      prove Substance.all.count_of(lacking) >= 1 by { cases lacking }
+      spec fewer = unlisted(Substance.all, leads + [found])
+      prove fewer < unlisted(Substance.all, leads)
+      leads.push(found)
+      prove unlisted(Substance.all, leads) == fewer
     }
 
     next += 1

@@ -176,6 +176,8 @@ spec fn Metabolism.has_chargers_closed(self) -> Bool {
 }
 
 pub fn Metabolism.run(edit self, ticks: Int) {
+  claim terminates
+
   // A closed station never reaches for its ingredients, and so begins no reaction.
   claim before Cell.fire(_, station, _) { (old self).dial(station) != :closed }
   claim every station: Station {

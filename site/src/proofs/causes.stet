@@ -1,4 +1,4 @@
-// Why the search for closures misses none.
+// Why the search for closures misses none, and comes to an end.
 part of causes
 
 // Leads that have all been followed cover every route, however long.
@@ -18,4 +18,17 @@ proof fn reaches(
   if through.last() is some(last) {
     reaches(life, first, leads, through[..through.size - 1], :station(last))
   }
+}
+
+// How many of these substances have no lead yet.
+spec fn unlisted(substances: [Substance], leads: [Lead]) -> Int {
+  substances.count(substance => not leads.any(lead => lead.lacking == substance))
+}
+
+proof fn lists_one_more(substances: [Substance], leads: [Lead], found: Lead) {
+  require not leads.any(lead => lead.lacking == found.lacking)
+  claim unlisted(substances, leads + [found])
+    == unlisted(substances, leads) - substances.count_of(found.lacking)
+
+  if substances.size > 0 { lists_one_more(substances[1..], leads, found) }
 }
