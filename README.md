@@ -34,7 +34,8 @@ These are only tested:
 - A cell that's left alone keeps running, and one that was flooded and blocked recovers. Each experiment does what its lesson says.
 - Of the closures that are further upstream, the nearest comes first. The panel names the stations on the way to it in order, and then each other closure once.
 - Each button turns the dial that it's labeled with, and each figure is printed in its place.
-- The page shows what the cell holds. Tests read its words, and look in the picture for beads, carriers, stations, tracks, the gauge, the hairs and the dye's trails. The rotors, the flash of a reaction and the streaming water have only been looked at.
+- Heaps lie still at any speed, and a meal's trail is wiped when another is dyed or the cell starts over.
+- The page shows what the cell holds. Tests read its words, and look in the picture for beads, carriers, stations, tracks, the gauge, the hairs and the dye's trails. For the rotors, the flash of a reaction and the streaming water, they check the numbers that are drawn from, and the picture has only been looked at.
 
 The tests draw on a software GPU, so the frame rate on a real one hasn't been measured.
 
