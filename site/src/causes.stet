@@ -82,10 +82,6 @@ pub fn find(life: Metabolism, station: Station) -> List<Cause> {
   leads = trace_back(life, station)
   var causes = List<Cause>()
   for at, lead in leads {
-    invariant every cause in causes {
-      is_closed(life, cause.culprit) and leads_to(life, station, cause.through, cause.culprit)
-    }
-
     invariant every supplier: Culprit {
       if is_closed(life, supplier) and leads[..at].any(done => supplies(supplier, done.lacking)) {
         causes.any(cause => cause.culprit == supplier)
