@@ -6,10 +6,16 @@ An invented cell, drawn as a transit map by WebGPU. Molecules are strings of bea
     stet test    # runs the tests, some of which need Chromium
     stet prove   # proves the claims
 
+## Open questions
+The spec doesn't settle these.
+- **Should a dyed meal get past a closed drip?** It does, so a student can follow one meal through an empty cell. But it also feeds a cell that they meant to starve. The button could be disabled while its drip is closed.
+- **Should a closure be blamed when it's only a small part of the cause?** It is. With just the Shredder closed, the Packer's usual wait for ammonia is blamed on it, though the amino drip is open. Blaming only what has no open rival would never blame the Furnace while the Trimmer is open.
+- **Should meals queue in the dropper?** Each sets off at once, so it can ride on top of a drop or of another meal as far as the platform, and its beads are hard to count until then. A queue would keep them apart, but delay the dye.
+
 ## What you can do
 - **Feed it.** Turn the sugar and amino drips up or down. The cell breathes by itself.
 - **Click a station** to see its recipe in beads, and to slow, speed or close it. Leftovers heap up before it, and spill out of the cell once their platform is full. An idle station says what it's short of, and the panel traces that back to whatever you closed.
-- **Dye a meal,** and watch its 24 atoms scatter into fuel, stores, exhaust and waste. Only the latest meal's dye shows. A meal is served on top of the drip, even if that's closed.
+- **Dye a meal,** and watch its 24 atoms scatter into fuel, stores, exhaust and waste. Only the latest meal's dye shows.
 - **Try an experiment,** such as starving the cell and finding which food restarts it.
 - **Check the ledger,** pause, hurry, or zoom in to count the beads.
 
@@ -20,7 +26,7 @@ These are proved, however the dials are turned, and for any order in which food 
 - **Charged and spent carriers always add up to 24,** counting those on their way to or from a station.
 - **Only other stations can recharge what a station spends.** The Furnace and the Trimmer recharge carriers and spend none, and no other station recharges any. While both are closed, no carrier is recharged, except by a reaction that they'd already begun.
 - **A station fires only with all its ingredients waiting on their platforms,** and then takes just those. If one is missing it takes nothing.
-- **A closed station takes nothing,** however long the cell runs, and a closed drip starts no new drop. No open station is passed over: in each tick, it fires, recovers further from its last firing, or is left short of something. Nothing but a firing sets it back.
+- **A closed station takes nothing,** however long the cell runs, and a closed drip starts no new drop, though a dyed meal still comes through it. No open station is passed over: in each tick, it fires, recovers further from its last firing, or is left short of something. Nothing but a firing sets it back.
 - **Only a full platform spills,** and none is overflowing after a tick. The wheel always has its eight rings, and only exhaust counts as exhaled.
 - **An idle station names an ingredient that it really lacks,** meaning that fewer are waiting than its recipe needs. Molecules that are still on their way don't count. Every open station that lacks something, and has no reaction under way, is idle, and one says that it's closed only if it is.
 - **Whatever is blamed for a shortage is closed,** and each station named on the way to it is idle for lack of something that the next one gives. Every closure that idle stations lead to in that way is blamed, however far upstream it is. If one gives the very ingredient that an idle station names, such a closure comes first. A closure is blamed even if an open station gives that ingredient too, so it may be only part of the cause.
