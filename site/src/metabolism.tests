@@ -120,3 +120,47 @@ test "a closed drip lets in the rest of its drop and a dyed meal, and nothing el
   run_for(edit life, 60)
   expect drop > 1 and life.cell.at_hand(:sugar) == drop + 4
 }
+
+// The tick at which each molecule in this food's dropper or on its track leaves, and its meal.
+fn exits(life: Metabolism, food: Food) -> List<(Int, Int)> {
+  life.cell.rides
+    .filter(ride => ride.from is none and ride.molecule.substance == food.supply)
+    .map(ride => (ride.since, ride.molecule.beads[0].kind.meal))
+}
+
+// Runs a new cell until a drop of three sugars has just fallen due in an empty dropper.
+fn at_drop_of_three() -> Metabolism {
+  var life = Metabolism(1)
+  while exits(life, :sugar) != [0, 32, 64].map(later => (life.now + later, 0)) { life.run(1) }
+  life
+}
+
+test "a meal waits for the drop before it, and the next drop waits for the meal" {
+  var life = at_drop_of_three()
+  due = life.now
+  life.run(10)
+  life.dye(:sugar)
+  expect exits(life, :sugar).map(((tick, meal)) => (tick - due, meal))
+    == [(0, 0), (32, 0), (64, 0), (96, 1), (128, 1), (160, 1), (192, 1)]
+
+  // Even a fast drip takes 225 ticks to swell after a drop of three, so this one is hurried.
+  life.drips[Int(Food.sugar)].wait = 0
+  life.run(1)
+  expect exits(life, :sugar)[7] == (due + 224, 0)
+}
+
+test "a second press of the same dye does nothing until the first meal has left its dropper" {
+  var life = Metabolism(1)
+  life.set_drip(:amino, :closed)
+  for _ in 0..2 { life.dye(:amino) }
+  expect exits(life, :amino) == [0, 32, 64, 96, 128, 160].map(tick => (tick, 1))
+
+  life.run(159)
+  life.dye(:amino)
+  expect life.meal == 1
+
+  life.run(1)
+  life.dye(:amino)
+  expect exits(life, :amino).filter(((_, meal)) => meal == 2)
+    == [192, 224, 256, 288, 320, 352].map(tick => (tick, 2))
+}
