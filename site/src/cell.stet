@@ -11,6 +11,9 @@ pub const ring_count = 8
 // Like products leave their station this many ticks apart.
 const departure_gap = 22
 
+// Food leaves its dropper at least this many ticks apart.
+pub const drop_gap = 32
+
 // What can come in from outside.
 pub type Supply = Substance where it is :sugar | :amino | :oxygen
 
@@ -18,8 +21,14 @@ pub type Supply = Substance where it is :sugar | :amino | :oxygen
 // the tick `since`.
 pub data Ride { molecule: Molecule, from: Station?, since: Int }
 
+// Oxygen comes from outside too, but has no dropper.
+pub fn Ride.is_from_dropper(self) -> Bool {
+  @from is none and @molecule.substance is :sugar | :amino
+}
+
 // A molecule rides to its platform, waits there, and is then taken in a batch or leaves the cell.
-// `waiting` has the oldest first.
+// `waiting` has the oldest first. `dropped` has every ride that a dropper has ever been given, in
+// the order that they fell due.
 pub type Cell {
   pub readonly rides: List<Ride> = [],
   pub readonly waiting: List<Molecule> = [],
@@ -28,6 +37,7 @@ pub type Cell {
   pub readonly exhaled: Tally = Tally(),
   pub readonly discarded: Tally = Tally(),
   next_serial: Int = 0,
+  pub readonly dropped: ProofOnly<List<Ride>> = proof_only([]),
 }
   // No atom is made or lost, and none changes its element or its dye.
   claim every kind: Kind {
@@ -40,6 +50,14 @@ pub type Cell {
     == pool_size
   // Only whole exhaust is ever exhaled, with two oxygens to each carbon.
   claim @exhaled.atoms(:oxygen) == 2 * @exhaled.atoms(:carbon) and @exhaled.atoms(:nitrogen) == 0
+  // A dropper's molecules leave in the order that they fell due, and never too close together.
+  claim every ride in @rides { not ride.is_from_dropper() or @dropped.has(ride) }
+  claim every later in 0..@dropped.size {
+    every earlier in 0..later {
+      @dropped[earlier].molecule.substance != @dropped[later].molecule.substance
+        or @dropped[earlier].since + drop_gap <= @dropped[later].since
+    }
+  }
 
 spec fn beads_inside(rides: [Ride], waiting: [Molecule], batches: [Batch], kind: Kind) -> Int {
   rides.sum(ride => ride.molecule.count(kind))
@@ -161,7 +179,9 @@ pub fn Cell.admit(edit self, supply: Supply, meal: Int, now: Int) {
   molecule = Molecule(supply, @next_serial, meal)
   @next_serial += molecule.beads.size
   @entered.add(molecule)
-  @rides.push(Ride { molecule, from: none, since: now })
+  ride = Ride { molecule, from: none, since: now }
+  if ride.is_from_dropper() { @dropped = proof_only(@dropped + [ride]) }
+  @rides.push(ride)
 }
 
 pub fn Cell.arrive(edit self, index: Size) {

@@ -1,6 +1,6 @@
 // The cell as time passes: food drips in, molecules arrive, stations fire and full platforms spill.
 import random
-import ./cell { Cell, Supply, ring_count }
+import ./cell { Cell, Supply, drop_gap, ring_count }
 import ./enzymes { Dial, Enzyme, Status }
 import ./molecules { Kind, Molecule, Substance }
 import ./stations { Station }
@@ -8,9 +8,6 @@ import ./timetable { approach_ticks, reaction_ticks, ride_ticks, room }
 
 // A meal of either food has this many beads.
 pub const meal_beads = 24
-
-// A drop holds from one to four molecules, which follow each other this many ticks apart.
-const drop_gap = 32
 
 // The cell breathes in whenever it has less oxygen than this, but only once in so many ticks.
 const oxygen_wanted = 12

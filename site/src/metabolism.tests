@@ -164,3 +164,59 @@ test "a second press of the same dye does nothing until the first meal has left 
   expect exits(life, :amino).filter(((_, meal)) => meal == 2)
     == [192, 224, 256, 288, 320, 352].map(tick => (tick, 2))
 }
+
+// A dropper as a plain line, which is looked at in every tick. It holds each molecule's number and
+// its meal. `seen` has the numbers of all that have ever joined it.
+data Line { waiting: List<(Int, Int)> = [], last_exit: Int = -32, seen: Set<Int> = Set() }
+
+// New molecules join the line, and the first leaves if it may. The cell has to agree.
+fn Line.check(edit self, life: Metabolism, food: Food) {
+  rides =
+    life.cell.rides.filter(ride => ride.from is none and ride.molecule.substance == food.supply)
+  for ride in rides {
+    bead = ride.molecule.beads[0]
+    if not @seen.has(bead.serial) { @waiting.push((bead.serial, bead.kind.meal)) }
+    @seen.add(bead.serial)
+  }
+
+  if not @waiting.is_empty() and life.now - @last_exit >= 32 {
+    (serial, _) = @waiting.remove(0)
+    @last_exit = life.now
+    expect rides.any(ride => ride.molecule.beads[0].serial == serial and ride.since == life.now)
+  }
+
+  expect rides.filter(ride => ride.since > life.now).map(ride => ride.molecule.beads[0].serial)
+    == @waiting.map(((serial, _)) => serial)
+}
+
+test "whatever is touched, each dropper is a plain line, and its drip gives as much as ever" (
+  touches: List<Touch>,
+) {
+  var life = Metabolism(1), undyed = Metabolism(1), lines = [Line {}, Line {}]
+  for touch in touches {
+    match touch {
+      :turn(station, dial) => life.turn(station, dial)
+      :drip(food, dial) => {
+        life.set_drip(food, dial)
+        undyed.set_drip(food, dial)
+      }
+      :dye(food) => {
+        edit line = lines[Int(food)]
+        (meal, seen) = (life.meal, line.seen.size)
+        meals = if line.waiting.all(((_, dye)) => dye == 0) { 1 } else { 0 }
+        life.dye(food)
+        line.check(life, food)
+        expect life.meal == meal + meals and line.seen.size == seen + meals * food.serving
+      }
+      :wait(ticks) => for _ in 0..ticks {
+        life.run(1)
+        undyed.run(1)
+        for food in Food.all { lines[Int(food)].check(life, food) }
+      }
+    }
+  }
+
+  for element in [Element.carbon, :nitrogen] {
+    expect life.cell.entered.of(Kind { element }) == undyed.cell.entered.of(Kind { element })
+  }
+}
