@@ -8,14 +8,12 @@ An invented cell, drawn as a transit map by WebGPU. Molecules are strings of bea
 
 ## Open questions
 The spec doesn't settle these.
-- **Should a dyed meal get past a closed drip?** It does, so a student can follow one meal through an empty cell. But it also feeds a cell that they meant to starve. The button could be disabled while its drip is closed.
 - **Should a closure be blamed when it's only a small part of the cause?** It is. With just the Shredder closed, the Packer's usual wait for ammonia is blamed on it, though the amino drip is open. Blaming only what has no open rival would never blame the Furnace while the Trimmer is open.
-- **Should meals queue in the dropper?** Each sets off at once, so it can ride on top of a drop or of another meal as far as the platform, and its beads are hard to count until then. A queue would keep them apart, but delay the dye.
 
 ## What you can do
 - **Feed it.** Turn the sugar and amino drips up or down. The cell breathes by itself.
 - **Click a station** to see its recipe in beads, and to slow, speed or close it. Leftovers heap up before it, and spill out of the cell once their platform is full. An idle station says what it's short of, and the panel traces that back to whatever you closed.
-- **Dye a meal,** and watch its 24 atoms scatter into fuel, stores, exhaust and waste. Only the latest meal's dye shows.
+- **Dye a meal,** and watch its 24 atoms scatter into fuel, stores, exhaust and waste. Only the latest meal's dye shows. A meal gets past a closed drip, so you can follow it through an empty cell.
 - **Try an experiment,** such as starving the cell and finding which food restarts it.
 - **Check the ledger,** pause, hurry, or zoom in to count the beads.
 
@@ -31,12 +29,15 @@ These are proved, however the dials are turned, and for any order in which food 
 - **An idle station names an ingredient that it really lacks,** meaning that fewer are waiting than its recipe needs. Molecules that are still on their way don't count. Every open station that lacks something, and has no reaction under way, is idle, and one says that it's closed only if it is.
 - **Whatever is blamed for a shortage is closed,** and each station named on the way to it is idle for lack of something that the next one gives. Every closure that idle stations lead to in that way is blamed, however far upstream it is. If one gives the very ingredient that an idle station names, such a closure comes first. A closure is blamed even if an open station gives that ingredient too, so it may be only part of the cause.
 - **A dial sets its own station or drip,** and no other. No dial moves as the cell runs, or when a meal is dyed.
+- **Drops and meals queue in their dropper.** No two molecules ever leave one dropper less than 32 ticks apart. They leave in the order that they fell due, each as soon as that gap allows, and they count as inside the cell while they wait.
+- **A meal is served whole, from the press,** even if its drip is closed. Until its last molecule has left the dropper, dyeing that food again changes nothing. The other food's dropper isn't affected.
 - **A dyed meal's fates add up to 24,** since its dye is on no other atom. Each atom is under the fate of the molecule that it's in: Food is sugar, open or not, and aminos. Stores are what the Press and the Weaver make, and Exhaust is what the Furnace makes. Waste is what has no carbon, and anything but exhaust that has left the cell. The rest is Fuel.
 
 The proofs stop at the calls that the page makes: `Metabolism`'s methods, `Cell.carriers`, `accounts.of`, `fates.of_meal` and `causes.find`. They cover every call that returns, and running the cell and tracing a shortage always end. They don't show that a call can't panic. Indexes and sums that aren't proved safe are checked at run time. They also take the recipes as given, beyond what the rules above say of them.
 
 These are only tested:
-- Dials and drips set the rates, a station recovers from each firing, and journeys end. A station that's closed in mid-reaction finishes that one, and a drip that's closed in mid-drop lets the rest of that drop in.
+- Dials and drips set the rates, a station recovers from each firing, and journeys end. A station that's closed in mid-reaction finishes that one, and a drop that's waiting or leaving when its drip is closed still comes. A drip gives as much however many meals are dyed.
+- A Dye button looks unavailable for just as long as its food's meal is in the dropper, and pressing it then leaves the trails alone.
 - A cell that's left alone keeps running, and one that was flooded and blocked recovers. Each experiment does what its lesson says.
 - Of the closures that are further upstream, the nearest comes first. The panel names the stations on the way to it in order, and then each other closure once.
 - Each button turns the dial that it's labeled with, and each figure is printed in its place.

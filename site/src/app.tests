@@ -163,6 +163,11 @@ test "a meal's trail stays while the cell is paused, and goes when another meal 
   wait(200ms)
   expect trail_beside_amino_line(tab) >= 8
 
+  // The last of these aminos is still in the dropper, so this dyes nothing.
+  tab.click("Dye aminos")
+  wait(200ms)
+  expect tab.is_disabled("Dye aminos") and trail_beside_amino_line(tab) >= 8
+
   tab.click("Dye sugar")
   wait(200ms)
   expect trail_beside_amino_line(tab) == 0
@@ -173,6 +178,7 @@ test "however the dye comes to be on another meal, nothing glows where that one 
   button = each("Dye sugar", "Dye aminos", "Start over", "Sprint")
   tab = open_amino_trail()
   tab.click("Experiments")
+  expect becomes_true(5s, () => tab.is_enabled(button))
   expect trail_beside_amino_line(tab) >= 8
 
   tab.click(button)

@@ -12,7 +12,7 @@ pub const ring_count = 8
 const departure_gap = 22
 
 // Food leaves its dropper at least this many ticks apart.
-pub const drop_gap = 32
+const drop_gap = 32
 
 // What can come in from outside.
 pub type Supply = Substance where it is :sugar | :amino | :oxygen
@@ -28,7 +28,7 @@ pub fn Ride.is_from_dropper(self) -> Bool {
 
 // A molecule rides to its platform, waits there, and is then taken in a batch or leaves the cell.
 // `waiting` has the oldest first. `dropped` has every ride that a dropper has ever been given, in
-// the order that they fell due.
+// the order that they fell due, and `last_exits` has when each dropper's latest one sets off.
 pub type Cell {
   pub readonly rides: List<Ride> = [],
   pub readonly waiting: List<Molecule> = [],
@@ -37,6 +37,7 @@ pub type Cell {
   pub readonly exhaled: Tally = Tally(),
   pub readonly discarded: Tally = Tally(),
   next_serial: Int = 0,
+  last_exits: Map<Substance, Int> = Map(),
   pub readonly dropped: ProofOnly<List<Ride>> = proof_only([]),
 }
   // No atom is made or lost, and none changes its element or its dye.
@@ -57,6 +58,13 @@ pub type Cell {
       @dropped[earlier].molecule.substance != @dropped[later].molecule.substance
         or @dropped[earlier].since + drop_gap <= @dropped[later].since
     }
+  }
+  // `last_exits` agrees with that history.
+  claim every ride in @dropped {
+    @last_exits.get(ride.molecule.substance) is some(last) and ride.since <= last
+  }
+  claim every supply, last in @last_exits {
+    @dropped.any(ride => ride.molecule.substance == supply and ride.since == last)
   }
 
 spec fn beads_inside(rides: [Ride], waiting: [Molecule], batches: [Batch], kind: Kind) -> Int {
@@ -166,6 +174,7 @@ pub fn Cell.new() -> Cell {
   Cell { waiting, entered, next_serial }
 }
 
+// The molecule is in the cell from now on, though food may have to wait its turn in its dropper.
 pub fn Cell.admit(edit self, supply: Supply, meal: Int, now: Int) {
   claim every other: Substance {
     @total(other) == (old self).total(other) + (if other == supply { 1 } else { 0 })
@@ -176,11 +185,27 @@ pub fn Cell.admit(edit self, supply: Supply, meal: Int, now: Int) {
     @entered.of(kind) == (old @entered).of(kind) + added
   }
 
+  // It sets off at once, or else as soon as the gap after another from its dropper allows.
+  claim @rides.last() is some(ride)
+    and @rides == old @rides + [ride]
+    and ride.from is none
+    and ride.molecule.substance == supply
+    and @dropped == if supply == :oxygen { old @dropped } else { old @dropped + [ride] }
+  claim @rides.last() is some(ride)
+    and (ride.since == now or any ahead in old @dropped {
+      ahead.molecule.substance == supply and now < ride.since == ahead.since + drop_gap
+    })
+
   molecule = Molecule(supply, @next_serial, meal)
   @next_serial += molecule.beads.size
   @entered.add(molecule)
-  ride = Ride { molecule, from: none, since: now }
-  if ride.is_from_dropper() { @dropped = proof_only(@dropped + [ride]) }
+  since = if @last_exits.get(supply) is some(last) { max(now, last + drop_gap) } else { now }
+  ride = Ride { molecule, from: none, since }
+  if ride.is_from_dropper() {
+    @last_exits[supply] = since
+    @dropped = proof_only(@dropped + [ride])
+  }
+
   @rides.push(ride)
 }
 

@@ -41,6 +41,27 @@ test "each element's line has that element's figures" {
   }
 }
 
+test "150 presses of a Dye button serve one meal, and it's unavailable until that has left" {
+  set_time_limit(2m)
+  tab = open_tab("/")
+  tab.click("Amino drip: Closed")
+  tab.click("Ledger")
+  wait(10s)
+  tab.click("Pause")
+  before = figures(tab)
+  for _ in 0..150 { tab.click("Dye aminos") }
+  expect figures(tab)[0][2] == before[0][2] + 18 and figures(tab)[2][2] == before[2][2] + 6
+  expect tab.texts(css(".fates li"))[0] == "Food 24"
+  expect tab.is_disabled("Dye aminos") and tab.is_enabled("Dye sugar")
+
+  // The sixth leaves after 160 ticks, which is 2,667 ms.
+  tab.click("Play")
+  wait(2600ms)
+  expect tab.is_disabled("Dye aminos") and tab.is_enabled("Dye sugar")
+  wait(150ms)
+  expect tab.is_enabled("Dye aminos")
+}
+
 test "the chart falls when the Furnace is closed, and keeps only the latest readings" {
   set_time_limit(2m)
   tab = open_tab("/")

@@ -1,6 +1,6 @@
 // The cell as time passes: food drips in, molecules arrive, stations fire and full platforms spill.
 import random
-import ./cell { Cell, Supply, drop_gap, ring_count }
+import ./cell { Cell, Supply, ring_count }
 import ./enzymes { Dial, Enzyme, Status }
 import ./molecules { Kind, Molecule, Substance }
 import ./stations { Station }
@@ -110,13 +110,30 @@ pub fn Metabolism.set_drip(edit self, food: Food, dial: Dial) {
   @drips[Int(food)].dial = dial
 }
 
-// Serves a meal of dyed food, on top of what drips in, and even if that drip is closed.
+// Whether some of a dyed meal of this food has still to leave its dropper.
+pub fn Metabolism.is_serving(self, food: Food) -> Bool {
+  @cell.rides.any(
+    ride => ride.is_from_dropper()
+      and ride.molecule.substance == food.supply
+      and ride.since > @now
+      and ride.molecule.beads.any(bead => bead.kind.meal != 0)
+  )
+}
+
+// Serves a meal of dyed food, on top of what drips in, and even if that drip is closed. It does
+// nothing while the last meal of that food is still being served.
 pub fn Metabolism.dye(edit self, food: Food) {
-  claim @meal == old @meal + 1
+  spec is_refused = (old self).is_serving(food)
+  claim if is_refused { identical(self, old self) } else { @meal == old @meal + 1 }
+  claim before Cell.admit(_, _, _, due) { due == old @now }
   claim every substance: Substance {
-    served = if substance == food.supply { food.serving } else { 0 }
+    served = if substance == food.supply and not is_refused { food.serving } else { 0 }
     @cell.total(substance) == (old @cell).total(substance) + served
   }
+
+  // The other food's dropper isn't affected.
+  claim @cell.rides.filter(ride => ride.molecule.substance != food.supply)
+    == (old @cell.rides).filter(ride => ride.molecule.substance != food.supply)
 
   // It turns no dial, and no station takes anything meanwhile.
   claim identical(self, Metabolism { ..old self, cell: @cell, meal: @meal })
@@ -126,12 +143,13 @@ pub fn Metabolism.dye(edit self, food: Food) {
   prove food.supply.formula().count_of(:carbon) + food.supply.formula().count_of(:nitrogen)
     == beads_each
 
+  if @is_serving(food) { return }
   @meal += 1
   for k in 0..food.serving {
     invariant dyed_beads(@cell, @meal) == k * beads_each
     invariant every kind: Kind { may_have_entered(kind, @meal) or @cell.entered.of(kind) == 0 }
 
-    @cell.admit(food.supply, @meal, @now + k * drop_gap)
+    @cell.admit(food.supply, @meal, @now)
   }
 }
 
@@ -184,7 +202,7 @@ pub fn Metabolism.run(edit self, ticks: Int) {
   // Nothing but the Furnace and the Trimmer recharges a carrier.
   claim if @has_chargers_closed() { @cell.charge_in_sight() <= (old @cell).charge_in_sight() }
 
-  // A closed drip lets nothing in.
+  // A closed drip starts no drop.
   claim before Cell.admit(_, supply, _, _) {
     every food: Food { food.supply != supply or (old self).drip(food) != :closed }
   }
@@ -228,12 +246,14 @@ fn Metabolism.step(edit self) {
 fn Metabolism.feed(edit self) {
   claim identical(@cell.batches, old @cell.batches)
   claim @cell.total(:charged) == (old @cell).total(:charged)
+  claim before Cell.admit(_, _, _, due) { due == old @now }
 
+  // A drop holds from one to four molecules, which all join the dropper's queue at once.
   for edit drip in @drips {
     drip.wait -= drip.dial.speed
     if drip.wait >= 0 { continue }
     molecules = @rng.between(1, 4)
-    for k in 0..molecules { @cell.admit(drip.food.supply, 0, @now + k * drop_gap) }
+    for _ in 0..molecules { @cell.admit(drip.food.supply, 0, @now) }
     drip.wait += molecules * drip.food.effort
   }
 }

@@ -30,6 +30,7 @@ section { display: grid; gap: 0.45rem; }
 .pair { display: grid; grid-template-columns: 1fr 1fr; gap: 0.5rem; }
 .dye { color: var(--dye); background: #5dff7a14; border: 1px solid #5dff7a70; font-weight: 600; }
 .dye:hover { background: #5dff7a2b; }
+.dye[aria-disabled="true"] { color: #9fb1c6; background: none; border-color: #4b5a6e; cursor: default; }
 
 .fates { margin: 0; padding: 0; }
 .fates li { display: grid; grid-template-columns: 3.9rem 1fr 1.3rem; align-items: center; margin: 0; }

@@ -98,8 +98,8 @@ view Dyeing() {
   <section>
     <h2>"Follow one meal"</h2>
     <div class="pair">
-      <button class="dye" on.click={session.dye(:sugar)}>"Dye sugar"</button>
-      <button class="dye" on.click={session.dye(:amino)}>"Dye aminos"</button>
+      <DyeButton food={:sugar} label="Dye sugar"/>
+      <DyeButton food={:amino} label="Dye aminos"/>
     </div>
     <ul class="fates" aria-label="Where the dyed atoms are">
       for fate in Fate.all {
@@ -107,6 +107,13 @@ view Dyeing() {
       }
     </ul>
   </section>
+}
+
+// A press makes it unavailable for a while, and `disabled` would take the keyboard's focus off it.
+view DyeButton(food: Food, label: Str) {
+  <button class="dye" aria-disabled={session.life.is_serving(food)} on.click={session.dye(food)}>
+    {label}
+  </button>
 }
 
 view FateRow(fate: Fate, carbon: Int, nitrogen: Int) {

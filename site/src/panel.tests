@@ -24,6 +24,22 @@ test "each fate's row has its own count, and a bead for each carbon and nitrogen
   expect tab.count(css(".fates li:nth-child(3) .nitrogen")) == 6
 }
 
+test "each Dye button waits for its own meal, and keeps the focus meanwhile" {
+  tab = open_tab("/")
+  tab.click("Pause")
+  tab.press_in("Dye sugar", "enter")
+  expect tab.is_disabled("Dye sugar") and tab.is_focused("Dye sugar")
+  expect tab.is_enabled("Dye aminos")
+
+  // The sugars are no longer the latest meal, but they're still in their dropper.
+  tab.click("Dye aminos")
+  tab.click("Dye sugar")
+  expect tab.is_disabled("Dye sugar") and tab.count(css(".fates .nitrogen")) == 6
+
+  tab.click("Start over")
+  expect tab.is_enabled("Dye sugar") and tab.is_enabled("Dye aminos")
+}
+
 test "whatever has a tooltip can be reached by the keyboard, in every drawer" {
   tab = open_tab("/")
   tab.click("Pause")

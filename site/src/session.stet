@@ -65,6 +65,7 @@ pub fn turn(station: Station, dial: Dial) {
 pub fn set_drip(food: Food, dial: Dial) { @life.set_drip(food, dial) }
 
 pub fn dye(food: Food) {
+  if @life.is_serving(food) { return }
   @life.dye(food)
   @dyeings += 1
 }
