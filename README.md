@@ -15,7 +15,7 @@ The spec doesn't settle these.
 - **Click a station** to see its recipe in beads, and to slow, speed or close it. Leftovers heap up before it, and spill out of the cell once their platform is full. An idle station says what it's short of, and the panel traces that back to whatever you closed.
 - **Dye a meal,** and watch its 24 atoms scatter into fuel, stores, exhaust and waste. Only the latest meal's dye shows. A meal gets past a closed drip, so you can follow it through an empty cell.
 - **Try an experiment,** such as starving the cell and finding which food restarts it.
-- **Check the ledger,** pause, hurry, or zoom in to count the beads.
+- **Check the ledger,** pause, hurry, or zoom in to count the beads. The map follows the keyboard to any station or drip that's out of view.
 
 ## The rules
 These are proved, however the dials are turned, and for any order in which food comes and stations fire:
@@ -41,6 +41,7 @@ These are only tested:
 - A cell that's left alone keeps running, and one that was flooded and blocked recovers. Each experiment does what its lesson says.
 - Of the closures that are further upstream, the nearest comes first. The panel names the stations on the way to it in order, and then each other closure once.
 - Each button turns the dial that it's labeled with, and each figure is printed in its place.
+- A station or drip that the keyboard has just reached can be seen, with its ring and both buttons, even while paused. If any of those was off the stage or under the zoom buttons, the map brings it as near the middle as its edges allow, at the same zoom. If they were in view, or the focus came by a pointer, the map stays still.
 - Heaps lie still at any speed, and a meal's trail is wiped when another is dyed or the cell starts over.
 - The page shows what the cell holds. Tests read its words, and look in the picture for beads, carriers, stations, tracks, the gauge, the hairs and the dye's trails. For the rotors, the flash of a reaction and the streaming water, they check the numbers that are drawn from, and the picture has only been looked at.
 
@@ -56,6 +57,6 @@ It's all in site/src. Each claim is on the type or function that it's about, and
 | Questions about the cell | fates, accounts, causes, experiments |
 | The map, and where each bead is on it | paths, transit, shapes, crowd, heaps |
 | Drawing | scene, and then membrane, cilia, tracks, trails, pool, stops, beads, strokes and colors |
-| The page | app, session, stage, labels, panel, dials, inspector, lab, ledger |
+| The page | app, session, stage, viewport, labels, panel, dials, inspector, lab, ledger |
 
 The page uses Stet's look, zoomable, tabs, tooltips and icons. It leaves out extra/data_table, since the ledger is four sums that read as sentences, with nothing to sort or filter. It leaves out widgets/shortcuts, since every control is a button that the keyboard already reaches.

@@ -3,15 +3,17 @@
 import browser
 import gpu
 import graphics
-import page
+import page { Rect }
 import shading { Camera2d, vec2 }
-import extra/zoomable { Zoomable }
+import extra/zoomable { Zoom, Zoomable }
 import ./labels { Labels }
 import ./session
 import ./transit
+import ./viewport { Layout }
 
 var screen: HTMLCanvasElement? = none
 var has_gpu: Bool? = none
+var zoom = Zoom()
 
 // A browser may take its GPU away, as after a long sleep, and then have none for a while.
 task find_gpu {
@@ -52,6 +54,21 @@ fn find_camera() -> Camera2d? {
   }
 }
 
+// Shows the stop that has the focus, unless a pointer put it there, which isn't `:focus-visible`.
+fn follow_keyboard() {
+  if not page.exists(".stop :focus-visible") { return }
+  layout = Layout {
+    stage: box_of(".stage"),
+    cover: box_of(".zoomable-buttons"),
+    map: box_of("#map"),
+  }
+
+  buttons = [box_of(".stop:focus-within .down"), box_of(".stop:focus-within .up")]
+  @zoom = viewport.showing(@zoom, layout, box_of(".stop:focus-within .ring"), buttons)
+}
+
+fn box_of(selector: Str) -> Rect { page.rect(selector) else panic("{selector} is always drawn") }
+
 pub view Stage() {
   <div class="stage">
     <canvas
@@ -60,8 +77,8 @@ pub view Stage() {
       aria-label="A cell drawn as a transit map, with molecules of beads riding between its stations"
       on.mount={@screen = element}
     ></canvas>
-    <Zoomable label="Map of the cell" most={4.0} fills={true} wheel_zooms={true}>
-      <div id="map"><Labels/></div>
+    <Zoomable label="Map of the cell" zoom={edit @zoom} most={4.0} fills={true} wheel_zooms={true}>
+      <div id="map" on.focusin={follow_keyboard()}><Labels/></div>
     </Zoomable>
     if @has_gpu == false {
       <p class="alert" role="alert">"This page needs WebGPU to draw the cell."</p>

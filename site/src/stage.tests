@@ -16,10 +16,10 @@ fn map_box(tab: BrowserTab) -> BoundingBox { tab.bounding_box(css("#map")) }
 // Whether a stop's ring and both of its buttons are on the stage, and clear of the zoom buttons.
 // The browser rounds its layout, so they may be half a pixel over the edge.
 fn is_in_view(tab: BrowserTab, stop: Str) -> Bool {
-  (stage, cover) = (tab.bounding_box(css(".stage")), tab.bounding_box(css(".zoomable-buttons")))
-  parts = tab.bounding_boxes(css("{stop} :is(.ring, .nudge)"))
-  expect parts.size == 3
-  parts.all(
+  [stage, ring, down, up, cover] = tab.bounding_boxes(
+    css(".stage, {stop} :is(.ring, .nudge), .zoomable-buttons")
+  ) else panic("a stop has a ring and two buttons")
+  [ring, down, up].all(
     part => stage.x - 0.5 <= part.x
       and part.x + part.width <= stage.x + stage.width + 0.5
       and stage.y - 0.5 <= part.y
@@ -49,8 +49,9 @@ fn reach(tab: BrowserTab, key: Str, stop: Str) {
   (before, was_in_view) = (map_box(tab), is_in_view(tab, stop))
   tab.press(key)
   expect tab.count(css("{stop} :focus")) == 1 and is_in_view(tab, stop)
-  expect (map_box(tab).width - before.width).abs() < 0.01
-  if was_in_view { expect map_box(tab) == before }
+  after = map_box(tab)
+  expect (after.width - before.width).abs() < 0.01
+  if was_in_view { expect after == before }
 }
 
 test "whichever stop the keyboard reaches is in view, in any window and at any zoom" {
@@ -92,4 +93,12 @@ test "a stop that's only partly in view is left there by a pointer, and shown by
   expect not is_in_view(tab, "#stop-clipper")
 
   reach(tab, "tab", "#stop-clipper")
+}
+
+test "the map goes no further than its own edge to show a drip" {
+  set_time_limit(2m)
+  tab = open_zoomed(2)
+  tab.focus(css(".zoomable-frame"))
+  tab.press("tab")
+  expect tab.is_focused("Turn the sugar drip down") and map_box(tab).x == 0.0
 }
