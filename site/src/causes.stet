@@ -5,41 +5,41 @@ import ./stations { Station }
 
 part proofs/causes
 
-pub type Culprit = station(Station) | drip(Food)
+pub type Supplier = station(Station) | drip(Food)
 
 // `through` has the idle stations between the one that was asked about and the culprit, in order.
-pub data Cause { through: List<Station>, culprit: Culprit }
+pub data Cause { through: List<Station>, culprit: Supplier }
 
 data Lead { through: List<Station>, lacking: Substance }
 
-spec fn is_closed(life: Metabolism, culprit: Culprit) -> Bool {
-  match culprit {
+spec fn is_closed(life: Metabolism, supplier: Supplier) -> Bool {
+  match supplier {
     :station(station) => life.dial(station) == :closed
     :drip(food) => life.drip(food) == :closed
   }
 }
 
-spec fn supplies(culprit: Culprit, substance: Substance) -> Bool {
-  match culprit {
+spec fn supplies(supplier: Supplier, substance: Substance) -> Bool {
+  match supplier {
     :station(station) => station.outputs.has(substance)
     :drip(food) => food.supply == substance
   }
 }
 
 // Whether the station is idle for lack of something that the supplier gives.
-spec fn waits_on(life: Metabolism, station: Station, supplier: Culprit) -> Bool {
+spec fn waits_on(life: Metabolism, station: Station, supplier: Supplier) -> Bool {
   life.status(station) is :idle(lacking) and supplies(supplier, lacking)
 }
 
 // Whether `first` waits on the supplier by way of these stations, each of which waits on the next.
-spec fn leads_to(life: Metabolism, first: Station, through: [Station], supplier: Culprit) -> Bool {
+spec fn leads_to(life: Metabolism, first: Station, through: [Station], supplier: Supplier) -> Bool {
   last = through.last() else return waits_on(life, first, supplier)
   waits_on(life, last, supplier)
     and leads_to(life, first, through[..through.size - 1], :station(last))
 }
 
 spec fn Lead.is_sound(self, life: Metabolism, first: Station) -> Bool {
-  every supplier: Culprit {
+  every supplier: Supplier {
     if supplies(supplier, @lacking) { leads_to(life, first, @through, supplier) }
   }
 }
@@ -64,7 +64,7 @@ pub fn find(life: Metabolism, station: Station) -> List<Cause> {
   }
 
   // No closure that holds the station up goes unnamed, however far upstream it is.
-  claim every supplier: Culprit {
+  claim every supplier: Supplier {
     every through: List<Station> {
       if is_closed(life, supplier) and leads_to(life, station, through, supplier) {
         result.any(cause => cause.culprit == supplier)
@@ -73,7 +73,7 @@ pub fn find(life: Metabolism, station: Station) -> List<Cause> {
   }
 
   // A station that waits directly on something closed is told that first.
-  claim every supplier: Culprit {
+  claim every supplier: Supplier {
     if waits_on(life, station, supplier) and is_closed(life, supplier) {
       result.first() is some(cause) and cause.through.is_empty()
     }
@@ -82,7 +82,7 @@ pub fn find(life: Metabolism, station: Station) -> List<Cause> {
   leads = trace_back(life, station)
   var causes = List<Cause>()
   for at, lead in leads {
-    invariant every supplier: Culprit {
+    invariant every supplier: Supplier {
       if is_closed(life, supplier) and leads[..at].any(done => supplies(supplier, done.lacking)) {
         causes.any(cause => cause.culprit == supplier)
       }
@@ -99,7 +99,7 @@ pub fn find(life: Metabolism, station: Station) -> List<Cause> {
     causes.append(unnamed.map(culprit => Cause { through: lead.through, culprit }))
   }
 
-  prove every supplier: Culprit {
+  prove every supplier: Supplier {
     every through: List<Station> {
       if leads_to(life, station, through, supplier) {
         leads.any(lead => supplies(supplier, lead.lacking))
@@ -166,17 +166,17 @@ fn makers_of(substance: Substance) -> List<Station> {
   Station.all.filter(station => station.outputs.has(substance))
 }
 
-fn closed_sources(life: Metabolism, substance: Substance) -> List<Culprit> {
-  claim every supplier: Culprit {
+fn closed_sources(life: Metabolism, substance: Substance) -> List<Supplier> {
+  claim every supplier: Supplier {
     result.has(supplier) == (is_closed(life, supplier) and supplies(supplier, substance))
   }
 
   drips = Food.all.filter(food => food.supply == substance and life.drip(food) == :closed)
   makers = makers_of(substance).filter(maker => life.dial(maker) == :closed)
-  drips.map(food => Culprit.drip(food)) + makers.map(maker => Culprit.station(maker))
+  drips.map(food => Supplier.drip(food)) + makers.map(maker => Supplier.station(maker))
 }
 
-fn Culprit.title(self) -> Text {
+fn Supplier.title(self) -> Text {
   match self {
     :station(station) => "the {station.label}"
     :drip(food) => "the {food.name} drip"

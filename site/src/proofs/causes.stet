@@ -7,7 +7,7 @@ proof fn reaches(
   first: Station,
   leads: [Lead],
   through: [Station],
-  supplier: Culprit,
+  supplier: Supplier,
 ) {
   require every lead in leads { is_followed(life, lead, leads) }
   require if life.status(first) is :idle(lacking) { leads.any(lead => lead.lacking == lacking) }
