@@ -6,13 +6,9 @@ An invented cell, drawn as a transit map by WebGPU. Molecules are strings of bea
     stet test    # runs the tests, some of which need Chromium
     stet prove   # proves the claims
 
-## Open questions
-The spec doesn't settle these.
-- **Should a closure be blamed when it's only a small part of the cause?** It is. With just the Shredder closed, the Packer's usual wait for ammonia is blamed on it, though the amino drip is open. Blaming only what has no open rival would never blame the Furnace while the Trimmer is open.
-
 ## What you can do
 - **Feed it.** Turn the sugar and amino drips up or down. The cell breathes by itself.
-- **Click a station** to see its recipe in beads, and to slow, speed or close it. Leftovers heap up before it, and spill out of the cell once their platform is full. An idle station says what it's short of, and the panel traces that back to whatever you closed.
+- **Click a station** to see its recipe in beads, and to slow, speed or close it. Leftovers heap up before it, and spill out of the cell once their platform is full. An idle station says what it's short of, and the panel traces that back to whatever you closed, and says who else could help.
 - **Dye a meal,** and watch its 24 atoms scatter into fuel, stores, exhaust and waste. Only the latest meal's dye shows. A meal gets past a closed drip, so you can follow it through an empty cell.
 - **Try an experiment,** such as starving the cell and finding which food restarts it.
 - **Check the ledger,** pause, hurry, or zoom in to count the beads. The map follows the keyboard to any station or drip that's out of view.
@@ -28,6 +24,7 @@ These are proved, however the dials are turned, and for any order in which food 
 - **Only a full platform spills,** and none is overflowing after a tick. The wheel always has its eight rings, and only exhaust counts as exhaled.
 - **An idle station names an ingredient that it really lacks,** meaning that fewer are waiting than its recipe needs. Molecules that are still on their way don't count. Every open station that lacks something, and has no reaction under way, is idle, and one says that it's closed only if it is.
 - **Whatever is blamed for a shortage is closed,** and each station named on the way to it is idle for lack of something that the next one gives. Every closure that idle stations lead to in that way is blamed, however far upstream it is. If one gives the very ingredient that an idle station names, such a closure comes first. A closure is blamed even if an open station gives that ingredient too, so it may be only part of the cause.
+- **Whatever is offered as another source is open, and gives the ingredient,** and no such station or drip is left out, even if it's slow or idle. The ingredient is the one that the closure would give to the idle station that waits directly on it.
 - **A dial sets its own station or drip,** and no other. No dial moves as the cell runs, or when a meal is dyed.
 - **Drops and meals queue in their dropper.** No two molecules ever leave one dropper less than 32 ticks apart. They leave in the order that they fell due, each as soon as that gap allows, and they count as inside the cell while they wait.
 - **A meal is served whole, from the press,** even if its drip is closed. Until its last molecule has left the dropper, dyeing that food again changes nothing. The other food's dropper isn't affected.
@@ -39,7 +36,7 @@ These are only tested:
 - Dials and drips set the rates, a station recovers from each firing, and journeys end. A station that's closed in mid-reaction finishes that one, and a drop that's waiting or leaving when its drip is closed still comes. A drip gives as much however many meals are dyed.
 - A Dye button looks unavailable for just as long as its food's meal is in the dropper, and pressing it then leaves the trails alone.
 - A cell that's left alone keeps running, and one that was flooded and blocked recovers. Each experiment does what its lesson says.
-- Of the closures that are further upstream, the nearest comes first. The panel names the stations on the way to it in order, and then each other closure once.
+- Of the closures that are further upstream, the nearest comes first. The panel names the stations on the way to it in order, and then each other closure once. It ends with the nearest one's other sources, if it has any: a drip first, and then stations in the order of the recipes.
 - Each button turns the dial that it's labeled with, and each figure is printed in its place.
 - A station or drip that the keyboard has just reached can be seen, with its ring and both buttons, even while paused. If any of those was off the stage or under the zoom buttons, the map brings it as near the middle as its edges allow, at the same zoom. If they were in view, or the focus came by a pointer, the map stays still.
 - Heaps lie still at any speed, and a meal's trail is wiped when another is dyed or the cell starts over.

@@ -1,4 +1,5 @@
-// Traces an idle station's shortage back to whatever has been closed.
+// Traces an idle station's shortage back to whatever has been closed, and finds who else could
+// help.
 import ./metabolism { Food, Metabolism }
 import ./molecules { Substance }
 import ./stations { Station }
@@ -8,7 +9,14 @@ part proofs/causes
 pub type Supplier = station(Station) | drip(Food)
 
 // `through` has the idle stations between the one that was asked about and the culprit, in order.
-pub data Cause { through: List<Station>, culprit: Supplier }
+// `lacking` is what the culprit would give to the station that waits directly on it, and `rivals`
+// has the open suppliers of that.
+pub data Cause {
+  through: List<Station>,
+  culprit: Supplier,
+  lacking: Substance,
+  rivals: List<Supplier>,
+}
 
 data Lead { through: List<Station>, lacking: Substance }
 
@@ -39,7 +47,7 @@ spec fn leads_to(life: Metabolism, first: Station, through: [Station], supplier:
 }
 
 spec fn Lead.is_sound(self, life: Metabolism, first: Station) -> Bool {
-  every supplier: Supplier {
+  life.status(@through.last() else first) == :idle(@lacking) and every supplier: Supplier {
     if supplies(supplier, @lacking) { leads_to(life, first, @through, supplier) }
   }
 }
@@ -61,6 +69,19 @@ pub fn find(life: Metabolism, station: Station) -> List<Cause> {
   // Whatever is blamed is closed, and each station on the way to it waits on the next.
   claim every cause in result {
     is_closed(life, cause.culprit) and leads_to(life, station, cause.through, cause.culprit)
+  }
+
+  // Its rivals are just the open suppliers of what the last station on the way is short of.
+  claim every cause in result {
+    life.status(cause.through.last() else station) == :idle(cause.lacking)
+      and supplies(cause.culprit, cause.lacking)
+  }
+
+  claim every cause in result {
+    every supplier: Supplier {
+      cause.rivals.has(supplier)
+        == (not is_closed(life, supplier) and supplies(supplier, cause.lacking))
+    }
   }
 
   // No closure that holds the station up goes unnamed, however far upstream it is.
@@ -90,13 +111,19 @@ pub fn find(life: Metabolism, station: Station) -> List<Cause> {
 
     invariant if at == 0 {
       causes.is_empty()
-    } else if not closed_sources(life, leads[0].lacking).is_empty() {
+    } else if not sources(life, leads[0].lacking, closed: true).is_empty() {
       causes.first() is some(cause) and cause.through == leads[0].through
     }
 
-    unnamed = closed_sources(life, lead.lacking)
+    unnamed = sources(life, lead.lacking, closed: true)
       .filter(culprit => not causes.any(cause => cause.culprit == culprit))
-    causes.append(unnamed.map(culprit => Cause { through: lead.through, culprit }))
+    rivals = sources(life, lead.lacking, closed: false)
+    causes.append(unnamed.map(culprit => Cause {
+      through: lead.through,
+      culprit,
+      lacking: lead.lacking,
+      rivals,
+    }))
   }
 
   prove every supplier: Supplier {
@@ -166,13 +193,15 @@ fn makers_of(substance: Substance) -> List<Station> {
   Station.all.filter(station => station.outputs.has(substance))
 }
 
-fn closed_sources(life: Metabolism, substance: Substance) -> List<Supplier> {
+// The closed suppliers, or else the open ones. A drip comes first, and then the recipes' order.
+fn sources(life: Metabolism, substance: Substance, closed: Bool) -> List<Supplier> {
   claim every supplier: Supplier {
-    result.has(supplier) == (is_closed(life, supplier) and supplies(supplier, substance))
+    result.has(supplier) == (is_closed(life, supplier) == closed and supplies(supplier, substance))
   }
 
-  drips = Food.all.filter(food => food.supply == substance and life.drip(food) == :closed)
-  makers = makers_of(substance).filter(maker => life.dial(maker) == :closed)
+  drips =
+    Food.all.filter(food => food.supply == substance and (life.drip(food) == :closed) == closed)
+  makers = makers_of(substance).filter(maker => (life.dial(maker) == :closed) == closed)
   drips.map(food => Supplier.drip(food)) + makers.map(maker => Supplier.station(maker))
 }
 
@@ -183,13 +212,26 @@ fn Supplier.title(self) -> Text {
   }
 }
 
-// Tells the way to the nearest closure, and then names the others.
+// As in "the A, the B and the C", with the verb that follows it. It's none if there are none.
+fn listed(suppliers: [Supplier]) -> (Text, Str)? {
+  var titles = suppliers.map(supplier => supplier.title())
+  last = try titles.pop()
+  if titles.is_empty() { (last, "is") } else { ("{titles.join(", ")} and {last}", "are") }
+}
+
+// Tells the way to the nearest closure, and then names the others, and the nearest one's rivals.
 pub fn explain(causes: [Cause]) -> Text? {
   nearest = try causes.first()
   steps = nearest.through.map(station => "the {station.label}, which waits on ").join("")
-  opening = "It waits on {steps}{nearest.culprit.title()}, which is closed."
-  var others = causes[1..].map(cause => cause.culprit.title())
-  last = others.pop() else return opening
-  if others.is_empty() { return "{opening} It also waits on {last}, which is closed." }
-  "{opening} It also waits on {others.join(", ")} and {last}, which are closed."
+  var told = "It waits on {steps}{nearest.culprit.title()}, which is closed."
+  if listed(causes[1..].map(cause => cause.culprit)) is some((others, verb)) {
+    told.add(" It also waits on {others}, which {verb} closed.")
+  }
+
+  if listed(nearest.rivals) is some((rivals, verb)) {
+    capitalized = rivals[..1].upper_ascii() + rivals[1..]
+    told.add(" {capitalized} {verb} open, and can also give {nearest.lacking.label}.")
+  }
+
+  told
 }

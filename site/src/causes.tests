@@ -8,8 +8,13 @@ test "a shortage is traced through idle stations to the one that's closed" {
   run_for(edit life, 20)
   expect explain(find(life, :splitter)) == "It waits on the Opener, which is closed."
   expect find(life, :clipper) == [
-    Cause { through: [], culprit: :station(:stripper) },
-    Cause { through: [:splitter], culprit: :station(:opener) },
+    Cause {
+      through: [],
+      culprit: :station(:stripper),
+      lacking: :triplet,
+      rivals: [:station(:splitter)],
+    },
+    Cause { through: [:splitter], culprit: :station(:opener), lacking: :chain, rivals: [] },
   ]
   expect find(life, :opener).is_empty()
 }
@@ -27,7 +32,14 @@ test "the Motor's hunger is traced across the cell to the Furnace" {
   life.turn(:furnace, :closed)
   run_for(edit life, 40)
   while life.status(:motor) == :working { life.run(1) }
-  expect find(life, :motor) == [Cause { through: [], culprit: :station(:furnace) }]
+  expect find(life, :motor) == [
+    Cause {
+      through: [],
+      culprit: :station(:furnace),
+      lacking: :charged,
+      rivals: [:station(:trimmer)],
+    },
+  ]
 }
 
 test "whatever is blamed is closed, and each station on the way lacks what the next one makes" (
@@ -133,5 +145,58 @@ test "the other closures are listed after the nearest" {
   for station in [Station.melter, :opener, :shredder] { life.turn(station, :closed) }
   life.set_drip(:amino, :closed)
   expect explain(find(life, :joiner))
-    == "It waits on the Melter, which is closed. It also waits on the Opener, the amino drip and the Shredder, which are closed."
+    == "It waits on the Melter, which is closed. It also waits on the Opener, the amino drip and the Shredder, which are closed. The Clipper is open, and can also give fuel."
+}
+
+test "two open suppliers are joined by an and" {
+  var life = Metabolism(1)
+  life.turn(:clipper, :closed)
+  life.turn(:motor, :fast)
+  while life.status(:furnace) != :idle(:soot) { life.run(1) }
+  expect explain(find(life, :furnace))
+    == "It waits on the Clipper, which is closed. The Trimmer and the Shaver are open, and can also give loose carbon."
+}
+
+test "the station that's asked about is named too, if it gives what the closure would" {
+  var life = Metabolism(1)
+  life.set_drip(:amino, :closed)
+  expect explain(find(life, :shredder))
+    == "It waits on the Weaver, which waits on the amino drip, which is closed. The Shredder is open, and can also give aminos."
+}
+
+// The sentence about who else could give this, by looking at every dial.
+fn offer_of(life: Metabolism, substance: Substance) -> Text {
+  var names = List<Text>()
+  if substance == :sugar and life.drip(:sugar) != :closed { names.push("sugar drip") }
+  if substance == :amino and life.drip(:amino) != :closed { names.push("amino drip") }
+  for maker in Station.all {
+    if maker.makes(substance) > 0 and life.dial(maker) != :closed { names.push(maker.label) }
+  }
+
+  ending = "open, and can also give {substance.label}."
+  match names {
+    [] => ""
+    [only] => " The {only} is {ending}"
+    else =>
+      " The {names[..names.size - 1].join(", the ")} and the {names[names.size - 1]} are {ending}"
+  }
+}
+
+test "the panel ends with each open supplier of what the nearest closure would give, in order" (
+  turns: List<(Station, Dial)>,
+  sugar: Dial,
+  amino: Dial,
+  ticks: u8,
+) {
+  var life = Metabolism(1)
+  for (station, dial) in turns { life.turn(station, dial) }
+  life.set_drip(:sugar, sugar)
+  life.set_drip(:amino, amino)
+  life.run(Int(ticks) * 4)
+  for station in Station.all {
+    causes = find(life, station)
+    told = explain(causes) else continue
+    :idle(lacking) = life.status(causes[0].through.last() else station) else panic("it waits")
+    expect told.ends_with("closed.{offer_of(life, lacking)}")
+  }
 }

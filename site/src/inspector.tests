@@ -1,4 +1,4 @@
-import test_tabs { becomes_true, css, open_tab, role, wait }
+import test_tabs { BrowserTab, becomes_true, css, open_tab, role, wait }
 import ./experiments { first_cell }
 
 with test_tabs
@@ -23,7 +23,7 @@ test "an idle station says what it lacks, and which closure is to blame" {
 
   tab.click("Motor")
   wait(20s)
-  blame = "Short of charged carriers: it has 1 of 2. It waits on the Furnace, which is closed."
+  blame = "Short of charged carriers: it has 1 of 2. It waits on the Furnace, which is closed. The Trimmer is open, and can also give charged carriers."
   expect becomes_true(20s, () => tab.texts(css("#state")) == [blame])
 }
 
@@ -40,8 +40,64 @@ test "a closure that hardly matters doesn't hide the one that has stopped the wh
   wait(20s)
   expect becomes_true(20s, () => tab.has_text(css("#state"), "Short of spent carriers"))
   expect tab.texts(css("#state")) == [
-    "Short of spent carriers: it has 0 of 1. It waits on the Packer, which is closed. It also waits on the Motor, which is closed.",
+    "Short of spent carriers: it has 0 of 1. It waits on the Packer, which is closed. It also waits on the Motor, which is closed. The Opener, the Press and the Weaver are open, and can also give spent carriers.",
   ]
+}
+
+fn set_dial(tab: BrowserTab, station: Str, setting: Str) {
+  tab.click(station)
+  tab.click("{station}: {setting}")
+}
+
+// Waits until the map shows these stations short of these things, all at once, and pauses there.
+// It returns what the panel says of the first, after its count.
+fn blame_when(tab: BrowserTab, shortages: [(Station, Substance)]) -> Text {
+  tab.click(shortages[0].0.label)
+  tab.set_frame_rate(10)
+  expect becomes_true(
+    60s,
+    () => shortages.all(
+      ((station, lacking)) => tab.texts(css("#stop-{station.name} small"))
+        == ["short of {lacking.label}"]
+    ),
+  )
+  tab.click("Pause")
+  tab.texts(css("#state"))[0].cut_text(". ").1 else ""
+}
+
+test "with the Melter closed, the Press is told that the Clipper gives fuel too" {
+  tab = open_tab("/")
+  set_dial(tab, "Melter", "Closed")
+  expect blame_when(tab, [(:press, :fuel)])
+    == "It waits on the Melter, which is closed. The Clipper is open, and can also give fuel."
+}
+
+test "with the Shredder closed, the Packer is told who else gives what the Stripper lacks" {
+  tab = open_tab("/")
+  set_dial(tab, "Shredder", "Closed")
+  expect blame_when(tab, [(:packer, :ammonia), (:stripper, :amino)])
+    == "It waits on the Stripper, which waits on the Shredder, which is closed. The amino drip is open, and can also give aminos."
+}
+
+test "with the Motor closed, the Trimmer is told of the four others that spend carriers" {
+  set_time_limit(2m)
+  tab = open_tab("/")
+  set_dial(tab, "Motor", "Closed")
+  expect blame_when(tab, [(:trimmer, :spent)])
+    == "It waits on the Motor, which is closed. The Opener, the Press, the Weaver and the Packer are open, and can also give spent carriers."
+}
+
+test "a slow Trimmer is called open, and a closed one is blamed instead" {
+  set_time_limit(2m)
+  tab = open_tab("/")
+  set_dial(tab, "Furnace", "Closed")
+  set_dial(tab, "Trimmer", "Slow")
+  expect blame_when(tab, [(:opener, :charged)])
+    == "It waits on the Furnace, which is closed. The Trimmer is open, and can also give charged carriers."
+
+  set_dial(tab, "Trimmer", "Closed")
+  expect blame_when(tab, [(:opener, :charged)])
+    == "It waits on the Furnace, which is closed. It also waits on the Trimmer, which is closed."
 }
 
 test "each station's state is its own, and no dial is blamed until it's closed" {
