@@ -13,5 +13,6 @@ b { color: var(--paper); }
 .charged { fill: var(--charge); }
 .spent { fill: #081220; stroke: var(--spent); stroke-width: 1.6; }
 
-/* What's below mustn't jump about as the station starts and stops. */
+/* What's below mustn't jump about as the station starts and stops. Blame takes two more lines. */
 #state { min-height: 2.8em; }
+#state.roomy { min-height: 5.6em; }

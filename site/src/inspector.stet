@@ -2,6 +2,7 @@
 import ./causes
 import ./dials { DialButtons }
 import ./enzymes { Status }
+import ./metabolism { Food }
 import ./molecules { Substance }
 import ./session
 import ./shapes { bead_radius, shape_of }
@@ -27,6 +28,8 @@ table purpose(station: Station) -> Str {
 pub view Inspector(station: Station) {
   live status = session.life.status(station)
   live cause = causes.explain(causes.find(session.life, station))
+  live has_closure = Station.all.any(other => session.life.dial(other) == :closed)
+    or Food.all.any(food => session.life.drip(food) == :closed)
 
   <div class="inspector">
     <p><b>"The {station.label}"</b> " {purpose(station)}"</p>
@@ -35,7 +38,7 @@ pub view Inspector(station: Station) {
       dial={session.life.dial(station)}
       on.turn={session.turn(station, value)}
     />
-    <p id="state">
+    <p id="state" class.roomy={@has_closure}>
       match @status {
         :closed => <b class="closed">"Closed."</b>
         :working => <b>"Working."</b>

@@ -144,3 +144,18 @@ test "Tab goes on from the dial to each molecule in the recipe, and shows its na
     expect tab.texts(role(:tooltip)) == [name]
   }
 }
+
+test "the recipe stays put as a closure's blame comes and goes" {
+  set_time_limit(2m)
+  tab = open_tab("/")
+  tab.click("Pause")
+  set_dial(tab, "Motor", "Closed")
+  tab.click("Shaver")
+  expect tab.texts(css("#state")) == ["Working."]
+  below_dial = tab.bounding_box(css(".recipe")).y - tab.bounding_box(css("#state")).y
+
+  tab.click("Play")
+  expect blame_when(tab, [(:trimmer, :spent)]).ends_with("can also give spent carriers.")
+  expect (tab.bounding_box(css(".recipe")).y - tab.bounding_box(css("#state")).y - below_dial).abs()
+    < 1.0
+}
