@@ -27,14 +27,14 @@ These are proved, however the dials are turned, and for any order in which food 
 - **Whatever is offered as another source is open, and gives the ingredient,** and no such station or drip is left out, even if it's slow or idle. The ingredient is the one that the closure would give to the idle station that waits directly on it.
 - **A dial sets its own station or drip,** and no other. No dial moves as the cell runs, or when a meal is dyed.
 - **Drops and meals queue in their dropper.** No two molecules ever leave one dropper less than 32 ticks apart. They leave in the order that they fell due, each as soon as that gap allows, and they count as inside the cell while they wait.
-- **A meal is served whole, from the press,** even if its drip is closed. Until its last molecule has left the dropper, dyeing that food again changes nothing. The other food's dropper isn't affected.
+- **A meal is served whole, from the press,** even if its drip is closed. While that food's last meal is found to be still in the dropper, dyeing it again changes nothing. Finding that is only tested. The other food's dropper isn't affected.
 - **A dyed meal's fates add up to 24,** since its dye is on no other atom. Each atom is under the fate of the molecule that it's in: Food is sugar, open or not, and aminos. Stores are what the Press and the Weaver make, and Exhaust is what the Furnace makes. Waste is what has no carbon, and anything but exhaust that has left the cell. The rest is Fuel.
 
 The proofs stop at the calls that the page makes: `Metabolism`'s methods, `Cell.carriers`, `accounts.of`, `fates.of_meal` and `causes.find`. They cover every call that returns, and running the cell and tracing a shortage always end. They don't show that a call can't panic. Indexes and sums that aren't proved safe are checked at run time. They also take the recipes as given, beyond what the rules above say of them.
 
 These are only tested:
-- Dials and drips set the rates, a station recovers from each firing, and journeys end. A station that's closed in mid-reaction finishes that one, and a drop that's waiting or leaving when its drip is closed still comes. A drip gives as much however many meals are dyed.
-- A Dye button looks unavailable for just as long as its food's meal is in the dropper, and pressing it then leaves the trails alone.
+- Dials and drips set the rates, a station recovers from each firing, and journeys end. A station that's closed in mid-reaction finishes that one, and a drop that's waiting or leaving when its drip is closed still comes. A drip gives as much however many meals are dyed, and its queue stays short.
+- A Dye button looks unavailable and does nothing until its meal's last molecule has left the dropper, so the dye and its trails stay as they are. The other food's button isn't affected.
 - A cell that's left alone keeps running, and one that was flooded and blocked recovers. Each experiment does what its lesson says.
 - Of the closures that are further upstream, the nearest comes first. The panel names the stations on the way to it in order, and then each other closure once. It ends with the nearest one's other sources, if it has any: a drip first, and then stations in the order of the recipes.
 - Each button turns the dial that it's labeled with, and each figure is printed in its place.

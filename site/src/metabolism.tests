@@ -220,3 +220,16 @@ test "whatever is touched, each dropper is a plain line, and its drip gives as m
     expect life.cell.entered.of(Kind { element }) == undyed.cell.entered.of(Kind { element })
   }
 }
+
+test "a queue stays short, even when a fast drip's food is dyed at every tick" {
+  food = each(Food.all)
+  var life = Metabolism(1)
+  life.set_drip(food, :fast)
+  for _ in 0..300 * timetable.ticks_per_second {
+    life.dye(food)
+    life.run(1)
+    expect exits(life, food).all(((tick, _)) => tick - life.now < 10 * timetable.ticks_per_second)
+  }
+
+  expect life.meal >= 50
+}
