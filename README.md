@@ -9,9 +9,18 @@ An invented cell, drawn as a transit map by WebGPU. Molecules are strings of bea
 ## What you can do
 - **Feed it.** Turn the sugar and amino drips up or down. The cell breathes by itself.
 - **Click a station** to see its recipe in beads, and to slow, speed or close it. Leftovers heap up before it, and spill out of the cell once their platform is full. An idle station says what it's short of, and the panel traces that back to whatever you closed, and says who else could help.
-- **Dye a meal,** and watch its 24 atoms scatter into fuel, stores, exhaust and waste. Only the latest meal's dye shows. A meal gets past a closed drip, so you can follow it through an empty cell.
+- **Dye a meal,** and watch its 24 atoms scatter into fuel, stores, exhaust and waste, or spill. Only the latest meal's dye shows. A meal gets past a closed drip, so you can follow it through an empty cell.
 - **Try an experiment,** such as starving the cell and finding which food restarts it.
+- **Compare your cell with a control,** station by station, and see on the map which have fallen behind.
 - **Check the ledger,** pause, hurry, or zoom in to count the beads. The map follows the keyboard to any station or drip that's out of view.
+
+## The control
+- **The control** is a second cell, which isn't drawn. Opening the page, Start over and each experiment begin it as the same cell as yours, before any dial is turned. It runs tick for tick with yours, and its dials stay at Normal.
+- **Both cells get each dyed meal** on the same tick, and each queues it in its own dropper. A Dye button is unavailable until its meal has left the dropper in both. The meal's heading names the food, and each fate has both cells' numbers.
+- **A station's count** is how many reactions it began in the last 60 seconds, or since 0:00 if that's shorter. It's never scaled up. Counts are taken as the clock reaches each whole second, with that tick included, and stand until the next. The chart of charged carriers takes its readings then too, and has a line for each cell.
+- **A station is behind** if it isn't closed, and its count is at most half the control's and at least 4 less. The map, the Station tab and Compare all say so.
+- **Compare** lists the dials that aren't at Normal, drips first. Then come the stations' counts, whose bars are all on one scale, and then the fat and protein on their platforms and the charged carriers. Those three are as they stand now, so they agree with the map and the ledger.
+- **A lesson agrees with Compare.** In a 1280x650 window, it and a station's state can each be read without scrolling.
 
 ## The rules
 These are proved, however the dials are turned, and for any order in which food comes and stations fire:
@@ -24,11 +33,11 @@ These are proved, however the dials are turned, and for any order in which food 
 - **Only a full platform spills,** and none is overflowing after a tick. The wheel always has its eight rings, and only exhaust counts as exhaled.
 - **An idle station names an ingredient that it really lacks,** meaning that fewer are waiting than its recipe needs. Molecules that are still on their way don't count. Every open station that lacks something, and has no reaction under way, is idle, and one says that it's closed only if it is.
 - **Whatever is blamed for a shortage is closed,** and each station named on the way to it is idle for lack of something that the next one gives. Every closure that idle stations lead to in that way is blamed, however far upstream it is. If one gives the very ingredient that an idle station names, such a closure comes first. A closure is blamed even if an open station gives that ingredient too, so it may be only part of the cause.
-- **Whatever is offered as another source is open, and gives the ingredient,** and no such station or drip is left out, even if it's slow or idle. The ingredient is the one that the closure would give to the idle station that waits directly on it.
+- **Whatever is offered as another source is open, and gives the ingredient,** and it's never the station that's being asked about. No other such station or drip is left out, even if it's slow or idle. The ingredient is the one that the closure would give to the idle station that waits directly on it.
 - **A dial sets its own station or drip,** and no other. No dial moves as the cell runs, or when a meal is dyed.
 - **Drops and meals queue in their dropper.** No two molecules ever leave one dropper less than 32 ticks apart. They leave in the order that they fell due, each as soon as that gap allows, and they count as inside the cell while they wait.
 - **A meal is served whole, from the press,** even if its drip is closed. While that food's last meal is found to be still in the dropper, dyeing it again changes nothing. Finding that is only tested. The other food's dropper isn't affected.
-- **A dyed meal's fates add up to 24,** since its dye is on no other atom. Each atom is under the fate of the molecule that it's in: Food is sugar, open or not, and aminos. Stores are what the Press and the Weaver make, and Exhaust is what the Furnace makes. Waste is what has no carbon, and anything but exhaust that has left the cell. The rest is Fuel.
+- **A dyed meal's six fates add up to 24,** since its dye is on no other atom. Each atom is under the fate of the molecule that it's in: Food is sugar, open or not, and aminos. Stores are what the Press and the Weaver make, and Exhaust is what the Furnace makes. Waste is what has no carbon, and the rest is Fuel. Exhaust and the Packer's waste keep their fates when they leave. Anything else that has left fell off a full platform, and is Spilled, even ammonia.
 
 The proofs stop at the calls that the page makes: `Metabolism`'s methods, `Cell.carriers`, `accounts.of`, `fates.of_meal` and `causes.find`. They cover every call that returns, and running the cell and tracing a shortage always end. They don't show that a call can't panic. Indexes and sums that aren't proved safe are checked at run time. They also take the recipes as given, beyond what the rules above say of them.
 
