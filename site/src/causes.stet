@@ -10,7 +10,7 @@ pub type Supplier = station(Station) | drip(Food)
 
 // `through` has the idle stations between the one that was asked about and the culprit, in order.
 // `lacking` is what the culprit would give to the station that waits directly on it, and `rivals`
-// has the open suppliers of that.
+// has the open suppliers of that, apart from the station that was asked about.
 pub data Cause {
   through: List<Station>,
   culprit: Supplier,
@@ -71,7 +71,8 @@ pub fn find(life: Metabolism, station: Station) -> List<Cause> {
     is_closed(life, cause.culprit) and leads_to(life, station, cause.through, cause.culprit)
   }
 
-  // Its rivals are just the open suppliers of what the last station on the way is short of.
+  // Its rivals are just the open suppliers of what the last station on the way is short of, apart
+  // from the station that's asked about.
   claim every cause in result {
     life.status(cause.through.last() else station) == :idle(cause.lacking)
       and supplies(cause.culprit, cause.lacking)
@@ -80,7 +81,9 @@ pub fn find(life: Metabolism, station: Station) -> List<Cause> {
   claim every cause in result {
     every supplier: Supplier {
       cause.rivals.has(supplier)
-        == (not is_closed(life, supplier) and supplies(supplier, cause.lacking))
+        == (supplier != :station(station)
+          and not is_closed(life, supplier)
+          and supplies(supplier, cause.lacking))
     }
   }
 
@@ -117,7 +120,7 @@ pub fn find(life: Metabolism, station: Station) -> List<Cause> {
 
     unnamed = sources(life, lead.lacking, closed: true)
       .filter(culprit => not causes.any(cause => cause.culprit == culprit))
-    rivals = sources(life, lead.lacking, closed: false)
+    rivals = sources(life, lead.lacking, closed: false).filter(rival => rival != :station(station))
     causes.append(unnamed.map(culprit => Cause {
       through: lead.through,
       culprit,

@@ -157,19 +157,22 @@ test "two open suppliers are joined by an and" {
     == "It waits on the Clipper, which is closed. The Trimmer and the Shaver are open, and can also give loose carbon."
 }
 
-test "the station that's asked about is named too, if it gives what the closure would" {
+test "the station that's asked about isn't offered to itself, though it's offered to others" {
   var life = Metabolism(1)
   life.set_drip(:amino, :closed)
   expect explain(find(life, :shredder))
-    == "It waits on the Weaver, which waits on the amino drip, which is closed. The Shredder is open, and can also give aminos."
+    == "It waits on the Weaver, which waits on the amino drip, which is closed."
+  expect explain(find(life, :weaver))
+    == "It waits on the amino drip, which is closed. The Shredder is open, and can also give aminos."
 }
 
 // The sentence about who else could give this, by looking at every dial.
-fn offer_of(life: Metabolism, substance: Substance) -> Text {
+fn offer_of(life: Metabolism, substance: Substance, asked_about: Station) -> Text {
   var names = List<Text>()
   if substance == :sugar and life.drip(:sugar) != :closed { names.push("sugar drip") }
   if substance == :amino and life.drip(:amino) != :closed { names.push("amino drip") }
   for maker in Station.all {
+    if maker == asked_about { continue }
     if maker.makes(substance) > 0 and life.dial(maker) != :closed { names.push(maker.label) }
   }
 
@@ -182,7 +185,7 @@ fn offer_of(life: Metabolism, substance: Substance) -> Text {
   }
 }
 
-test "the panel ends with each open supplier of what the nearest closure would give, in order" (
+test "the panel ends with each other open supplier of what the nearest closure would give, in order" (
   turns: List<(Station, Dial)>,
   sugar: Dial,
   amino: Dial,
@@ -197,6 +200,6 @@ test "the panel ends with each open supplier of what the nearest closure would g
     causes = find(life, station)
     told = explain(causes) else continue
     :idle(lacking) = life.status(causes[0].through.last() else station) else panic("it waits")
-    expect told.ends_with("closed.{offer_of(life, lacking)}")
+    expect told.ends_with("closed.{offer_of(life, lacking, station)}")
   }
 }

@@ -100,6 +100,17 @@ test "a slow Trimmer is called open, and a closed one is blamed instead" {
     == "It waits on the Furnace, which is closed. It also waits on the Trimmer, which is closed."
 }
 
+test "a starved Shredder isn't offered as its own source of aminos, but is still the Weaver's" {
+  set_time_limit(4m)
+  tab = open_tab("/")
+  tab.click("Amino drip: Closed")
+  tab.click("Three times as fast")
+  expect blame_when(tab, [(:shredder, :protein), (:weaver, :amino)])
+    == "It waits on the Weaver, which waits on the amino drip, which is closed."
+  expect blame_when(tab, [(:weaver, :amino)])
+    == "It waits on the amino drip, which is closed. The Shredder is open, and can also give aminos."
+}
+
 test "each station's state is its own, and no dial is blamed until it's closed" {
   tab = open_tab("/")
   tab.click("Pause")
