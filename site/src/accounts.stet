@@ -20,6 +20,8 @@ pub fn of(cell: Cell, element: Element) -> Account {
   Account {
     entered: cell.entered.of_element(element),
     inside: molecules.sum(molecule => molecule.beads.count(bead => bead.kind.element == element)),
-    left: cell.exhaled.of_element(element) + cell.discarded.of_element(element),
+    left: cell.exhaled.of_element(element)
+      + cell.excreted.of_element(element)
+      + cell.spilled.of_element(element),
   }
 }

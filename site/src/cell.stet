@@ -35,7 +35,8 @@ pub type Cell {
   pub readonly batches: List<Batch> = [],
   pub readonly entered: Tally = Tally(),
   pub readonly exhaled: Tally = Tally(),
-  pub readonly discarded: Tally = Tally(),
+  pub readonly excreted: Tally = Tally(),
+  pub readonly spilled: Tally = Tally(),
   next_serial: Int = 0,
   last_exits: Map<Substance, Int> = Map(),
   pub readonly dropped: ProofOnly<List<Ride>> = proof_only([]),
@@ -43,7 +44,10 @@ pub type Cell {
   // No atom is made or lost, and none changes its element or its dye.
   claim every kind: Kind {
     @entered.of(kind)
-      == beads_inside(@rides, @waiting, @batches, kind) + @exhaled.of(kind) + @discarded.of(kind)
+      == beads_inside(@rides, @waiting, @batches, kind)
+        + @exhaled.of(kind)
+        + @excreted.of(kind)
+        + @spilled.of(kind)
   }
   // Charged and spent carriers always add up to the same number.
   claim molecules_inside(@rides, @waiting, @batches, :charged)
@@ -51,6 +55,8 @@ pub type Cell {
     == pool_size
   // Only whole exhaust is ever exhaled, with two oxygens to each carbon.
   claim @exhaled.atoms(:oxygen) == 2 * @exhaled.atoms(:carbon) and @exhaled.atoms(:nitrogen) == 0
+  // Only the Packer's waste is excreted, and that's all nitrogen.
+  claim @excreted.atoms(:carbon) == 0 and @excreted.atoms(:oxygen) == 0
   // A dropper's molecules leave in the order that they fell due, and never too close together.
   claim every ride in @rides { not ride.is_from_dropper() or @dropped.has(ride) }
   claim every later in 0..@dropped.size {
@@ -306,18 +312,21 @@ pub fn Cell.release(edit self, substance: Substance) -> Molecule? {
 
   claim @total(:charged) == (old self).total(:charged)
 
-  // Exhaust is exhaled, and anything else is discarded.
-  claim if substance == :exhaust {
-    identical(@discarded, old @discarded)
-  } else {
-    identical(@exhaled, old @exhaled)
-  }
+  // Exhaust is exhaled, the Packer's waste is excreted, and anything else is spilled.
+  claim substance == :exhaust or identical(@exhaled, old @exhaled)
+  claim substance == :waste or identical(@excreted, old @excreted)
+  claim if substance is :exhaust | :waste { identical(@spilled, old @spilled) }
 
   if substance.is_carrier() { return none }
   gone = @waiting.remove(try @waiting.find_where(molecule => molecule.substance == substance))
   prove gone.substance == substance
   prove Substance.exhaust.formula().count_of(:carbon) == 1
   prove Substance.exhaust.formula().count_of(:oxygen) == 2
-  if substance == :exhaust { @exhaled.add(gone) } else { @discarded.add(gone) }
+  match substance {
+    :exhaust => @exhaled.add(gone)
+    :waste => @excreted.add(gone)
+    else => @spilled.add(gone)
+  }
+
   gone
 }

@@ -39,6 +39,6 @@ test "the oldest molecule spills first, and a carrier never does" {
   finish_rides(edit cell)
 
   expect cell.release(:sugar) is not none and cell.release(:charged) is none
-  expect cell.discarded.of(Kind { element: :carbon, meal: 7 }) == 6
-  expect cell.discarded.of(Kind { element: :carbon }) == 0
+  expect cell.spilled.of(Kind { element: :carbon, meal: 7 }) == 6
+  expect cell.spilled.of(Kind { element: :carbon }) == 0
 }

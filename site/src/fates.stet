@@ -10,6 +10,7 @@ pub table Fate | label: Str {
   stores       | "Stores"
   exhaust      | "Exhaust"
   waste        | "Waste"
+  spilled      | "Spilled"
 }
 
 // Fuel is whatever is on its way to being burned. The dye is never on oxygen or a carrier.
@@ -31,6 +32,7 @@ pub proof fn follows_the_recipes(substance: Substance) {
     == (Station.press.outputs.has(substance) or Station.weaver.outputs.has(substance))
   claim (fate == :exhaust) == Station.furnace.outputs.has(substance)
   claim (fate == :waste) == not substance.formula().has(:carbon)
+  claim fate != :spilled
   claim if fate == :fuel {
     every element in substance.formula() { element == :carbon }
   }
@@ -47,7 +49,8 @@ spec fn inside_as(fate: Fate, molecules: [Molecule], kind: Kind) -> Int {
 spec fn gone_as(fate: Fate, cell: Cell, kind: Kind) -> Int {
   match fate {
     :exhaust => cell.exhaled.of(kind)
-    :waste => cell.discarded.of(kind)
+    :waste => cell.excreted.of(kind)
+    :spilled => cell.spilled.of(kind)
     else => 0
   }
 }
@@ -56,8 +59,7 @@ spec fn beads_as(fate: Fate, cell: Cell, kind: Kind) -> Int {
   inside_as(fate, cell.contents(), kind) + gone_as(fate, cell, kind)
 }
 
-// How many beads of a kind have met each fate, in the order of Fate.all. Any that have spilled out
-// of the cell count as waste.
+// How many beads of a kind have met each fate, in the order of Fate.all.
 pub fn count(cell: Cell, kind: Kind) -> List<Int> {
   // Every bead that came in is accounted for, once.
   claim result.size == Fate.all.size and result.sum() == cell.entered.of(kind)
@@ -67,11 +69,15 @@ pub fn count(cell: Cell, kind: Kind) -> List<Int> {
 
   var counts = List.filled(Fate.all.size, 0)
   counts[Int(Fate.exhaust)] = cell.exhaled.of(kind)
-  counts[Int(Fate.waste)] = cell.discarded.of(kind)
+  counts[Int(Fate.waste)] = cell.excreted.of(kind)
+  counts[Int(Fate.spilled)] = cell.spilled.of(kind)
   inside = cell.molecules()
   for at, molecule in inside {
     invariant counts.sum()
-      == cell.exhaled.of(kind) + cell.discarded.of(kind) + beads_in(inside[..at], kind)
+      == cell.exhaled.of(kind)
+        + cell.excreted.of(kind)
+        + cell.spilled.of(kind)
+        + beads_in(inside[..at], kind)
     invariant every fate: Fate {
       counts[Int(fate)] == inside_as(fate, inside[..at], kind) + gone_as(fate, cell, kind)
     }

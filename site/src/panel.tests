@@ -7,7 +7,8 @@ test "each fate's row has its own count, and a bead for each carbon and nitrogen
   tab.set_frame_rate(10)
   tab.click("Pause")
   tab.click("Dye aminos")
-  expect tab.texts(css(".fates li")) == ["Food 24", "Fuel 0", "Stores 0", "Exhaust 0", "Waste 0"]
+  expect tab.texts(css(".fates li"))
+    == ["Food 24", "Fuel 0", "Stores 0", "Exhaust 0", "Waste 0", "Spilled 0"]
   expect tab.count(css(".fates i")) == 24 and tab.count(css(".fates .nitrogen")) == 6
 
   // With the Stripper and the Shredder closed, the Weaver stores the whole meal as protein.
@@ -19,7 +20,8 @@ test "each fate's row has its own count, and a bead for each carbon and nitrogen
   tab.click("Amino drip: Closed")
   tab.click("Play")
   wait(15s)
-  expect tab.texts(css(".fates li")) == ["Food 0", "Fuel 0", "Stores 24", "Exhaust 0", "Waste 0"]
+  expect tab.texts(css(".fates li"))
+    == ["Food 0", "Fuel 0", "Stores 24", "Exhaust 0", "Waste 0", "Spilled 0"]
   expect tab.count(css(".fates li:nth-child(3) i")) == 24
   expect tab.count(css(".fates li:nth-child(3) .nitrogen")) == 6
 }

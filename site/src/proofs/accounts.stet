@@ -8,9 +8,11 @@ proof fn balances(cell: Cell, element: Element) {
   claim cell.entered.atoms(element)
     == cell.contents().sum(molecule => molecule.beads.count(bead => bead.kind.element == element))
       + cell.exhaled.atoms(element)
-      + cell.discarded.atoms(element)
+      + cell.excreted.atoms(element)
+      + cell.spilled.atoms(element)
 
-  spec found = kinds_in(cell.contents()) + cell.exhaled.kinds + cell.discarded.kinds
+  spec found =
+    kinds_in(cell.contents()) + cell.exhaled.kinds + cell.excreted.kinds + cell.spilled.kinds
   counts_kinds(cell.contents(), element)
   prove every kind: Kind { found.count_of(kind) == cell.entered.kinds.count_of(kind) }
   prove is_permutation(found, cell.entered.kinds)
