@@ -1,6 +1,7 @@
 // Things for a student to try. Each one changes a dial or two, and says what to watch for.
 import ./metabolism { Food, Metabolism }
 import ./stations { Station }
+import ./trial { Trial }
 
 pub table Experiment | title: Str          | watched: Station {
   smother            | "Close the Furnace" | :opener
@@ -28,15 +29,15 @@ pub fn first_cell() -> Metabolism {
   cell
 }
 
-pub fn Experiment.set_up(self, edit life: Metabolism) {
+pub fn Experiment.set_up(self, edit trial: Trial) {
   match self {
-    :smother => life.turn(:furnace, :closed)
-    :jam => life.turn(:joiner, :closed)
-    :rest => life.turn(:motor, :closed)
-    :sprint => life.turn(:motor, :fast)
+    :smother => trial.turn(:furnace, :closed)
+    :jam => trial.turn(:joiner, :closed)
+    :rest => trial.turn(:motor, :closed)
+    :sprint => trial.turn(:motor, :fast)
     :fast => {
-      for food in Food.all { life.set_drip(food, :closed) }
+      for food in Food.all { trial.set_drip(food, :closed) }
     }
-    :clog => life.turn(:packer, :closed)
+    :clog => trial.turn(:packer, :closed)
   }
 }

@@ -3,8 +3,9 @@ import ./helpers { firings, run_for }
 import ./molecules { Substance }
 
 fn after(experiment: Experiment?, seconds: Int) -> Metabolism {
-  var life = first_cell()
-  if experiment is some(chosen) { chosen.set_up(edit life) }
+  var trial = Trial(first_cell())
+  if experiment is some(chosen) { chosen.set_up(edit trial) }
+  var life = trial.yours
   run_for(edit life, seconds)
   life
 }

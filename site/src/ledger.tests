@@ -54,7 +54,7 @@ test "150 presses of a Dye button serve one meal, and it's unavailable until tha
   expect tab.texts(css(".fates li"))[0] == "Food 24"
   expect tab.is_disabled("Dye aminos") and tab.is_enabled("Dye sugar")
 
-  // The sixth leaves after 160 ticks, which is 2,667 ms.
+  // In both cells, the sixth leaves after 160 ticks, which is 2,667 ms.
   tab.click("Play")
   wait(2600ms)
   expect tab.is_disabled("Dye aminos") and tab.is_enabled("Dye sugar")

@@ -110,6 +110,10 @@ pub fn Metabolism.set_drip(edit self, food: Food, dial: Dial) {
   @drips[Int(food)].dial = dial
 }
 
+pub spec fn Metabolism.is_all_normal(self) -> Bool {
+  (every station: Station { @dial(station) == :normal }) and every food: Food { @drip(food) == :normal }
+}
+
 // Whether some of a dyed meal of this food has still to leave its dropper.
 pub fn Metabolism.is_serving(self, food: Food) -> Bool {
   @cell.rides.any(

@@ -111,7 +111,7 @@ view Dyeing() {
 
 // A press makes it unavailable for a while, and `disabled` would take the keyboard's focus off it.
 view DyeButton(food: Food, label: Str) {
-  <button class="dye" aria-disabled={session.life.is_serving(food)} on.click={session.dye(food)}>
+  <button class="dye" aria-disabled={session.trial.is_serving(food)} on.click={session.dye(food)}>
     {label}
   </button>
 }

@@ -49,3 +49,24 @@ test "whatever has a tooltip can be reached by the keyboard, in every drawer" {
   tips = tab.count(css("[data-tip]"))
   expect tips > 0 and tab.count(css("[data-tip]:is(button:enabled, [tabindex='0'])")) == tips
 }
+
+test "a Dye button waits for the control's dropper too" {
+  set_time_limit(2m)
+  tab = open_tab("/")
+  tab.click("Amino drip: Closed")
+
+  // These waits end just after ticks 310, 500, 556 and 557. Yours have all left by tick 470.
+  wait(5170ms)
+  tab.click("Dye aminos")
+  expect tab.texts(css(".fates li"))[0] == "Food 24"
+
+  wait(3170ms)
+  tab.click("Ledger")
+  before = tab.texts(css(".ledger p"))
+  tab.click("Dye aminos")
+  expect tab.texts(css(".ledger p")) == before and before.size == 4
+  wait(930ms)
+  expect tab.is_disabled("Dye aminos")
+  wait(17ms)
+  expect tab.is_enabled("Dye aminos")
+}

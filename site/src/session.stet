@@ -1,10 +1,11 @@
-// The cell that's on the page, and the clock that runs it.
+// The cell that's on the page, its control, and the clock that runs them.
 import ./enzymes { Dial }
 import ./experiments { Experiment, first_cell }
-import ./metabolism { Food, Metabolism }
+import ./metabolism { Food }
 import ./scene { Scene }
 import ./stations { Station }
 import ./timetable { ticks_per_second }
+import ./trial { Trial }
 
 pub const history_seconds = 90
 
@@ -21,7 +22,8 @@ pub table Drawer | label: Str {
   ledger         | "Ledger"
 }
 
-pub var life = first_cell()
+pub var trial = Trial(first_cell())
+pub live life = @trial.yours
 pub var picture = Scene(@life)
 pub var pace = Pace.playing
 pub var drawer = Drawer.station
@@ -34,20 +36,19 @@ pub var history: List<Int> = [@life.cell.carriers().0]
 // How many times the dye has moved to another meal, in this cell or in a fresh one.
 pub var dyeings = 0
 
-var started_at = @life.now
-pub live seconds = (@life.now - @started_at) / ticks_per_second
+pub live seconds = @trial.seconds()
 
-// Starts over with a fresh cell, and sets it up for the experiment if there is one.
+// Starts over with a fresh cell and control, and sets the cell up for the experiment if there is one.
 pub fn start(chosen: Experiment?) {
-  @life = first_cell()
+  @trial = Trial(first_cell())
   @picture = Scene(@life)
   @dyeings += 1
   @history = [@life.cell.carriers().0]
-  (@experiment, @started_at) = (chosen, @life.now)
+  @experiment = chosen
   if @pace == :paused { @pace = :playing }
-  if chosen is some(trial) {
-    trial.set_up(edit @life)
-    @chosen = trial.watched
+  if chosen is some(experiment) {
+    experiment.set_up(edit @trial)
+    @chosen = experiment.watched
   }
 }
 
@@ -58,15 +59,15 @@ pub fn open(drawer: Drawer) { @drawer = drawer }
 pub fn choose(station: Station) { (@chosen, @drawer) = (station, :station) }
 
 pub fn turn(station: Station, dial: Dial) {
-  @life.turn(station, dial)
+  @trial.turn(station, dial)
   @chosen = station
 }
 
-pub fn set_drip(food: Food, dial: Dial) { @life.set_drip(food, dial) }
+pub fn set_drip(food: Food, dial: Dial) { @trial.set_drip(food, dial) }
 
 pub fn dye(food: Food) {
-  if @life.is_serving(food) { return }
-  @life.dye(food)
+  if @trial.is_serving(food) { return }
+  @trial.dye(food)
   @dyeings += 1
 }
 
@@ -87,7 +88,7 @@ task keep_time {
 }
 
 fn advance(ticks: Int) {
-  @life.run(ticks)
+  @trial.run(ticks)
   @picture.follow(@life, ticks)
 
   is_new_second = @life.now % ticks_per_second < ticks
