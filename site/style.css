@@ -29,6 +29,7 @@ p { margin: 0; color: #b4c3d6; }
   --spent: #8d8468;
   --closed: #ff6b63;
   --dye: #5dff7a;
+  --control: #8fb0cf;
 }
 
 .line-sugar { --line: #f5a273; }

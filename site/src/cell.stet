@@ -26,9 +26,13 @@ pub fn Ride.is_from_dropper(self) -> Bool {
   @from is none and @molecule.substance is :sugar | :amino
 }
 
+// The start of one reaction.
+pub data Firing { station: Station, tick: Int }
+
 // A molecule rides to its platform, waits there, and is then taken in a batch or leaves the cell.
 // `waiting` has the oldest first. `dropped` has every ride that a dropper has ever been given, in
 // the order that they fell due, and `last_exits` has when each dropper's latest one sets off.
+// `firings` has every reaction that has ever begun, and `begun` has how many each station has had.
 pub type Cell {
   pub readonly rides: List<Ride> = [],
   pub readonly waiting: List<Molecule> = [],
@@ -40,6 +44,8 @@ pub type Cell {
   next_serial: Int = 0,
   last_exits: Map<Substance, Int> = Map(),
   pub readonly dropped: ProofOnly<List<Ride>> = proof_only([]),
+  pub readonly begun: List<Int> = List.filled(Station.all.size, 0),
+  pub readonly firings: ProofOnly<List<Firing>> = proof_only([]),
 }
   // No atom is made or lost, and none changes its element or its dye.
   claim every kind: Kind {
@@ -72,6 +78,9 @@ pub type Cell {
   claim every supply, last in @last_exits {
     @dropped.any(ride => ride.molecule.substance == supply and ride.since == last)
   }
+  // `begun` agrees with the history of firings.
+  claim @begun.size == Station.all.size
+  claim every station: Station { @begun[Int(station)] == @firings.count(firing => firing.station == station) }
 
 spec fn beads_inside(rides: [Ride], waiting: [Molecule], batches: [Batch], kind: Kind) -> Int {
   rides.sum(ride => ride.molecule.count(kind))
@@ -243,6 +252,7 @@ pub fn Cell.fire(edit self, station: Station, now: Int) -> Bool {
     @batches.map(batch => batch.station) == (old @batches).map(batch => batch.station) + [station]
   }
 
+  claim if result { @firings == old @firings + [Firing { station, tick: now }] }
   claim every kind: Kind { @beads(kind) == (old self).beads(kind) }
   claim if result {
     every substance: Substance {
@@ -254,6 +264,8 @@ pub fn Cell.fire(edit self, station: Station, now: Int) -> Bool {
 
   if @shortage(station) is not none { return false }
   @batches.push(Batch.gather(edit @waiting, station, now))
+  @begun[Int(station)] += 1
+  @firings = proof_only(@firings + [Firing { station, tick: now }])
   true
 }
 

@@ -2,6 +2,7 @@ import ./cell { Cell }
 import ./metabolism { Metabolism }
 import ./stations { Station }
 import ./timetable { ticks_per_second }
+import ./trial { Pair, Trial }
 
 pub fn finish_rides(edit cell: Cell) {
   while not cell.rides.is_empty() { cell.arrive(0) }
@@ -24,4 +25,11 @@ pub fn running_cell(seed: Int) -> Metabolism {
   var life = Metabolism(seed)
   run_for(edit life, 120)
   life
+}
+
+pub fn pair(yours: Int, control: Int) -> Pair { Pair { yours, control } }
+
+// Runs both cells to the tick on which the clock reaches this second.
+pub fn run_until(edit trial: Trial, second: Int) {
+  while trial.seconds() < second { trial.run(1) }
 }

@@ -2,7 +2,8 @@
 import ./accounts
 import ./cell { pool_size }
 import ./molecules { Element }
-import ./session { history_seconds }
+import ./session
+import ./trial { Pair, history_seconds }
 
 pub view Ledger() {
   live carriers = session.life.cell.carriers()
@@ -13,7 +14,7 @@ pub view Ledger() {
       <b class="carrier">"carriers "</b>
       <span>"{@carriers.0} charged + {@carriers.1} spent = {@carriers.0 + @carriers.1}"</span>
     </p>
-    <ChargeChart history={session.history}/>
+    <ChargeChart history={session.trial.history()}/>
   </div>
 }
 
@@ -28,10 +29,14 @@ view Balance(element: Element) {
   </p>
 }
 
+fn points_from(start: Int, charged: [Int]) -> Text {
+  List.filled_by(charged.size, k => "{start + k},{pool_size - charged[k]}").join(" ")
+}
+
 // The newest reading is at the right edge.
-view ChargeChart(history: [Int]) {
+view ChargeChart(history: [Pair]) {
   start = history_seconds + 1 - history.size
-  points = List.filled_by(history.size, k => "{start + k},{pool_size - history[k]}").join(" ")
+  points = points_from(start, history.map(charged => charged.yours))
 
   <figure>
     <svg
@@ -41,9 +46,16 @@ view ChargeChart(history: [Int]) {
       aria-label="Chart of charged carriers"
     >
       <polygon points="{start},{pool_size} {points} {history_seconds},{pool_size}"/>
-      <polyline points={points}/>
+      <polyline class="yours" points={points}/>
+      <polyline
+        class="control"
+        points={points_from(start, history.map(charged => charged.control))}
+      />
     </svg>
     <figcaption>
+      <span class="legend">
+        <span class="yours">"Yours"</span> " " <span class="control">"Control"</span>
+      </span>
       "Charged carriers, from 0 to {pool_size}, over the last {history_seconds} seconds"
     </figcaption>
   </figure>

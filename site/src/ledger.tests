@@ -70,13 +70,46 @@ test "the chart falls when the Furnace is closed, and keeps only the latest read
   tab.click("Three times as fast")
   tab.click("Ledger")
   wait(10s)
-  early = tab.attribute(css("polyline"), "points") else ""
+  early = tab.attribute(css("polyline.yours"), "points") else ""
   heights = early.split(' ').list().map(point => 24 - (point.cut(',').1?.to_int() else 99))
   expect heights[0] == first_cell().cell.carriers().0 and 0 <= heights[heights.size - 1] <= 5
 
   wait(25s)
-  points = (tab.attribute(css("polyline"), "points") else "").split(' ').list()
+  points = (tab.attribute(css("polyline.yours"), "points") else "").split(' ').list()
   expect points.size == 91 and points[0].starts_with("0,") and points[90].starts_with("90,")
+}
+
+// The charged carriers that one of the chart's lines shows, oldest first.
+fn charted(tab: BrowserTab, line: Str) -> List<Int> {
+  points = tab.attribute(css("polyline.{line}"), "points") else panic("it has points")
+  points.split(' ')
+    .list()
+    .map(point => 24 - (point.cut(',').1?.to_int() else panic("it's a number")))
+}
+
+test "the chart has a labeled line for each cell, and both begin again on starting over" {
+  set_time_limit(2m)
+  tab = open_tab("/")
+  tab.set_frame_rate(each(13, 60))
+  tab.click("Furnace: Closed")
+  tab.click("Three times as fast")
+  tab.click("Ledger")
+  wait(4200ms)
+  var closed = first_cell(), untouched = first_cell(), yours = List<Int>(), control = List<Int>()
+  closed.turn(:furnace, :closed)
+  for _ in 0..=12 {
+    yours.push(closed.cell.carriers().0)
+    control.push(untouched.cell.carriers().0)
+    closed.run(60)
+    untouched.run(60)
+  }
+
+  expect charted(tab, "yours") == yours and charted(tab, "control") == control and yours != control
+  expect tab.texts(css(".legend .yours")) == ["Yours"]
+    and tab.texts(css(".legend .control")) == ["Control"]
+
+  tab.click("Start over")
+  expect charted(tab, "yours") == [yours[0]] and charted(tab, "control") == [yours[0]]
 }
 
 test "the sums on the page hold, whatever is pressed while the cell runs" {

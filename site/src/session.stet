@@ -7,8 +7,6 @@ import ./stations { Station }
 import ./timetable { ticks_per_second }
 import ./trial { Trial }
 
-pub const history_seconds = 90
-
 pub table Pace | label: Str            | rate: F64 {
   paused       | "Pause"               | 0.0
   playing      | "Play"                | 1.0
@@ -30,9 +28,6 @@ pub var drawer = Drawer.station
 pub var chosen = Station.furnace
 pub var experiment: Experiment? = none
 
-// How many carriers were charged at each of the last so many seconds, oldest first.
-pub var history: List<Int> = [@life.cell.carriers().0]
-
 // How many times the dye has moved to another meal, in this cell or in a fresh one.
 pub var dyeings = 0
 
@@ -43,7 +38,6 @@ pub fn start(chosen: Experiment?) {
   @trial = Trial(first_cell())
   @picture = Scene(@life)
   @dyeings += 1
-  @history = [@life.cell.carriers().0]
   @experiment = chosen
   if @pace == :paused { @pace = :playing }
   if chosen is some(experiment) {
@@ -90,8 +84,4 @@ task keep_time {
 fn advance(ticks: Int) {
   @trial.run(ticks)
   @picture.follow(@life, ticks)
-
-  is_new_second = @life.now % ticks_per_second < ticks
-  if is_new_second { @history.push(@life.cell.carriers().0) }
-  if @history.size > history_seconds + 1 { _ = @history.remove(0) }
 }

@@ -4,8 +4,24 @@ import ./metabolism { Food, Metabolism }
 import ./stations { Station }
 import ./timetable { ticks_per_second }
 
-// `started_at` is the tick at which the clock read 0:00.
-pub type Trial { pub readonly yours: Metabolism, pub readonly control: Metabolism, started_at: Int }
+// A station's count goes back this far, and the chart of charged carriers a little further.
+pub const count_seconds = 60
+pub const history_seconds = 90
+
+// One figure, in each cell.
+pub data Pair { yours: Int, control: Int }
+
+// What's noted as the clock reaches a whole second: how many carriers are charged, and how many
+// reactions each station has ever begun.
+data Reading { charged: Pair, begun: List<Pair> }
+
+// `started_at` is the tick at which the clock read 0:00. `readings` has the oldest first.
+pub type Trial {
+  pub readonly yours: Metabolism,
+  pub readonly control: Metabolism,
+  started_at: Int,
+  readings: List<Reading>,
+}
   claim @control.is_all_normal()
   claim @started_at <= @yours.now == @control.now
   // Both cells have had the same meals.
@@ -14,7 +30,17 @@ pub type Trial { pub readonly yours: Metabolism, pub readonly control: Metabolis
 pub fn Trial.new(first: Metabolism) -> Trial {
   proved require first.is_all_normal()
 
-  Trial { yours: first, control: first, started_at: first.now }
+  Trial { yours: first, control: first, started_at: first.now, readings: [read_both(first, first)] }
+}
+
+fn read_both(yours: Metabolism, control: Metabolism) -> Reading {
+  Reading {
+    charged: Pair { yours: yours.cell.carriers().0, control: control.cell.carriers().0 },
+    begun: List.filled_by(Station.all.size, k => Pair {
+      yours: yours.cell.begun[k],
+      control: control.cell.begun[k],
+    }),
+  }
 }
 
 // What the clock reads.
@@ -43,4 +69,18 @@ pub fn Trial.run(edit self, ticks: Int) {
 fn Trial.step(edit self) {
   @yours.run(1)
   @control.run(1)
+  if (@yours.now - @started_at) % ticks_per_second != 0 { return }
+  @readings.push(read_both(@yours, @control))
+  if @readings.size > history_seconds + 1 { _ = @readings.remove(0) }
 }
+
+// How many reactions the station began in the minute up to the last whole second, or since 0:00.
+pub fn Trial.count(self, station: Station) -> Pair {
+  latest = @readings.size - 1
+  to = @readings[latest].begun[Int(station)]
+  from = @readings[max(latest - count_seconds, 0)].begun[Int(station)]
+  Pair { yours: to.yours - from.yours, control: to.control - from.control }
+}
+
+// How many carriers were charged at each of the last so many seconds, oldest first.
+pub fn Trial.history(self) -> List<Pair> { @readings.map(reading => reading.charged) }

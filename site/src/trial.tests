@@ -1,4 +1,5 @@
 import ./experiments { first_cell }
+import ./helpers { pair, run_until }
 
 // The ticks after 0:00 at which the latest meal's molecules leave their dropper.
 fn exits(life: Metabolism) -> List<Int> {
@@ -81,5 +82,51 @@ test "whatever is touched, yours is as it would be alone, and the control as if 
     }
 
     expect is_alike(trial.yours, alone) and is_alike(trial.control, untouched)
+  }
+}
+
+test "left alone, both cells' counts start at 0, and grow until they cover a minute" {
+  var trial = Trial(first_cell())
+  expect Station.all.all(station => trial.count(station) == pair(0, 0))
+  run_until(edit trial, 30)
+  expect trial.count(:furnace) == pair(74, 74) and trial.count(:motor) == pair(27, 27)
+  trial.run(59)
+  expect trial.count(:furnace) == pair(74, 74)
+  run_until(edit trial, 120)
+  expect trial.count(:furnace) == pair(152, 152) and trial.count(:motor) == pair(60, 60)
+}
+
+// The reactions that began on this very tick, as they're seen from outside.
+fn just_begun(life: Metabolism, tick: Int) -> List<(Station, Int)> {
+  life.cell.batches.filter(batch => batch.since == life.now).map(batch => (batch.station, tick))
+}
+
+// How many of these began in the 3,600 ticks up to the last whole second.
+fn plain_count(seen: [(Station, Int)], station: Station, now: Int) -> Int {
+  taken_at = now - now % 60
+  seen.count(((other, tick)) => other == station and taken_at - 3600 < tick <= taken_at)
+}
+
+test "however many ticks a frame has, each count is what's found by watching every tick" {
+  set_time_limit(2m)
+  ticks_a_frame = each(7, 18, 60, 131)
+  var trial = Trial(first_cell()), alone = first_cell(), untouched = first_cell()
+  trial.turn(:motor, :fast)
+  alone.turn(:motor, :fast)
+  var yours = List<(Station, Int)>(), control = List<(Station, Int)>(), now = 0
+  while now < 100 * 60 {
+    trial.run(ticks_a_frame)
+    for _ in 0..ticks_a_frame {
+      now += 1
+      alone.run(1)
+      untouched.run(1)
+      yours.append(just_begun(alone, now))
+      control.append(just_begun(untouched, now))
+    }
+
+    for station in Station.all {
+      expect trial.count(station)
+        == pair(plain_count(yours, station, now), plain_count(control, station, now))
+    }
   }
 }
