@@ -13,6 +13,9 @@ p { margin: 0; color: #b4c3d6; }
 .segmented [aria-pressed="true"] { color: #081220; background: var(--paper); }
 .dial .closes[aria-pressed="true"] { background: var(--closed); }
 
+/* A filled tag, so that it stands out by more than its color. */
+strong.behind { padding: 0 0.45em; border-radius: 0.3em; font-weight: 700; color: #081220; background: var(--behind); }
+
 /* The map is as large as fits the stage, and the canvas lies under both. */
 .stage { position: relative; container-type: size; overflow: hidden; }
 .stage canvas, .stage .zoomable { position: absolute; inset: 0; width: 100%; height: 100%; }
@@ -30,6 +33,7 @@ p { margin: 0; color: #b4c3d6; }
   --closed: #ff6b63;
   --dye: #5dff7a;
   --control: #8fb0cf;
+  --behind: #ff7ad9;
 }
 
 .line-sugar { --line: #f5a273; }

@@ -135,7 +135,8 @@ test "a dyed meal is drawn green, leaves a trail, and loses its dye when another
   set_time_limit(8m)
   tab = open_cell()
   expect on_sugar_line(tab, colors.dye) >= 2
-  expect tab.texts(css(".fates li")) == ["Food 24", "Fuel 0", "Stores 0", "Exhaust 0", "Waste 0", "Spilled 0"]
+  expect tab.texts(css(".fates li"))
+    == ["Food 24", "Fuel 0", "Stores 0", "Exhaust 0", "Waste 0", "Spilled 0"]
   expect trail_beside_amino_line(tab) == 0
 
   tab.click("Dye aminos")

@@ -80,7 +80,9 @@ pub type Cell {
   }
   // `begun` agrees with the history of firings.
   claim @begun.size == Station.all.size
-  claim every station: Station { @begun[Int(station)] == @firings.count(firing => firing.station == station) }
+  claim every station: Station {
+    @begun[Int(station)] == @firings.count(firing => firing.station == station)
+  }
 
 spec fn beads_inside(rides: [Ride], waiting: [Molecule], batches: [Batch], kind: Kind) -> Int {
   rides.sum(ride => ride.molecule.count(kind))

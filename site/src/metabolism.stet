@@ -111,7 +111,8 @@ pub fn Metabolism.set_drip(edit self, food: Food, dial: Dial) {
 }
 
 pub spec fn Metabolism.is_all_normal(self) -> Bool {
-  (every station: Station { @dial(station) == :normal }) and every food: Food { @drip(food) == :normal }
+  (every station: Station { @dial(station) == :normal })
+    and every food: Food { @drip(food) == :normal }
 }
 
 // Whether some of a dyed meal of this food has still to leave its dropper.

@@ -1,6 +1,7 @@
 // The controls and readings beside the map.
 import icons { Icon }
 import widgets/tabs
+import ./compare { Compare }
 import ./dials { DialButtons }
 import ./fates { Fate }
 import ./inspector { Inspector }
@@ -69,6 +70,7 @@ view Drawers() {
     <tabs.Panel id="drawers">
       match session.drawer {
         :station => <Inspector station={session.chosen}/>
+        :compare => <Compare/>
         :experiments => <Lab/>
         :ledger => <Ledger/>
       }

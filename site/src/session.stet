@@ -16,6 +16,7 @@ pub table Pace | label: Str            | rate: F64 {
 // The parts of the panel that take turns at its foot.
 pub table Drawer | label: Str {
   station        | "Station"
+  compare        | "Compare"
   experiments    | "Experiments"
   ledger         | "Ledger"
 }
@@ -33,7 +34,8 @@ pub var dyeings = 0
 
 pub live seconds = @trial.seconds()
 
-// Starts over with a fresh cell and control, and sets the cell up for the experiment if there is one.
+// Starts over with a fresh cell and control, and sets the cell up for the experiment if there is
+// one.
 pub fn start(chosen: Experiment?) {
   @trial = Trial(first_cell())
   @picture = Scene(@life)

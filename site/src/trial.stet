@@ -1,12 +1,16 @@
 // The student's cell, and beside it the control, which gets the same meals but has no dial turned.
 import ./enzymes { Dial }
 import ./metabolism { Food, Metabolism }
+import ./molecules { Substance }
 import ./stations { Station }
 import ./timetable { ticks_per_second }
 
 // A station's count goes back this far, and the chart of charged carriers a little further.
 pub const count_seconds = 60
 pub const history_seconds = 90
+
+// A station has to trail the control by this many reactions to be behind.
+const least_lag = 4
 
 // One figure, in each cell.
 pub data Pair { yours: Int, control: Int }
@@ -33,9 +37,13 @@ pub fn Trial.new(first: Metabolism) -> Trial {
   Trial { yours: first, control: first, started_at: first.now, readings: [read_both(first, first)] }
 }
 
+fn charged_in(yours: Metabolism, control: Metabolism) -> Pair {
+  Pair { yours: yours.cell.carriers().0, control: control.cell.carriers().0 }
+}
+
 fn read_both(yours: Metabolism, control: Metabolism) -> Reading {
   Reading {
-    charged: Pair { yours: yours.cell.carriers().0, control: control.cell.carriers().0 },
+    charged: charged_in(yours, control),
     begun: List.filled_by(Station.all.size, k => Pair {
       yours: yours.cell.begun[k],
       control: control.cell.begun[k],
@@ -81,6 +89,21 @@ pub fn Trial.count(self, station: Station) -> Pair {
   from = @readings[max(latest - count_seconds, 0)].begun[Int(station)]
   Pair { yours: to.yours - from.yours, control: to.control - from.control }
 }
+
+pub fn Trial.is_behind(self, station: Station) -> Bool {
+  count = @count(station)
+  @yours.dial(station) != :closed
+    and 2 * count.yours <= count.control
+    and count.yours + least_lag <= count.control
+}
+
+// How many are on their platform now.
+pub fn Trial.at_hand(self, substance: Substance) -> Pair {
+  Pair { yours: @yours.cell.at_hand(substance), control: @control.cell.at_hand(substance) }
+}
+
+// How many carriers are charged now, wherever they are.
+pub fn Trial.charged(self) -> Pair { charged_in(@yours, @control) }
 
 // How many carriers were charged at each of the last so many seconds, oldest first.
 pub fn Trial.history(self) -> List<Pair> { @readings.map(reading => reading.charged) }

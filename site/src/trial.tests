@@ -130,3 +130,22 @@ test "however many ticks a frame has, each count is what's found by watching eve
     }
   }
 }
+
+// Whether a station is behind, when it has just begun these many reactions in each cell.
+fn is_behind_at(yours: Int, control: Int) -> Bool {
+  var trial = Trial(Metabolism(1))
+  trial.readings.push(Reading { charged: pair(0, 0), begun: List.filled(14, pair(yours, control)) })
+  trial.is_behind(:motor)
+}
+
+test is_behind_at {
+  0, 0  => false
+  0, 3  => false
+  0, 4  => true
+  3, 6  => false
+  3, 7  => true
+  4, 8  => true
+  5, 9  => false
+  5, 10 => true
+  10, 0 => false
+}

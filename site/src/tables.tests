@@ -1,0 +1,13 @@
+// Helpers for tests that read the tables of pairs.
+import test_tabs { BrowserTab, css }
+
+// Each row's figures, yours and then the control's, in the tables under this selector.
+pub fn figures(tab: BrowserTab, within: Str) -> List<(Int, Int)> {
+  numbers = tab.texts(css("{within} td:is(.yours, .control)")).map(text => text.to_int() else panic("it's a number"))
+  List.filled_by(numbers.size / 2, k => (numbers[2 * k], numbers[2 * k + 1]))
+}
+
+// The figures in the panel's row that has this name.
+pub fn row(tab: BrowserTab, name: Str) -> (Int, Int) {
+  figures(tab, "aside")[tab.texts(css("aside td .name")).find(name) else panic("{name} has no row")]
+}
