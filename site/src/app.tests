@@ -7,6 +7,7 @@ import ./pool
 import ./stops
 import ./transit
 import ./tracks { track_shade }
+import ./tables { your_fates }
 
 with test_tabs
 
@@ -135,8 +136,7 @@ test "a dyed meal is drawn green, leaves a trail, and loses its dye when another
   set_time_limit(8m)
   tab = open_cell()
   expect on_sugar_line(tab, colors.dye) >= 2
-  expect tab.texts(css(".fates li"))
-    == ["Food 24", "Fuel 0", "Stores 0", "Exhaust 0", "Waste 0", "Spilled 0"]
+  expect your_fates(tab) == [24, 0, 0, 0, 0, 0]
   expect trail_beside_amino_line(tab) == 0
 
   tab.click("Dye aminos")
@@ -192,9 +192,9 @@ test "the panel follows a dyed meal into fuel, stores and exhaust" {
   tab = open_tab("/")
   tab.set_frame_rate(10)
   wait(30s)
-  counts = tab.texts(css(".fates b")).map(text => text.to_int() else panic("it's a number"))
+  counts = your_fates(tab)
   expect counts.sum() == 24 and counts[0] == 0 and counts[1..4].all(count => count > 0)
-  expect tab.count(css(".fates li:nth-child(3) i")) == counts[2]
+  expect tab.count(css("#fates tr:nth-child(3) i")) == counts[2]
 }
 
 test "on a phone, the whole map fits above the panel" {

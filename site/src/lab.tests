@@ -1,4 +1,5 @@
 import test_tabs { css, open_tab, wait }
+import ./tables { row }
 
 with test_tabs
 
@@ -30,7 +31,7 @@ test "the cell stands still while it's paused, and runs three times as fast when
   tab.set_frame_rate(10)
   tab.click("Pause")
   wait(5s)
-  expect tab.texts(css("time")) == ["0:00"] and tab.texts(css(".fates li"))[0] == "Food 24"
+  expect tab.texts(css("time")) == ["0:00"] and row(tab, "Food") == (24, 24)
 
   tab.click("Play")
   wait(2500ms)

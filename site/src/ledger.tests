@@ -1,5 +1,6 @@
 import test_tabs { BrowserTab, css, open_tab, wait }
 import ./experiments { first_cell }
+import ./tables { row }
 
 with test_tabs
 
@@ -51,7 +52,7 @@ test "150 presses of a Dye button serve one meal, and it's unavailable until tha
   before = figures(tab)
   for _ in 0..150 { tab.click("Dye aminos") }
   expect figures(tab)[0][2] == before[0][2] + 18 and figures(tab)[2][2] == before[2][2] + 6
-  expect tab.texts(css(".fates li"))[0] == "Food 24"
+  expect row(tab, "Food") == (24, 24)
   expect tab.is_disabled("Dye aminos") and tab.is_enabled("Dye sugar")
 
   // In both cells, the sixth leaves after 160 ticks, which is 2,667 ms.
@@ -123,6 +124,8 @@ test "the sums on the page hold, whatever is pressed while the cell runs" {
     tab.click("Ledger")
     lines = figures(tab)
     expect lines.size == 4 and lines.all(line => line[0] + line[1] == line[2]) and lines[3][2] == 24
-    expect tab.count(css(".fates i")) == 24
+    expect tab.count(css("#fates i")) == 24
+    fates = tables.figures(tab, "#fates")
+    expect fates.sum(((yours, _)) => yours) == 24 and fates.sum(((_, control)) => control) == 24
   }
 }

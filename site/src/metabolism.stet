@@ -28,12 +28,14 @@ data Drip { food: Food, dial: Dial = :normal, wait: Int = 0 }
 
 pub data Departure { molecule: Molecule, since: Int }
 
-// `meal` is the number of the last dyed meal, or 0 if there hasn't been one.
+// `meal` is the number of the last dyed meal, or 0 if there hasn't been one. `meal_food` is what it
+// was.
 pub type Metabolism {
   pub readonly cell: Cell,
   pub readonly now: Int = 0,
   pub readonly departures: List<Departure> = [],
   pub readonly meal: Int = 0,
+  pub readonly meal_food: Food? = none,
   enzymes: List<Enzyme>,
   drips: List<Drip>,
   rng: random.Rng,
@@ -129,7 +131,12 @@ pub fn Metabolism.is_serving(self, food: Food) -> Bool {
 // nothing while the last meal of that food is still being served.
 pub fn Metabolism.dye(edit self, food: Food) {
   spec is_refused = (old self).is_serving(food)
-  claim if is_refused { identical(self, old self) } else { @meal == old @meal + 1 }
+  claim if is_refused {
+    identical(self, old self)
+  } else {
+    @meal == old @meal + 1 and @meal_food == food
+  }
+
   claim before Cell.admit(_, _, _, due) { due == old @now }
   claim every substance: Substance {
     served = if substance == food.supply and not is_refused { food.serving } else { 0 }
@@ -141,7 +148,7 @@ pub fn Metabolism.dye(edit self, food: Food) {
     == (old @cell.rides).filter(ride => ride.molecule.substance != food.supply)
 
   // It turns no dial, and no station takes anything meanwhile.
-  claim identical(self, Metabolism { ..old self, cell: @cell, meal: @meal })
+  claim identical(self, Metabolism { ..old self, cell: @cell, meal: @meal, meal_food: @meal_food })
   claim identical(@cell.waiting, old @cell.waiting) and identical(@cell.batches, old @cell.batches)
 
   spec beads_each = if food == :sugar { 6 } else { 4 }
@@ -150,6 +157,7 @@ pub fn Metabolism.dye(edit self, food: Food) {
 
   if @is_serving(food) { return }
   @meal += 1
+  @meal_food = food
   for k in 0..food.serving {
     invariant dyed_beads(@cell, @meal) == k * beads_each
     invariant every kind: Kind { may_have_entered(kind, @meal) or @cell.entered.of(kind) == 0 }

@@ -32,11 +32,9 @@ section { display: grid; gap: 0.45rem; }
 .dye:hover { background: #5dff7a2b; }
 .dye[aria-disabled="true"] { color: #9fb1c6; background: none; border-color: #4b5a6e; cursor: default; }
 
-.fates { margin: 0; padding: 0; }
-.fates li { display: grid; grid-template-columns: 3.9rem 1fr 1.3rem; align-items: center; margin: 0; }
-.fates b { text-align: right; font-variant-numeric: tabular-nums; }
+#meal b { color: var(--dye); }
 
 /* There's room for a whole meal of 24 beads. */
-.beads { display: grid; grid-template-columns: repeat(24, 1fr); gap: 1px; }
+.beads { display: grid; flex: 1; max-width: 20rem; grid-template-columns: repeat(24, 1fr); gap: 1px; }
 .beads i { aspect-ratio: 1; border-radius: 50%; background: var(--dye); }
 .beads .nitrogen { background: #2f7fe0; box-shadow: inset 0 0 0 1.5px var(--dye); }

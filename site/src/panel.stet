@@ -8,7 +8,9 @@ import ./inspector { Inspector }
 import ./lab { Lab }
 import ./ledger { Ledger }
 import ./metabolism { Food }
+import ./pairs { PairTable }
 import ./session { Drawer, Pace }
+import ./trial { Pair }
 
 pub view Panel() {
   <aside>
@@ -95,19 +97,32 @@ view Feeding() {
 }
 
 view Dyeing() {
-  live dyed = fates.of_meal(session.life)
+  live yours = fates.of_meal(session.life)
+  live control = fates.of_meal(session.trial.control)
+  live totals = List.filled_by(Fate.all.size, k => Pair {
+    yours: @yours.0[k] + @yours.1[k],
+    control: @control.0[k] + @control.1[k],
+  })
 
   <section>
-    <h2>"Follow one meal"</h2>
+    <h2 id="meal">
+      "Follow one meal"
+      if session.life.meal_food is some(food) { ": " <b>{food.supply.label}</b> }
+    </h2>
     <div class="pair">
       <DyeButton food={:sugar} label="Dye sugar"/>
       <DyeButton food={:amino} label="Dye aminos"/>
     </div>
-    <ul class="fates" aria-label="Where the dyed atoms are">
-      for fate in Fate.all {
-        <FateRow fate={fate} carbon={@dyed.0[Int(fate)]} nitrogen={@dyed.1[Int(fate)]}/>
+    <PairTable
+      id="fates"
+      label="Where the dyed atoms are"
+      names={Fate.all.map(fate => fate.label)}
+      pairs={@totals}
+    >
+      view picture(index) {
+        <Beads carbon={@yours.0[index]} nitrogen={@yours.1[index]}/>
       }
-    </ul>
+    </PairTable>
   </section>
 }
 
@@ -118,13 +133,9 @@ view DyeButton(food: Food, label: Str) {
   </button>
 }
 
-view FateRow(fate: Fate, carbon: Int, nitrogen: Int) {
-  <li>
-    <span>{fate.label}</span>
-    <span class="beads">
-      for _ in 0..carbon { <i></i> }
-      for _ in 0..nitrogen { <i class="nitrogen"></i> }
-    </span>
-    <b>" {carbon + nitrogen}"</b>
-  </li>
+view Beads(carbon: Int, nitrogen: Int) {
+  <span class="beads">
+    for _ in 0..carbon { <i></i> }
+    for _ in 0..nitrogen { <i class="nitrogen"></i> }
+  </span>
 }

@@ -1,4 +1,5 @@
 import test_tabs { css, open_tab, wait }
+import ./tables { figures, row, your_fates }
 
 with test_tabs
 
@@ -7,9 +8,9 @@ test "each fate's row has its own count, and a bead for each carbon and nitrogen
   tab.set_frame_rate(10)
   tab.click("Pause")
   tab.click("Dye aminos")
-  expect tab.texts(css(".fates li"))
-    == ["Food 24", "Fuel 0", "Stores 0", "Exhaust 0", "Waste 0", "Spilled 0"]
-  expect tab.count(css(".fates i")) == 24 and tab.count(css(".fates .nitrogen")) == 6
+  expect your_fates(tab) == [24, 0, 0, 0, 0, 0]
+  expect tab.texts(css("#fates .name")) == ["Food", "Fuel", "Stores", "Exhaust", "Waste", "Spilled"]
+  expect tab.count(css("#fates i")) == 24 and tab.count(css("#fates .nitrogen")) == 6
 
   // With the Stripper and the Shredder closed, the Weaver stores the whole meal as protein.
   for station in ["Stripper", "Shredder"] {
@@ -20,10 +21,9 @@ test "each fate's row has its own count, and a bead for each carbon and nitrogen
   tab.click("Amino drip: Closed")
   tab.click("Play")
   wait(15s)
-  expect tab.texts(css(".fates li"))
-    == ["Food 0", "Fuel 0", "Stores 24", "Exhaust 0", "Waste 0", "Spilled 0"]
-  expect tab.count(css(".fates li:nth-child(3) i")) == 24
-  expect tab.count(css(".fates li:nth-child(3) .nitrogen")) == 6
+  expect your_fates(tab) == [0, 0, 24, 0, 0, 0]
+  expect tab.count(css("#fates tr:nth-child(3) i")) == 24
+  expect tab.count(css("#fates tr:nth-child(3) .nitrogen")) == 6
 }
 
 test "each Dye button waits for its own meal, and keeps the focus meanwhile" {
@@ -36,10 +36,23 @@ test "each Dye button waits for its own meal, and keeps the focus meanwhile" {
   // The sugars are no longer the latest meal, but they're still in their dropper.
   tab.click("Dye aminos")
   tab.click("Dye sugar")
-  expect tab.is_disabled("Dye sugar") and tab.count(css(".fates .nitrogen")) == 6
+  expect tab.is_disabled("Dye sugar") and tab.count(css("#fates .nitrogen")) == 6
+  expect tab.texts(css("#meal")) == ["Follow one meal: aminos"]
 
   tab.click("Start over")
   expect tab.is_enabled("Dye sugar") and tab.is_enabled("Dye aminos")
+  expect tab.texts(css("#meal")) == ["Follow one meal: sugar"]
+}
+
+test "with the wheel jammed, most of the meal spills, and none of the control's does" {
+  set_time_limit(2m)
+  tab = open_tab("/")
+  tab.set_frame_rate(10)
+  tab.click("Experiments")
+  tab.click("Jam the wheel")
+  wait(60s)
+  expect figures(tab, "#fates") == [(0, 0), (0, 8), (0, 2), (8, 14), (0, 0), (16, 0)]
+  expect tab.count(css("#fates tr:nth-child(6) i")) == 16
 }
 
 test "whatever has a tooltip can be reached by the keyboard, in every drawer" {
@@ -58,7 +71,7 @@ test "a Dye button waits for the control's dropper too" {
   // These waits end just after ticks 310, 500, 556 and 557. Yours have all left by tick 470.
   wait(5170ms)
   tab.click("Dye aminos")
-  expect tab.texts(css(".fates li"))[0] == "Food 24"
+  expect row(tab, "Food") == (24, 24) and tab.texts(css("#meal")) == ["Follow one meal: aminos"]
 
   wait(3170ms)
   tab.click("Ledger")

@@ -29,7 +29,7 @@ pub type Trial {
   claim @control.is_all_normal()
   claim @started_at <= @yours.now == @control.now
   // Both cells have had the same meals.
-  claim @yours.meal == @control.meal
+  claim @yours.meal == @control.meal and @yours.meal_food == @control.meal_food
 
 pub fn Trial.new(first: Metabolism) -> Trial {
   proved require first.is_all_normal()
