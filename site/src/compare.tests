@@ -11,7 +11,13 @@ fn open_slowly() -> BrowserTab {
   tab
 }
 
-fn behind(tab: BrowserTab) -> List<Text> { tab.texts(css("#counts tr:has(.behind) .name")) }
+// The stations that Compare calls behind. The map has to agree.
+fn behind(tab: BrowserTab) -> List<Text> {
+  names = tab.texts(css("#counts tr:has(.behind) .name"))
+  expect tab.texts(css(".stop:has(.behind) .words > b")) == names
+  expect tab.texts(css("#map .behind")) == List.filled(names.size, "behind")
+  names
+}
 
 fn changed(tab: BrowserTab) -> Text { tab.texts(css("#changes"))[0] }
 

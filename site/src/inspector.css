@@ -1,5 +1,6 @@
 .inspector { display: grid; gap: 0.5rem; }
 b { color: var(--paper); }
+p small { display: block; font-size: 0.75rem; color: #7f9cba; }
 .closed { color: var(--closed); }
 .carrier { color: var(--charge); }
 

@@ -7,6 +7,7 @@ import ./molecules { Substance }
 import ./session
 import ./shapes { bead_radius, shape_of }
 import ./stations { Station }
+import ./trial { count_seconds }
 
 table purpose(station: Station) -> Str {
   :furnace  => "burns loose carbon, and recharges most of the cell's carriers."
@@ -27,6 +28,7 @@ table purpose(station: Station) -> Str {
 
 pub view Inspector(station: Station) {
   live status = session.life.status(station)
+  live count = session.trial.count(station)
   live cause = causes.explain(causes.find(session.life, station))
   live has_closure = Station.all.any(other => session.life.dial(other) == :closed)
     or Food.all.any(food => session.life.drip(food) == :closed)
@@ -38,6 +40,13 @@ pub view Inspector(station: Station) {
       dial={session.life.dial(station)}
       on.turn={session.turn(station, value)}
     />
+    <p>
+      <small>"Reactions in the last {count_seconds} s"</small>
+      <span id="count">
+        "Yours " <b>{@count.yours}</b> ", control " <b>{@count.control}</b>
+        if session.trial.is_behind(station) { " " <strong class="behind">"behind"</strong> }
+      </span>
+    </p>
     <p id="state" class.roomy={@has_closure}>
       match @status {
         :closed => <b class="closed">"Closed."</b>

@@ -111,6 +111,25 @@ test "a starved Shredder isn't offered as its own source of aminos, but is still
     == "It waits on the amino drip, which is closed. The Shredder is open, and can also give aminos."
 }
 
+test "the Station tab gives both counts, and a station that's behind still says what it lacks" {
+  set_time_limit(2m)
+  tab = open_tab("/")
+  tab.set_frame_rate(10)
+  set_dial(tab, "Joiner", "Slow")
+  wait(60s)
+  expect tab.texts(css("#count")) == ["Yours 18, control 47 behind"]
+  tab.click("Furnace")
+  expect tab.texts(css("#count")) == ["Yours 91, control 150"]
+
+  // The Joiner is only slow, so nothing is blamed.
+  expect blame_when(tab, [(:trimmer, :six)]) == ""
+  expect tab.texts(css("#state")) == ["Short of six-rings: it has 0 of 1."]
+  expect tab.texts(css(":is(#stop-trimmer, #count) .behind")) == ["behind", "behind"]
+
+  set_dial(tab, "Trimmer", "Closed")
+  expect tab.count(css(":is(#stop-trimmer, #count) .behind")) == 0
+}
+
 test "each station's state is its own, and no dial is blamed until it's closed" {
   tab = open_tab("/")
   tab.click("Pause")

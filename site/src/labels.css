@@ -17,7 +17,8 @@
 
 /* A station's name stays put when a line about it appears. */
 .above .words { bottom: 0; transform: translate(-50%, calc(-1 * var(--away))); text-align: center; }
-.above .words small { order: -1; }
+.above .words .behind { order: -1; }
+.above .words small { order: -2; }
 .below .words { top: 0; transform: translate(-50%, var(--away)); text-align: center; }
 .left .words { right: 0; transform: translate(calc(-1 * var(--away)), -0.6em); text-align: right; }
 .right .words { left: 0; transform: translate(var(--away), -0.6em); }
@@ -39,6 +40,12 @@ small.lack { animation: appear 0.4s 0.6s backwards; }
 .ring, .nudge { position: absolute; translate: -50% -50%; padding: 0; min-height: 0; border-radius: 50%; cursor: pointer; }
 .ring { width: calc(76 * var(--unit)); height: calc(76 * var(--unit)); }
 .ring:hover, .ring[aria-pressed="true"] { background: #ffffff0d; box-shadow: 0 0 0 1px #f1ede266; }
+
+/* A station that's behind gets a tag and a thick, broken ring, which nothing else on the map has. */
+.behind { justify-self: center; -webkit-text-stroke: 0; }
+.left .behind { justify-self: end; }
+.right .behind { justify-self: start; }
+.stop:has(.behind) .ring { border: calc(5 * var(--unit)) dashed var(--behind); box-shadow: 0 0 calc(20 * var(--unit)) #ff7ad980; }
 
 /* Each overlaps its ring, or it would vanish as the pointer crossed from one to the other. */
 .nudge {

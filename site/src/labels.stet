@@ -88,6 +88,7 @@ view PlatformLabel(substance: Substance) {
 
 view StationLabel(station: Station) {
   live status = session.life.status(station)
+  live is_behind = session.trial.is_behind(station)
 
   <Pin
     at={transit.stop(station)}
@@ -102,6 +103,7 @@ view StationLabel(station: Station) {
     ></button>
     <span class="words">
       <b>{station.label}</b>
+      if @is_behind { <strong class="behind">"behind"</strong> }
       match @status {
         :working => {}
         :closed => <small class="closed">"closed"</small>
