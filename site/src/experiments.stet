@@ -15,10 +15,10 @@ pub table Experiment | title: Str          | watched: Station {
 pub table lesson(experiment: Experiment) -> Str {
   :smother => "Loose carbon heaps up and the pool goes dark. Far across the cell, the Opener runs short of carriers, and sugar heaps up too."
   :jam     => "With the Joiner closed, fuel heaps up. The Press could turn it into fat, but it needs carriers that the wheel would have recharged."
-  :rest    => "With the Motor closed, most carriers stay charged. The wheel backs up for want of spent ones, and the cell grows fat."
-  :sprint  => "After a burst, the cell swims little faster, since the Motor can only spend what's recharged. The Press and the Weaver go hungry."
+  :rest    => "With the Motor closed, most carriers stay charged. The wheel falls behind for want of spent ones. The Press makes extra fat, but the store soon fills and the rest spills."
+  :sprint  => "After a burst, the Motor is only a little ahead of the control's, since it can only spend what's recharged. Other stations wait longer for carriers, but none falls behind."
   :fast    => "The cell lives on its stores, and then stops. When it has, try sugar alone, and then aminos. Which one restarts it, and why?"
-  :clog    => "Ammonia heaps up and spills, but the Packer recharged nothing, so the rest of the cell carries on. Compare the Furnace."
+  :clog    => "Ammonia heaps up and in time spills, but the Packer recharged nothing, so the other stations keep up with the control. Now try closing the Furnace."
 }
 
 // The page and every experiment begin with this cell, which a dyed meal is just entering.

@@ -1,13 +1,16 @@
 // Each lesson makes a prediction, which is checked here against a cell that's left alone.
-import ./helpers { firings, run_for }
+import ./helpers { firings, pair, run_for, run_until }
 import ./molecules { Substance }
 
-fn after(experiment: Experiment?, seconds: Int) -> Metabolism {
+fn trial_after(experiment: Experiment?, seconds: Int) -> Trial {
   var trial = Trial(first_cell())
   if experiment is some(chosen) { chosen.set_up(edit trial) }
-  var life = trial.yours
-  run_for(edit life, seconds)
-  life
+  run_until(edit trial, seconds)
+  trial
+}
+
+fn after(experiment: Experiment?, seconds: Int) -> Metabolism {
+  trial_after(experiment, seconds).yours
 }
 
 // How many of the next 30 seconds' ticks the station spends short of this substance, in percent.
@@ -78,4 +81,55 @@ test "not eating" {
 test "closing the Packer" {
   life = after(:clog, 200)
   expect life.cell.at_hand(:ammonia) == 48 and strokes(life) >= 26
+}
+
+// The rest check the lessons against the figures that Compare shows.
+
+test "each station that a lesson says is starved is behind" {
+  (experiment, station) = each(
+    (Experiment.smother, Station.opener),
+    (Experiment.jam, Station.press),
+    (Experiment.rest, Station.trimmer),
+  )
+  expect [60, 120].all(seconds => trial_after(experiment, seconds).is_behind(station))
+}
+
+test "in a sprint or with the Packer closed, nothing falls behind" {
+  var trial = trial_after(each(Experiment.sprint, Experiment.clog), 0)
+  for second in 1..=300 {
+    run_until(edit trial, second)
+    expect not Station.all.any(station => trial.is_behind(station))
+  }
+}
+
+test "a sprinting Motor is only a little ahead, and the others wait longer but nearly keep up" {
+  trial = trial_after(:sprint, 60)
+  expect [Station.motor, :press, :weaver].map(station => trial.count(station))
+    == [pair(62, 57), pair(11, 12), pair(4, 5)]
+  for station in [Station.opener, :press, :weaver] {
+    expect time_short(trial.yours, station, :charged) > time_short(trial.control, station, :charged)
+  }
+}
+
+test "lying still, the Press makes extra fat, but the full store gains little on the control's" {
+  var trial = trial_after(:rest, 60), has_spilled_fat = false
+  expect trial.at_hand(:fat) == pair(10, 6)
+  while trial.seconds() < 120 {
+    trial.run(1)
+    if trial.yours.departures.any(gone => gone.molecule.substance == :fat) {
+      has_spilled_fat = true
+    }
+  }
+
+  expect has_spilled_fat
+    and trial.count(:press) == pair(23, 13)
+    and trial.at_hand(:fat) == pair(9, 8)
+}
+
+test "not eating, the Motor keeps up while the stores last, and in the end every station is behind" {
+  early = trial_after(:fast, 60)
+  expect early.count(:motor) == pair(60, 57)
+  expect early.at_hand(:fat) == pair(2, 6) and early.at_hand(:protein) == pair(1, 6)
+  late = trial_after(:fast, 180)
+  expect Station.all.all(station => late.is_behind(station))
 }
