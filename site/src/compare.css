@@ -1,10 +1,10 @@
 .compare { display: grid; gap: 0.4rem; }
 small { color: #7f9cba; }
 
-.bars { position: relative; display: grid; flex: 1; gap: 1px; padding-top: 7px; margin-top: -4px; }
+.bars { position: relative; display: grid; flex: 1; gap: 1px; padding-block: 7px 1px; }
 .bars i { height: 5px; border-radius: 0 2px 2px 0; }
 .bars .yours { background: var(--paper); }
 .bars .control { background: var(--control); opacity: 0.75; }
 
 /* A station that's behind has at most half a bar, so this fits after it, and over the control's. */
-.behind { position: absolute; right: 0; bottom: 6px; font-size: 0.75rem; line-height: 1.1; }
+.behind { position: absolute; right: 0; top: 0; font-size: 0.75rem; line-height: 1.05; }

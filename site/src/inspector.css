@@ -1,4 +1,4 @@
-.inspector { display: grid; gap: 0.5rem; }
+.inspector { display: grid; align-content: start; gap: 0.4rem; }
 b { color: var(--paper); }
 p small { display: block; font-size: 0.75rem; color: #7f9cba; }
 .closed { color: var(--closed); }
@@ -16,4 +16,7 @@ p small { display: block; font-size: 0.75rem; color: #7f9cba; }
 
 /* What's below mustn't jump about as the station starts and stops. Blame takes two more lines. */
 #state { min-height: 2.8em; }
-#state.roomy { min-height: 5.6em; }
+.roomy #state { min-height: 5.6em; }
+
+/* Longer blame moves the recipe, but even ten lines don't move the Dye buttons. */
+.roomy { min-height: 25.5rem; }

@@ -33,7 +33,7 @@ pub view Inspector(station: Station) {
   live has_closure = Station.all.any(other => session.life.dial(other) == :closed)
     or Food.all.any(food => session.life.drip(food) == :closed)
 
-  <div class="inspector">
+  <div class="inspector" class.roomy={@has_closure}>
     <p><b>"The {station.label}"</b> " {purpose(station)}"</p>
     <DialButtons
       name={station.label}
@@ -47,7 +47,7 @@ pub view Inspector(station: Station) {
         if session.trial.is_behind(station) { " " <strong class="behind">"behind"</strong> }
       </span>
     </p>
-    <p id="state" class.roomy={@has_closure}>
+    <p id="state">
       match @status {
         :closed => <b class="closed">"Closed."</b>
         :working => <b>"Working."</b>

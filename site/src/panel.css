@@ -12,6 +12,9 @@ h1 { font-size: 1.4rem; color: var(--paper); }
 header p { margin-top: 0.25rem; }
 section { display: grid; gap: 0.45rem; }
 
+/* The four tabs have to fit beside a scroll bar. */
+section :global([role="tablist"]) { justify-content: space-between; gap: 0; }
+
 .key { display: flex; justify-content: space-between; margin: 0.45rem 0 0; padding: 0; font-size: 0.75rem; }
 .key li { display: flex; align-items: center; gap: 0.3em; margin: 0; }
 .key li::before { content: ""; width: 0.75em; height: 0.75em; border-radius: 50%; background: var(--paper); }
@@ -32,9 +35,19 @@ section { display: grid; gap: 0.45rem; }
 .dye:hover { background: #5dff7a2b; }
 .dye[aria-disabled="true"] { color: #9fb1c6; background: none; border-color: #4b5a6e; cursor: default; }
 
+/* Where there's room to spare, the meal stays put as the tabs above it change. */
+.meal { margin-top: auto; }
 #meal b { color: var(--dye); }
 
 /* There's room for a whole meal of 24 beads. */
 .beads { display: grid; flex: 1; max-width: 20rem; grid-template-columns: repeat(24, 1fr); gap: 1px; }
 .beads i { aspect-ratio: 1; border-radius: 50%; background: var(--dye); }
 .beads .nitrogen { background: #2f7fe0; box-shadow: inset 0 0 0 1.5px var(--dye); }
+
+/* In a window that's 650 pixels high, this leaves room for ten lines of a station's state. */
+@media (max-height: 760px) {
+  aside { gap: 0.6rem; padding-block: 0.5rem; }
+  h1 { font-size: 1.2rem; }
+  header p { margin-top: 0; line-height: 1.25; }
+  section { gap: 0.25rem; }
+}

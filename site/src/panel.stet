@@ -27,8 +27,8 @@ pub view Panel() {
     </header>
     <Pacing/>
     <Feeding/>
-    <Dyeing/>
     <Drawers/>
+    <Dyeing/>
   </aside>
 }
 
@@ -104,7 +104,7 @@ view Dyeing() {
     control: @control.0[k] + @control.1[k],
   })
 
-  <section>
+  <section class="meal">
     <h2 id="meal">
       "Follow one meal"
       if session.life.meal_food is some(food) { ": " <b>{food.supply.label}</b> }

@@ -1,5 +1,7 @@
-import test_tabs { css, open_tab, wait }
+import test_tabs { BrowserTab, becomes_true, css, open_tab, wait }
+import ./experiments { Experiment }
 import ./tables { figures, row, your_fates }
+import ./stations { Station }
 
 with test_tabs
 
@@ -82,4 +84,66 @@ test "a Dye button waits for the control's dropper too" {
   expect tab.is_disabled("Dye aminos")
   wait(17ms)
   expect tab.is_enabled("Dye aminos")
+}
+
+fn open_short_window() -> BrowserTab {
+  tab = open_tab("/")
+  tab.resize(1280, 650)
+  tab.set_frame_rate(10)
+  tab
+}
+
+// Whether all of it is in that window, with the panel scrolled to its top.
+fn is_readable(tab: BrowserTab, selector: Str) -> Bool {
+  box = tab.bounding_box(css(selector))
+  tab.bounding_box(css("h1")).y >= 0.0 and box.y >= 0.0 and box.y + box.height <= 650.0
+}
+
+test "in a 1280x650 window, each lesson can be read without scrolling" {
+  set_time_limit(2m)
+  tab = open_short_window()
+  tab.click("Experiments")
+  for experiment in Experiment.all {
+    tab.click(experiment.title)
+    expect tab.texts(css("#lesson")) == [experiments.lesson(experiment)]
+      and is_readable(tab, "#lesson")
+  }
+
+  expect not tab.overflows_horizontally(css("[role=tablist]"))
+}
+
+test "in a 1280x650 window, a long state can be read without scrolling, and moves no Dye button" {
+  set_time_limit(4m)
+  tab = open_short_window()
+  tab.click("Pause")
+  for name in ["Sugar drip", "Amino drip"] { tab.click("{name}: Closed") }
+  for name in ["Shredder", "Press"] {
+    tab.click(name)
+    tab.click("{name}: Closed")
+  }
+
+  // Every station leaves room for ten lines.
+  for station in Station.all {
+    tab.click(station.label)
+    expect tab.bounding_box(css("#state")).y + 10.0 * 19.6 <= 650.0
+  }
+
+  dye_button = tab.bounding_box("Dye sugar")
+  tab.click("Joiner")
+  tab.click("Play")
+  expect becomes_true(60s, () => tab.texts(css("#state"))[0].size > 280)
+  expect is_readable(tab, "#state") and is_readable(tab, "#count")
+  expect tab.bounding_box("Dye sugar") == dye_button
+}
+
+test "a station's state is in view when it's clicked, even if the panel was scrolled to its foot" {
+  set_time_limit(2m)
+  tab = open_short_window()
+  tab.click("Furnace: Closed")
+  tab.click("Compare")
+  tab.scroll_by(css("aside"), 0.0, 2000.0)
+  expect tab.bounding_box(css("h1")).y < 0.0
+  tab.click("Motor")
+  state = tab.bounding_box(css("#state"))
+  expect tab.bounding_box(css(".inspector")).y >= 0.0 and state.y + state.height <= 650.0
 }

@@ -13,7 +13,7 @@ pub table Pace | label: Str            | rate: F64 {
   hurrying     | "Three times as fast" | 3.0
 }
 
-// The parts of the panel that take turns at its foot.
+// The parts of the panel that take turns under its tabs.
 pub table Drawer | label: Str {
   station        | "Station"
   compare        | "Compare"
