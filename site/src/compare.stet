@@ -26,7 +26,7 @@ pub view Compare() {
   live scale = F64(max(@counts.map(count => max(count.yours, count.control)).max() else 0, 1))
 
   <div class="compare">
-    <p id="changes">{changes(session.life)}</p>
+    <p id="changes">{changes(session.trial.yours)}</p>
     <PairTable
       id="counts"
       label="Reactions in the last {count_seconds} s"

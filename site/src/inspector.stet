@@ -27,17 +27,17 @@ table purpose(station: Station) -> Str {
 }
 
 pub view Inspector(station: Station) {
-  live status = session.life.status(station)
+  live status = session.trial.yours.status(station)
   live count = session.trial.count(station)
-  live cause = causes.explain(causes.find(session.life, station))
-  live has_closure = Station.all.any(other => session.life.dial(other) == :closed)
-    or Food.all.any(food => session.life.drip(food) == :closed)
+  live cause = causes.explain(causes.find(session.trial.yours, station))
+  live has_closure = Station.all.any(other => session.trial.yours.dial(other) == :closed)
+    or Food.all.any(food => session.trial.yours.drip(food) == :closed)
 
   <div class="inspector" class.roomy={@has_closure}>
     <p><b>"The {station.label}"</b> " {purpose(station)}"</p>
     <DialButtons
       name={station.label}
-      dial={session.life.dial(station)}
+      dial={session.trial.yours.dial(station)}
       on.turn={session.turn(station, value)}
     />
     <p>
@@ -52,7 +52,7 @@ pub view Inspector(station: Station) {
         :closed => <b class="closed">"Closed."</b>
         :working => <b>"Working."</b>
         :idle(lacking) => <b class.carrier={lacking.is_carrier()}>
-          "Short of {lacking.label}: it has {session.life.cell.at_hand(lacking)} of {station.needs(lacking)}."
+          "Short of {lacking.label}: it has {session.trial.yours.cell.at_hand(lacking)} of {station.needs(lacking)}."
         </b>
       }
       if @cause is some(sentence) { " {sentence}" }

@@ -49,7 +49,7 @@ pub view Labels() {
       <span class="words"><b>"{food.label} drip"</b></span>
       <Nudges
         name="the {food.name} drip"
-        dial={session.life.drip(food)}
+        dial={session.trial.yours.drip(food)}
         on.turn={session.set_drip(food, value)}
       />
     </Pin>
@@ -72,7 +72,7 @@ view Pin(at: Vec2, children: view(), ...div) {
 
 // The name keeps out of the way of the heap as that grows.
 view PlatformLabel(substance: Substance) {
-  live count = session.life.cell.at_hand(substance)
+  live count = session.trial.yours.cell.at_hand(substance)
   live heap_radius = shape_of(substance).radius * (F32(max(@count, 1)) / 0.7).sqrt()
 
   <Pin
@@ -87,7 +87,7 @@ view PlatformLabel(substance: Substance) {
 }
 
 view StationLabel(station: Station) {
-  live status = session.life.status(station)
+  live status = session.trial.yours.status(station)
   live is_behind = session.trial.is_behind(station)
 
   <Pin
@@ -114,7 +114,7 @@ view StationLabel(station: Station) {
     </span>
     <Nudges
       name="the {station.label}"
-      dial={session.life.dial(station)}
+      dial={session.trial.yours.dial(station)}
       on.turn={session.turn(station, value)}
     />
   </Pin>

@@ -6,7 +6,7 @@ import ./session
 import ./trial { Pair, history_seconds }
 
 pub view Ledger() {
-  live carriers = session.life.cell.carriers()
+  live carriers = session.trial.yours.cell.carriers()
 
   <div class="ledger">
     for element in [Element.carbon, :oxygen, :nitrogen] { <Balance element={element}/> }
@@ -19,7 +19,7 @@ pub view Ledger() {
 }
 
 view Balance(element: Element) {
-  live account = accounts.of(session.life.cell, element)
+  live account = accounts.of(session.trial.yours.cell, element)
 
   <p>
     <b class={element.name}>"{element.name} "</b>

@@ -88,7 +88,7 @@ view Feeding() {
         <b class="line-{food.name}">{food.label}</b>
         <DialButtons
           name="{food.label} drip"
-          dial={session.life.drip(food)}
+          dial={session.trial.yours.drip(food)}
           on.turn={session.set_drip(food, value)}
         />
       </div>
@@ -97,7 +97,7 @@ view Feeding() {
 }
 
 view Dyeing() {
-  live yours = fates.of_meal(session.life)
+  live yours = fates.of_meal(session.trial.yours)
   live control = fates.of_meal(session.trial.control)
   live totals = List.filled_by(Fate.all.size, k => Pair {
     yours: @yours.0[k] + @yours.1[k],
@@ -107,7 +107,7 @@ view Dyeing() {
   <section class="meal">
     <h2 id="meal">
       "Follow one meal"
-      if session.life.meal_food is some(food) { ": " <b>{food.supply.label}</b> }
+      if session.trial.yours.meal_food is some(food) { ": " <b>{food.supply.label}</b> }
     </h2>
     <div class="pair">
       <DyeButton food={:sugar} label="Dye sugar"/>

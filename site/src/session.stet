@@ -22,8 +22,7 @@ pub table Drawer | label: Str {
 }
 
 pub var trial = Trial(first_cell())
-pub live life = @trial.yours
-pub var picture = Scene(@life)
+pub var picture = Scene(@trial.yours)
 pub var pace = Pace.playing
 pub var drawer = Drawer.station
 pub var chosen = Station.furnace
@@ -38,7 +37,7 @@ pub live seconds = @trial.seconds()
 // one.
 pub fn start(chosen: Experiment?) {
   @trial = Trial(first_cell())
-  @picture = Scene(@life)
+  @picture = Scene(@trial.yours)
   @dyeings += 1
   @experiment = chosen
   if @pace == :paused { @pace = :playing }
@@ -85,5 +84,5 @@ task keep_time {
 
 fn advance(ticks: Int) {
   @trial.run(ticks)
-  @picture.follow(@life, ticks)
+  @picture.follow(@trial.yours, ticks)
 }

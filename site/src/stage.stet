@@ -38,8 +38,8 @@ task paint {
     _ = await Window.next_frame()
     graphics.resize_to_display(canvas)
     camera = find_camera() else continue
-    now = session.life.now
-    session.picture.draw(canvas, camera, session.life, painted_at.map(then => now - then))
+    now = session.trial.yours.now
+    session.picture.draw(canvas, camera, session.trial.yours, painted_at.map(then => now - then))
     painted_at = now
   }
 }
