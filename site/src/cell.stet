@@ -162,6 +162,11 @@ pub spec fn Cell.has_begun(self, station: Station, tick: Int) -> Bool {
   @batches.any(batch => batch.station == station and batch.since == tick)
 }
 
+// How many reactions the station had begun by the end of this tick.
+pub spec fn Cell.begun_by(self, station: Station, tick: Int) -> Int {
+  @firings.count(firing => firing.station == station and firing.tick <= tick)
+}
+
 // How many carriers are charged, or will be by reactions that are under way.
 pub spec fn Cell.charge_in_sight(self) -> Int {
   @total(:charged) + @batches.sum(batch => batch.station.makes(:charged))

@@ -61,6 +61,12 @@ pub fn Enzyme.step(edit self, edit cell: Cell, now: Int) {
     if (old cell).has_begun(other, now) { cell.has_begun(other, now) }
   }
 
+  claim every other: Station {
+    every tick: Int {
+      tick >= now or cell.begun_by(other, tick) == (old cell).begun_by(other, tick)
+    }
+  }
+
   // It only ever takes, and only for itself.
   claim @station is :furnace | :trimmer or cell.charge_in_sight() == (old cell).charge_in_sight()
   claim every substance: Substance { cell.at_hand(substance) <= (old cell).at_hand(substance) }

@@ -23,6 +23,8 @@ pub table lesson(experiment: Experiment) -> Str {
 
 // The page and every experiment begin with this cell, which a dyed meal is just entering.
 pub fn first_cell() -> Metabolism {
+  claim result.is_all_normal()
+
   var cell = Metabolism.settled()
   cell.dye(:sugar)
   cell.run(100)

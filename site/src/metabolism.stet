@@ -48,6 +48,7 @@ pub type Metabolism {
   }
   // Nothing makes rings, so the wheel would stop for good if it lost them.
   claim @cell.rings() == ring_count
+  claim every firing in @cell.firings { firing.tick <= @now }
   // The latest meal's dye is on just one meal's worth of beads, and later dyes are on none yet.
   claim @meal >= 0
   claim @meal == 0 or dyed_beads(@cell, @meal) == meal_beads
@@ -76,6 +77,8 @@ pub fn Metabolism.new(seed: Int) -> Metabolism {
 // The cell that a visitor first sees. A new one is empty, so this one has had a minute to fill its
 // tracks and its stores.
 pub fn Metabolism.settled() -> Metabolism {
+  claim result.is_all_normal()
+
   var life = Metabolism(1)
   for station in [Station.melter, :shredder, :motor] { life.turn(station, :closed) }
   life.turn(:stripper, :slow)
@@ -203,6 +206,15 @@ spec fn Metabolism.has_chargers_closed(self) -> Bool {
   @dial(:furnace) == :closed and @dial(:trimmer) == :closed
 }
 
+// Whether no reaction has since been put down to a tick that had passed by then.
+spec fn Metabolism.has_past_of(self, before: Metabolism) -> Bool {
+  every station: Station {
+    every tick: Int {
+      tick > before.now or @cell.begun_by(station, tick) == before.cell.begun_by(station, tick)
+    }
+  }
+}
+
 pub fn Metabolism.run(edit self, ticks: Int) {
   claim terminates
 
@@ -227,6 +239,7 @@ pub fn Metabolism.run(edit self, ticks: Int) {
   }
 
   claim @now == old @now + max(ticks, 0)
+  claim @has_past_of(old self)
 
   // Only a full platform spills, and none is left overflowing.
   claim before Cell.release(cell, substance) { cell.at_hand(substance) > room(substance) }
@@ -246,6 +259,7 @@ fn Metabolism.step(edit self) {
   claim @has_dials_of(old self)
   claim every station: Station { @has_had_turn(station) and @has_moved_on(old self, station) }
   claim @now == old @now + 1
+  claim @has_past_of(old self)
   claim every substance: Substance { @cell.at_hand(substance) <= room(substance) }
 
   @now += 1
@@ -309,6 +323,12 @@ fn Metabolism.fire_stations(edit self) {
   }
 
   claim every station: Station { @has_had_turn(station) and @has_moved_on(old self, station) }
+
+  claim every station: Station {
+    every tick: Int {
+      tick >= @now or @cell.begun_by(station, tick) == (old @cell).begun_by(station, tick)
+    }
+  }
 
   var others = Station.all.filter(station => station != :furnace)
   @rng.shuffle(edit others)

@@ -19,22 +19,90 @@ pub data Pair { yours: Int, control: Int }
 // reactions each station has ever begun.
 data Reading { charged: Pair, begun: List<Pair> }
 
-// `started_at` is the tick at which the clock read 0:00. `readings` has the oldest first.
+// Something that can happen to a cell.
+type Event = tick | meal(Food) | turn(Station, Dial) | drip(Food, Dial)
+
+// `started_at` is the tick at which the clock read 0:00, and `readings` has the oldest first.
+// `events` has all that has happened to the student's cell since it was `first`.
 pub type Trial {
   pub readonly yours: Metabolism,
   pub readonly control: Metabolism,
   started_at: Int,
   readings: List<Reading>,
+  first: ProofOnly<Metabolism>,
+  events: ProofOnly<List<Event>> = proof_only([]),
 }
+  // The student's cell is what it would be with no control beside it, and the control is what the
+  // student's would have been with no dial turned.
+  claim identical(some(@yours), replay(@first, @events))
+  claim identical(some(@control), replay(@first, without_dials(@events)))
   claim @control.is_all_normal()
   claim @started_at <= @yours.now == @control.now
   // Both cells have had the same meals.
   claim @yours.meal == @control.meal and @yours.meal_food == @control.meal_food
+  // There's a reading for each of the latest whole seconds, and it's true of that very tick.
+  claim @readings.size == min((@yours.now - @started_at) / ticks_per_second, history_seconds) + 1
+  claim every at, reading in @readings {
+    reading.is_of(
+      @yours,
+      @control,
+      last_second(@started_at, @yours.now) - (@readings.size - 1 - at) * ticks_per_second,
+    )
+  }
+
+// Only claims call this. Its result is optional, since it isn't proved that a cell can't panic.
+fn after(life: Metabolism, event: Event) -> Metabolism? {
+  var next = life
+  match event {
+    :tick => next.run(1)
+    :meal(food) => next.dye(food)
+    :turn(station, dial) => next.turn(station, dial)
+    :drip(food, dial) => next.set_drip(food, dial)
+  }
+
+  next
+}
+
+// What becomes of a cell that's by itself.
+spec fn replay(first: Metabolism, events: [Event]) -> Metabolism? {
+  last = events.last() else return first
+  after(try replay(first, events[..events.size - 1]), last)
+}
+
+spec fn without_dials(events: [Event]) -> [Event] {
+  events.filter(event => event is :tick | :meal(_))
+}
+
+// The tick on which the clock last reached a whole second.
+spec fn last_second(started_at: Int, now: Int) -> Int {
+  now - (now - started_at) % ticks_per_second
+}
+
+spec fn Reading.is_of(self, yours: Metabolism, control: Metabolism, tick: Int) -> Bool {
+  @begun.size == Station.all.size and every station: Station {
+    @begun[Int(station)].yours == yours.cell.begun_by(station, tick)
+      and @begun[Int(station)].control == control.cell.begun_by(station, tick)
+  }
+}
+
+// If no dial has been turned, the two cells are the same in every way.
+pub proof fn agrees_until_turned(trial: Trial) {
+  require every event in trial.events { event is :tick | :meal(_) }
+  claim identical(trial.yours, trial.control)
+}
 
 pub fn Trial.new(first: Metabolism) -> Trial {
   proved require first.is_all_normal()
+  claim identical(result.yours, first) and identical(result.control, first)
+  claim result.events.is_empty() and result.started_at == first.now
 
-  Trial { yours: first, control: first, started_at: first.now, readings: [read_both(first, first)] }
+  Trial {
+    yours: first,
+    control: first,
+    started_at: first.now,
+    readings: [read_both(first, first)],
+    first: proof_only(first),
+  }
 }
 
 fn charged_in(yours: Metabolism, control: Metabolism) -> Pair {
@@ -42,6 +110,8 @@ fn charged_in(yours: Metabolism, control: Metabolism) -> Pair {
 }
 
 fn read_both(yours: Metabolism, control: Metabolism) -> Reading {
+  claim yours.now != control.now or result.is_of(yours, control, yours.now)
+
   Reading {
     charged: charged_in(yours, control),
     begun: List.filled_by(Station.all.size, k => Pair {
@@ -54,9 +124,19 @@ fn read_both(yours: Metabolism, control: Metabolism) -> Reading {
 // What the clock reads.
 pub fn Trial.seconds(self) -> Int { (@yours.now - @started_at) / ticks_per_second }
 
-pub fn Trial.turn(edit self, station: Station, dial: Dial) { @yours.turn(station, dial) }
+pub fn Trial.turn(edit self, station: Station, dial: Dial) {
+  claim @events == old @events + [Event.turn(station, dial)]
 
-pub fn Trial.set_drip(edit self, food: Food, dial: Dial) { @yours.set_drip(food, dial) }
+  @yours.turn(station, dial)
+  @events = proof_only(@events + [Event.turn(station, dial)])
+}
+
+pub fn Trial.set_drip(edit self, food: Food, dial: Dial) {
+  claim @events == old @events + [Event.drip(food, dial)]
+
+  @yours.set_drip(food, dial)
+  @events = proof_only(@events + [Event.drip(food, dial)])
+}
 
 // Whether some of a dyed meal of this food has still to leave the dropper in either cell.
 pub fn Trial.is_serving(self, food: Food) -> Bool {
@@ -65,25 +145,49 @@ pub fn Trial.is_serving(self, food: Food) -> Bool {
 
 // Serves a meal to both cells, or else to neither.
 pub fn Trial.dye(edit self, food: Food) {
+  spec is_refused = (old @yours).is_serving(food) or (old @control).is_serving(food)
+  claim if is_refused {
+    identical(self, old self)
+  } else {
+    @events == old @events + [Event.meal(food)]
+  }
+
   if @is_serving(food) { return }
   @yours.dye(food)
   @control.dye(food)
+  @events = proof_only(@events + [Event.meal(food)])
 }
 
 pub fn Trial.run(edit self, ticks: Int) {
+  claim terminates
+  claim @yours.now == old @yours.now + max(ticks, 0)
+  claim @events.filter(event => event != :tick) == (old @events).filter(event => event != :tick)
+
   for _ in 0..ticks { @step() }
 }
 
 fn Trial.step(edit self) {
+  claim @yours.now == old @yours.now + 1 and @events == old @events + [Event.tick]
+
   @yours.run(1)
   @control.run(1)
+  @events = proof_only(@events + [Event.tick])
   if (@yours.now - @started_at) % ticks_per_second != 0 { return }
   @readings.push(read_both(@yours, @control))
   if @readings.size > history_seconds + 1 { _ = @readings.remove(0) }
 }
 
+spec fn begun_between(life: Metabolism, station: Station, since: Int, until: Int) -> Int {
+  life.cell.firings.count(firing => firing.station == station and since < firing.tick <= until)
+}
+
 // How many reactions the station began in the minute up to the last whole second, or since 0:00.
 pub fn Trial.count(self, station: Station) -> Pair {
+  spec until = last_second(@started_at, @yours.now)
+  spec since = max(until - 60 * ticks_per_second, @started_at)
+  claim result.yours == begun_between(@yours, station, since, until)
+  claim result.control == begun_between(@control, station, since, until)
+
   latest = @readings.size - 1
   to = @readings[latest].begun[Int(station)]
   from = @readings[max(latest - count_seconds, 0)].begun[Int(station)]
@@ -91,6 +195,15 @@ pub fn Trial.count(self, station: Station) -> Pair {
 }
 
 pub fn Trial.is_behind(self, station: Station) -> Bool {
+  spec pair = @count(station)
+  claim result
+    == (@yours.dial(station) != :closed
+      and pair.yours <= pair.control / 2
+      and pair.control - pair.yours >= 4)
+
+  // Nobody is told of a difference that isn't there.
+  claim if identical(@yours, @control) { not result }
+
   count = @count(station)
   @yours.dial(station) != :closed
     and 2 * count.yours <= count.control
@@ -103,7 +216,12 @@ pub fn Trial.at_hand(self, substance: Substance) -> Pair {
 }
 
 // How many carriers are charged now, wherever they are.
-pub fn Trial.charged(self) -> Pair { charged_in(@yours, @control) }
+pub fn Trial.charged(self) -> Pair {
+  claim result.yours == @yours.cell.total(:charged)
+    and result.control == @control.cell.total(:charged)
+
+  charged_in(@yours, @control)
+}
 
 // How many carriers were charged at each of the last so many seconds, oldest first.
 pub fn Trial.history(self) -> List<Pair> { @readings.map(reading => reading.charged) }
