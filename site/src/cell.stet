@@ -330,6 +330,7 @@ pub fn Cell.release(edit self, substance: Substance) -> Molecule? {
   }
 
   claim @total(:charged) == (old self).total(:charged)
+  claim identical(@firings, old @firings)
 
   // Exhaust is exhaled, the Packer's waste is excreted, and anything else is spilled.
   claim substance == :exhaust or identical(@exhaled, old @exhaled)

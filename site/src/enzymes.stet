@@ -61,6 +61,8 @@ pub fn Enzyme.step(edit self, edit cell: Cell, now: Int) {
     if (old cell).has_begun(other, now) { cell.has_begun(other, now) }
   }
 
+  // A firing is put down to this very tick.
+  claim every firing in cell.firings { firing.tick == now or (old cell).firings.has(firing) }
   claim every other: Station {
     every tick: Int {
       tick >= now or cell.begun_by(other, tick) == (old cell).begun_by(other, tick)
