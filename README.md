@@ -20,10 +20,10 @@ An invented cell, drawn as a transit map by WebGPU. Molecules are strings of bea
 - **A station's count** is how many reactions it began in the last 60 seconds, or since 0:00 if that's shorter. It's never scaled up. Counts are taken as the clock reaches each whole second, with that tick included, and stand until the next. The chart of charged carriers takes its readings then too, and has a line for each cell.
 - **A station is behind** if it isn't closed, and its count is at most half the control's and at least 4 less. The map, the Station tab and Compare all say so.
 - **Compare** lists the dials that aren't at Normal, drips first. Then come the stations' counts, whose bars are all on one scale, and then the fat and protein on their platforms and the charged carriers. Those three are as they stand now, so they agree with the map and the ledger.
-- **A lesson agrees with Compare.** In a 1280x650 window, it and a station's state can each be read without scrolling.
+- **A lesson agrees with Compare.** In a 1280x650 window, it and a station's state can each be read without scrolling. The meal comes after the tabs, so its fates may need a scroll.
 
 ## The rules
-These are proved, however the dials are turned, and for any order in which food comes and stations fire:
+These are proved of both cells, however the dials are turned, and for any order in which food comes and stations fire:
 - **Atoms are conserved.** Every reaction gives back as many beads of each kind as it took. For each element, with each meal's dye or none, what has come in equals what's inside plus what has left. A molecule always has just the beads that its name says.
 - **The ledger's sums are right.** For each element, its figures count the beads that are inside, that have left and that came in, and the first two add up to the third.
 - **Charged and spent carriers always add up to 24,** counting those on their way to or from a station.
@@ -38,13 +38,19 @@ These are proved, however the dials are turned, and for any order in which food 
 - **Drops and meals queue in their dropper.** No two molecules ever leave one dropper less than 32 ticks apart. They leave in the order that they fell due, each as soon as that gap allows, and they count as inside the cell while they wait.
 - **A meal is served whole, from the press,** even if its drip is closed. While that food's last meal is found to be still in the dropper, dyeing it again changes nothing. Finding that is only tested. The other food's dropper isn't affected.
 - **A dyed meal's six fates add up to 24,** since its dye is on no other atom. Each atom is under the fate of the molecule that it's in: Food is sugar, open or not, and aminos. Stores are what the Press and the Weaver make, and Exhaust is what the Furnace makes. Waste is what has no carbon, and the rest is Fuel. Exhaust and the Packer's waste keep their fates when they leave. Anything else that has left fell off a full platform, and is Spilled, even ammonia.
+- **The control is exactly what your cell would have been,** with the same meals on the same ticks and no dial turned. If none has been turned, the two are the same in every way, and nothing is behind.
+- **Comparing changes nothing in your cell.** It's just what it would be by itself, given the same turns and meals. A meal goes to both cells, unless that food's last one is found in either dropper, and then nothing changes.
+- **Each count is the true number of reactions begun** in the 60 seconds up to the last whole one, or since 0:00, however many ticks are run at a time. A station is behind just when the rule above says so.
 
-The proofs stop at the calls that the page makes: `Metabolism`'s methods, `Cell.carriers`, `accounts.of`, `fates.of_meal` and `causes.find`. They cover every call that returns, and running the cell and tracing a shortage always end. They don't show that a call can't panic. Indexes and sums that aren't proved safe are checked at run time. They also take the recipes as given, beyond what the rules above say of them.
+The proofs stop at the calls that the page makes: `Trial`'s and `Metabolism`'s methods, `Cell.carriers`, `accounts.of`, `fates.of_meal` and `causes.find`. They cover every call that returns, and running the cell and tracing a shortage always end. They don't show that a call can't panic, and they assume that replaying a cell's history doesn't. Indexes and sums that aren't proved safe are checked at run time. They also take the recipes as given, beyond what the rules above say of them.
 
 These are only tested:
 - Dials and drips set the rates, a station recovers from each firing, and journeys end. A station that's closed in mid-reaction finishes that one, and a drop that's waiting or leaving when its drip is closed still comes. A drip gives as much however many meals are dyed, and its queue stays short.
-- A Dye button looks unavailable and does nothing until its meal's last molecule has left the dropper, so the dye and its trails stay as they are. The other food's button isn't affected.
-- A cell that's left alone keeps running, and one that was flooded and blocked recovers. Each experiment does what its lesson says.
+- A Dye button looks unavailable and does nothing until its meal's last molecule has left the dropper in both cells, so the dye and its trails stay as they are. The other food's button isn't affected.
+- A cell that's left alone keeps running, and one that was flooded and blocked recovers. Each experiment does what its lesson says, by Compare's figures too.
+- The page begins both cells before an experiment turns its dials. The meal's heading names its food, Compare lists the changed dials in order, its bars are to scale, and each line of the chart has its own cell's charge at each second.
+- The map, the Station tab and Compare call the same stations behind. That this catches the eye has only been looked at.
+- In a 1280x650 window, every lesson fits without scrolling, and so do ten lines of a station's state. The longest that a search found has seven.
 - Of the closures that are further upstream, the nearest comes first. The panel names the stations on the way to it in order, and then each other closure once. It ends with the nearest one's other sources, if it has any: a drip first, and then stations in the order of the recipes.
 - Each button turns the dial that it's labeled with, and each figure is printed in its place.
 - A station or drip that the keyboard has just reached can be seen, with its ring and both buttons, even while paused. If any of those was off the stage or under the zoom buttons, the map brings it as near the middle as its edges allow, at the same zoom. If they were in view, or the focus came by a pointer, the map stays still.
@@ -60,9 +66,10 @@ It's all in site/src. Each claim is on the type or function that it's about, and
 |-|-|
 | Matter | molecules, stations, batches, tally, cell |
 | Time | enzymes, timetable, metabolism |
+| The cell beside its control | trial |
 | Questions about the cell | fates, accounts, causes, experiments |
 | The map, and where each bead is on it | paths, transit, shapes, crowd, heaps |
 | Drawing | scene, and then membrane, cilia, tracks, trails, pool, stops, beads, strokes and colors |
-| The page | app, session, stage, viewport, labels, panel, dials, inspector, lab, ledger |
+| The page | app, session, stage, viewport, labels, panel, dials, inspector, compare, pairs, lab, ledger |
 
-The page uses Stet's look, zoomable, tabs, tooltips and icons. It leaves out extra/data_table, since the ledger is four sums that read as sentences, with nothing to sort or filter. It leaves out widgets/shortcuts, since every control is a button that the keyboard already reaches.
+The page uses Stet's look, zoomable, tabs, tooltips and icons, and extra/data_table for Compare and the meal's fates. The ledger does without that, since it's four sums that read as sentences. It leaves out widgets/shortcuts, since every control is a button that the keyboard already reaches.
