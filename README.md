@@ -6,20 +6,29 @@ An invented cell, drawn as a transit map by WebGPU. Molecules are strings of bea
     stet test    # runs the tests, some of which need Chromium
     stet prove   # proves the claims
 
+## Open question
+**Should a sweep take carriers and the wheel's rings?** They wait on platforms that stations draw from, but it leaves them, since the cell always has 24 carriers and eight rings, and nothing makes more. So the Trimmer, the Shaver and the Motor never have anything to sweep, and the four-rings before a closed Joiner stay.
+
 ## What you can do
 - **Feed it.** Turn the sugar and amino drips up or down. The cell breathes by itself.
 - **Click a station** to see its recipe in beads, and to slow, speed or close it. Leftovers heap up before it, and spill out of the cell once their platform is full. An idle station says what it's short of, and the panel traces that back to whatever you closed, and says who else could help.
+- **Sweep a station's leftovers** out of the cell, to skip its backlog or to see how the cell does without its fat.
 - **Dye a meal,** and watch its 24 atoms scatter into fuel, stores, exhaust and waste, or spill. Only the latest meal's dye shows. A meal gets past a closed drip, so you can follow it through an empty cell.
 - **Try an experiment,** such as starving the cell and finding which food restarts it.
 - **Compare your cell with a control,** station by station, and see on the map which have fallen behind.
-- **Check the ledger,** pause, hurry, or zoom in to count the beads. The map follows the keyboard to any station or drip that's out of view.
+- **Check the ledger,** pause, hurry, or zoom in to count the beads. A platform's label has its count unless it's empty. The map follows the keyboard to any station or drip that's out of view.
+
+## Sweeping
+- **Sweep,** in the Station tab, empties the platforms that the station draws from, whatever its dial says and even while paused. It takes the Furnace's oxygen too, but never a carrier or one of the wheel's rings. A heap that two stations share is gone for both. Anything on its way, or in a reaction, carries on.
+- **Swept molecules are spilled ones.** The ledger counts them as out at once, and their dyed atoms are Spilled. They drift out as the clock runs, so in a paused cell they're still drawn where they lay.
+- **With nothing to sweep,** a press changes nothing, and doesn't count as a sweep. The button always looks available, since a busy platform is often empty for a moment, and it keeps the keyboard's focus.
 
 ## The control
-- **The control** is a second cell, which isn't drawn. Opening the page, Start over and each experiment begin it as the same cell as yours, before any dial is turned. It runs tick for tick with yours, and its dials stay at Normal.
+- **The control** is a second cell, which isn't drawn. Opening the page, Start over and each experiment begin it as the same cell as yours, before any dial is turned. It runs tick for tick with yours, its dials stay at Normal, and it's never swept.
 - **Both cells get each dyed meal** on the same tick, and each queues it in its own dropper. A Dye button is unavailable until its meal has left the dropper in both. The meal's heading names the food, and each fate has both cells' numbers.
 - **A station's count** is how many reactions it began in the last 60 seconds, or since 0:00 if that's shorter. It's never scaled up. Counts are taken as the clock reaches each whole second, with that tick included, and stand until the next. The chart of charged carriers takes its readings then too, and has a line for each cell.
 - **A station is behind** if it isn't closed, and its count is at most half the control's and at least 4 less. The map, the Station tab and Compare all say so.
-- **Compare** lists the dials that aren't at Normal, drips first. Then come the stations' counts, whose bars are all on one scale, and then the fat and protein on their platforms and the charged carriers. Those three are as they stand now, so they agree with the map and the ledger.
+- **Compare** lists the dials that aren't at Normal, drips first. Once there has been a sweep, it names the latest, with the clock's time, until Start over or an experiment. Then come the stations' counts, whose bars are all on one scale, and then the fat and protein on their platforms and the charged carriers. Those three are as they stand now, so they agree with the map and the ledger.
 - **A lesson agrees with Compare.** In a 1280x650 window, it and a station's state can each be read without scrolling. The meal comes after the tabs, so its fates may need a scroll.
 
 ## The rules
