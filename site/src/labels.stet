@@ -81,7 +81,7 @@ view PlatformLabel(substance: Substance) {
   >
     <span class="words" style.--reach={max(@heap_radius, clearance(substance)).to_int_clamped()}>
       {substance.label}
-      if @count > 1 { " " <b>{@count}</b> }
+      if @count > 0 { " " <b>{@count}</b> }
     </span>
   </Pin>
 }

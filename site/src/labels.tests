@@ -1,4 +1,4 @@
-import test_tabs { css, open_tab }
+import test_tabs { css, open_tab, wait }
 import ./experiments { first_cell }
 
 with test_tabs
@@ -9,8 +9,19 @@ test "each platform's label counts the molecules that are waiting on it" {
   waiting = first_cell().cell.waiting
   expected = Substance.all.filter(substance => not substance.is_carrier()).map(substance => {
     count = waiting.count(molecule => molecule.substance == substance)
-    if count > 1 { "{substance.label} {count}" } else { "{substance.label}" }
+    if count > 0 { "{substance.label} {count}" } else { "{substance.label}" }
   })
 
   expect tab.texts(css(".platform")) == expected and tab.count(css(".platform b")) >= 3
+}
+
+test "a platform with one molecule shows the 1, and an empty one shows no count" {
+  set_time_limit(2m)
+  tab = open_tab("/")
+  tab.set_frame_rate(10)
+  expect tab.texts(css(".platform", showing: "open sugar")) == ["open sugar"]
+  tab.click("Stripper")
+  tab.click("Stripper: Closed")
+  wait(30s)
+  expect tab.texts(css(".platform", showing: "aminos")) == ["aminos 1"]
 }
