@@ -169,6 +169,16 @@ pub fn Metabolism.dye(edit self, food: Food) {
   }
 }
 
+// Spills the leftovers that are waiting for the station, and returns whether there were any.
+pub fn Metabolism.sweep(edit self, station: Station) -> Bool {
+  waiting = @cell.waiting.size
+  for substance in Substance.all {
+    if station.sweeps(substance) { @spill_platform(substance, 0) }
+  }
+
+  @cell.waiting.size < waiting
+}
+
 // This is what the page shows, so the rules are claimed again of the station that it asks about.
 pub fn Metabolism.status(self, station: Station) -> Status {
   claim if result is :idle(lacking) {
@@ -365,20 +375,21 @@ fn Metabolism.spill(edit self) {
       @cell.at_hand(other) == if Int(other) < at { min(had, room(other)) } else { had }
     }
 
-    @spill_platform(substance)
+    @spill_platform(substance, room(substance))
   }
 }
 
-fn Metabolism.spill_platform(edit self, substance: Substance) {
+// The oldest leave the cell until no more than `kept` are waiting.
+fn Metabolism.spill_platform(edit self, substance: Substance, kept: Int) {
   claim identical(@cell.batches, old @cell.batches)
   claim @cell.total(:charged) == (old @cell).total(:charged)
   claim every other: Substance {
     had = (old @cell).at_hand(other)
-    @cell.at_hand(other) == if other == substance { min(had, room(other)) } else { had }
+    @cell.at_hand(other) == if other == substance { min(had, kept) } else { had }
   }
 
-  while @cell.at_hand(substance) > room(substance) and @cell.release(substance) is some(molecule) {
-    invariant min((old @cell).at_hand(substance), room(substance))
+  while @cell.at_hand(substance) > kept and @cell.release(substance) is some(molecule) {
+    invariant min((old @cell).at_hand(substance), kept)
       <= @cell.at_hand(substance)
       <= (old @cell).at_hand(substance)
 

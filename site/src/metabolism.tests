@@ -1,3 +1,4 @@
+import ./experiments { first_cell }
 import ./helpers { firings, run_for, running_cell }
 import ./molecules { Element, Kind }
 
@@ -74,7 +75,7 @@ test "a drip's dial sets how much food comes in" {
     <= expected + min(expected, 4)
 }
 
-type Touch = turn(Station, Dial) | drip(Food, Dial) | dye(Food) | wait(u8)
+type Touch = turn(Station, Dial) | drip(Food, Dial) | dye(Food) | sweep(Station) | wait(u8)
 
 test "whatever is touched, no platform overflows, no ring is lost and no bead is in two places" (
   touches: List<Touch>,
@@ -85,6 +86,7 @@ test "whatever is touched, no platform overflows, no ring is lost and no bead is
       :turn(station, dial) => life.turn(station, dial)
       :drip(food, dial) => life.set_drip(food, dial)
       :dye(food) => life.dye(food)
+      :sweep(station) => _ = life.sweep(station)
       :wait(ticks) => life.run(ticks)
     }
   }
@@ -208,6 +210,7 @@ test "whatever is touched, each dropper is a plain line, and its drip gives as m
         line.check(life, food)
         expect life.meal == meal + meals and line.seen.size == seen + meals * food.serving
       }
+      :sweep(station) => _ = life.sweep(station)
       :wait(ticks) => for _ in 0..ticks {
         life.run(1)
         undyed.run(1)
@@ -232,4 +235,74 @@ test "a queue stays short, even when a fast drip's food is dyed at every tick" {
   }
 
   expect life.meal >= 50
+}
+
+// What a sweep of each station should clear, written out by hand.
+table leftovers_of(station: Station) -> [Substance] {
+  :furnace                      => [:soot, :oxygen]
+  :opener                       => [:sugar]
+  :splitter                     => [:chain]
+  :clipper                      => [:triplet]
+  :joiner or :press             => [:fuel]
+  :melter                       => [:fat]
+  :weaver or :stripper          => [:amino]
+  :shredder                     => [:protein]
+  :packer                       => [:ammonia]
+  :trimmer or :shaver or :motor => []
+}
+
+// The first cell, once a heap has built up before this station.
+fn blocked_at(station: Station) -> Metabolism {
+  var life = first_cell()
+  life.turn(station, :closed)
+  run_for(edit life, 20)
+  life
+}
+
+test "a sweep takes just the station's leftovers, at any dial, and a second one finds nothing" {
+  station = each(Station.all)
+  var life = blocked_at(station)
+  life.turn(station, each(Dial.all))
+  before = copy life
+  heap = before.cell.waiting.filter(molecule => leftovers_of(station).has(molecule.substance))
+  expect life.sweep(station) == (station is not :trimmer | :shaver | :motor)
+  expect not life.sweep(station)
+
+  expect life.cell.waiting == before.cell.waiting.filter(molecule => not heap.has(molecule))
+  expect life.cell.rides == before.cell.rides and life.cell.batches == before.cell.batches
+  expect life.now == before.now and life.enzymes == before.enzymes and life.drips == before.drips
+  expect life.departures.size == before.departures.size + heap.size
+  expect heap.all(molecule => life.departures.has(Departure { molecule, since: life.now }))
+  for element in Element.all {
+    expect life.cell.spilled.of_element(element) - before.cell.spilled.of_element(element)
+      == heap.sum(molecule => molecule.substance.formula().count(bead => bead == element))
+  }
+}
+
+test "the rings and the carriers that heap up before a closed station aren't swept" {
+  (station, substance) = each(
+    (Station.joiner, Substance.four),
+    (Station.trimmer, Substance.six),
+    (Station.shaver, Substance.five),
+    (Station.motor, Substance.charged),
+    (Station.furnace, Substance.spent),
+  )
+  var life = blocked_at(station)
+  heap = life.cell.at_hand(substance)
+  _ = life.sweep(station)
+  expect heap >= 8 and life.cell.at_hand(substance) == heap
+}
+
+test "sweeping the Press takes the fuel that the Joiner was to have had" {
+  var life = blocked_at(:joiner)
+  life.turn(:joiner, :normal)
+  expect life.status(:joiner) == :working
+  expect life.sweep(:press) and life.status(:joiner) == :idle(:fuel)
+}
+
+test "a cell that has had every station swept gets going again" {
+  var life = running_cell(each(1..4))
+  for station in Station.all { _ = life.sweep(station) }
+  run_for(edit life, 120)
+  expect firings(edit life, :motor, 30) >= 20
 }

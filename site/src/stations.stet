@@ -35,6 +35,12 @@ pub fn Station.makes(self, substance: Substance) -> Int {
   @outputs.count(output => output == substance)
 }
 
+// Whether a sweep of this station clears this substance's platform. Nothing makes carriers or the
+// wheel's rings, so they have to stay.
+pub fn Station.sweeps(self, substance: Substance) -> Bool {
+  @inputs.has(substance) and not substance.is_carrier() and substance is not :four | :five | :six
+}
+
 // A station gives back as many carriers as it borrows.
 pub proof fn returns_carriers(station: Station) {
   claim station.needs(:charged) + station.needs(:spent)
