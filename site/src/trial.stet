@@ -1,4 +1,4 @@
-// The student's cell, and beside it the control, which gets the same meals but has no dial turned.
+// The student's cell, and beside it the control, which gets the same meals and nothing else.
 import ./enzymes { Dial }
 import ./metabolism { Food, Metabolism }
 import ./molecules { Substance }
@@ -19,23 +19,27 @@ pub data Pair { yours: Int, control: Int }
 // reactions each station has ever begun.
 data Reading { charged: Pair, begun: List<Pair> }
 
+// A sweep that found something, and what the clock read then.
+pub data Sweep { station: Station, seconds: Int }
+
 // Something that can happen to a cell.
-type Event = tick | meal(Food) | turn(Station, Dial) | drip(Food, Dial)
+type Event = tick | meal(Food) | turn(Station, Dial) | drip(Food, Dial) | sweep(Station)
 
 // `started_at` is the tick at which the clock read 0:00, and `readings` has the oldest first.
 // `events` has all that has happened to the student's cell since it was `first`.
 pub type Trial {
   pub readonly yours: Metabolism,
   pub readonly control: Metabolism,
+  pub readonly last_sweep: Sweep? = none,
   started_at: Int,
   readings: List<Reading>,
   first: ProofOnly<Metabolism>,
   events: ProofOnly<List<Event>> = proof_only([]),
 }
   // The student's cell is what it would be with no control beside it, and the control is what the
-  // student's would have been with no dial turned.
+  // student's would have been with no dial turned and nothing swept.
   claim identical(some(@yours), replay(@first, @events))
-  claim identical(some(@control), replay(@first, without_dials(@events)))
+  claim identical(some(@control), replay(@first, ticks_and_meals(@events)))
   claim @control.is_all_normal()
   claim @started_at <= @yours.now == @control.now
   // Both cells have had the same meals.
@@ -58,6 +62,7 @@ fn after(life: Metabolism, event: Event) -> Metabolism? {
     :meal(food) => next.dye(food)
     :turn(station, dial) => next.turn(station, dial)
     :drip(food, dial) => next.set_drip(food, dial)
+    :sweep(station) => _ = next.sweep(station)
   }
 
   next
@@ -69,7 +74,7 @@ spec fn replay(first: Metabolism, events: [Event]) -> Metabolism? {
   after(try replay(first, events[..events.size - 1]), last)
 }
 
-spec fn without_dials(events: [Event]) -> [Event] {
+spec fn ticks_and_meals(events: [Event]) -> [Event] {
   events.filter(event => event is :tick | :meal(_))
 }
 
@@ -85,8 +90,8 @@ spec fn Reading.is_of(self, yours: Metabolism, control: Metabolism, tick: Int) -
   }
 }
 
-// If no dial has been turned, the two cells are the same in every way.
-pub proof fn agrees_until_turned(trial: Trial) {
+// If no dial has been turned and nothing swept, the two cells are the same in every way.
+pub proof fn agrees_until_touched(trial: Trial) {
   require every event in trial.events { event is :tick | :meal(_) }
   claim identical(trial.yours, trial.control)
 }
@@ -136,6 +141,13 @@ pub fn Trial.set_drip(edit self, food: Food, dial: Dial) {
 
   @yours.set_drip(food, dial)
   @events = proof_only(@events + [Event.drip(food, dial)])
+}
+
+// Sweeps the student's cell alone. It doesn't count if there was nothing to sweep.
+pub fn Trial.sweep(edit self, station: Station) {
+  if not @yours.sweep(station) { return }
+  @last_sweep = Sweep { station, seconds: @seconds() }
+  @events = proof_only(@events + [Event.sweep(station)])
 }
 
 // Whether some of a dyed meal of this food has still to leave the dropper in either cell.

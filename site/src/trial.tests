@@ -51,9 +51,9 @@ test "a meal that has left the control's dropper still holds up the next, until 
   expect is_alike(trial.yours, before.yours) and is_alike(trial.control, before.control)
 }
 
-type Touch = turn(Station, Dial) | drip(Food, Dial) | dye(Food) | wait(u8)
+type Touch = turn(Station, Dial) | drip(Food, Dial) | dye(Food) | sweep(Station) | wait(u8)
 
-test "whatever is touched, yours is as it would be alone, and the control as if no dial had turned" (
+test "whatever is touched, yours is as it would be alone, and the control has had only the meals" (
   touches: List<Touch>,
 ) {
   var trial = Trial(Metabolism(1)), alone = Metabolism(1), untouched = Metabolism(1)
@@ -74,6 +74,10 @@ test "whatever is touched, yours is as it would be alone, and the control as if 
           untouched.dye(food)
         }
       }
+      :sweep(station) => {
+        trial.sweep(station)
+        _ = alone.sweep(station)
+      }
       :wait(ticks) => {
         trial.run(ticks)
         alone.run(ticks)
@@ -83,6 +87,42 @@ test "whatever is touched, yours is as it would be alone, and the control as if 
 
     expect is_alike(trial.yours, alone) and is_alike(trial.control, untouched)
   }
+}
+
+test "the latest sweep is noted with the clock's time, unless it found nothing" {
+  var trial = Trial(first_cell())
+  trial.sweep(:splitter)
+  expect trial.last_sweep is none and is_alike(trial.yours, trial.control)
+
+  trial.sweep(:melter)
+  expect trial.last_sweep == Sweep { station: :melter, seconds: 0 }
+
+  // That's the last tick of 0:02.
+  trial.run(179)
+  trial.sweep(:shredder)
+  run_until(edit trial, 5)
+  trial.sweep(:motor)
+  expect trial.last_sweep == Sweep { station: :shredder, seconds: 2 }
+}
+
+test "a sweep takes the 7 triplets that wait for the Clipper, and not the 5 on their way" {
+  var trial = Trial(first_cell())
+  trial.turn(:clipper, :closed)
+  run_until(edit trial, 10)
+  expect trial.at_hand(:triplet).yours == 7
+  trial.sweep(:clipper)
+  expect trial.at_hand(:triplet).yours == 0
+  expect trial.yours.cell.rides.count(ride => ride.molecule.substance == :triplet) == 5
+}
+
+test "the reaction that the Melter had begun still finishes after a sweep" {
+  var trial = Trial(first_cell())
+  [batch] = trial.yours.cell.batches.filter(batch => batch.station == :melter)
+    else panic("it has one under way")
+  trial.sweep(:melter)
+  trial.run(timetable.approach_ticks + timetable.reaction_ticks)
+  riding = trial.yours.cell.rides.filter(ride => ride.from == :melter)
+  expect batch.products().all(fuel => riding.any(ride => ride.molecule == fuel))
 }
 
 test "left alone, both cells' counts start at 0, and grow until they cover a minute" {
