@@ -4,6 +4,11 @@ p small { display: block; font-size: 0.75rem; color: #7f9cba; }
 .closed { color: var(--closed); }
 .carrier { color: var(--charge); }
 
+/* Sweep shares the counts' row, since a short window has no room for another above the state. */
+.activity { display: flex; align-items: center; justify-content: space-between; }
+.activity button { background: #16293f; }
+.activity button:hover { background: #21405f; }
+
 .recipe { padding: 0.1rem 0.6rem; border-radius: 0.5rem; background: #10243a; }
 .parts { display: flex; align-items: center; gap: 8px; }
 .parts small { width: 2.5rem; flex: none; color: #7f9cba; }

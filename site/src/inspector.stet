@@ -1,4 +1,4 @@
-// The chosen station: its recipe in beads, its dial, and why it's idle if it is.
+// The chosen station: its recipe in beads, its dial, its Sweep button, and why it's idle if it is.
 import ./causes
 import ./dials { DialButtons }
 import ./enzymes { Status }
@@ -40,13 +40,22 @@ pub view Inspector(station: Station) {
       dial={session.trial.yours.dial(station)}
       on.turn={session.turn(station, value)}
     />
-    <p>
-      <small>"Reactions in the last {count_seconds} s"</small>
-      <span id="count">
-        "Yours " <b>{@count.yours}</b> ", control " <b>{@count.control}</b>
-        if session.trial.is_behind(station) { " " <strong class="behind">"behind"</strong> }
-      </span>
-    </p>
+    <div class="activity">
+      <p>
+        <small>"Reactions in the last {count_seconds} s"</small>
+        <span id="count">
+          "Yours " <b>{@count.yours}</b> ", control " <b>{@count.control}</b>
+          if session.trial.is_behind(station) { " " <strong class="behind">"behind"</strong> }
+        </span>
+      </p>
+      <button
+        class="small"
+        data-tip="Clears this station's leftovers out of the cell. Carriers and the wheel's rings stay."
+        on.click={session.sweep(station)}
+      >
+        "Sweep"
+      </button>
+    </div>
     <p id="state">
       match @status {
         :closed => <b class="closed">"Closed."</b>

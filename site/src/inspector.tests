@@ -163,11 +163,13 @@ test "each station's state is its own, and no dial is blamed until it's closed" 
   expect idle >= 4
 }
 
-test "Tab goes on from the dial to each molecule in the recipe, and shows its name" {
+test "Tab goes on from the dial to Sweep, and then to each molecule in the recipe, and shows its name" {
   tab = open_tab("/")
   tab.click("Pause")
   tab.click("Clipper")
   tab.focus("Clipper: Fast")
+  tab.press("tab")
+  expect tab.is_focused("Sweep")
   for name in ["triplets", "fuel", "loose carbon"] {
     tab.press("tab")
     wait(1s)

@@ -133,6 +133,7 @@ test "in a 1280x650 window, a long state can be read without scrolling, and move
   tab.click("Play")
   expect becomes_true(60s, () => tab.texts(css("#state"))[0].size > 280)
   expect is_readable(tab, "#state") and is_readable(tab, "#count")
+  expect is_readable(tab, ".activity button")
   expect tab.bounding_box("Dye sugar") == dye_button
 }
 

@@ -60,6 +60,8 @@ pub fn turn(station: Station, dial: Dial) {
 
 pub fn set_drip(food: Food, dial: Dial) { @trial.set_drip(food, dial) }
 
+pub fn sweep(station: Station) { @trial.sweep(station) }
+
 pub fn dye(food: Food) {
   if @trial.is_serving(food) { return }
   @trial.dye(food)

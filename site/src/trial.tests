@@ -113,6 +113,8 @@ test "a sweep takes the 7 triplets that wait for the Clipper, and not the 5 on t
   trial.sweep(:clipper)
   expect trial.at_hand(:triplet).yours == 0
   expect trial.yours.cell.rides.count(ride => ride.molecule.substance == :triplet) == 5
+  run_until(edit trial, 15)
+  expect trial.at_hand(:triplet).yours == 7
 }
 
 test "the reaction that the Melter had begun still finishes after a sweep" {

@@ -1,0 +1,105 @@
+// The Sweep button, and what the page shows after it's pressed.
+import test_tabs { BrowserTab, css, open_tab, wait }
+import ./tables { figures, row, your_fates }
+
+with test_tabs
+
+// A fresh cell. With ten frames a second, a wait of whole seconds ends on the very tick at which
+// the clock reaches one.
+fn open_slowly() -> BrowserTab {
+  tab = open_tab("/")
+  tab.set_frame_rate(10)
+  tab
+}
+
+// Closes the station at 0:00, and pauses after this long.
+fn open_blocked(station: Str, time: Duration) -> BrowserTab {
+  tab = open_slowly()
+  tab.click(station)
+  tab.click("{station}: Closed")
+  wait(time)
+  tab.click("Pause")
+  tab
+}
+
+fn sweep(tab: BrowserTab, station: Str) {
+  tab.click(station)
+  tab.click("Sweep")
+}
+
+fn platform(tab: BrowserTab, name: Str) -> Text { tab.texts(css(".platform", showing: name))[0] }
+
+fn ledger(tab: BrowserTab) -> List<Text> {
+  tab.click("Ledger")
+  tab.texts(css(".ledger p"))
+}
+
+test "sweeping a closed Splitter spills the whole meal at once, though the cell is paused" {
+  set_time_limit(2m)
+  tab = open_blocked("Splitter", 20s)
+  expect platform(tab, "open sugar") == "open sugar 9" and your_fates(tab) == [24, 0, 0, 0, 0, 0]
+  expect ledger(tab)[0] == "carbon 220 inside + 103 out = 323 in"
+
+  sweep(tab, "Splitter")
+  expect tab.texts(css("time")) == ["0:20"] and tab.attribute("Pause", "aria-pressed") == "true"
+  expect platform(tab, "open sugar") == "open sugar"
+  expect figures(tab, "#fates") == [(0, 0), (0, 20), (0, 4), (0, 0), (0, 0), (24, 0)]
+  expect ledger(tab)[0] == "carbon 166 inside + 157 out = 323 in"
+}
+
+test "the triplets that were on their way to a swept Clipper heap up again" {
+  set_time_limit(2m)
+  tab = open_blocked("Clipper", 10s)
+  expect platform(tab, "triplets") == "triplets 7" and your_fates(tab) == [18, 6, 0, 0, 0, 0]
+  sweep(tab, "Clipper")
+  expect platform(tab, "triplets") == "triplets" and your_fates(tab) == [18, 6, 0, 0, 0, 0]
+
+  tab.click("Play")
+  wait(5s + 100ms)
+  expect tab.texts(css("time")) == ["0:15"] and platform(tab, "triplets") == "triplets 7"
+}
+
+test "a cell whose fat is swept away has less of it than the control, and melts less" {
+  set_time_limit(2m)
+  tab = open_slowly()
+  sweep(tab, "Melter")
+  tab.click("Compare")
+  expect row(tab, "Fat") == (0, 4)
+  wait(30s)
+  expect row(tab, "Fat") == (2, 5) and row(tab, "Melter") == (2, 4)
+}
+
+test "sweeping the Stripper's one amino leaves the protein" {
+  set_time_limit(2m)
+  tab = open_blocked("Stripper", 30s)
+  expect platform(tab, "aminos") == "aminos 1" and platform(tab, "protein") == "protein 7"
+  expect ledger(tab)[2] == "nitrogen 26 inside + 6 out = 32 in"
+
+  sweep(tab, "Stripper")
+  expect platform(tab, "aminos") == "aminos" and platform(tab, "protein") == "protein 7"
+  expect ledger(tab)[2] == "nitrogen 25 inside + 7 out = 32 in"
+}
+
+test "with nothing to sweep, a press leaves the two cells the same" {
+  set_time_limit(2m)
+  tab = open_slowly()
+  sweep(tab, each("Splitter", "Motor"))
+  wait(60s)
+  tab.click("Compare")
+  pairs = figures(tab, "aside")
+  expect tab.texts(css("time")) == ["1:00"]
+  expect pairs.size == 14 + 3 + 6 and pairs.all(((yours, control)) => yours == control)
+}
+
+test "Sweep keeps the keyboard's focus, whether or not there was anything to sweep" {
+  tab = open_slowly()
+  tab.click("Melter")
+  tab.focus("Melter: Fast")
+  tab.press("tab")
+  expect platform(tab, "fat") == "fat 4"
+  for key in ["enter", "space"] {
+    tab.press(key)
+    wait(200ms)
+    expect platform(tab, "fat") == "fat" and tab.is_focused("Sweep")
+  }
+}
