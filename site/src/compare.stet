@@ -26,7 +26,12 @@ pub view Compare() {
   live scale = F64(max(@counts.map(count => max(count.yours, count.control)).max() else 0, 1))
 
   <div class="compare">
-    <p id="changes">{changes(session.trial.yours)}</p>
+    <p id="changes">
+      {changes(session.trial.yours)}
+      if session.trial.last_sweep is some(sweep) {
+        " Last swept: {sweep.station.label} at {session.clock_text(sweep.seconds)}."
+      }
+    </p>
     <PairTable
       id="counts"
       label="Reactions in the last {count_seconds} s"

@@ -51,7 +51,7 @@ view Pacing() {
         </button>
       }
     </div>
-    <time>"{session.seconds / 60}:{(session.seconds % 60).zero_pad(2)}"</time>
+    <time>{session.clock_text(session.seconds)}</time>
     <button class="small ghost" on.click={session.start(none)}>
       <Icon name={icons.rotate_ccw}/>"Start over"
     </button>

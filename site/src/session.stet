@@ -33,6 +33,8 @@ pub var dyeings = 0
 
 pub live seconds = @trial.seconds()
 
+pub fn clock_text(seconds: Int) -> Text { "{seconds / 60}:{(seconds % 60).zero_pad(2)}" }
+
 // Starts over with a fresh cell and control, and sets the cell up for the experiment if there is
 // one.
 pub fn start(chosen: Experiment?) {

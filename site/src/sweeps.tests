@@ -1,5 +1,6 @@
 // The Sweep button, and what the page shows after it's pressed.
 import test_tabs { BrowserTab, css, open_tab, wait }
+import ./experiments { Experiment }
 import ./tables { figures, row, your_fates }
 
 with test_tabs
@@ -34,6 +35,11 @@ fn ledger(tab: BrowserTab) -> List<Text> {
   tab.texts(css(".ledger p"))
 }
 
+fn changes(tab: BrowserTab) -> Text {
+  tab.click("Compare")
+  tab.texts(css("#changes"))[0]
+}
+
 test "sweeping a closed Splitter spills the whole meal at once, though the cell is paused" {
   set_time_limit(2m)
   tab = open_blocked("Splitter", 20s)
@@ -45,6 +51,7 @@ test "sweeping a closed Splitter spills the whole meal at once, though the cell 
   expect platform(tab, "open sugar") == "open sugar"
   expect figures(tab, "#fates") == [(0, 0), (0, 20), (0, 4), (0, 0), (0, 0), (24, 0)]
   expect ledger(tab)[0] == "carbon 166 inside + 157 out = 323 in"
+  expect changes(tab) == "Changed: Splitter Closed. Last swept: Splitter at 0:20."
 }
 
 test "the triplets that were on their way to a swept Clipper heap up again" {
@@ -63,7 +70,7 @@ test "a cell whose fat is swept away has less of it than the control, and melts 
   set_time_limit(2m)
   tab = open_slowly()
   sweep(tab, "Melter")
-  tab.click("Compare")
+  expect changes(tab) == "Every dial is at Normal. Last swept: Melter at 0:00."
   expect row(tab, "Fat") == (0, 4)
   wait(30s)
   expect row(tab, "Fat") == (2, 5) and row(tab, "Melter") == (2, 4)
@@ -84,11 +91,33 @@ test "with nothing to sweep, a press leaves the two cells the same" {
   set_time_limit(2m)
   tab = open_slowly()
   sweep(tab, each("Splitter", "Motor"))
+  expect changes(tab) == "Every dial is at Normal."
   wait(60s)
-  tab.click("Compare")
   pairs = figures(tab, "aside")
   expect tab.texts(css("time")) == ["1:00"]
   expect pairs.size == 14 + 3 + 6 and pairs.all(((yours, control)) => yours == control)
+}
+
+test "Compare names only the latest sweep that found something" {
+  set_time_limit(2m)
+  tab = open_slowly()
+  sweep(tab, "Melter")
+  wait(65s)
+  sweep(tab, "Shredder")
+  wait(2s)
+  sweep(tab, "Motor")
+  expect changes(tab) == "Every dial is at Normal. Last swept: Shredder at 1:05."
+}
+
+test "Start over and each experiment forget the sweep" {
+  set_time_limit(2m)
+  button = each(["Start over"] + Experiment.all.map(experiment => experiment.title))
+  tab = open_slowly()
+  sweep(tab, "Melter")
+  expect changes(tab).contains("swept")
+  tab.click("Experiments")
+  tab.click(button)
+  expect not changes(tab).contains("swept") and row(tab, "Fat") == (4, 4)
 }
 
 test "Sweep keeps the keyboard's focus, whether or not there was anything to sweep" {
