@@ -67,6 +67,33 @@ test "whatever spills is outside the cell before it has faded" (substance: Subst
   expect figure.opacity > 0.1 and membrane.distance_to(middle_of(figure.places)) > 0
 }
 
+test "a swept heap drifts out of the cell with no jump, and then is gone" {
+  set_time_limit(2m)
+  station = each(Station.all.filter(other => other is not :trimmer | :shaver | :motor))
+  var life = Metabolism.settled()
+  life.turn(station, :closed)
+  run_for(edit life, 120)
+  var crowd = Crowd(life)
+  serials = life.cell.waiting
+    .filter(molecule => station.sweeps(molecule.substance))
+    .flat_map(molecule => molecule.beads.map(bead => bead.serial))
+  expect life.sweep(station)
+
+  for tick in 1..departure_ticks {
+    before = crowd.places
+    play(edit life, edit crowd, 1)
+    for serial in serials {
+      (some(last), some(place)) =
+        (before.get(serial), crowd.places.get(serial)) else panic("it's still drawn")
+      expect (place - last).length() < 24
+      if tick == departure_ticks - 1 { expect membrane.distance_to(place) > 0 }
+    }
+  }
+
+  play(edit life, edit crowd, 1)
+  expect serials.all(serial => not crowd.places.has(serial))
+}
+
 test "the carriers stay inside the pool, even when they're all of one kind" {
   var life = Metabolism.settled()
   life.turn(each(Station.motor, Station.furnace), :closed)

@@ -1,7 +1,10 @@
 // The Sweep button, and what the page shows after it's pressed.
+import shading { vec2 }
 import test_tabs { BrowserTab, css, open_tab, wait }
 import ./experiments { Experiment }
+import ./pictures { color_on_map, look, looks_like, open_cell, play }
 import ./tables { figures, row, your_fates }
+import ./colors
 
 with test_tabs
 
@@ -52,6 +55,9 @@ test "sweeping a closed Splitter spills the whole meal at once, though the cell 
   expect figures(tab, "#fates") == [(0, 0), (0, 20), (0, 4), (0, 0), (0, 0), (24, 0)]
   expect ledger(tab)[0] == "carbon 166 inside + 157 out = 323 in"
   expect changes(tab) == "Changed: Splitter Closed. Last swept: Splitter at 0:20."
+
+  tab.click("Start over")
+  expect changes(tab) == "Every dial is at Normal."
 }
 
 test "the triplets that were on their way to a swept Clipper heap up again" {
@@ -118,6 +124,34 @@ test "Start over and each experiment forget the sweep" {
   tab.click("Experiments")
   tab.click(button)
   expect not changes(tab).contains("swept") and row(tab, "Fat") == (4, 4)
+}
+
+// How many points on a row of the map, above or through the open sugar's platform, are dyed.
+fn dyed_across(tab: BrowserTab, y: F32) -> Int {
+  List
+    .filled_by(24, k => color_on_map(tab, vec2(385 + F32(k) * 6, y)))
+    .count(seen => looks_like(seen, colors.dye, slack: 60))
+}
+
+test "a swept meal is seen to drift out, and none of it is left after starting over" {
+  set_time_limit(8m)
+  (heap, outside): (F32, F32) = (165, 45)
+  tab = open_cell()
+  tab.click("Splitter")
+  tab.click("Splitter: Closed")
+  play(tab, 20s)
+  expect dyed_across(tab, heap) >= 2 and dyed_across(tab, outside) == 0
+
+  tab.click("Sweep")
+  play(tab, 1800ms)
+  expect dyed_across(tab, heap) == 0 and dyed_across(tab, outside) >= 2
+
+  // Trails are wiped by the next frame, so that one has to be drawn.
+  tab.set_gpu_drawing(true)
+  tab.click("Start over")
+  tab.click("Pause")
+  look(tab)
+  expect dyed_across(tab, heap) == 0 and dyed_across(tab, outside) == 0
 }
 
 test "Sweep keeps the keyboard's focus, whether or not there was anything to sweep" {
