@@ -174,6 +174,11 @@ pub spec fn Cell.charge_in_sight(self) -> Int {
 
 pub spec fn Cell.rings(self) -> Int { @total(:four) + @total(:five) + @total(:six) }
 
+// Whether nothing has changed since `before`, but what's waiting and what has spilled.
+pub spec fn Cell.has_only_spilled(self, before: Cell) -> Bool {
+  identical(self, Cell { ..before, waiting: @waiting, spilled: @spilled })
+}
+
 // A new cell has only its carriers, all charged, and the rings that go round the wheel.
 pub fn Cell.new() -> Cell {
   claim every kind: Kind { kind.meal == 0 or result.entered.of(kind) == 0 }
@@ -322,6 +327,12 @@ pub fn Cell.release(edit self, substance: Substance) -> Molecule? {
 
   claim every other: Substance {
     other == substance or @at_hand(other) == (old self).at_hand(other)
+  }
+
+  claim if result is some(gone) {
+    any at in 0..(old @waiting).size {
+      (old @waiting)[at] == gone and @waiting == (old @waiting)[..at] + (old @waiting)[at + 1..]
+    }
   }
 
   claim if result is none { identical(self, old self) }

@@ -2,9 +2,11 @@
 import random
 import ./cell { Cell, Supply, ring_count }
 import ./enzymes { Dial, Enzyme, Status }
-import ./molecules { Kind, Molecule, Substance }
+import ./molecules { Kind, Molecule, Substance, beads_in }
 import ./stations { Station }
 import ./timetable { approach_ticks, reaction_ticks, ride_ticks, room }
+
+part proofs/metabolism
 
 // A meal of either food has this many beads.
 pub const meal_beads = 24
@@ -169,13 +171,52 @@ pub fn Metabolism.dye(edit self, food: Food) {
   }
 }
 
+// Whether a sweep of the station is to take this. The claims' own wording of `Station.sweeps`.
+spec fn is_leftover(molecule: Molecule, station: Station) -> Bool {
+  station.needs(molecule.substance) > 0
+    and molecule.substance is not :charged | :spent | :four | :five | :six
+}
+
 // Spills the leftovers that are waiting for the station, and returns whether there were any.
 pub fn Metabolism.sweep(edit self, station: Station) -> Bool {
-  waiting = @cell.waiting.size
-  for substance in Substance.all {
-    if station.sweeps(substance) { @spill_platform(substance, 0) }
+  spec leftovers = (old @cell.waiting).filter(molecule => is_leftover(molecule, station))
+  claim result == not leftovers.is_empty()
+  claim if not result { identical(self, old self) }
+
+  // They all go, and whatever else is waiting keeps its place.
+  claim @cell.waiting == (old @cell.waiting).filter(molecule => not is_leftover(molecule, station))
+  claim every kind: Kind {
+    @cell.spilled.of(kind) == (old @cell.spilled).of(kind) + beads_in(leftovers, kind)
   }
 
+  // It takes no time, turns no dial, begins no reaction, and stops nothing that's on its way.
+  claim identical(self, Metabolism { ..old self, cell: @cell, departures: @departures })
+  claim @cell.has_only_spilled(old @cell)
+
+  // No sweep costs the cell anything that it couldn't get back.
+  claim @cell.rings() == (old @cell).rings()
+  claim @cell.total(:charged) == (old @cell).total(:charged)
+    and @cell.total(:spent) == (old @cell).total(:spent)
+
+  prove every molecule: Molecule {
+    station.sweeps(molecule.substance) == is_leftover(molecule, station)
+  }
+
+  waiting = @cell.waiting.size
+  while @cell.waiting.find_where(molecule => station.sweeps(molecule.substance)) is some(index) {
+    invariant @cell.waiting.filter(molecule => not is_leftover(molecule, station))
+      == (old @cell.waiting).filter(molecule => not is_leftover(molecule, station))
+    invariant @cell.has_only_spilled(old @cell)
+    invariant @cell.waiting.size <= waiting
+    invariant @cell.waiting.size < waiting or identical(self, old self)
+
+    spec before = @cell.waiting
+    molecule = @cell.release(@cell.waiting[index].substance) else panic("it's waiting")
+    proof keeps_the_rest(before, @cell.waiting, molecule, station)
+    @departures.push(Departure { molecule, since: @now })
+  }
+
+  proof splits_beads(old @cell.waiting, station)
   @cell.waiting.size < waiting
 }
 
@@ -375,21 +416,20 @@ fn Metabolism.spill(edit self) {
       @cell.at_hand(other) == if Int(other) < at { min(had, room(other)) } else { had }
     }
 
-    @spill_platform(substance, room(substance))
+    @spill_platform(substance)
   }
 }
 
-// The oldest leave the cell until no more than `kept` are waiting.
-fn Metabolism.spill_platform(edit self, substance: Substance, kept: Int) {
+fn Metabolism.spill_platform(edit self, substance: Substance) {
   claim identical(@cell.batches, old @cell.batches)
   claim @cell.total(:charged) == (old @cell).total(:charged)
   claim every other: Substance {
     had = (old @cell).at_hand(other)
-    @cell.at_hand(other) == if other == substance { min(had, kept) } else { had }
+    @cell.at_hand(other) == if other == substance { min(had, room(other)) } else { had }
   }
 
-  while @cell.at_hand(substance) > kept and @cell.release(substance) is some(molecule) {
-    invariant min((old @cell).at_hand(substance), kept)
+  while @cell.at_hand(substance) > room(substance) and @cell.release(substance) is some(molecule) {
+    invariant min((old @cell).at_hand(substance), room(substance))
       <= @cell.at_hand(substance)
       <= (old @cell).at_hand(substance)
 

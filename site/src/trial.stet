@@ -42,6 +42,9 @@ pub type Trial {
   claim identical(some(@control), replay(@first, ticks_and_meals(@events)))
   claim @control.is_all_normal()
   claim @started_at <= @yours.now == @control.now
+  // The sweep that's named is the latest, with what the clock read then.
+  claim @yours.now - @started_at == @events.count_of(:tick)
+  claim @last_sweep.map(sweep => (sweep.station, sweep.seconds)) == latest_sweep(@events)
   // Both cells have had the same meals.
   claim @yours.meal == @control.meal and @yours.meal_food == @control.meal_food
   // There's a reading for each of the latest whole seconds, and it's true of that very tick.
@@ -76,6 +79,12 @@ spec fn replay(first: Metabolism, events: [Event]) -> Metabolism? {
 
 spec fn ticks_and_meals(events: [Event]) -> [Event] {
   events.filter(event => event is :tick | :meal(_))
+}
+
+spec fn latest_sweep(events: [Event]) -> (Station, Int)? {
+  (last, earlier) = (try events.last(), events[..events.size - 1])
+  :sweep(station) = last else return latest_sweep(earlier)
+  (station, earlier.count_of(:tick) / ticks_per_second)
 }
 
 // The tick on which the clock last reached a whole second.
@@ -145,8 +154,19 @@ pub fn Trial.set_drip(edit self, food: Food, dial: Dial) {
 
 // Sweeps the student's cell alone. It doesn't count if there was nothing to sweep.
 pub fn Trial.sweep(edit self, station: Station) {
+  claim identical(@control, old @control) and @yours.now == old @yours.now
+  claim identical(some(@yours), after(old @yours, Event.sweep(station)))
+
+  // It's noted just when it took something.
+  claim if @yours.cell.waiting == old @yours.cell.waiting {
+    identical(self, old self)
+  } else {
+    @events == old @events + [Event.sweep(station)]
+  }
+
+  seconds = @seconds()
   if not @yours.sweep(station) { return }
-  @last_sweep = Sweep { station, seconds: @seconds() }
+  @last_sweep = Sweep { station, seconds }
   @events = proof_only(@events + [Event.sweep(station)])
 }
 
