@@ -171,7 +171,8 @@ pub fn Metabolism.dye(edit self, food: Food) {
   }
 }
 
-// Whether a sweep of the station is to take this. The claims' own wording of `Station.sweeps`.
+// Whether a sweep of the station is to take this. It's kept apart from `Station.sweeps`, which it
+// checks.
 spec fn is_leftover(molecule: Molecule, station: Station) -> Bool {
   station.needs(molecule.substance) > 0
     and molecule.substance is not :charged | :spent | :four | :five | :six
@@ -179,6 +180,8 @@ spec fn is_leftover(molecule: Molecule, station: Station) -> Bool {
 
 // Spills the leftovers that are waiting for the station, and returns whether there were any.
 pub fn Metabolism.sweep(edit self, station: Station) -> Bool {
+  claim terminates
+
   spec leftovers = (old @cell.waiting).filter(molecule => is_leftover(molecule, station))
   claim result == not leftovers.is_empty()
   claim if not result { identical(self, old self) }
