@@ -32,34 +32,37 @@ An invented cell, drawn as a transit map by WebGPU. Molecules are strings of bea
 - **A lesson agrees with Compare.** In a 1280x650 window, it and a station's state can each be read without scrolling. The meal comes after the tabs, so its fates may need a scroll.
 
 ## The rules
-These are proved of both cells, however the dials are turned, and for any order in which food comes and stations fire:
+These are proved of both cells, however the dials are turned and whatever is swept, and for any order in which food comes and stations fire:
 - **Atoms are conserved.** Every reaction gives back as many beads of each kind as it took. For each element, with each meal's dye or none, what has come in equals what's inside plus what has left. A molecule always has just the beads that its name says.
 - **The ledger's sums are right.** For each element, its figures count the beads that are inside, that have left and that came in, and the first two add up to the third.
 - **Charged and spent carriers always add up to 24,** counting those on their way to or from a station.
 - **Only other stations can recharge what a station spends.** The Furnace and the Trimmer recharge carriers and spend none, and no other station recharges any. While both are closed, no carrier is recharged, except by a reaction that they'd already begun.
 - **A station fires only with all its ingredients waiting on their platforms,** and then takes just those. If one is missing it takes nothing.
 - **A closed station takes nothing,** however long the cell runs, and a closed drip starts no new drop, though a dyed meal still comes through it. No open station is passed over: in each tick, it fires, recovers further from its last firing, or is left short of something. Nothing but a firing sets it back.
-- **Only a full platform spills,** and none is overflowing after a tick. The wheel always has its eight rings, and only exhaust counts as exhaled.
+- **Apart from a sweep, only a full platform spills,** and none is overflowing after a tick. The wheel always has its eight rings, and only exhaust counts as exhaled.
+- **A sweep takes all of the station's ingredients that are waiting, but for carriers and rings,** and all their atoms are spilled at once. It takes no time, turns no dial, begins no reaction, and leaves every other platform, journey and reaction as it was. With nothing to take, it changes nothing.
+- **The sweep that's noted for Compare is the latest that took something,** with what the clock read then. None is noted until there has been one.
 - **An idle station names an ingredient that it really lacks,** meaning that fewer are waiting than its recipe needs. Molecules that are still on their way don't count. Every open station that lacks something, and has no reaction under way, is idle, and one says that it's closed only if it is.
 - **Whatever is blamed for a shortage is closed,** and each station named on the way to it is idle for lack of something that the next one gives. Every closure that idle stations lead to in that way is blamed, however far upstream it is. If one gives the very ingredient that an idle station names, such a closure comes first. A closure is blamed even if an open station gives that ingredient too, so it may be only part of the cause.
 - **Whatever is offered as another source is open, and gives the ingredient,** and it's never the station that's being asked about. No other such station or drip is left out, even if it's slow or idle. The ingredient is the one that the closure would give to the idle station that waits directly on it.
 - **A dial sets its own station or drip,** and no other. No dial moves as the cell runs, or when a meal is dyed.
 - **Drops and meals queue in their dropper.** No two molecules ever leave one dropper less than 32 ticks apart. They leave in the order that they fell due, each as soon as that gap allows, and they count as inside the cell while they wait.
 - **A meal is served whole, from the press,** even if its drip is closed. While that food's last meal is found to be still in the dropper, dyeing it again changes nothing. Finding that is only tested. The other food's dropper isn't affected.
-- **A dyed meal's six fates add up to 24,** since its dye is on no other atom. Each atom is under the fate of the molecule that it's in: Food is sugar, open or not, and aminos. Stores are what the Press and the Weaver make, and Exhaust is what the Furnace makes. Waste is what has no carbon, and the rest is Fuel. Exhaust and the Packer's waste keep their fates when they leave. Anything else that has left fell off a full platform, and is Spilled, even ammonia.
-- **The control is exactly what your cell would have been,** with the same meals on the same ticks and no dial turned. If none has been turned, the two are the same in every way, and nothing is behind.
-- **Comparing changes nothing in your cell.** It's just what it would be by itself, given the same turns and meals. A meal goes to both cells, unless that food's last one is found in either dropper, and then nothing changes.
+- **A dyed meal's six fates add up to 24,** since its dye is on no other atom. Each atom is under the fate of the molecule that it's in: Food is sugar, open or not, and aminos. Stores are what the Press and the Weaver make, and Exhaust is what the Furnace makes. Waste is what has no carbon, and the rest is Fuel. Exhaust and the Packer's waste keep their fates when they leave. Anything else that has left fell off a full platform or was swept, and is Spilled, even ammonia.
+- **The control is exactly what your cell would have been,** with the same meals on the same ticks, no dial turned and nothing swept. Until a dial is turned or something is swept, the two are the same in every way, and nothing is behind.
+- **Comparing changes nothing in your cell.** It's just what it would be by itself, given the same turns, sweeps and meals. A meal goes to both cells, unless that food's last one is found in either dropper, and then nothing changes.
 - **Each count is the true number of reactions begun** in the 60 seconds up to the last whole one, or since 0:00, however many ticks are run at a time. A station is behind just when the rule above says so.
 
-The proofs stop at the calls that the page makes: `Trial`'s and `Metabolism`'s methods, `Cell.carriers`, `accounts.of`, `fates.of_meal` and `causes.find`. They cover every call that returns, and running the cell and tracing a shortage always end. They don't show that a call can't panic, and they assume that replaying a cell's history doesn't. Indexes and sums that aren't proved safe are checked at run time. They also take the recipes as given, beyond what the rules above say of them.
+The proofs stop at the calls that the page makes: `Trial`'s and `Metabolism`'s methods, `Cell.carriers`, `accounts.of`, `fates.of_meal` and `causes.find`. They cover every call that returns, and running the cell, sweeping it and tracing a shortage always end. They don't show that a call can't panic, and they assume that replaying a cell's history doesn't. Indexes and sums that aren't proved safe are checked at run time. They also take the recipes as given, beyond what the rules above say of them.
 
 These are only tested:
 - Dials and drips set the rates, a station recovers from each firing, and journeys end. A station that's closed in mid-reaction finishes that one, and a drop that's waiting or leaving when its drip is closed still comes. A drip gives as much however many meals are dyed, and its queue stays short.
 - A Dye button looks unavailable and does nothing until its meal's last molecule has left the dropper in both cells, so the dye and its trails stay as they are. The other food's button isn't affected.
-- A cell that's left alone keeps running, and one that was flooded and blocked recovers. Each experiment does what its lesson says, by Compare's figures too.
+- A cell that's left alone keeps running, and one that was flooded and blocked recovers, as does one that has had every station swept. Each experiment does what its lesson says, by Compare's figures too.
+- Sweep sweeps the chosen station, even while paused, and keeps the keyboard's focus. Swept molecules drift out of the cell. Compare words the latest sweep, and Start over and each experiment forget it.
 - The page begins both cells before an experiment turns its dials. The meal's heading names its food, Compare lists the changed dials in order, its bars are to scale, and each line of the chart has its own cell's charge at each second.
 - The map, the Station tab and Compare call the same stations behind. That this catches the eye has only been looked at.
-- In a 1280x650 window, every lesson fits without scrolling, and so do ten lines of a station's state. The longest that a search found has seven.
+- In a 1280x650 window, every lesson fits without scrolling, and so do ten lines of a station's state. The longest that a search found, after sweeps, has about eight.
 - Of the closures that are further upstream, the nearest comes first. The panel names the stations on the way to it in order, and then each other closure once. It ends with the nearest one's other sources, if it has any: a drip first, and then stations in the order of the recipes.
 - Each button turns the dial that it's labeled with, and each figure is printed in its place.
 - A station or drip that the keyboard has just reached can be seen, with its ring and both buttons, even while paused. If any of those was off the stage or under the zoom buttons, the map brings it as near the middle as its edges allow, at the same zoom. If they were in view, or the focus came by a pointer, the map stays still.
@@ -69,7 +72,7 @@ These are only tested:
 The tests draw on a software GPU, so the frame rate on a real one hasn't been measured.
 
 ## The code
-It's all in site/src. Each claim is on the type or function that it's about, and the lemmas about the ledger and about blame are in site/src/proofs.
+It's all in site/src. Each claim is on the type or function that it's about, and the lemmas about the ledger, blame and sweeping are in site/src/proofs.
 
 | Part | Files |
 |-|-|
