@@ -42,18 +42,19 @@ These are proved of both cells, however the dials are turned and whatever is swe
 - **Apart from a sweep, only a full platform spills,** and none is overflowing after a tick. The wheel always has its eight rings, and only exhaust counts as exhaled.
 - **A sweep takes all of the station's ingredients that are waiting, but for carriers and rings,** and all their atoms are spilled at once. It takes no time, turns no dial, begins no reaction, and leaves every other platform, journey and reaction as it was. With nothing to take, it changes nothing.
 - **The sweep that's noted for Compare is the latest that took something,** with what the clock read then. None is noted until there has been one.
-- **An idle station names an ingredient that it really lacks,** meaning that fewer are waiting than its recipe needs. Molecules that are still on their way don't count. Every open station that lacks something, and has no reaction under way, is idle, and one says that it's closed only if it is.
-- **Whatever is blamed for a shortage is closed,** and each station named on the way to it is idle for lack of something that the next one gives. Every closure that idle stations lead to in that way is blamed, however far upstream it is. If one gives the very ingredient that an idle station names, such a closure comes first. A closure is blamed even if an open station gives that ingredient too, so it may be only part of the cause.
+- **An idle station names an ingredient that it really lacks,** meaning that fewer are waiting than its recipe needs. Molecules that are still on their way don't count. It names just one, even if it lacks several. Every open station that lacks something, and has no reaction under way, is idle, and one says that it's closed only if it is.
+- **Whatever is blamed for a shortage is closed,** and each station named on the way to it is idle for lack of something that the next one gives. A closure that directly gives the named ingredient comes first. It's blamed even if an open station gives that too, so it may be only part of the cause.
+- **Every closure that idle stations lead to is blamed,** however far upstream it is. This is proved only for the one ingredient that each station names. If a station lacks two, a closure behind the other can go unblamed, as REVIEWS.md shows.
 - **Whatever is offered as another source is open, and gives the ingredient,** and it's never the station that's being asked about. No other such station or drip is left out, even if it's slow or idle. The ingredient is the one that the closure would give to the idle station that waits directly on it.
 - **A dial sets its own station or drip,** and no other. No dial moves as the cell runs, or when a meal is dyed.
 - **Drops and meals queue in their dropper.** No two molecules ever leave one dropper less than 32 ticks apart. They leave in the order that they fell due, each as soon as that gap allows, and they count as inside the cell while they wait.
-- **A meal is served whole, from the press,** even if its drip is closed. While that food's last meal is found to be still in the dropper, dyeing it again changes nothing. Finding that is only tested. The other food's dropper isn't affected.
+- **A meal is served whole, from the press,** even if its drip is closed. The other food's dropper isn't affected. A meal goes to both cells or to neither, and a press that's refused changes nothing. It's refused while that food's last meal is still in either cell's dropper, but the check for that is only tested.
 - **A dyed meal's six fates add up to 24,** since its dye is on no other atom. Each atom is under the fate of the molecule that it's in: Food is sugar, open or not, and aminos. Stores are what the Press and the Weaver make, and Exhaust is what the Furnace makes. Waste is what has no carbon, and the rest is Fuel. Exhaust and the Packer's waste keep their fates when they leave. Anything else that has left fell off a full platform or was swept, and is Spilled, even ammonia.
 - **The control is exactly what your cell would have been,** with the same meals on the same ticks, no dial turned and nothing swept. Until a dial is turned or something is swept, the two are the same in every way, and nothing is behind.
-- **Comparing changes nothing in your cell.** It's just what it would be by itself, given the same turns, sweeps and meals. A meal goes to both cells, unless that food's last one is found in either dropper, and then nothing changes.
+- **Comparing changes nothing in your cell.** Your cell is just what it would be by itself, given the same turns, sweeps and meals.
 - **Each count is the true number of reactions begun** in the 60 seconds up to the last whole one, or since 0:00, however many ticks are run at a time. A station is behind just when the rule above says so.
 
-The proofs stop at the calls that the page makes: `Trial`'s and `Metabolism`'s methods, `Cell.carriers`, `accounts.of`, `fates.of_meal` and `causes.find`. They cover every call that returns, and running the cell, sweeping it and tracing a shortage always end. They don't show that a call can't panic, and they assume that replaying a cell's history doesn't. Indexes and sums that aren't proved safe are checked at run time. They also take the recipes as given, beyond what the rules above say of them.
+The proofs stop at the calls that the page makes: `Trial`'s and `Metabolism`'s methods, `Cell.carriers`, `accounts.of`, `fates.of_meal` and `causes.find`. They cover every call that returns, and running the cell, sweeping it and tracing a shortage always end. They don't show that a call can't panic, and they assume that replaying a cell's history doesn't. Indexes and sums that aren't proved safe are checked at run time. They also take the platforms' sizes and the recipes as given, beyond what the rules above say of them.
 
 These are only tested:
 - Dials and drips set the rates, a station recovers from each firing, and journeys end. A station that's closed in mid-reaction finishes that one, and a drop that's waiting or leaving when its drip is closed still comes. A drip gives as much however many meals are dyed, and its queue stays short.
