@@ -1,4 +1,5 @@
 import ./enzymes { Dial }
+import ./experiments { first_cell }
 import ./helpers { run_for }
 
 test "a shortage is traced through idle stations to the one that's closed" {
@@ -25,6 +26,19 @@ test "a shortage can be traced to a drip" {
   run_for(edit life, 20)
   expect explain(find(life, :splitter))
     == "It waits on the Opener, which waits on the sugar drip, which is closed."
+}
+
+test "the Opener and the Splitter blame a closed sugar drip on every tick from 2:00 to 5:00" {
+  var life = first_cell()
+  life.set_drip(:sugar, :closed)
+  run_for(edit life, 120)
+  for _ in 0..=180 * 60 {
+    for station in [Station.opener, :splitter] {
+      expect find(life, station).map(cause => cause.culprit) == [Supplier.drip(:sugar)]
+    }
+
+    life.run(1)
+  }
 }
 
 test "the Motor's hunger is traced across the cell to the Furnace" {

@@ -191,3 +191,56 @@ test "the recipe stays put as a closure's blame comes and goes" {
   expect (tab.bounding_box(css(".recipe")).y - tab.bounding_box(css("#state")).y - below_dial).abs()
     < 1.0
 }
+
+// Closes these drips and stations at 0:00, and pauses on the tick at which the clock reaches
+// `time`.
+fn open_closed(names: [Str], time: Duration) -> BrowserTab {
+  tab = open_tab("/")
+  tab.set_frame_rate(10)
+  for name in names {
+    if not name.ends_with("drip") { tab.click(name) }
+    tab.click("{name}: Closed")
+  }
+
+  wait(time)
+  tab.click("Pause")
+  tab
+}
+
+fn state_of(tab: BrowserTab, station: Str) -> Text {
+  tab.click(station)
+  tab.texts(css("#state"))[0]
+}
+
+test "a closed sugar drip is blamed, though the Opener is short of carriers too" {
+  set_time_limit(4m)
+  tab = open_closed(["Sugar drip"], 2m)
+  expect tab.texts(css("#stop-opener small")) == ["short of charged carriers"]
+  expect state_of(tab, "Opener")
+    == "Short of charged carriers: it has 0 of 2. Also short of sugar: it has 0 of 1. It waits on the sugar drip, which is closed."
+  expect state_of(tab, "Splitter")
+    == "Short of open sugar: it has 0 of 1. It waits on the Opener, which waits on the sugar drip, which is closed."
+}
+
+test "a closed Furnace is told first, and doesn't hide the closed sugar drip" {
+  set_time_limit(4m)
+  expect state_of(open_closed(["Sugar drip", "Furnace"], 2m), "Opener")
+    == "Short of charged carriers: it has 0 of 2. Also short of sugar: it has 0 of 1. It waits on the Furnace, which is closed. It also waits on the sugar drip, which is closed. The Trimmer is open, and can also give charged carriers."
+}
+
+test "in Stop eating, the Melter blames both drips" {
+  set_time_limit(4m)
+  tab = open_tab("/")
+  tab.set_frame_rate(10)
+  tab.click("Experiments")
+  tab.click("Stop eating")
+  wait(2m)
+  expect state_of(tab, "Melter")
+    == "Short of fat: it has 0 of 1. It waits on the Press, which waits on the Clipper, which waits on the Stripper, which waits on the amino drip, which is closed. It also waits on the sugar drip, which is closed. The Shredder is open, and can also give aminos."
+}
+
+test "a Packer that has half of its ammonia says so, and blames the closed Stripper" {
+  set_time_limit(4m)
+  expect state_of(open_closed(["Stripper"], 1m), "Packer")
+    == "Short of charged carriers: it has 0 of 1. Also short of ammonia: it has 1 of 2. It waits on the Stripper, which is closed."
+}
