@@ -34,9 +34,16 @@ spec fn supplies(supplier: Supplier, substance: Substance) -> Bool {
   }
 }
 
-// Whether the station is idle for lack of something that the supplier gives.
+// This goes by the platforms and the recipe, and not by what the station says that it lacks.
+spec fn is_idle_without(life: Metabolism, station: Station, substance: Substance) -> Bool {
+  life.status(station) is :idle(_) and life.cell.at_hand(substance) < station.needs(substance)
+}
+
+// Whether the station is idle, and lacks anything that the supplier gives.
 spec fn waits_on(life: Metabolism, station: Station, supplier: Supplier) -> Bool {
-  life.status(station) is :idle(lacking) and supplies(supplier, lacking)
+  any substance: Substance {
+    is_idle_without(life, station, substance) and supplies(supplier, substance)
+  }
 }
 
 // Whether `first` waits on the supplier by way of these stations, each of which waits on the next.
@@ -71,10 +78,10 @@ pub fn find(life: Metabolism, station: Station) -> List<Cause> {
     is_closed(life, cause.culprit) and leads_to(life, station, cause.through, cause.culprit)
   }
 
-  // Its rivals are just the open suppliers of what the last station on the way is short of, apart
-  // from the station that's asked about.
+  // Its rivals are just the open suppliers of what it would give to the last station on the way,
+  // apart from the station that's asked about.
   claim every cause in result {
-    life.status(cause.through.last() else station) == :idle(cause.lacking)
+    is_idle_without(life, cause.through.last() else station, cause.lacking)
       and supplies(cause.culprit, cause.lacking)
   }
 

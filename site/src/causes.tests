@@ -56,6 +56,15 @@ test "the Motor's hunger is traced across the cell to the Furnace" {
   ]
 }
 
+// All that a station lacks if it's idle, by counting what's on the platforms.
+fn lacked_by(life: Metabolism, station: Station) -> List<Substance> {
+  if life.status(station) is not :idle(_) { return [] }
+  Substance.all.filter(
+    substance => life.cell.waiting.count(molecule => molecule.substance == substance)
+      < station.inputs.count(input => input == substance)
+  )
+}
+
 test "whatever is blamed is closed, and each station on the way lacks what the next one makes" (
   closed: List<Station>,
   ticks: u8,
@@ -69,7 +78,7 @@ test "whatever is blamed is closed, and each station on the way lacks what the n
       expect closed.has(culprit)
       chain = [station] + cause.through + [culprit]
       for k in 1..chain.size {
-        expect life.status(chain[k - 1]) is :idle(lacking) and chain[k].outputs.has(lacking)
+        expect lacked_by(life, chain[k - 1]).any(lacking => chain[k].outputs.has(lacking))
       }
     }
   }
@@ -84,17 +93,47 @@ test "nothing is blamed for being slow or fast" {
   expect Station.all.all(station => find(life, station).is_empty())
 }
 
-// How many idle stations lie between this one and the nearest closure, by trying every route.
-fn distance_to_closure(life: Metabolism, station: Station, passed: [Station]) -> Int? {
-  :idle(lacking) = life.status(station) else return none
-  makers = Station.all.filter(maker => maker.makes(lacking) > 0 and not passed.has(maker))
-  if makers.any(maker => life.dial(maker) == :closed) { return 0 }
-  if lacking == :sugar and life.drip(:sugar) == :closed { return 0 }
-  if lacking == :amino and life.drip(:amino) == :closed { return 0 }
-  makers
-    .filter_map(maker => distance_to_closure(life, maker, passed + [station]))
-    .min()
-    .map(n => n + 1)
+// A way from a station to a closure. `is_unnamed` has, for each step, whether it goes by an
+// ingredient that the map doesn't name.
+data Route { through: List<Station>, is_unnamed: List<Bool>, culprit: Supplier }
+
+// Tries every way through idle stations, by anything that they lack.
+fn routes_from(life: Metabolism, station: Station, passed: [Station]) -> List<Route> {
+  var routes = List<Route>()
+  for lacking in lacked_by(life, station) {
+    step: List<Bool> = [life.status(station) != :idle(lacking)]
+    for food in Food.all {
+      if food.supply != lacking or life.drip(food) != :closed { continue }
+      routes.push(Route { through: [], is_unnamed: step, culprit: :drip(food) })
+    }
+
+    for maker in Station.all {
+      if maker.makes(lacking) == 0 or passed.has(maker) { continue }
+      if life.dial(maker) == :closed {
+        routes.push(Route { through: [], is_unnamed: step, culprit: :station(maker) })
+      }
+
+      for rest in routes_from(life, maker, passed + [station]) {
+        routes.push(Route {
+          through: [maker] + rest.through,
+          is_unnamed: step + rest.is_unnamed,
+          culprit: rest.culprit,
+        })
+      }
+    }
+  }
+
+  routes
+}
+
+// Of the shortest routes, the first to be told keeps longest to what the map names.
+fn expect_nearest_first(life: Metabolism) {
+  for station in Station.all {
+    (routes, causes) = (routes_from(life, station, []), find(life, station))
+    expect causes.is_empty() == routes.is_empty()
+    best = routes.min_by(route => (route.through.size, route.is_unnamed)) else continue
+    expect (causes[0].through, causes[0].culprit) == (best.through, best.culprit)
+  }
 }
 
 test "the nearest closure is found whenever there is one, however the dials are set" (
@@ -108,25 +147,25 @@ test "the nearest closure is found whenever there is one, however the dials are 
   life.set_drip(:sugar, sugar)
   life.set_drip(:amino, amino)
   life.run(Int(ticks) * 4)
-  for station in Station.all {
-    expect find(life, station).first().map(cause => cause.through.size)
-      == distance_to_closure(life, station, [])
-  }
+  expect_nearest_first(life)
 }
 
-// The name of each closure that idle stations lead to from this one, by trying every route.
-fn closures_behind(life: Metabolism, station: Station, passed: [Station]) -> List<Text> {
-  :idle(lacking) = life.status(station) else return []
-  var names = List<Text>()
-  if lacking == :sugar and life.drip(:sugar) == :closed { names.push("sugar drip") }
-  if lacking == :amino and life.drip(:amino) == :closed { names.push("amino drip") }
-  for maker in Station.all {
-    if maker.makes(lacking) == 0 or passed.has(maker) { continue }
-    if life.dial(maker) == :closed { names.push(maker.label) }
-    names.append(closures_behind(life, maker, passed + [station]))
-  }
+fn expect_each_named_once(life: Metabolism) {
+  suppliers = Station.all.map(station => Supplier.station(station))
+    + Food.all.map(food => Supplier.drip(food))
+  for station in Station.all {
+    (told, routes) = (explain(find(life, station)) else "", routes_from(life, station, []))
+    for supplier in suppliers {
+      (name, dial) = match supplier {
+        :station(other) => ("{other.label}", life.dial(other))
+        :drip(food) => ("{food.name} drip", life.drip(food))
+      }
 
-  names
+      if dial != :closed { continue }
+      is_behind = routes.any(route => route.culprit == supplier)
+      expect told.split_text(name).list().size - 1 == if is_behind { 1 } else { 0 }
+    }
+  }
 }
 
 test "the panel names once each closure that holds a station up, and no other" (
@@ -138,12 +177,27 @@ test "the panel names once each closure that holds a station up, and no other" (
   for station in stations { life.turn(station, :closed) }
   for food in foods { life.set_drip(food, :closed) }
   life.run(Int(ticks) * 4)
-  closed = stations.map(station => "{station.label}") + foods.map(food => "{food.name} drip")
-  for station in Station.all {
-    (told, behind) = (explain(find(life, station)) else "", closures_behind(life, station, []))
-    for name in closed {
-      expect told.split_text(name).list().size - 1 == if behind.has(name) { 1 } else { 0 }
+  expect_each_named_once(life)
+}
+
+// A new cell's pool is full, so it takes a minute or two for stations to lack several things.
+test "blame is whole and in order as the cell runs down, whichever one or two things are closed" {
+  set_time_limit(4m)
+  (first, second) = (each(0..16), each(0..16))
+  if first > second { return }
+  var life = first_cell()
+  for k in [first, second] {
+    if k < 14 {
+      life.turn(Station.all[k], :closed)
+    } else {
+      life.set_drip(Food.all[k - 14], :closed)
     }
+  }
+
+  for _ in 0..15 {
+    run_for(edit life, 10)
+    expect_nearest_first(life)
+    expect_each_named_once(life)
   }
 }
 
@@ -213,7 +267,12 @@ test "the panel ends with each other open supplier of what the nearest closure w
   for station in Station.all {
     causes = find(life, station)
     told = explain(causes) else continue
-    :idle(lacking) = life.status(causes[0].through.last() else station) else panic("it waits")
+    lacking = lacked_by(life, causes[0].through.last() else station)
+        .first_where(substance => match causes[0].culprit {
+          :station(culprit) => culprit.makes(substance) > 0
+          :drip(food) => food.supply == substance
+        })
+      else panic("it waits on the culprit")
     expect told.ends_with("closed.{offer_of(life, lacking, station)}")
   }
 }
