@@ -11,7 +11,7 @@ An invented cell, drawn as a transit map by WebGPU. Molecules are strings of bea
 
 ## What you can do
 - **Feed it.** Turn the sugar and amino drips up or down. The cell breathes by itself.
-- **Click a station** to see its recipe in beads, and to slow, speed or close it. Leftovers heap up before it, and spill out of the cell once their platform is full. An idle station says what it's short of, and the panel traces that back to whatever you closed, and says who else could help.
+- **Click a station** to see its recipe in beads, and to slow, speed or close it. Leftovers heap up before it, and spill out of the cell once their platform is full. On the map, an idle station names one thing that it's short of. The panel begins with that, gives each other lack in the recipe's order, traces them all back to whatever you closed, and says who else could help.
 - **Sweep a station's leftovers** out of the cell, to skip its backlog or to see how the cell does without its fat.
 - **Dye a meal,** and watch its 24 atoms scatter into fuel, stores, exhaust and waste, or spill. Only the latest meal's dye shows. A meal gets past a closed drip, so you can follow it through an empty cell.
 - **Try an experiment,** such as starving the cell and finding which food restarts it.
@@ -42,9 +42,9 @@ These are proved of both cells, however the dials are turned and whatever is swe
 - **Apart from a sweep, only a full platform spills,** and none is overflowing after a tick. The wheel always has its eight rings, and only exhaust counts as exhaled.
 - **A sweep takes all of the station's ingredients that are waiting, but for carriers and rings,** and all their atoms are spilled at once. It takes no time, turns no dial, begins no reaction, and leaves every other platform, journey and reaction as it was. With nothing to take, it changes nothing.
 - **The sweep that's noted for Compare is the latest that took something,** with what the clock read then. None is noted until there has been one.
-- **An idle station names an ingredient that it really lacks,** meaning that fewer are waiting than its recipe needs. Molecules that are still on their way don't count. It names just one, even if it lacks several. Every open station that lacks something, and has no reaction under way, is idle, and one says that it's closed only if it is.
-- **Whatever is blamed for a shortage is closed,** and each station named on the way to it is idle for lack of something that the next one gives. A closure that directly gives the named ingredient comes first. It's blamed even if an open station gives that too, so it may be only part of the cause.
-- **Every closure that idle stations lead to is blamed,** however far upstream it is. This is proved only for the one ingredient that each station names. If a station lacks two, a closure behind the other can go unblamed, as REVIEWS.md shows.
+- **An idle station names an ingredient that it really lacks,** meaning that fewer are waiting than its recipe needs. Molecules that are still on their way don't count. Its list of lacks begins with that one, and has everything else that it lacks, once each, and nothing more. Every open station that lacks something, and has no reaction under way, is idle, and one says that it's closed only if it is.
+- **Whatever is blamed for a shortage is closed,** and each station named on the way to it is idle for lack of something that the next one gives. The nearest closure, with the fewest stations on the way, comes first. It's blamed even if an open station gives that ingredient too, so it may be only part of the cause.
+- **Every closure that idle stations lead to is blamed,** by anything that they lack, and however far upstream it is.
 - **Whatever is offered as another source is open, and gives the ingredient,** and it's never the station that's being asked about. No other such station or drip is left out, even if it's slow or idle. The ingredient is the one that the closure would give to the idle station that waits directly on it.
 - **A dial sets its own station or drip,** and no other. No dial moves as the cell runs, or when a meal is dyed.
 - **Drops and meals queue in their dropper.** No two molecules ever leave one dropper less than 32 ticks apart. They leave in the order that they fell due, each as soon as that gap allows, and they count as inside the cell while they wait.
@@ -63,8 +63,8 @@ These are only tested:
 - Sweep sweeps the chosen station, even while paused, and keeps the keyboard's focus. Swept molecules drift out of the cell. Compare words the latest sweep, and Start over and each experiment forget it.
 - The page begins both cells before an experiment turns its dials. The meal's heading names its food, Compare lists the changed dials in order, its bars are to scale, and each line of the chart has its own cell's charge at each second.
 - The map, the Station tab and Compare call the same stations behind. That this catches the eye has only been looked at.
-- In a 1280x650 window, every lesson fits without scrolling, and so do ten lines of a station's state. The longest that a search found, after sweeps, has about eight.
-- Of the closures that are further upstream, the nearest comes first. The panel names the stations on the way to it in order, and then each other closure once. It ends with the nearest one's other sources, if it has any: a drip first, and then stations in the order of the recipes.
+- In a 1280x650 window, every lesson fits without scrolling, and so do ten lines of a station's state. The longest that's known, with three lacks and nine closures, has nine.
+- Of closures that are equally near, the first is the one whose way keeps longest to the ingredients that the map names. The panel words each lack, with the others in the recipe's order. It names the stations on the way to the first closure in order, and then each other closure once. It ends with the nearest one's other sources, if it has any: a drip first, and then stations in the order of the recipes.
 - Each button turns the dial that it's labeled with, and each figure is printed in its place.
 - A station or drip that the keyboard has just reached can be seen, with its ring and both buttons, even while paused. If any of those was off the stage or under the zoom buttons, the map brings it as near the middle as its edges allow, at the same zoom. If they were in view, or the focus came by a pointer, the map stays still.
 - Heaps lie still at any speed, and a meal's trail is wiped when another is dyed or the cell starts over.

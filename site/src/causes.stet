@@ -18,7 +18,9 @@ pub data Cause {
   rivals: List<Supplier>,
 }
 
-data Lead { through: List<Station>, lacking: Substance }
+// `ranks` has a number for each step of the way, which is 0 where it goes by the ingredient that
+// the map names.
+data Lead { through: List<Station>, lacking: Substance, ranks: List<Int> }
 
 spec fn is_closed(life: Metabolism, supplier: Supplier) -> Bool {
   match supplier {
@@ -54,17 +56,33 @@ spec fn leads_to(life: Metabolism, first: Station, through: [Station], supplier:
 }
 
 spec fn Lead.is_sound(self, life: Metabolism, first: Station) -> Bool {
-  life.status(@through.last() else first) == :idle(@lacking) and every supplier: Supplier {
+  is_idle_without(life, @through.last() else first, @lacking) and every supplier: Supplier {
     if supplies(supplier, @lacking) { leads_to(life, first, @through, supplier) }
   }
 }
 
-// Whether the leads also have whatever each of their idle suppliers lacks.
+// Whether there's a lead for the substance, with at most this many stations on the way.
+spec fn has_lead(leads: [Lead], substance: Substance, within: Int) -> Bool {
+  leads.any(lead => lead.lacking == substance and lead.through.size <= within)
+}
+
+// Whether there's one for everything that the station lacks, if it's idle.
+spec fn covers(leads: [Lead], life: Metabolism, station: Station, within: Int) -> Bool {
+  every substance: Substance {
+    if is_idle_without(life, station, substance) { has_lead(leads, substance, within) }
+  }
+}
+
+// Whether the leads also have whatever each of this one's idle suppliers lacks.
 spec fn is_followed(life: Metabolism, lead: Lead, leads: [Lead]) -> Bool {
   every maker: Station {
-    if maker.outputs.has(lead.lacking) and life.status(maker) is :idle(lacking) {
-      leads.any(other => other.lacking == lacking)
-    }
+    if maker.outputs.has(lead.lacking) { covers(leads, life, maker, lead.through.size + 1) }
+  }
+}
+
+spec fn is_nearest_first(leads: [Lead]) -> Bool {
+  every later in 0..leads.size {
+    every earlier in 0..later { leads[earlier].through.size <= leads[later].through.size }
   }
 }
 
@@ -103,10 +121,12 @@ pub fn find(life: Metabolism, station: Station) -> List<Cause> {
     }
   }
 
-  // A station that waits directly on something closed is told that first.
+  // None is nearer than the one that's told first.
   claim every supplier: Supplier {
-    if waits_on(life, station, supplier) and is_closed(life, supplier) {
-      result.first() is some(cause) and cause.through.is_empty()
+    every through: List<Station> {
+      if is_closed(life, supplier) and leads_to(life, station, through, supplier) {
+        result.first() is some(cause) and cause.through.size <= through.size
+      }
     }
   }
 
@@ -119,10 +139,16 @@ pub fn find(life: Metabolism, station: Station) -> List<Cause> {
       }
     }
 
-    invariant if at == 0 {
-      causes.is_empty()
-    } else if not sources(life, leads[0].lacking, closed: true).is_empty() {
-      causes.first() is some(cause) and cause.through == leads[0].through
+    invariant if causes.first() is some(cause) {
+      every other in leads[at..] { cause.through.size <= other.through.size }
+    }
+
+    invariant every done in leads[..at] {
+      every supplier: Supplier {
+        if is_closed(life, supplier) and supplies(supplier, done.lacking) {
+          causes.first() is some(cause) and cause.through.size <= done.through.size
+        }
+      }
     }
 
     unnamed = sources(life, lead.lacking, closed: true)
@@ -139,7 +165,7 @@ pub fn find(life: Metabolism, station: Station) -> List<Cause> {
   prove every supplier: Supplier {
     every through: List<Station> {
       if leads_to(life, station, through, supplier) {
-        leads.any(lead => supplies(supplier, lead.lacking))
+        leads.any(lead => supplies(supplier, lead.lacking) and lead.through.size <= through.size)
       }
     }
   } by {
@@ -149,52 +175,78 @@ pub fn find(life: Metabolism, station: Station) -> List<Cause> {
   causes
 }
 
-// What the station lacks, then what the idle makers of that lack, and so on.
+// What the station lacks, then what the idle makers of that lack, and so on. Of leads that are
+// equally far, the first is the one that keeps longest to the ingredients that the map names.
 fn trace_back(life: Metabolism, station: Station) -> List<Lead> {
   claim every lead in result {
     lead.is_sound(life, station) and is_followed(life, lead, result)
   }
 
-  claim if life.status(station) is :idle(lacking) {
-    result.first() == Lead { through: [], lacking }
-  }
+  claim covers(result, life, station, 0) and is_nearest_first(result)
 
-  :idle(first) = life.status(station) else return []
-  var leads: List<Lead> = [Lead { through: [], lacking: first }], next = 0
-  while next < leads.size {
-    decreases unlisted(Substance.all, leads) + leads.size - next
-    invariant 0 <= next <= leads.size and leads.first() == Lead { through: [], lacking: first }
+  var leads = List<Lead>(), pending = leads_at(life, station, [], [])
+  while not pending.is_empty() {
+    decreases (unlisted(Substance.all, leads), pending.size)
     invariant every lead in leads { lead.is_sound(life, station) }
-    invariant every done in leads[..next] { is_followed(life, done, leads) }
-
-    lead = copy leads[next]
-    makers = makers_of(lead.lacking)
-    spec before = leads
-    for at, maker in makers {
-      invariant leads.size >= before.size and leads[..before.size] == before
-      invariant unlisted(Substance.all, leads) + leads.size
-        <= unlisted(Substance.all, before) + before.size
-      invariant every other in leads { other.is_sound(life, station) }
-      invariant every done in makers[..at] {
-        if life.status(done) is :idle(lacking) { leads.any(other => other.lacking == lacking) }
-      }
-
-      :idle(lacking) = life.status(maker) else continue
-      if leads.any(other => other.lacking == lacking) { continue }
-      prove leads_to(life, station, lead.through, :station(maker))
-      found = Lead { through: lead.through + [maker], lacking }
-      proof lists_one_more(Substance.all, leads, found)
-      prove Substance.all.count_of(lacking) >= 1 by { cases lacking }
-      spec fewer = unlisted(Substance.all, leads + [found])
-      prove fewer < unlisted(Substance.all, leads)
-      leads.push(found)
-      prove unlisted(Substance.all, leads) == fewer
+    invariant every lead in pending { lead.is_sound(life, station) }
+    invariant covers(leads + pending, life, station, 0)
+    invariant every done in leads { is_followed(life, done, leads + pending) }
+    invariant is_nearest_first(leads)
+    invariant every done in leads {
+      every lead in pending { done.through.size <= lead.through.size }
     }
 
-    next += 1
+    spec before = leads + pending
+
+    // Sorts are stable, so the first one breaks the second's ties.
+    pending.sort_by(lead => lead.ranks[..])
+    pending.sort_by(lead => lead.through.size)
+    lead = pending.remove(0)
+    if not leads.any(other => other.lacking == lead.lacking) {
+      pending.append(lead.onward(life))
+      proof lists_one_more(Substance.all, leads, lead)
+      proof is_listed(lead.lacking)
+      leads.push(lead)
+    }
+
+    prove every other in before { has_lead(leads + pending, other.lacking, other.through.size) }
   }
 
   leads
+}
+
+// The leads that are one step further upstream.
+fn Lead.onward(self, life: Metabolism) -> List<Lead> {
+  claim is_followed(life, self, result)
+  claim every lead in result { lead.through.size == @through.size + 1 }
+  claim every first: Station {
+    if @is_sound(life, first) {
+      every lead in result { lead.is_sound(life, first) }
+    }
+  }
+
+  leads =
+    makers_of(@lacking).flat_map(maker => leads_at(life, maker, copy @through + [maker], @ranks))
+  prove every first: Station {
+    every lead in leads {
+      if @is_sound(life, first) { lead.is_sound(life, first) }
+    }
+  } by {
+    goes_on(life, first, self, lead)
+  }
+
+  leads
+}
+
+// A lead for each thing that a station lacks. `through` and `ranks` are those of the way to it.
+fn leads_at(life: Metabolism, station: Station, through: [Station], ranks: [Int]) -> List<Lead> {
+  claim covers(result, life, station, through.size)
+  claim every lead in result {
+    lead.through == through and is_idle_without(life, station, lead.lacking)
+  }
+
+  lacks = life.shortages(station)
+  List.filled_by(lacks.size, rank => Lead { through, lacking: lacks[rank], ranks: ranks + [rank] })
 }
 
 fn makers_of(substance: Substance) -> List<Station> {

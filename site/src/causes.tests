@@ -216,6 +216,22 @@ test "the other closures are listed after the nearest" {
     == "It waits on the Melter, which is closed. It also waits on the Opener, the amino drip and the Shredder, which are closed. The Clipper is open, and can also give fuel."
 }
 
+test "in a tie upstream, the way that keeps to what the map names is told first" {
+  var life = Metabolism(1)
+  life.set_drip(:sugar, :closed)
+  life.turn(:weaver, :closed)
+  expect explain(find(life, :clipper))
+    == "It waits on the Splitter, which waits on the Opener, which waits on the sugar drip, which is closed. It also waits on the Weaver, which is closed."
+
+  // Now the Motor drains the pool, so that the Opener names carriers and not sugar.
+  life.set_drip(:amino, :closed)
+  run_for(edit life, 30)
+  life.set_drip(:amino, :normal)
+  expect life.shortages(:opener) == [:charged, :sugar]
+  expect explain(find(life, :clipper))
+    == "It waits on the Stripper, which waits on the Shredder, which waits on the Weaver, which is closed. It also waits on the sugar drip, which is closed."
+}
+
 test "two open suppliers are joined by an and" {
   var life = Metabolism(1)
   life.turn(:clipper, :closed)

@@ -26,8 +26,13 @@ table purpose(station: Station) -> Str {
   :motor    => "spends charge to beat the hairs that the cell swims with."
 }
 
+fn lack_text(station: Station, lacking: Substance) -> Text {
+  "{lacking.label}: it has {session.trial.yours.cell.at_hand(lacking)} of {station.needs(lacking)}."
+}
+
 pub view Inspector(station: Station) {
   live status = session.trial.yours.status(station)
+  live shortages = session.trial.yours.shortages(station)
   live count = session.trial.count(station)
   live cause = causes.explain(causes.find(session.trial.yours, station))
   live has_closure = Station.all.any(other => session.trial.yours.dial(other) == :closed)
@@ -61,8 +66,11 @@ pub view Inspector(station: Station) {
         :closed => <b class="closed">"Closed."</b>
         :working => <b>"Working."</b>
         :idle(lacking) => <b class.carrier={lacking.is_carrier()}>
-          "Short of {lacking.label}: it has {session.trial.yours.cell.at_hand(lacking)} of {station.needs(lacking)}."
+          "Short of {lack_text(station, lacking)}"
         </b>
+      }
+      for k, lacking in @shortages key k {
+        if k > 0 { " " <b>"Also short of {lack_text(station, lacking)}"</b> }
       }
       if @cause is some(sentence) { " {sentence}" }
     </p>

@@ -238,6 +238,33 @@ pub fn Metabolism.status(self, station: Station) -> Status {
   @enzymes[Int(station)].status(@cell)
 }
 
+// All that an idle station lacks: the ingredient that it names, and then the rest in its recipe's
+// order. Any other station has none.
+pub fn Metabolism.shortages(self, station: Station) -> List<Substance> {
+  claim every substance: Substance {
+    is_lacked = @status(station) is :idle(_) and @cell.at_hand(substance) < station.needs(substance)
+    result.count_of(substance) == if is_lacked { 1 } else { 0 }
+  }
+
+  claim if @status(station) is :idle(named) { result.first() == named }
+
+  :idle(named) = @status(station) else return []
+  var lacks: List<Substance> = [named]
+  for at, input in station.inputs {
+    invariant lacks.first() == named
+    invariant every substance: Substance {
+      is_listed = substance == named
+        or (station.inputs[..at].has(substance)
+          and @cell.at_hand(substance) < station.needs(substance))
+      lacks.count_of(substance) == if is_listed { 1 } else { 0 }
+    }
+
+    if @cell.at_hand(input) < station.needs(input) and not lacks.has(input) { lacks.push(input) }
+  }
+
+  lacks
+}
+
 // Whether the station is closed, is recovering from a firing, or lacks something.
 spec fn Metabolism.has_had_turn(self, station: Station) -> Bool {
   @dial(station) == :closed

@@ -93,6 +93,11 @@ fn open_short_window() -> BrowserTab {
   tab
 }
 
+fn set_dial(tab: BrowserTab, station: Str, setting: Str) {
+  tab.click(station)
+  tab.click("{station}: {setting}")
+}
+
 // Whether all of it is in that window, with the panel scrolled to its top.
 fn is_readable(tab: BrowserTab, selector: Str) -> Bool {
   box = tab.bounding_box(css(selector))
@@ -135,6 +140,32 @@ test "in a 1280x650 window, a long state can be read without scrolling, and move
   expect is_readable(tab, "#state") and is_readable(tab, "#count")
   expect is_readable(tab, ".activity button")
   expect tab.bounding_box("Dye sugar") == dye_button
+}
+
+test "in a 1280x650 window, a state with three lacks and nine closures can be read without scrolling" {
+  set_time_limit(4m)
+  tab = open_short_window()
+
+  // With nothing to spend them, the carriers all end up charged.
+  for name in ["Opener", "Press", "Weaver", "Packer", "Motor"] { set_dial(tab, name, "Closed") }
+  wait(10s)
+  for name in ["Sugar drip", "Amino drip"] { tab.click("{name}: Closed") }
+  for name in ["Trimmer", "Shaver", "Shredder", "Stripper", "Splitter", "Melter"] {
+    set_dial(tab, name, "Closed")
+  }
+
+  wait(15s)
+  tab.click("Pause")
+  dye_button = tab.bounding_box("Dye sugar")
+  for name in ["Opener", "Press", "Weaver", "Packer", "Clipper", "Furnace"] {
+    set_dial(tab, name, "Normal")
+    tab.click("Sweep")
+  }
+
+  expect tab.texts(css("#state")) == [
+    "Short of spent carriers: it has 0 of 1. Also short of loose carbon: it has 0 of 1. Also short of oxygen: it has 0 of 1. It waits on the Motor, which is closed. It also waits on the Trimmer, the Shaver, the sugar drip, the Melter, the amino drip, the Shredder, the Stripper and the Splitter, which are closed. The Opener, the Press, the Weaver and the Packer are open, and can also give spent carriers.",
+  ]
+  expect is_readable(tab, "#state") and tab.bounding_box("Dye sugar") == dye_button
 }
 
 test "a station's state is in view when it's clicked, even if the panel was scrolled to its foot" {
