@@ -1,5 +1,7 @@
 // What a mouse or a finger does to the stations and drips on the map.
-import test_tabs { BrowserTab, css, open_blank_tab, wait }
+import test_tabs { BoundingBox, BrowserTab, css, open_blank_tab, wait }
+import ./metabolism { Food }
+import ./stations { Station }
 
 with test_tabs
 
@@ -8,14 +10,14 @@ fn open_touch_screen(width: Int = 1180, height: Int = 820) -> BrowserTab {
   tab.add_touch_screen()
   tab.resize(width, height)
   tab.visit("/")
-  tab.tap("Pause")
+  tab.click("Pause")
   tab
 }
 
 fn chosen(tab: BrowserTab) -> Text { tab.name_of(css("#map [aria-pressed=true]")) }
 
 fn changes(tab: BrowserTab) -> Text {
-  tab.tap("Compare")
+  tab.click("Compare")
   tab.texts(css("#changes"))[0]
 }
 
@@ -41,4 +43,55 @@ test "a tap on the edge of a station only chooses it, and a tap on a button that
   expect changes(tab) == "Every dial is at Normal."
   tab.tap("Turn the Packer up")
   expect changes(tab) == "Changed: Packer Fast."
+}
+
+fn middle_of(box: BoundingBox) -> (F64, F64) { (box.x + box.width / 2.0, box.y + box.height / 2.0) }
+
+// Each stop's selector, and the name of its dial.
+fn stops() -> List<(Text, Text)> {
+  Food.all.map(food => (".stop:has(#dropper-{food.name})", "{food.name} drip"))
+    + Station.all.map(station => ("#stop-{station.name}", "{station.label}"))
+}
+
+test "wherever a stop is tapped while its buttons are hidden, it's chosen and nothing is turned" {
+  set_time_limit(8m)
+  (width, height) = each((1180, 820), (390, 800))
+  tab = open_touch_screen(width, height)
+
+  // A button that's disabled mustn't swallow the tap either.
+  tab.click("Opener")
+  tab.click("Opener: Closed")
+  for (stop, name) in stops() {
+    [ring, down, up] = tab.bounding_boxes(css("{stop} :is(.ring, .nudge)"))
+      else panic("a stop has a ring and two buttons")
+    elsewhere = if name == "Motor" { "Furnace" } else { "Motor" }
+    for button in [down, up] {
+      ((x, y), (button_x, button_y)) = (middle_of(ring), middle_of(button))
+
+      // These are where the button overlaps the ring, and just outside the ring.
+      for share in [0.74, 0.86] {
+        tab.click(elsewhere)
+        wait(1s)
+        tap_at(tab, css(".stage"), x + (button_x - x) * share, y + (button_y - y) * share)
+        if share == 0.74 {
+          expect chosen(tab) == if name.ends_with("drip") { elsewhere } else { name }
+        }
+      }
+
+      expect changes(tab) == "Changed: Opener Closed."
+    }
+  }
+}
+
+test "once a stop has been tapped, each tap of its buttons turns its dial by one notch" {
+  set_time_limit(4m)
+  tab = open_touch_screen()
+  for (ring, name) in [("#dropper-sugar", "sugar drip"), ("#stop-press .ring", "Press")] {
+    tab.tap(css(ring))
+    for _ in 0..2 { tab.tap("Turn the {name} down") }
+    expect changes(tab) == "Changed: {name} Closed."
+    tab.tap(css(ring))
+    for _ in 0..2 { tab.tap("Turn the {name} up") }
+    expect changes(tab) == "Every dial is at Normal."
+  }
 }
