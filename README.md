@@ -18,6 +18,9 @@ An invented cell, drawn as a transit map by WebGPU. Molecules are strings of bea
 - **Compare your cell with a control,** station by station, and see on the map which have fallen behind.
 - **Check the ledger,** pause, hurry, or zoom in to count the beads. A platform's label has its count unless it's empty. The map follows the keyboard to any station or drip that's out of view.
 
+## Pressing the map
+- **A press turns a dial only by a button that could be seen there before it began.** So a tap on a station whose − and + aren't showing only chooses it, and one on a drip only shows them.
+
 ## Sweeping
 - **Sweep,** in the Station tab, empties the platforms that the station draws from, whatever its dial says and even while paused. It takes the Furnace's oxygen too, but never a carrier or one of the wheel's rings. A heap that two stations share is gone for both. Anything on its way, or in a reaction, carries on.
 - **Swept molecules are spilled ones.** The ledger counts them as out at once, and their dyed atoms are Spilled. They drift out as the clock runs, so in a paused cell they're still drawn where they lay.
@@ -65,6 +68,7 @@ These are only tested:
 - The map, the Station tab and Compare call the same stations behind. That this catches the eye has only been looked at.
 - In a 1280x650 window, every lesson fits without scrolling, and so do ten lines of a station's state. The longest that's known, with three lacks and nine closures, has nine.
 - Of closures that are equally near, the first is the one whose way keeps longest to the ingredients that the map names. The panel words each lack, with the others in the recipe's order. It names the stations on the way to the first closure in order, and then each other closure once. It ends with the nearest one's other sources, if it has any: a drip first, and then stations in the order of the recipes.
+- A tap where a stop's buttons are hidden turns nothing, with Chromium's emulated touch.
 - Each button turns the dial that it's labeled with, and each figure is printed in its place.
 - A station or drip that the keyboard has just reached can be seen, with its ring and both buttons, even while paused. If any of those was off the stage or under the zoom buttons, the map brings it as near the middle as its edges allow, at the same zoom. If they were in view, or the focus came by a pointer, the map stays still.
 - Heaps lie still at any speed, and a meal's trail is wiped when another is dyed or the cell starts over.
@@ -83,6 +87,6 @@ It's all in site/src. Each claim is on the type or function that it's about, and
 | Questions about the cell | fates, accounts, causes, experiments |
 | The map, and where each bead is on it | paths, transit, shapes, crowd, heaps |
 | Drawing | scene, and then membrane, cilia, tracks, trails, pool, stops, beads, strokes and colors |
-| The page | app, session, stage, viewport, labels, panel, dials, inspector, compare, pairs, lab, ledger |
+| The page | app, session, stage, viewport, labels, presses, panel, dials, inspector, compare, pairs, lab, ledger |
 
 The page uses Stet's look, zoomable, tabs, tooltips and icons, and extra/data_table for Compare and the meal's fates. The ledger does without that, since it's four sums that read as sentences. It leaves out widgets/shortcuts, since every control is a button that the keyboard already reaches.

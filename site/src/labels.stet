@@ -4,6 +4,7 @@ import ./colors { line_of }
 import ./enzymes { Dial }
 import ./metabolism { Food }
 import ./molecules { Substance }
+import ./presses
 import ./session
 import ./shapes { shape_of }
 import ./stations { Station }
@@ -45,7 +46,7 @@ pub view Labels() {
   </Pin>
   for food in Food.all {
     <Pin at={transit.source(food.supply)} class="stop dropper below">
-      <span class="ring" id="dropper-{food.name}"></span>
+      <span class="ring" id="dropper-{food.name}" on.pointerdown={presses.begin_on(:drip)}></span>
       <span class="words"><b>"{food.label} drip"</b></span>
       <Nudges
         name="the {food.name} drip"
@@ -99,6 +100,8 @@ view StationLabel(station: Station) {
       class="plain ring"
       aria-label={station.label}
       aria-pressed={session.chosen == station}
+      on.pointerdown={presses.begin_on(:station(station))}
+      on.pointerup={if event.button == 0 { presses.end_on(station) }}
       on.click={session.choose(station)}
     ></button>
     <span class="words">
@@ -121,20 +124,22 @@ view StationLabel(station: Station) {
 }
 
 view Nudges(name: Str, dial: Dial, on.turn: Dial) {
-  <button
-    class="plain nudge down"
-    aria-label="Turn {name} down"
-    disabled={dial == :closed}
-    on.click={on.turn(dial.nudged(-1))}
-  >
+  <Nudge class="down" label="Turn {name} down" disabled={dial == :closed} on.press={on.turn(dial.nudged(-1))}>
     "−"
-  </button>
-  <button
-    class="plain nudge up"
-    aria-label="Turn {name} up"
-    disabled={dial == :fast}
-    on.click={on.turn(dial.nudged(1))}
-  >
+  </Nudge>
+  <Nudge class="up" label="Turn {name} up" disabled={dial == :fast} on.press={on.turn(dial.nudged(1))}>
     "+"
+  </Nudge>
+}
+
+view Nudge(label: Str, children: view(), on.press, ...button) {
+  <button
+    class="plain nudge"
+    aria-label={label}
+    on.pointerdown={presses.begin_on(:button(label))}
+    on.click={if presses.is_for(label, event) { on.press() }}
+    ...
+  >
+    children()
   </button>
 }
