@@ -95,3 +95,55 @@ test "once a stop has been tapped, each tap of its buttons turns its dial by one
     expect changes(tab) == "Every dial is at Normal."
   }
 }
+
+fn map_box(tab: BrowserTab) -> BoundingBox { tab.bounding_box(css("#map")) }
+
+type Pointer = mouse | finger
+
+// Presses at a point of the stage, moves across by each of these in turn, and lets go. It returns
+// how far the map has moved.
+fn slide(tab: BrowserTab, pointer: Pointer, from: (F64, F64), path: [F64]) -> F64 {
+  ((x, y), before, stage) = (from, map_box(tab), css(".stage"))
+  if pointer == :mouse {
+    tab.point_at(stage, x, y)
+    tab.pointer_down()
+    for across in path { tab.point_at(stage, x + across, y) }
+    tab.pointer_up()
+  } else {
+    tab.finger_down(stage, x, y)
+    for across in path { tab.finger_move(stage, x + across, y) }
+    tab.finger_up()
+  }
+
+  wait(1s)
+  map_box(tab).x - before.x
+}
+
+// Puts a finger on each point, in order, and moves the one that's `moved` across.
+fn pinch(tab: BrowserTab, points: [(F64, F64)], moved: Int, across: F64) {
+  for k, (x, y) in points { tab.finger_down(css(".stage"), x, y, finger: k + 1) }
+  tab.finger_move(css(".stage"), points[moved].0 + across, points[moved].1, finger: moved + 1)
+  for k in 0..points.size { tab.finger_up(finger: k + 1) }
+  wait(1s)
+}
+
+fn is_untouched(tab: BrowserTab) -> Bool {
+  chosen(tab) == "Furnace" and changes(tab) == "Every dial is at Normal."
+}
+
+test "a drag or a pinch from the Clipper moves the map as one from beside it does" {
+  set_time_limit(4m)
+  tab = open_touch_screen()
+  for _ in 0..2 { tab.click("Zoom in") }
+  for pointer in Pointer.all {
+    (x, y) = middle_of(tab.bounding_box("Clipper"))
+    expect slide(tab, pointer, (x, y), [-100.0]) == -100.0
+    expect slide(tab, pointer, (x, y + 150.0), [-100.0]) == -100.0
+    expect slide(tab, pointer, (x, y + 150.0), [100.0]) == 100.0
+  }
+
+  ((x, y), width) = (middle_of(tab.bounding_box("Clipper")), map_box(tab).width)
+  pinch(tab, [(x, y), (x + 300.0, y)], 1, -100.0)
+  expect (map_box(tab).width / width - 2.0 / 3.0).abs() < 0.01
+  expect is_untouched(tab)
+}
