@@ -127,10 +127,6 @@ fn pinch(tab: BrowserTab, points: [(F64, F64)], moved: Int, across: F64) {
   wait(1s)
 }
 
-fn is_untouched(tab: BrowserTab) -> Bool {
-  chosen(tab) == "Furnace" and changes(tab) == "Every dial is at Normal."
-}
-
 test "a drag or a pinch from the Clipper moves the map as one from beside it does" {
   set_time_limit(4m)
   tab = open_touch_screen()
@@ -145,5 +141,109 @@ test "a drag or a pinch from the Clipper moves the map as one from beside it doe
   ((x, y), width) = (middle_of(tab.bounding_box("Clipper")), map_box(tab).width)
   pinch(tab, [(x, y), (x + 300.0, y)], 1, -100.0)
   expect (map_box(tab).width / width - 2.0 / 3.0).abs() < 0.01
-  expect is_untouched(tab)
+  expect chosen(tab) == "Furnace" and changes(tab) == "Every dial is at Normal."
+}
+
+// One of each kind of thing that can be pressed on the map. The last is disabled once the Furnace
+// is Fast.
+const parts = ["#stop-clipper .ring", "#dropper-amino", "#stop-furnace .down", "#stop-furnace .up"]
+
+// Makes the Furnace Fast, zooms in once, and drags the map until this part is in view.
+fn open_on(part: Str) -> BrowserTab {
+  tab = open_touch_screen()
+  tab.click("Furnace: Fast")
+  tab.click("Zoom in")
+  if part.contains("dropper") { _ = slide(tab, :mouse, (100.0, 6.0), [600.0]) }
+  if part.contains("furnace") { _ = slide(tab, :mouse, (700.0, 6.0), [-600.0]) }
+  tab
+}
+
+fn is_as_opened(tab: BrowserTab) -> Bool {
+  chosen(tab) == "Furnace" and changes(tab) == "Changed: Furnace Fast."
+}
+
+test "a drag from any part of a stop moves the map and does nothing else, even if it comes back" {
+  set_time_limit(4m)
+  part = each(parts)
+  (tab, way) = (open_on(part), if part.contains("dropper") { -1.0 } else { 1.0 })
+  for pointer in Pointer.all {
+    for path in [[60.0 * way, 0.0], [60.0 * way, 12.0 * way]] {
+      expect slide(tab, pointer, middle_of(tab.bounding_box(css(part))), path) == path[1]
+      expect is_as_opened(tab)
+    }
+  }
+}
+
+test "a pinch with either finger on any part of a stop zooms, and does nothing else" {
+  set_time_limit(4m)
+  part = each(parts)
+  (tab, way) = (open_on(part), if part.contains("furnace") { -1.0 } else { 1.0 })
+  for is_first in [true, false] {
+    ((x, y), width) = (middle_of(tab.bounding_box(css(part))), map_box(tab).width)
+    on_stop = (x, y)
+    beside = (x + 200.0 * way, y)
+    if is_first {
+      pinch(tab, [on_stop, beside], 1, 40.0 * way)
+    } else {
+      pinch(tab, [beside, on_stop], 0, 40.0 * way)
+    }
+
+    expect (map_box(tab).width / width - 1.2).abs() < 0.01 and is_as_opened(tab)
+  }
+}
+
+test "however far a press on a station slips, it either chooses it or moves the map" {
+  set_time_limit(4m)
+  (tab, pointer) = (open_on("#stop-clipper .ring"), each(Pointer.all))
+  for slip in [1.0, 2.0, 3.0, 4.0, 5.0, 6.0, 8.0, 10.0, 12.0, 14.0, 20.0] {
+    tab.click("Joiner")
+    moved = slide(tab, pointer, middle_of(tab.bounding_box("Clipper")), [slip])
+    expect (moved, chosen(tab)) == (0.0, "Clipper") or (moved, chosen(tab)) == (slip, "Joiner")
+    if slip <= 2.0 { expect moved == 0.0 }
+    if slip == 20.0 { expect moved == slip }
+  }
+}
+
+fn click_at(tab: BrowserTab, x: F64, y: F64) {
+  tab.point_at(css(".stage"), x, y)
+  tab.pointer_down()
+  tab.pointer_up()
+}
+
+test "quick presses of any part of a stop leave the map still, though two on the bare map zoom it" {
+  set_time_limit(4m)
+  part = each(parts)
+  tab = open_on(part)
+  (before, (x, y)) = (map_box(tab), middle_of(tab.bounding_box(css(part))))
+  for _ in 0..2 { click_at(tab, x, y) }
+  expect map_box(tab) == before
+
+  wait(1s)
+  for _ in 0..2 { tap_at(tab, css(".stage"), x, y) }
+  expect map_box(tab) == before
+
+  wait(1s)
+  for _ in 0..2 { tap_at(tab, css(".stage"), 400.0, 6.0) }
+  expect map_box(tab).width != before.width
+}
+
+test "a quick press on a station and another just off it don't zoom, in either order" {
+  set_time_limit(2m)
+  tab = open_touch_screen()
+  ring = tab.bounding_box("Clipper")
+  for heights in [[2.0, -2.0], [-2.0, 2.0]] {
+    for down in heights { click_at(tab, middle_of(ring).0, ring.y + down) }
+    expect chosen(tab) == "Clipper" and tab.is_disabled("Zoom out")
+    wait(1s)
+  }
+}
+
+test "the keyboard still chooses and turns after a drag" {
+  set_time_limit(2m)
+  tab = open_on("#stop-clipper .ring")
+  _ = slide(tab, :finger, middle_of(tab.bounding_box("Clipper")), [60.0])
+  tab.press_in("Clipper", "enter")
+  expect chosen(tab) == "Clipper"
+  tab.press_in("Turn the Clipper down", "space")
+  expect changes(tab) == "Changed: Furnace Fast, Clipper Slow."
 }
