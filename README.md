@@ -20,6 +20,7 @@ An invented cell, drawn as a transit map by WebGPU. Molecules are strings of bea
 
 ## Pressing the map
 - **A press turns a dial only by a button that could be seen there before it began.** So a tap on a station whose − and + aren't showing only chooses it, and one on a drip only shows them.
+- **A drag or a pinch moves the map wherever it starts,** even on a station, a drip or one of their buttons, and chooses nothing and turns nothing. A press that slips by a pixel or two is still a click. Two quick presses zoom only if both are on the bare map.
 
 ## Sweeping
 - **Sweep,** in the Station tab, empties the platforms that the station draws from, whatever its dial says and even while paused. It takes the Furnace's oxygen too, but never a carrier or one of the wheel's rings. A heap that two stations share is gone for both. Anything on its way, or in a reaction, carries on.
@@ -68,7 +69,7 @@ These are only tested:
 - The map, the Station tab and Compare call the same stations behind. That this catches the eye has only been looked at.
 - In a 1280x650 window, every lesson fits without scrolling, and so do ten lines of a station's state. The longest that's known, with three lacks and nine closures, has nine.
 - Of closures that are equally near, the first is the one whose way keeps longest to the ingredients that the map names. The panel words each lack, with the others in the recipe's order. It names the stations on the way to the first closure in order, and then each other closure once. It ends with the nearest one's other sources, if it has any: a drip first, and then stations in the order of the recipes.
-- A tap where a stop's buttons are hidden turns nothing, with Chromium's emulated touch.
+- The rules of pressing the map hold, by mouse and with Chromium's emulated touch. No real touch screen has been tried.
 - Each button turns the dial that it's labeled with, and each figure is printed in its place.
 - A station or drip that the keyboard has just reached can be seen, with its ring and both buttons, even while paused. If any of those was off the stage or under the zoom buttons, the map brings it as near the middle as its edges allow, at the same zoom. If they were in view, or the focus came by a pointer, the map stays still.
 - Heaps lie still at any speed, and a meal's trail is wiped when another is dyed or the cell starts over.
@@ -89,4 +90,4 @@ It's all in site/src. Each claim is on the type or function that it's about, and
 | Drawing | scene, and then membrane, cilia, tracks, trails, pool, stops, beads, strokes and colors |
 | The page | app, session, stage, viewport, labels, presses, panel, dials, inspector, compare, pairs, lab, ledger |
 
-The page uses Stet's look, zoomable, tabs, tooltips and icons, and extra/data_table for Compare and the meal's fates. The ledger does without that, since it's four sums that read as sentences. It leaves out widgets/shortcuts, since every control is a button that the keyboard already reaches.
+The page uses Stet's look, zoomable, gestures, tabs, tooltips and icons, and extra/data_table for Compare and the meal's fates. The ledger does without that, since it's four sums that read as sentences. It leaves out widgets/shortcuts, since every control is a button that the keyboard already reaches.

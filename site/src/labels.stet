@@ -46,7 +46,7 @@ pub view Labels() {
   </Pin>
   for food in Food.all {
     <Pin at={transit.source(food.supply)} class="stop dropper below">
-      <span class="ring" id="dropper-{food.name}" on.pointerdown={presses.begin_on(:drip)}></span>
+      <span class="ring" id="dropper-{food.name}"></span>
       <span class="words"><b>"{food.label} drip"</b></span>
       <Nudges
         name="the {food.name} drip"
@@ -58,13 +58,11 @@ pub view Labels() {
   for station in Station.all { <StationLabel station={station}/> }
 }
 
-// Two quick presses of a button mustn't reach the map, which would take them as a call to zoom.
 view Pin(at: Vec2, children: view(), ...div) {
   <div
     style.left="{100 * at.x / transit.size.x}%"
     style.top="{100 * at.y / transit.size.y}%"
-    on.pointerdown={event.stop_propagation()}
-    on.dblclick={event.stop_propagation()}
+    on.pointerdown={presses.land_on(:stop)}
     ...
   >
     children()
@@ -100,9 +98,8 @@ view StationLabel(station: Station) {
       class="plain ring"
       aria-label={station.label}
       aria-pressed={session.chosen == station}
-      on.pointerdown={presses.begin_on(:station(station))}
-      on.pointerup={if event.button == 0 { presses.end_on(station) }}
-      on.click={session.choose(station)}
+      on.pointerdown={presses.land_on(:station(station))}
+      on.click={if presses.may_choose(event) { session.choose(station) }}
     ></button>
     <span class="words">
       <b>{station.label}</b>
@@ -136,8 +133,8 @@ view Nudge(label: Str, children: view(), on.press, ...button) {
   <button
     class="plain nudge"
     aria-label={label}
-    on.pointerdown={presses.begin_on(:button(label))}
-    on.click={if presses.is_for(label, event) { on.press() }}
+    on.pointerdown={presses.land_on(:button(label))}
+    on.click={if presses.may_turn(event, label) { on.press() }}
     ...
   >
     children()

@@ -167,7 +167,7 @@ test "a drag from any part of a stop moves the map and does nothing else, even i
   part = each(parts)
   (tab, way) = (open_on(part), if part.contains("dropper") { -1.0 } else { 1.0 })
   for pointer in Pointer.all {
-    for path in [[60.0 * way, 0.0], [60.0 * way, 12.0 * way]] {
+    for path in [[30.0 * way, 0.0], [30.0 * way, 12.0 * way]] {
       expect slide(tab, pointer, middle_of(tab.bounding_box(css(part))), path) == path[1]
       expect is_as_opened(tab)
     }
@@ -202,6 +202,30 @@ test "however far a press on a station slips, it either chooses it or moves the 
     if slip <= 2.0 { expect moved == 0.0 }
     if slip == 20.0 { expect moved == slip }
   }
+}
+
+test "a press on a button that slips by two pixels still turns it" {
+  set_time_limit(2m)
+  tab = open_on("#stop-furnace .down")
+  for pointer in Pointer.all {
+    expect slide(tab, pointer, middle_of(tab.bounding_box("Turn the Furnace down")), [2.0]) == 0.0
+  }
+
+  expect changes(tab) == "Changed: Furnace Slow."
+}
+
+test "a right click chooses nothing, and a press that leaves the stage doesn't spoil the next tap" {
+  set_time_limit(2m)
+  tab = open_touch_screen()
+  tab.right_click("Clipper")
+  expect chosen(tab) == "Furnace"
+
+  _ = slide(tab, :mouse, middle_of(tab.bounding_box("Zoom in")), [300.0])
+  tab.finger_down("Motor", 20.0, 20.0)
+  tab.cancel_touch()
+  expect chosen(tab) == "Furnace"
+  tab.tap("Clipper")
+  expect chosen(tab) == "Clipper"
 }
 
 fn click_at(tab: BrowserTab, x: F64, y: F64) {
