@@ -1,10 +1,12 @@
 // The Sweep button, and what the page shows after it's pressed.
 import shading { vec2 }
-import test_tabs { BrowserTab, css, open_tab, wait }
+import test_tabs { BrowserTab, TestColor, css, open_tab, wait }
 import ./experiments { Experiment }
+import ./molecules { Substance }
 import ./pictures { color_on_map, look, looks_like, open_cell, play }
 import ./tables { figures, row, your_fates }
 import ./colors
+import ./transit
 
 with test_tabs
 
@@ -152,6 +154,43 @@ test "a swept meal is seen to drift out, and none of it is left after starting o
   tab.click("Pause")
   look(tab)
   expect dyed_across(tab, heap) == 0 and dyed_across(tab, outside) == 0
+}
+
+// The picture along two rows through a platform's heap, which are clear of its track.
+fn heap_colors(tab: BrowserTab, substance: Substance) -> List<TestColor> {
+  List.filled_by(36, k => {
+    offset = vec2(F32(k / 2) * 6 - 51, if k % 2 == 0 { -20 } else { 20 })
+    color_on_map(tab, transit.platform(substance) + offset)
+  })
+}
+
+// Beads and the dye's glow all have more green than the cytoplasm and its wires.
+fn lit_in_heap(tab: BrowserTab, substance: Substance) -> Int {
+  heap_colors(tab, substance).count(seen => seen.g > 100 and seen.g >= seen.r - 10)
+}
+
+test "a heap that's swept while paused leaves the picture for good, and the next heap lies still" {
+  set_time_limit(8m)
+  tab = open_cell()
+  tab.click("Splitter")
+  tab.click("Splitter: Closed")
+  play(tab, 20s)
+  tab.click("Pause")
+  look(tab)
+  expect platform(tab, "open sugar") == "open sugar 9" and lit_in_heap(tab, :chain) >= 10
+  expect platform(tab, "sugar") == "sugar 5" and lit_in_heap(tab, :sugar) >= 5
+  sugars = heap_colors(tab, :sugar)
+
+  tab.click("Sweep")
+  play(tab, 900ms)
+  expect lit_in_heap(tab, :chain) == 0 and heap_colors(tab, :sugar) == sugars
+  expect tab.texts(css("time")) == ["0:20"]
+
+  tab.click("Play")
+  look(tab)
+  expect lit_in_heap(tab, :chain) == 0
+  play(tab, 1750ms)
+  expect dyed_across(tab, 45) == 0
 }
 
 test "Sweep keeps the keyboard's focus, whether or not there was anything to sweep" {
