@@ -4,7 +4,8 @@ import shading { Vec2, direction, vec2 }
 import test_tabs { BrowserTab, css }
 import ./crowd { Figure }
 import ./experiments { first_cell }
-import ./pictures { color_on_map, looks_like, open_cell }
+import ./molecules { Molecule }
+import ./pictures { color_on_map, look, looks_like, open_cell }
 import ./stations { Station }
 import ./transit
 
@@ -112,4 +113,41 @@ test "a molecule has a dark casing, which sets it off from its track" {
     color_on_map(tab, soot.places[0] + vec2(0, 10)),
   )
   expect casing.b + 40 < track.b
+}
+
+// Whether the first of its beads that nothing else covers is drawn, if it has one.
+fn is_drawn(tab: BrowserTab, figure: Figure, figures: [Figure]) -> Bool? {
+  k = try figure.places.find_where(place => is_clear(place, figures))
+  bead = figure.molecule.beads[k]
+  color = if bead.kind.meal == 1 { colors.dye } else { colors.of_element(bead.kind.element) }
+  looks_like(color_on_map(tab, figure.places[k]), color, slack: 50)
+}
+
+test "a paused picture has all but what has been swept, whether that was before the pause or after" {
+  set_time_limit(8m)
+  is_paused_first = each(true, false)
+  tab = open_cell(is_paused: true)
+  var life = first_cell(), swept = List<Molecule>()
+  figures = Crowd(life).figures
+  for stations in Station.all.chunks(5) {
+    for station in stations {
+      waiting = copy life.cell.waiting
+      _ = life.sweep(station)
+      swept.append(waiting.filter(molecule => not life.cell.waiting.has(molecule)))
+
+      // No time passes between these.
+      if not is_paused_first { tab.click("Play") }
+      for button in [station.label, "Sweep", "Pause"] { tab.click(button) }
+    }
+
+    look(tab)
+    for figure in figures {
+      if figure.opacity < 1 or figure.molecule.substance.is_carrier() { continue }
+      is_seen = is_drawn(tab, figure, figures) else continue
+      expect is_seen == not swept.has(figure.molecule)
+    }
+  }
+
+  // Some of what stays is exhaust, which is drifting out just as a swept molecule would.
+  expect swept.size >= 15 and first_cell().departures.size >= 3
 }
