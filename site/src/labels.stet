@@ -121,10 +121,20 @@ view StationLabel(station: Station) {
 }
 
 view Nudges(name: Str, dial: Dial, on.turn: Dial) {
-  <Nudge class="down" label="Turn {name} down" disabled={dial == :closed} on.press={on.turn(dial.nudged(-1))}>
+  <Nudge
+    class="down"
+    label="Turn {name} down"
+    disabled={dial == :closed}
+    on.press={on.turn(dial.nudged(-1))}
+  >
     "−"
   </Nudge>
-  <Nudge class="up" label="Turn {name} up" disabled={dial == :fast} on.press={on.turn(dial.nudged(1))}>
+  <Nudge
+    class="up"
+    label="Turn {name} up"
+    disabled={dial == :fast}
+    on.press={on.turn(dial.nudged(1))}
+  >
     "+"
   </Nudge>
 }
