@@ -6,9 +6,6 @@ An invented cell, drawn as a transit map by WebGPU. Molecules are strings of bea
     stet test    # runs the tests, some of which need Chromium
     stet prove   # proves the claims
 
-## Open question
-**Should a sweep take carriers and the wheel's rings?** They wait on platforms that stations draw from, but it leaves them, since the cell always has 24 carriers and eight rings, and nothing makes more. So the Trimmer, the Shaver and the Motor never have anything to sweep, and the four-rings before a closed Joiner stay.
-
 ## What you can do
 - **Feed it.** Turn the sugar and amino drips up or down. The cell breathes by itself.
 - **Click a station** to see its recipe in beads, and to slow, speed or close it. Leftovers heap up before it, and spill out of the cell once their platform is full. On the map, an idle station names one thing that it's short of. The panel begins with that, gives each other lack in the recipe's order, traces them all back to whatever you closed, and says who else could help.
@@ -23,8 +20,8 @@ An invented cell, drawn as a transit map by WebGPU. Molecules are strings of bea
 - **A drag or a pinch moves the map wherever it starts,** even on a station, a drip or one of their buttons, and chooses nothing and turns nothing. A press that slips by a pixel or two is still a click. Two quick presses zoom only if both are on the bare map.
 
 ## Sweeping
-- **Sweep,** in the Station tab, empties the platforms that the station draws from, whatever its dial says and even while paused. It takes the Furnace's oxygen too, but never a carrier or one of the wheel's rings. A heap that two stations share is gone for both. Anything on its way, or in a reaction, carries on.
-- **Swept molecules are spilled ones.** The ledger counts them as out at once, and their dyed atoms are Spilled. They drift out as the clock runs, so in a paused cell they're still drawn where they lay.
+- **Sweep,** in the Station tab, empties the platforms that the station draws from, whatever its dial says and even while paused. It takes the Furnace's oxygen too, but never a carrier or one of the wheel's rings, since nothing makes more. So the Trimmer, the Shaver and the Motor never have anything to sweep. A heap that two stations share is gone for both. Anything on its way, or in a reaction, carries on.
+- **Swept molecules are spilled ones.** The ledger counts them as out at once, and their dyed atoms are Spilled. In a running cell they drift out. In a paused one they leave the picture at once and for good, with the dye's glow round them, and nothing else moves. That goes for any that are still drifting when you pause.
 - **With nothing to sweep,** a press changes nothing, and doesn't count as a sweep. The button always looks available, since a busy platform is often empty for a moment, and it keeps the keyboard's focus.
 
 ## The control
@@ -64,7 +61,7 @@ These are only tested:
 - Dials and drips set the rates, a station recovers from each firing, and journeys end. A station that's closed in mid-reaction finishes that one, and a drop that's waiting or leaving when its drip is closed still comes. A drip gives as much however many meals are dyed, and its queue stays short.
 - A Dye button looks unavailable and does nothing until its meal's last molecule has left the dropper in both cells, so the dye and its trails stay as they are. The other food's button isn't affected.
 - A cell that's left alone keeps running, and one that was flooded and blocked recovers, as does one that has had every station swept. Each experiment does what its lesson says, by Compare's figures too.
-- Sweep sweeps the chosen station, even while paused, and keeps the keyboard's focus. Swept molecules drift out of the cell. Compare words the latest sweep, and Start over and each experiment forget it.
+- Sweep sweeps the chosen station, even while paused, and keeps the keyboard's focus. Swept molecules drift out of a running cell, and aren't drawn in a paused one or after it. Compare words the latest sweep, and Start over and each experiment forget it.
 - The page begins both cells before an experiment turns its dials. The meal's heading names its food, Compare lists the changed dials in order, its bars are to scale, and each line of the chart has its own cell's charge at each second.
 - The map, the Station tab and Compare call the same stations behind. That this catches the eye has only been looked at.
 - In a 1280x650 window, every lesson fits without scrolling, and so do ten lines of a station's state. The longest that's known, with three lacks and nine closures, has nine.

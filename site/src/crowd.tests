@@ -94,6 +94,31 @@ test "a swept heap drifts out of the cell with no jump, and then is gone" {
   expect serials.all(serial => not crowd.places.has(serial))
 }
 
+test "what's cleared while paused never comes back, though a later sweep is seen to drift" (
+  cleared: List<Station>,
+  later: Station,
+  ticks: u8,
+) {
+  set_time_limit(2m)
+  var life = Metabolism.settled(), crowd = Crowd(life)
+  for station in cleared {
+    _ = life.sweep(station)
+    crowd.clear_swept(life)
+  }
+
+  inside = life.cell.molecules()
+  gone = Metabolism.settled().cell.waiting.filter(molecule => not inside.has(molecule))
+  _ = life.sweep(later)
+  for _ in 0..3 {
+    life.run(Int(ticks) / 2 + 1)
+    crowd.follow(life, Int(ticks) / 2 + 1)
+    shown = crowd.figures.map(figure => figure.molecule)
+    expect life.departures.all(
+      departure => shown.has(departure.molecule) == not gone.has(departure.molecule)
+    )
+  }
+}
+
 test "the carriers stay inside the pool, even when they're all of one kind" {
   var life = Metabolism.settled()
   life.turn(each(Station.motor, Station.furnace), :closed)

@@ -28,7 +28,7 @@ pub table Food | label: Str | supply: Supply | effort: Int | serving: Int {
 // `wait` is how much it has still to swell before its next drop.
 data Drip { food: Food, dial: Dial = :normal, wait: Int = 0 }
 
-pub data Departure { molecule: Molecule, since: Int }
+pub data Departure { molecule: Molecule, since: Int, is_swept: Bool = false }
 
 // `meal` is the number of the last dyed meal, or 0 if there hasn't been one. `meal_food` is what it
 // was.
@@ -216,7 +216,7 @@ pub fn Metabolism.sweep(edit self, station: Station) -> Bool {
     spec before = @cell.waiting
     molecule = @cell.release(@cell.waiting[index].substance) else panic("it's waiting")
     proof keeps_the_rest(before, @cell.waiting, molecule, station)
-    @departures.push(Departure { molecule, since: @now })
+    @departures.push(Departure { molecule, since: @now, is_swept: true })
   }
 
   proof splits_beads(old @cell.waiting, station)

@@ -30,6 +30,8 @@ pub fn Scene.follow(edit self, life: Metabolism, ticks: Int) {
   @swimmer.follow(life, ticks)
 }
 
+pub fn Scene.clear_swept(edit self, life: Metabolism) { @crowd.clear_swept(life) }
+
 // `ticks` is how long the cell has run since the last frame, or none if this is a meal's first.
 pub fn Scene.draw(
   self,
@@ -47,7 +49,7 @@ pub fn Scene.draw(
     charge: F32(charged) / pool_size,
   }
 
-  glow = trails.extend(edit frame, @crowd.figures, life.meal, ticks)
+  glow = trails.extend(edit frame, @crowd, life.meal, ticks)
   frame.render_to_screen(colors.water, (edit pass) => {
     pass.camera = camera
     pass.fill(pixel => membrane.color_at(pixel.position_2d(), weather, grain))

@@ -49,7 +49,10 @@ pub fn start(chosen: Experiment?) {
   }
 }
 
-pub fn set_pace(pace: Pace) { @pace = pace }
+pub fn set_pace(pace: Pace) {
+  @pace = pace
+  clear_if_paused()
+}
 
 pub fn open(drawer: Drawer) { @drawer = drawer }
 
@@ -62,7 +65,15 @@ pub fn turn(station: Station, dial: Dial) {
 
 pub fn set_drip(food: Food, dial: Dial) { @trial.set_drip(food, dial) }
 
-pub fn sweep(station: Station) { @trial.sweep(station) }
+pub fn sweep(station: Station) {
+  @trial.sweep(station)
+  clear_if_paused()
+}
+
+// Swept molecules can only drift out while the clock runs.
+fn clear_if_paused() {
+  if @pace == :paused { @picture.clear_swept(@trial.yours) }
+}
 
 pub fn dye(food: Food) {
   if @trial.is_serving(food) { return }

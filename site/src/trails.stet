@@ -3,22 +3,32 @@ import gpu
 import graphics { Frame, RenderPass, Texture }
 import shading { Camera2d, Quad, Vec2, exp, smoothstep }
 import ./colors
-import ./crowd { Figure }
+import ./crowd { Crowd, Figure }
 import ./transit
 
 // The trails are kept in the map's own units, so that they stay put when the view moves.
 const whole_map = Camera2d { top_left: Vec2.zero(), size: transit.size }
 const spot_radius: F32 = 15
+const wipe_radius = spot_radius * 2
 const fade_ticks: F32 = 130
 
 // Fades the last frame's trails by `ticks`, or wipes them if that's none, and adds a spot under
-// each bead of this meal.
-pub fn extend(edit frame: Frame, figures: [Figure], meal: Int, ticks: Int?) -> Texture {
+// each bead of this meal. A heap that has been cleared away takes its glow with it.
+pub fn extend(edit frame: Frame, crowd: Crowd, meal: Int, ticks: Int?) -> Texture {
   kept = ticks.map(passed => exp(-F32(passed) / fade_ticks)) else 0
-  spots = figures.flat_map(figure => dyed_places(figure, meal))
+  spots = crowd.figures.flat_map(figure => dyed_places(figure, meal))
+  wiped = crowd.just_cleared.flat_map(figure => dyed_places(figure, meal))
   frame.render_to_persistent_texture(0, 700, 450, (edit pass, before) => {
     pass.camera = whole_map
     pass.fill(pixel => pixel.sample(before, pixel.uv).rgb() * kept)
+    pass.draw_quads(
+      gpu.Buffer.of(wiped),
+      :multiply,
+      spot => Quad.square(spot, wipe_radius),
+      (pixel, spot) => shading.gray(
+        if (pixel.position_2d() - spot).length() < wipe_radius { 0 } else { 1 }
+      ).opaque(),
+    )
     pass.draw_quads(
       gpu.Buffer.of(spots),
       :max,
