@@ -66,6 +66,9 @@ class Tab:
         self.run(f"""[...document.querySelectorAll("button, [role=tab]")]
           .find(button => (button.ariaLabel ?? button.textContent) == {json.dumps(label)}).click()""")
 
+    def resize(self, width, height):
+        self.send("Emulation.setDeviceMetricsOverride", width=width, height=height, deviceScaleFactor=1, mobile=False)
+
     def screenshot(self):
         """A PNG in base 64."""
         return self.send("Page.captureScreenshot")["data"]
@@ -87,7 +90,7 @@ def open_site(width, height, flags=()):
             tab.send("Page.enable")
             tab.send("Page.setBypassCSP", enabled=True)
             tab.send("Page.addScriptToEvaluateOnNewDocument", source=FRAMES)
-            tab.send("Emulation.setDeviceMetricsOverride", width=width, height=height, deviceScaleFactor=1, mobile=False)
+            tab.resize(width, height)
             tab.send("Page.navigate", url=f"http://127.0.0.1:{server.server_port}/")
             tab.until("document.querySelector('#map')")
             yield tab

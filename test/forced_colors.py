@@ -26,6 +26,18 @@ window.decode = async png => {
   return pen
 }
 
+// Marks everything that draws without words, and returns a selector for each kind.
+window.findMarks = () => {
+  const selectors = new Set()
+  for (const element of document.querySelectorAll("aside *, #map *")) {
+    const kind = [element.parentElement, element].flatMap(part => [part.localName, ...part.classList]).join(" ")
+    element.dataset.kind = kind
+    if (!element.textContent && !element.children.length) selectors.add(`[data-kind="${kind}"]`)
+    if (getComputedStyle(element, "::before").content != "none") selectors.add(`[data-kind="${kind}"]::before`)
+  }
+  return [...selectors]
+}
+
 // For each match, the contrast between the two pictures at each of its pixels, and the color there.
 window.compare = async (selector, shown, hidden) => {
   const pens = [await decode(shown), await decode(hidden)]
@@ -40,7 +52,7 @@ window.compare = async (selector, shown, hidden) => {
       const [a, b] = [light(one, at), light(other, at)]
       pixels.push([Math.max(a / b, b / a), ...one.slice(at, at + 3)])
     }
-    return [[element.textContent || element.getAttribute("class"), pixels]]
+    return [[element.ariaLabel ?? element.textContent, pixels]]
   })
 }
 """
@@ -64,9 +76,7 @@ def changes(tab, selector, do, undo):
     tab.run(do)
     hidden = tab.screenshot()
     tab.run(undo)
-    found = tab.run(f"compare({json.dumps(selector)}, '{shown}', '{hidden}')")
-    assert found, f"nothing in view matches {selector}"
-    return found
+    return tab.run(f"compare({json.dumps(selector)}, '{shown}', '{hidden}')")
 
 
 def pixels_of(tab, selector):
@@ -79,18 +89,25 @@ def clear_pixels(pixels):
     return [pixel for pixel in pixels if pixel[0] >= 3]
 
 
+def is_clear(pixels):
+    return len(clear_pixels(pixels)) >= 4
+
+
 def expect_clear(tab, theme, selector):
-    for name, pixels in pixels_of(tab, selector):
-        expect(len(clear_pixels(pixels)) >= 4, f"{theme}: {selector} ({name}) can't be seen")
+    found = pixels_of(tab, selector)
+    expect(found and all(is_clear(pixels) for _, pixels in found), f"{theme}: {selector} can't be seen")
 
 
 def expect_state_clear(tab, theme, selector, attribute):
-    """Turning the attribute off has to make a clear difference to the first match."""
-    tab.run(f"document.querySelector({json.dumps(selector)}).toggleAttribute('data-tried')")
-    turn = lambda value: f"document.querySelector('[data-tried]').setAttribute('{attribute}', {value})"
-    [(name, pixels)] = changes(tab, "[data-tried]", turn("false"), turn("true"))
-    tab.run("document.querySelector('[data-tried]').toggleAttribute('data-tried')")
-    expect(len(clear_pixels(pixels)) >= 0.04 * len(pixels), f"{theme}: {selector} ({name}) doesn't look chosen")
+    """Turning the attribute off has to make a clear difference to each match."""
+    tab.run(f"document.querySelectorAll({json.dumps(selector)}).forEach(match => match.toggleAttribute('data-tried'))")
+    tried = "document.querySelectorAll('[data-tried]').forEach"
+    turn = f"{tried}(match => match.setAttribute('{attribute}', %s))"
+    found = changes(tab, "[data-tried]", turn % "false", turn % "true")
+    tab.run(f"{tried}(match => match.toggleAttribute('data-tried'))")
+    expect(found, f"{theme}: nothing matches {selector}")
+    for name, pixels in found:
+        expect(len(clear_pixels(pixels)) >= 0.08 * len(pixels), f"{theme}: {name} doesn't look chosen")
 
 
 def letters_on_map(tab):
@@ -135,6 +152,26 @@ def check_panel(tab, theme):
     tab.run("document.querySelector('aside').scrollTo(0, 0)")
 
 
+def check_everything(tab):
+    """Whatever is clear in the ordinary look is clear in both themes, and so is every choice."""
+    marks = set()
+    for drawer in ["Station", "Compare", "Ledger", "Experiments"]:
+        set_theme(tab, "ordinary")
+        tab.click(drawer)
+        if drawer == "Experiments":
+            tab.click("Sprint")
+        new_marks = [selector for selector in tab.run("findMarks()") if selector not in marks]
+        marks.update(new_marks)
+        ordinary = {selector: pixels_of(tab, selector) for selector in new_marks}
+        for theme in ["light", "dark"]:
+            set_theme(tab, theme)
+            for selector, before in ordinary.items():
+                for (_, now), (_, was) in zip(pixels_of(tab, selector), before, strict=True):
+                    expect(is_clear(now) or not is_clear(was), f"{theme}: {selector} can't be seen")
+            for attribute in ["aria-pressed", "aria-selected"]:
+                expect_state_clear(tab, theme, f"[{attribute}=true]", attribute)
+
+
 def close_the_furnace(tab):
     tab.click("Furnace: Closed")
     while tab.run("runFrames(1).then(() => document.querySelector('time').textContent)") != "0:20":
@@ -152,6 +189,11 @@ def main():
             check_map(tab, theme, letters)
             check_key(tab, theme)
             check_panel(tab, theme)
+
+        # This window is tall enough for all of the panel, and the meal gets some nitrogen.
+        tab.resize(1280, 1200)
+        tab.click("Dye aminos")
+        check_everything(tab)
 
     print("\n".join(dict.fromkeys(failures)))
     sys.exit(1 if failures else 0)
