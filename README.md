@@ -3,7 +3,7 @@
 An invented cell, drawn as a transit map by WebGPU. Molecules are strings of beads, one for each atom, and they ride between fourteen stations, the enzymes that cut and join them. Five stations spend charged carriers from a pool of 24, and two others recharge them. So closing one step can starve stations on the far side of the cell, and still the hairs that it swims with.
 
     stet run     # builds it, and serves it at http://127.0.0.1:8080
-    stet test    # runs the tests, some of which need Chromium
+    stet test    # runs the tests, some of which need Chromium; --scripts adds high contrast, in Python
     stet prove   # proves the claims
 
 ## What you can do
@@ -18,6 +18,9 @@ An invented cell, drawn as a transit map by WebGPU. Molecules are strings of bea
 ## Pressing the map
 - **A press turns a dial only by a button that could be seen there before it began.** So a tap on a station whose − and + aren't showing only chooses it, and one on a drip only shows them.
 - **A drag or a pinch moves the map wherever it starts,** even on a station, a drip or one of their buttons, and chooses nothing and turns nothing. A press that slips by a pixel or two is still a click. Two quick presses zoom only if both are on the bare map.
+
+## High contrast
+With forced colors, light or dark, the map stays dark and its labels keep their colors, and the chosen station gets a thick, solid ring. The panel takes the theme's colors, but beads, diamonds, the chart and the tag for "behind" keep their own. In Compare, your bars are solid and the control's are hollow.
 
 ## Sweeping
 - **Sweep,** in the Station tab, empties the platforms that the station draws from, whatever its dial says and even while paused. It takes the Furnace's oxygen too, but never a carrier or one of the wheel's rings, since nothing makes more. So the Trimmer, the Shaver and the Motor never have anything to sweep. A heap that two stations share is gone for both. Anything on its way, or in a reaction, carries on.
@@ -67,6 +70,7 @@ These are only tested:
 - In a 1280x650 window, every lesson fits without scrolling, and so do ten lines of a station's state. The longest that's known, with three lacks and nine closures, has nine.
 - Of closures that are equally near, the first is the one whose way keeps longest to the ingredients that the map names. The panel words each lack, with the others in the recipe's order. It names the stations on the way to the first closure in order, and then each other closure once. It ends with the nearest one's other sources, if it has any: a drip first, and then stations in the order of the recipes.
 - The rules of pressing the map hold, by mouse and with Chromium's emulated touch. No real touch screen has been tried.
+- With Chromium's emulated forced colors, light and dark, the map's labels can be read, every mark that's clear in the ordinary look is still clear, and so is whatever is chosen. test/forced_colors.py checks that over a plain dark map, and the drawn one has only been looked at.
 - Each button turns the dial that it's labeled with, and each figure is printed in its place.
 - A station or drip that the keyboard has just reached can be seen, with its ring and both buttons, even while paused. If any of those was off the stage or under the zoom buttons, the map brings it as near the middle as its edges allow, at the same zoom. If they were in view, or the focus came by a pointer, the map stays still.
 - Heaps lie still at any speed, and a meal's trail is wiped when another is dyed or the cell starts over.

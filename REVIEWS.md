@@ -1,4 +1,5 @@
 # Reviews
+The three bugs below have since been fixed, as have the paused sweep and the drag from a station.
 
 ## 2027-01-09, of 79f1060
 One bug was found.

@@ -48,3 +48,9 @@ strong.behind { padding: 0 0.45em; border-radius: 0.3em; font-weight: 700; color
 @media (max-aspect-ratio: 1 / 1) {
   main { grid-template: min(76vw, 60dvh) minmax(0, 1fr) / minmax(0, 1fr); }
 }
+
+/* The map is dark in any theme, so what lies on it keeps its own colors. */
+@media (forced-colors: active) {
+  .stage .zoomable-frame, strong.behind { forced-color-adjust: none; }
+  .segmented [aria-pressed="true"], .dial .closes[aria-pressed="true"] { color: HighlightText; background: Highlight; }
+}

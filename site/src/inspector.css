@@ -25,3 +25,9 @@ p small { display: block; font-size: 0.75rem; color: #7f9cba; }
 
 /* Longer blame moves the recipe, but even ten lines don't move the Dye buttons. */
 .roomy { min-height: 25.5rem; }
+
+/* A molecule keeps the colors that it has on the map, so it needs the map's dark behind it. */
+@media (forced-colors: active) {
+  .parts { margin-block: 1px; }
+  .parts svg { forced-color-adjust: none; border-radius: 0.4rem; background: #10243a; }
+}

@@ -70,3 +70,10 @@ small.lack { animation: appear 0.4s 0.6s backwards; }
 :is(.left, .right) .down { top: var(--out); }
 :is(.left, .right) .up { top: calc(-1 * var(--out)); }
 .stop.dropper .nudge { --out: calc(18 * var(--unit)); top: calc(-44 * var(--unit)); }
+
+/* A high-contrast theme would outline every button, but here only the chosen station gets a ring. */
+@media (forced-colors: active) {
+  .ring, .nudge { border: 0; }
+  .ring[aria-pressed="true"] { box-shadow: inset 0 0 0 max(2px, 5 * var(--unit)) var(--paper); }
+  .stop:has(.behind) .ring[aria-pressed="true"] { box-shadow: 0 0 0 1px #081220, 0 0 0 3px var(--paper); }
+}

@@ -51,3 +51,10 @@ section :global([role="tablist"]) { justify-content: space-between; gap: 0; }
   header p { margin-top: 0; line-height: 1.25; }
   section { gap: 0.25rem; }
 }
+
+/* These keep the colors that they have on the map, and a dark rim sets them off from a light theme. */
+@media (forced-colors: active) {
+  .key li::before, .beads i { forced-color-adjust: none; outline: 1.5px solid #081220; }
+  .key .key-spent::before { background: #081220; }
+  .key li { gap: 0.45em; }
+}
