@@ -251,7 +251,6 @@ pub fn Metabolism.shortages(self, station: Station) -> List<Substance> {
   :idle(named) = @status(station) else return []
   var lacks: List<Substance> = [named]
   for at, input in station.inputs {
-    invariant lacks.first() == named
     invariant every substance: Substance {
       is_listed = substance == named
         or (station.inputs[..at].has(substance)

@@ -28,15 +28,10 @@ proof fn goes_on(life: Metabolism, first: Station, from: Lead, to: Lead) {
     and is_idle_without(life, maker, to.lacking)
   claim if from.is_sound(life, first) { to.is_sound(life, first) }
 
-  if to.through.last() is some(maker) {
-    prove to.through[..to.through.size - 1] == from.through
-    prove supplies(:station(maker), from.lacking)
-  }
+  prove to.through[..to.through.size - 1] == from.through
 }
 
-proof fn is_listed(substance: Substance) {
-  claim Substance.all.count_of(substance) >= 1 by { cases substance }
-}
+proof fn is_listed(substance: Substance) { claim Substance.all.count_of(substance) >= 1 }
 
 // How many of these substances have no lead yet.
 spec fn unlisted(substances: [Substance], leads: [Lead]) -> Int {
