@@ -272,7 +272,12 @@ test "a sweep takes just the station's leftovers, at any dial, and a second one 
   expect life.cell.rides == before.cell.rides and life.cell.batches == before.cell.batches
   expect life.now == before.now and life.enzymes == before.enzymes and life.drips == before.drips
   expect life.departures.size == before.departures.size + heap.size
-  expect heap.all(molecule => life.departures.has(Departure { molecule, since: life.now }))
+  expect heap.all(molecule => life.departures.has(Departure {
+    molecule,
+    since: life.now,
+    is_swept: true,
+  }))
+
   for element in Element.all {
     expect life.cell.spilled.of_element(element) - before.cell.spilled.of_element(element)
       == heap.sum(molecule => molecule.substance.formula().count(bead => bead == element))
