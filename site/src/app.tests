@@ -1,6 +1,7 @@
 import math
 import shading { direction, vec2 }
 import test_tabs { BrowserTab, becomes_true, css, open_tab, wait }
+import ./browsing { map_box, open_slowly, use_few_frames }
 import ./colors { Line }
 import ./pictures { color_on_map, look, looks_like, open_cell, play }
 import ./pool
@@ -22,7 +23,7 @@ test "the cell and its lines are drawn under the map, even when it's zoomed" {
 
   tab.click("Zoom in")
   look(tab)
-  expect tab.bounding_box(css("#map")).height > 1000.0
+  expect map_box(tab).height > 1000.0
   expect looks_like(color_on_map(tab, vec2(440, 490)), Line.nitrogen.color * track_shade)
 }
 
@@ -140,7 +141,7 @@ test "a dyed meal is drawn green, leaves a trail, and loses its dye when another
   expect trail_beside_amino_line(tab) == 0
 
   tab.click("Dye aminos")
-  tab.set_frame_rate(10)
+  use_few_frames(tab)
   tab.set_gpu_drawing(true)
   wait(2s)
   expect on_sugar_line(tab, colors.dye) == 0 and tab.count(css(".beads .nitrogen")) == 6
@@ -151,7 +152,7 @@ test "a dyed meal is drawn green, leaves a trail, and loses its dye when another
 fn open_amino_trail() -> BrowserTab {
   tab = open_cell()
   tab.click("Dye aminos")
-  tab.set_frame_rate(10)
+  use_few_frames(tab)
   tab.set_gpu_drawing(true)
   wait(2s)
   tab
@@ -189,8 +190,7 @@ test "however the dye comes to be on another meal, nothing glows where that one 
 
 test "the panel follows a dyed meal into fuel, stores and exhaust" {
   set_time_limit(8m)
-  tab = open_tab("/")
-  tab.set_frame_rate(10)
+  tab = open_slowly()
   wait(30s)
   counts = your_fates(tab)
   expect counts.sum() == 24 and counts[0] == 0 and counts[1..4].all(count => count > 0)
@@ -200,7 +200,7 @@ test "the panel follows a dyed meal into fuel, stores and exhaust" {
 test "on a phone, the whole map fits above the panel" {
   set_time_limit(8m)
   tab = open_cell(width: 390, height: 800)
-  (map, panel) = (tab.bounding_box(css("#map")), tab.bounding_box(css("aside")))
+  (map, panel) = (map_box(tab), tab.bounding_box(css("aside")))
   expect map.x >= 0.0 and 380.0 < map.width <= 390.0 and map.y + map.height <= panel.y
   expect not tab.overflows_horizontally(css("html"))
     and not tab.overflows_horizontally(css("aside"))

@@ -5,7 +5,7 @@ import ./session
 import ./stations { Station }
 import ./trial { count_seconds }
 
-fn changes(life: Metabolism) -> Text {
+fn changed_dials(life: Metabolism) -> Text {
   drips = Food.all
     .filter(food => life.drip(food) != :normal)
     .map(food => "{food.name} drip {life.drip(food).label}")
@@ -27,7 +27,7 @@ pub view Compare() {
 
   <div class="compare">
     <p id="changes">
-      {changes(session.trial.yours)}
+      {changed_dials(session.trial.yours)}
       if session.trial.last_sweep is some(sweep) {
         " Last swept: {sweep.station.label} at {session.clock_text(sweep.seconds)}."
       }

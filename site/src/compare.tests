@@ -1,15 +1,8 @@
 import test_tabs { BrowserTab, css, open_tab, wait }
+import ./browsing { changes, open_drawer, open_slowly, set_dial }
 import ./tables { figures, row }
 
 with test_tabs
-
-// A fresh cell, whose dials can be turned at 0:00. With ten frames a second, a wait of whole
-// seconds ends on the very tick at which the clock reaches one.
-fn open_slowly() -> BrowserTab {
-  tab = open_tab("/")
-  tab.set_frame_rate(10)
-  tab
-}
 
 // The stations that Compare calls behind. The map has to agree.
 fn behind(tab: BrowserTab) -> List<Text> {
@@ -19,12 +12,12 @@ fn behind(tab: BrowserTab) -> List<Text> {
   names
 }
 
-fn changed(tab: BrowserTab) -> Text { tab.texts(css("#changes"))[0] }
-
 test "left alone, every pair of figures is equal and nothing is behind, at either pace" {
   set_time_limit(4m)
   (pace, five_seconds) = each(("Play", 5s), ("Three times as fast", 5s / 3))
   tab = open_tab("/")
+
+  // Five seconds on the clock is then a whole number of frames, at either pace.
   tab.set_frame_rate(12)
   tab.click(pace)
   tab.click("Compare")
@@ -34,8 +27,9 @@ test "left alone, every pair of figures is equal and nothing is behind, at eithe
   expect figures(tab, "#counts") == List.filled(14, (0, 0))
   for step in 1..=24 {
     wait(five_seconds + 1ms)
+    expect open_drawer(tab) == "Compare"
     expect figures(tab, "aside").all(((yours, control)) => yours == control)
-    expect tab.count(css(".behind")) == 0 and changed(tab) == "Every dial is at Normal."
+    expect tab.count(css(".behind")) == 0 and changes(tab) == "Every dial is at Normal."
     if step == 6 {
       expect row(tab, "Furnace") == (74, 74) and row(tab, "Motor") == (27, 27)
     }
@@ -50,8 +44,7 @@ test "a Slow Joiner leaves the wheel and the Motor behind, and then the Furnace"
   tab = open_slowly()
   tab.hover("Joiner")
   tab.click("Turn the Joiner down")
-  tab.click("Compare")
-  expect changed(tab) == "Changed: Joiner Slow."
+  expect changes(tab) == "Changed: Joiner Slow."
 
   wait(60s)
   expect behind(tab) == ["Joiner", "Trimmer", "Shaver", "Motor"]
@@ -85,7 +78,7 @@ test "a Furnace that's opened again is behind until it catches up, and starting 
   expect not behind(tab).has("Furnace")
   for _ in 0..2 { tab.click("Turn the Furnace up") }
   expect row(tab, "Furnace") == (0, 74) and behind(tab).has("Furnace")
-  expect changed(tab) == "Every dial is at Normal."
+  expect changes(tab) == "Every dial is at Normal."
 
   wait(30s)
   expect row(tab, "Furnace") == (97, 150) and behind(tab).is_empty()
@@ -99,17 +92,14 @@ test "a Furnace that's opened again is behind until it catches up, and starting 
 test "the changed dials are listed with the drips first, and then in the order of the recipes" {
   tab = open_tab("/")
   tab.click("Pause")
-  tab.click("Joiner")
-  tab.click("Joiner: Slow")
+  set_dial(tab, "Joiner", "Slow")
   tab.click("Compare")
   tab.click("Sugar drip: Fast")
-  expect changed(tab) == "Changed: sugar drip Fast, Joiner Slow."
+  expect open_drawer(tab) == "Compare" and changes(tab) == "Changed: sugar drip Fast, Joiner Slow."
 
-  tab.click("Furnace")
-  tab.click("Furnace: Closed")
+  set_dial(tab, "Furnace", "Closed")
   tab.click("Amino drip: Slow")
-  tab.click("Compare")
-  expect changed(tab) == "Changed: sugar drip Fast, amino drip Slow, Furnace Closed, Joiner Slow."
+  expect changes(tab) == "Changed: sugar drip Fast, amino drip Slow, Furnace Closed, Joiner Slow."
 }
 
 test "all the bars are on one scale, whichever cell has the highest count" {

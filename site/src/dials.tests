@@ -1,4 +1,5 @@
 import test_tabs { BoundingBox, BrowserTab, css, open_tab }
+import ./browsing { middle }
 import ./stations { Station }
 
 with test_tabs
@@ -44,8 +45,6 @@ test "each drip's buttons turn that drip alone" {
     expect pressed(tab, name) == [setting] and pressed(tab, other) == ["Normal"]
   }
 }
-
-fn middle(box: BoundingBox) -> (F64, F64) { (box.x + box.width / 2.0, box.y + box.height / 2.0) }
 
 // Moves the pointer a pixel at a time from a stop's ring to one of its buttons, and presses it. As
 // a hand would, it misses the button's middle, here by `miss` times its width to the side.

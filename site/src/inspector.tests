@@ -1,4 +1,5 @@
 import test_tabs { BrowserTab, becomes_true, css, open_tab, role, wait }
+import ./browsing { open_closed, open_slowly, set_dial, use_few_frames }
 import ./experiments { first_cell }
 
 with test_tabs
@@ -16,8 +17,7 @@ test "clicking a station shows its recipe, bead by bead" {
 
 test "an idle station says what it lacks, and which closure is to blame" {
   set_time_limit(2m)
-  tab = open_tab("/")
-  tab.set_frame_rate(10)
+  tab = open_slowly()
   tab.click("Furnace: Closed")
   expect tab.texts(css("#state")) == ["Closed."]
 
@@ -29,12 +29,8 @@ test "an idle station says what it lacks, and which closure is to blame" {
 
 test "a closure that hardly matters doesn't hide the one that has stopped the wheel" {
   set_time_limit(2m)
-  tab = open_tab("/")
-  tab.set_frame_rate(10)
-  for station in ["Packer", "Motor"] {
-    tab.click(station)
-    tab.click("{station}: Closed")
-  }
+  tab = open_slowly()
+  for station in ["Packer", "Motor"] { set_dial(tab, station, "Closed") }
 
   tab.click("Trimmer")
   wait(20s)
@@ -44,16 +40,11 @@ test "a closure that hardly matters doesn't hide the one that has stopped the wh
   ]
 }
 
-fn set_dial(tab: BrowserTab, station: Str, setting: Str) {
-  tab.click(station)
-  tab.click("{station}: {setting}")
-}
-
 // Waits until the map shows these stations short of these things, all at once, and pauses there.
 // It returns what the panel says of the first, after its count.
 fn blame_when(tab: BrowserTab, shortages: [(Station, Substance)]) -> Text {
   tab.click(shortages[0].0.label)
-  tab.set_frame_rate(10)
+  use_few_frames(tab)
   expect becomes_true(
     60s,
     () => shortages.all(
@@ -113,8 +104,7 @@ test "a starved Shredder isn't offered as its own source of aminos, but is still
 
 test "the Station tab gives both counts, and a station that's behind still says what it lacks" {
   set_time_limit(2m)
-  tab = open_tab("/")
-  tab.set_frame_rate(10)
+  tab = open_slowly()
   set_dial(tab, "Joiner", "Slow")
   wait(60s)
   expect tab.texts(css("#count")) == ["Yours 18, control 47 behind"]
@@ -137,10 +127,7 @@ test "each station's state is its own, and no dial is blamed until it's closed" 
   var idle = 0
   for setting in ["Slow", "Fast"] {
     for name in ["Sugar drip", "Amino drip"] { tab.click("{name}: {setting}") }
-    for station in Station.all {
-      tab.click(station.label)
-      tab.click("{station.label}: {setting}")
-    }
+    for station in Station.all { set_dial(tab, station.label, setting) }
 
     for station in Station.all {
       tab.click(station.label)
@@ -192,21 +179,6 @@ test "the recipe stays put as a closure's blame comes and goes" {
     < 1.0
 }
 
-// Closes these drips and stations at 0:00, and pauses on the tick at which the clock reaches
-// `time`.
-fn open_closed(names: [Str], time: Duration) -> BrowserTab {
-  tab = open_tab("/")
-  tab.set_frame_rate(10)
-  for name in names {
-    if not name.ends_with("drip") { tab.click(name) }
-    tab.click("{name}: Closed")
-  }
-
-  wait(time)
-  tab.click("Pause")
-  tab
-}
-
 fn state_of(tab: BrowserTab, station: Str) -> Text {
   tab.click(station)
   tab.texts(css("#state"))[0]
@@ -230,8 +202,7 @@ test "a closed Furnace is told first, and doesn't hide the closed sugar drip" {
 
 test "in Stop eating, the Melter blames both drips" {
   set_time_limit(4m)
-  tab = open_tab("/")
-  tab.set_frame_rate(10)
+  tab = open_slowly()
   tab.click("Experiments")
   tab.click("Stop eating")
   wait(2m)

@@ -1,4 +1,5 @@
 import test_tabs { css, open_tab, wait }
+import ./browsing { open_slowly }
 import ./tables { row }
 
 with test_tabs
@@ -27,8 +28,7 @@ test "clicking a station on the map brings its details to the front" {
 }
 
 test "the cell stands still while it's paused, and runs three times as fast when asked" {
-  tab = open_tab("/")
-  tab.set_frame_rate(10)
+  tab = open_slowly()
   tab.click("Pause")
   wait(5s)
   expect tab.texts(css("time")) == ["0:00"] and row(tab, "Food") == (24, 24)

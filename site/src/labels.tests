@@ -1,4 +1,5 @@
 import test_tabs { css, open_tab, wait }
+import ./browsing { open_slowly, set_dial }
 import ./experiments { first_cell }
 
 with test_tabs
@@ -17,11 +18,9 @@ test "each platform's label counts the molecules that are waiting on it" {
 
 test "a platform with one molecule shows the 1, and an empty one shows no count" {
   set_time_limit(2m)
-  tab = open_tab("/")
-  tab.set_frame_rate(10)
+  tab = open_slowly()
   expect tab.texts(css(".platform", showing: "open sugar")) == ["open sugar"]
-  tab.click("Stripper")
-  tab.click("Stripper: Closed")
+  set_dial(tab, "Stripper", "Closed")
   wait(30s)
   expect tab.texts(css(".platform", showing: "aminos")) == ["aminos 1"]
 }

@@ -1,4 +1,5 @@
 import test_tabs { BrowserTab, css, open_tab, wait }
+import ./browsing { open_slowly }
 import ./experiments { first_cell }
 import ./tables { row }
 
@@ -65,8 +66,7 @@ test "150 presses of a Dye button serve one meal, and it's unavailable until tha
 
 test "the chart falls when the Furnace is closed, and keeps only the latest readings" {
   set_time_limit(2m)
-  tab = open_tab("/")
-  tab.set_frame_rate(10)
+  tab = open_slowly()
   tab.click("Furnace: Closed")
   tab.click("Three times as fast")
   tab.click("Ledger")
@@ -91,6 +91,8 @@ fn charted(tab: BrowserTab, line: Str) -> List<Int> {
 test "the chart has a labeled line for each cell, and both begin again on starting over" {
   set_time_limit(2m)
   tab = open_tab("/")
+
+  // At 13 frames a second, the clock reaches most whole seconds partway through a frame.
   tab.set_frame_rate(each(13, 60))
   tab.click("Furnace: Closed")
   tab.click("Three times as fast")
@@ -115,8 +117,7 @@ test "the chart has a labeled line for each cell, and both begin again on starti
 
 test "the sums on the page hold, whatever is pressed while the cell runs" {
   set_time_limit(4m)
-  tab = open_tab("/")
-  tab.set_frame_rate(10)
+  tab = open_slowly()
   for _ in 0..8 {
     tab.run_random_steps(10)
     tab.click("Three times as fast")

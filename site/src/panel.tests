@@ -1,4 +1,5 @@
 import test_tabs { BrowserTab, becomes_true, css, open_tab, wait }
+import ./browsing { open_slowly, set_dial }
 import ./experiments { Experiment }
 import ./tables { figures, row, your_fates }
 import ./stations { Station }
@@ -6,8 +7,7 @@ import ./stations { Station }
 with test_tabs
 
 test "each fate's row has its own count, and a bead for each carbon and nitrogen" {
-  tab = open_tab("/")
-  tab.set_frame_rate(10)
+  tab = open_slowly()
   tab.click("Pause")
   tab.click("Dye aminos")
   expect your_fates(tab) == [24, 0, 0, 0, 0, 0]
@@ -15,10 +15,7 @@ test "each fate's row has its own count, and a bead for each carbon and nitrogen
   expect tab.count(css("#fates i")) == 24 and tab.count(css("#fates .nitrogen")) == 6
 
   // With the Stripper and the Shredder closed, the Weaver stores the whole meal as protein.
-  for station in ["Stripper", "Shredder"] {
-    tab.click(station)
-    tab.click("{station}: Closed")
-  }
+  for station in ["Stripper", "Shredder"] { set_dial(tab, station, "Closed") }
 
   tab.click("Amino drip: Closed")
   tab.click("Play")
@@ -48,8 +45,7 @@ test "each Dye button waits for its own meal, and keeps the focus meanwhile" {
 
 test "with the wheel jammed, most of the meal spills, and none of the control's does" {
   set_time_limit(2m)
-  tab = open_tab("/")
-  tab.set_frame_rate(10)
+  tab = open_slowly()
   tab.click("Experiments")
   tab.click("Jam the wheel")
   wait(60s)
@@ -87,15 +83,9 @@ test "a Dye button waits for the control's dropper too" {
 }
 
 fn open_short_window() -> BrowserTab {
-  tab = open_tab("/")
+  tab = open_slowly()
   tab.resize(1280, 650)
-  tab.set_frame_rate(10)
   tab
-}
-
-fn set_dial(tab: BrowserTab, station: Str, setting: Str) {
-  tab.click(station)
-  tab.click("{station}: {setting}")
 }
 
 // Whether all of it is in that window, with the panel scrolled to its top.
@@ -122,10 +112,7 @@ test "in a 1280x650 window, a long state can be read without scrolling, and move
   tab = open_short_window()
   tab.click("Pause")
   for name in ["Sugar drip", "Amino drip"] { tab.click("{name}: Closed") }
-  for name in ["Shredder", "Press"] {
-    tab.click(name)
-    tab.click("{name}: Closed")
-  }
+  for name in ["Shredder", "Press"] { set_dial(tab, name, "Closed") }
 
   // Every station leaves room for ten lines.
   for station in Station.all {

@@ -1,6 +1,7 @@
 // Helpers for tests that look at what the GPU has drawn.
 import shading { Rgb, Vec2 }
 import test_tabs { BrowserTab, TestColor, css, open_blank_tab, wait }
+import ./browsing { map_box, use_few_frames }
 import ./transit
 
 // Drawing in software is slow, so it's only turned on by `look`.
@@ -22,7 +23,7 @@ pub fn look(tab: BrowserTab) {
 
 // Lets the cell run, in few frames so that it's quick, and then draws it.
 pub fn play(tab: BrowserTab, time: Duration) {
-  tab.set_frame_rate(10)
+  use_few_frames(tab)
   wait(time)
   tab.set_frame_rate(60)
   look(tab)
@@ -30,7 +31,7 @@ pub fn play(tab: BrowserTab, time: Duration) {
 
 // The picture's color under a place on the map.
 pub fn color_on_map(tab: BrowserTab, at: Vec2) -> TestColor {
-  (map, canvas) = (tab.bounding_box(css("#map")), tab.bounding_box(css("canvas")))
+  (map, canvas) = (map_box(tab), tab.bounding_box(css("canvas")))
   scale = map.width / F64(transit.size.x)
   tab.color_at(
     css("canvas"),

@@ -1,5 +1,6 @@
 // What a mouse or a finger does to the stations and drips on the map.
 import test_tabs { BoundingBox, BrowserTab, css, open_blank_tab, wait }
+import ./browsing { changes, map_box, middle, set_dial }
 import ./metabolism { Food }
 import ./stations { Station }
 
@@ -16,11 +17,6 @@ fn open_touch_screen(width: Int = 1180, height: Int = 820) -> BrowserTab {
 
 fn chosen(tab: BrowserTab) -> Text { tab.name_of(css("#map [aria-pressed=true]")) }
 
-fn changes(tab: BrowserTab) -> Text {
-  tab.click("Compare")
-  tab.texts(css("#changes"))[0]
-}
-
 fn tap_at(tab: BrowserTab, target: Str, x: F64, y: F64) {
   tab.finger_down(target, x, y)
   tab.finger_up()
@@ -29,12 +25,12 @@ fn tap_at(tab: BrowserTab, target: Str, x: F64, y: F64) {
 test "a tap on the edge of a station only chooses it, and a tap on a button that's showing turns it" {
   set_time_limit(2m)
   tab = open_touch_screen()
-  middle = tab.bounding_box("Opener").width / 2.0
+  radius = tab.bounding_box("Opener").width / 2.0
   for (station, x, y) in [
-    ("Opener", 2.0, middle),
-    ("Motor", middle, middle),
-    ("Opener", 2.0, middle),
-    ("Packer", middle, 2.0),
+    ("Opener", 2.0, radius),
+    ("Motor", radius, radius),
+    ("Opener", 2.0, radius),
+    ("Packer", radius, 2.0),
   ] {
     tap_at(tab, station, x, y)
     expect chosen(tab) == station
@@ -44,8 +40,6 @@ test "a tap on the edge of a station only chooses it, and a tap on a button that
   tab.tap("Turn the Packer up")
   expect changes(tab) == "Changed: Packer Fast."
 }
-
-fn middle_of(box: BoundingBox) -> (F64, F64) { (box.x + box.width / 2.0, box.y + box.height / 2.0) }
 
 // Each stop's selector, and the name of its dial.
 fn stops() -> List<(Text, Text)> {
@@ -59,14 +53,13 @@ test "wherever a stop is tapped while its buttons are hidden, it's chosen and no
   tab = open_touch_screen(width, height)
 
   // A button that's disabled mustn't swallow the tap either.
-  tab.click("Opener")
-  tab.click("Opener: Closed")
+  set_dial(tab, "Opener", "Closed")
   for (stop, name) in stops() {
     [ring, down, up] = tab.bounding_boxes(css("{stop} :is(.ring, .nudge)"))
       else panic("a stop has a ring and two buttons")
     elsewhere = if name == "Motor" { "Furnace" } else { "Motor" }
     for button in [down, up] {
-      ((x, y), (button_x, button_y)) = (middle_of(ring), middle_of(button))
+      ((x, y), (button_x, button_y)) = (middle(ring), middle(button))
 
       // These are where the button overlaps the ring, and just outside the ring.
       for share in [0.74, 0.86] {
@@ -95,8 +88,6 @@ test "once a stop has been tapped, each tap of its buttons turns its dial by one
     expect changes(tab) == "Every dial is at Normal."
   }
 }
-
-fn map_box(tab: BrowserTab) -> BoundingBox { tab.bounding_box(css("#map")) }
 
 type Pointer = mouse | finger
 
@@ -132,13 +123,13 @@ test "a drag or a pinch from the Clipper moves the map as one from beside it doe
   tab = open_touch_screen()
   for _ in 0..2 { tab.click("Zoom in") }
   for pointer in Pointer.all {
-    (x, y) = middle_of(tab.bounding_box("Clipper"))
+    (x, y) = middle(tab.bounding_box("Clipper"))
     expect slide(tab, pointer, (x, y), [-100.0]) == -100.0
     expect slide(tab, pointer, (x, y + 150.0), [-100.0]) == -100.0
     expect slide(tab, pointer, (x, y + 150.0), [100.0]) == 100.0
   }
 
-  ((x, y), width) = (middle_of(tab.bounding_box("Clipper")), map_box(tab).width)
+  ((x, y), width) = (middle(tab.bounding_box("Clipper")), map_box(tab).width)
   pinch(tab, [(x, y), (x + 300.0, y)], 1, -100.0)
   expect (map_box(tab).width / width - 2.0 / 3.0).abs() < 0.01
   expect chosen(tab) == "Furnace" and changes(tab) == "Every dial is at Normal."
@@ -168,7 +159,7 @@ test "a drag from any part of a stop moves the map and does nothing else, even i
   (tab, way) = (open_on(part), if part.contains("dropper") { -1.0 } else { 1.0 })
   for pointer in Pointer.all {
     for path in [[30.0 * way, 0.0], [30.0 * way, 12.0 * way]] {
-      expect slide(tab, pointer, middle_of(tab.bounding_box(css(part))), path) == path[1]
+      expect slide(tab, pointer, middle(tab.bounding_box(css(part))), path) == path[1]
       expect is_as_opened(tab)
     }
   }
@@ -179,7 +170,7 @@ test "a pinch with either finger on any part of a stop zooms, and does nothing e
   part = each(parts)
   (tab, way) = (open_on(part), if part.contains("furnace") { -1.0 } else { 1.0 })
   for is_first in [true, false] {
-    ((x, y), width) = (middle_of(tab.bounding_box(css(part))), map_box(tab).width)
+    ((x, y), width) = (middle(tab.bounding_box(css(part))), map_box(tab).width)
     on_stop = (x, y)
     beside = (x + 200.0 * way, y)
     if is_first {
@@ -197,7 +188,7 @@ test "however far a press on a station slips, it either chooses it or moves the 
   (tab, pointer) = (open_on("#stop-clipper .ring"), each(Pointer.all))
   for slip in [1.0, 2.0, 3.0, 4.0, 5.0, 6.0, 8.0, 10.0, 12.0, 14.0, 20.0] {
     tab.click("Joiner")
-    moved = slide(tab, pointer, middle_of(tab.bounding_box("Clipper")), [slip])
+    moved = slide(tab, pointer, middle(tab.bounding_box("Clipper")), [slip])
     expect (moved, chosen(tab)) == (0.0, "Clipper") or (moved, chosen(tab)) == (slip, "Joiner")
     if slip <= 2.0 { expect moved == 0.0 }
     if slip == 20.0 { expect moved == slip }
@@ -208,7 +199,7 @@ test "a press on a button that slips by two pixels still turns it" {
   set_time_limit(2m)
   tab = open_on("#stop-furnace .down")
   for pointer in Pointer.all {
-    expect slide(tab, pointer, middle_of(tab.bounding_box("Turn the Furnace down")), [2.0]) == 0.0
+    expect slide(tab, pointer, middle(tab.bounding_box("Turn the Furnace down")), [2.0]) == 0.0
   }
 
   expect changes(tab) == "Changed: Furnace Slow."
@@ -220,7 +211,7 @@ test "a right click chooses nothing, and a press that leaves the stage doesn't s
   tab.right_click("Clipper")
   expect chosen(tab) == "Furnace"
 
-  _ = slide(tab, :mouse, middle_of(tab.bounding_box("Zoom in")), [300.0])
+  _ = slide(tab, :mouse, middle(tab.bounding_box("Zoom in")), [300.0])
   tab.finger_down("Motor", 20.0, 20.0)
   tab.cancel_touch()
   expect chosen(tab) == "Furnace"
@@ -238,7 +229,7 @@ test "quick presses of any part of a stop leave the map still, though two on the
   set_time_limit(4m)
   part = each(parts)
   tab = open_on(part)
-  (before, (x, y)) = (map_box(tab), middle_of(tab.bounding_box(css(part))))
+  (before, (x, y)) = (map_box(tab), middle(tab.bounding_box(css(part))))
   for _ in 0..2 { click_at(tab, x, y) }
   expect map_box(tab) == before
 
@@ -256,7 +247,7 @@ test "a quick press on a station and another just off it don't zoom, in either o
   tab = open_touch_screen()
   ring = tab.bounding_box("Clipper")
   for heights in [[2.0, -2.0], [-2.0, 2.0]] {
-    for down in heights { click_at(tab, middle_of(ring).0, ring.y + down) }
+    for down in heights { click_at(tab, middle(ring).0, ring.y + down) }
     expect chosen(tab) == "Clipper" and tab.is_disabled("Zoom out")
     wait(1s)
   }
@@ -265,7 +256,7 @@ test "a quick press on a station and another just off it don't zoom, in either o
 test "the keyboard still chooses and turns after a drag" {
   set_time_limit(2m)
   tab = open_on("#stop-clipper .ring")
-  _ = slide(tab, :finger, middle_of(tab.bounding_box("Clipper")), [60.0])
+  _ = slide(tab, :finger, middle(tab.bounding_box("Clipper")), [60.0])
   tab.press_in("Clipper", "enter")
   expect chosen(tab) == "Clipper"
   tab.press_in("Turn the Clipper down", "space")

@@ -2,6 +2,7 @@
 import math { tau }
 import shading { Vec2, direction, vec2 }
 import test_tabs { BrowserTab, css }
+import ./browsing { map_box }
 import ./crowd { Figure }
 import ./experiments { first_cell }
 import ./molecules { Molecule }
@@ -70,7 +71,7 @@ test "each station's button lies over its ring, and its label gives its real sta
   set_time_limit(8m)
   tab = open_cell(is_paused: true)
   life = first_cell()
-  map = tab.bounding_box(css("#map"))
+  map = map_box(tab)
   for station in Station.all {
     button = tab.bounding_box(css("#stop-{station.name} .ring"))
     center =

@@ -1,4 +1,5 @@
 import test_tabs { BoundingBox, BrowserTab, css, open_tab }
+import ./browsing { map_box }
 import ./stations { Station }
 
 with test_tabs
@@ -10,8 +11,6 @@ fn open_zoomed(times: Int, width: Int = 1320, height: Int = 760) -> BrowserTab {
   for _ in 0..times { tab.click("Zoom in") }
   tab
 }
-
-fn map_box(tab: BrowserTab) -> BoundingBox { tab.bounding_box(css("#map")) }
 
 // Whether a stop's ring and both of its buttons are on the stage, and clear of the zoom buttons.
 // The browser rounds its layout, so they may be half a pixel over the edge.

@@ -1,6 +1,7 @@
 // The Sweep button, and what the page shows after it's pressed.
 import shading { vec2 }
 import test_tabs { BrowserTab, TestColor, css, open_tab, wait }
+import ./browsing { changes, open_closed, open_slowly, set_dial }
 import ./experiments { Experiment }
 import ./molecules { Substance }
 import ./pictures { color_on_map, look, looks_like, open_cell, play }
@@ -9,24 +10,6 @@ import ./colors
 import ./transit
 
 with test_tabs
-
-// A fresh cell. With ten frames a second, a wait of whole seconds ends on the very tick at which
-// the clock reaches one.
-fn open_slowly() -> BrowserTab {
-  tab = open_tab("/")
-  tab.set_frame_rate(10)
-  tab
-}
-
-// Closes the station at 0:00, and pauses after this long.
-fn open_blocked(station: Str, time: Duration) -> BrowserTab {
-  tab = open_slowly()
-  tab.click(station)
-  tab.click("{station}: Closed")
-  wait(time)
-  tab.click("Pause")
-  tab
-}
 
 fn sweep(tab: BrowserTab, station: Str) {
   tab.click(station)
@@ -40,14 +23,9 @@ fn ledger(tab: BrowserTab) -> List<Text> {
   tab.texts(css(".ledger p"))
 }
 
-fn changes(tab: BrowserTab) -> Text {
-  tab.click("Compare")
-  tab.texts(css("#changes"))[0]
-}
-
 test "sweeping a closed Splitter spills the whole meal at once, though the cell is paused" {
   set_time_limit(2m)
-  tab = open_blocked("Splitter", 20s)
+  tab = open_closed(["Splitter"], 20s)
   expect platform(tab, "open sugar") == "open sugar 9" and your_fates(tab) == [24, 0, 0, 0, 0, 0]
   expect ledger(tab)[0] == "carbon 220 inside + 103 out = 323 in"
 
@@ -64,7 +42,7 @@ test "sweeping a closed Splitter spills the whole meal at once, though the cell 
 
 test "the triplets that were on their way to a swept Clipper heap up again" {
   set_time_limit(2m)
-  tab = open_blocked("Clipper", 10s)
+  tab = open_closed(["Clipper"], 10s)
   expect platform(tab, "triplets") == "triplets 7" and your_fates(tab) == [18, 6, 0, 0, 0, 0]
   sweep(tab, "Clipper")
   expect platform(tab, "triplets") == "triplets" and your_fates(tab) == [18, 6, 0, 0, 0, 0]
@@ -86,7 +64,7 @@ test "a cell whose fat is swept away has less of it than the control, and melts 
 
 test "sweeping the Stripper's one amino leaves the protein" {
   set_time_limit(2m)
-  tab = open_blocked("Stripper", 30s)
+  tab = open_closed(["Stripper"], 30s)
   expect platform(tab, "aminos") == "aminos 1" and platform(tab, "protein") == "protein 7"
   expect ledger(tab)[2] == "nitrogen 26 inside + 6 out = 32 in"
 
@@ -139,8 +117,7 @@ test "a swept meal is seen to drift out, and none of it is left after starting o
   set_time_limit(8m)
   (heap, outside): (F32, F32) = (165, 45)
   tab = open_cell()
-  tab.click("Splitter")
-  tab.click("Splitter: Closed")
+  set_dial(tab, "Splitter", "Closed")
   play(tab, 20s)
   expect dyed_across(tab, heap) >= 2 and dyed_across(tab, outside) == 0
 
@@ -172,8 +149,7 @@ fn lit_in_heap(tab: BrowserTab, substance: Substance) -> Int {
 test "a heap that's swept while paused leaves the picture for good, and the next heap lies still" {
   set_time_limit(8m)
   tab = open_cell()
-  tab.click("Splitter")
-  tab.click("Splitter: Closed")
+  set_dial(tab, "Splitter", "Closed")
   play(tab, 20s)
   tab.click("Pause")
   look(tab)
