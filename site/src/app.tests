@@ -3,7 +3,7 @@ import shading { direction, vec2 }
 import test_tabs { BrowserTab, becomes_true, css, open_tab, wait }
 import ./browsing { map_box, open_slowly, use_few_frames }
 import ./colors { Line }
-import ./pictures { color_on_map, look, looks_like, open_cell, play }
+import ./pictures { color_on_map, look, looks_like, open_cell, run_and_look }
 import ./pool
 import ./stops
 import ./transit
@@ -52,7 +52,7 @@ test "a station's buttons turn its dial, and its ring shows the setting" {
   expect lit_pips(tab, press) == 3 and tab.is_disabled("Turn the Press up")
 
   for _ in 0..3 { tab.click("Turn the Press down") }
-  play(tab, 3s)
+  run_and_look(tab, 3s)
   expect lit_pips(tab, press) == 0 and tab.texts(css("#stop-press small")) == ["closed"]
   expect looks_like(color_on_map(tab, press), colors.closed)
   expect lit_pips(tab, transit.stop(:packer)) == 2
@@ -80,7 +80,7 @@ test "leftovers heap up before a closed station, and the next one goes dark and 
   tab = open_cell()
   tab.click("Opener")
   for _ in 0..2 { tab.click("Turn the Opener down") }
-  play(tab, 45s)
+  run_and_look(tab, 45s)
 
   expect tab.texts(css("#stop-splitter small")) == ["short of open sugar"]
   expect looks_like(color_on_map(tab, transit.stop(:splitter) + vec2(0, 22)), colors.idle)
@@ -109,7 +109,7 @@ test "closing the Furnace empties the pool's gauge, starves distant stations and
   expect lit_segments(tab).count(is_lit => is_lit) >= 14 and hairs_reaching(tab) >= 3
 
   for _ in 0..2 { tab.click("Turn the Furnace down") }
-  play(tab, 25s)
+  run_and_look(tab, 25s)
   expect not lit_segments(tab)[6..].has(true) and hairs_reaching(tab) == 0
   for station in ["opener", "weaver", "motor"] {
     expect becomes_true(
@@ -212,7 +212,7 @@ test "the same cell is drawn again after the GPU has been lost" {
   tab = open_cell()
   tab.click("Furnace: Closed")
   tab.lose_gpu(missing_for: 1s)
-  play(tab, 4s)
+  run_and_look(tab, 4s)
   expect looks_like(color_on_map(tab, transit.stop(:furnace)), colors.closed)
 }
 

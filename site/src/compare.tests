@@ -1,6 +1,6 @@
 import test_tabs { BrowserTab, css, open_tab, wait }
 import ./browsing { changes, open_drawer, open_slowly, set_dial }
-import ./tables { figures, row }
+import ./tables { pairs_in, row }
 
 with test_tabs
 
@@ -24,11 +24,11 @@ test "left alone, every pair of figures is equal and nothing is behind, at eithe
   expect tab.texts(css("#counts .name")) == Station.all.map(station => "{station.label}")
   expect tab.texts(css("#stocks .name")) == ["Fat", "Protein", "Charged carriers"]
   expect tab.texts(css("#counts th"))[1..] == ["Yours", "Control"]
-  expect figures(tab, "#counts") == List.filled(14, (0, 0))
+  expect pairs_in(tab, "#counts") == List.filled(14, (0, 0))
   for step in 1..=24 {
     wait(five_seconds + 1ms)
     expect open_drawer(tab) == "Compare"
-    expect figures(tab, "aside").all(((yours, control)) => yours == control)
+    expect pairs_in(tab, "aside").all(((yours, control)) => yours == control)
     expect tab.count(css(".behind")) == 0 and changes(tab) == "Every dial is at Normal."
     if step == 6 {
       expect row(tab, "Furnace") == (74, 74) and row(tab, "Motor") == (27, 27)
@@ -51,7 +51,7 @@ test "a Slow Joiner leaves the wheel and the Motor behind, and then the Furnace"
   expect tab.texts(css("#counts .behind")) == List.filled(4, "behind")
   expect ["Joiner", "Trimmer", "Shaver", "Motor", "Furnace"].map(name => row(tab, name))
     == [(18, 47), (20, 48), (21, 47), (23, 57), (91, 150)]
-  expect figures(tab, "#stocks") == [(8, 6), (4, 6), (5, 11)]
+  expect pairs_in(tab, "#stocks") == [(8, 6), (4, 6), (5, 11)]
 
   wait(60s)
   expect behind(tab).has("Furnace") and row(tab, "Furnace") == (76, 152)
@@ -86,7 +86,7 @@ test "a Furnace that's opened again is behind until it catches up, and starting 
   expect row(tab, "Furnace") == (168, 152)
 
   tab.click("Start over")
-  expect figures(tab, "#counts") == List.filled(14, (0, 0))
+  expect pairs_in(tab, "#counts") == List.filled(14, (0, 0))
 }
 
 test "the changed dials are listed with the drips first, and then in the order of the recipes" {
@@ -111,7 +111,7 @@ test "all the bars are on one scale, whichever cell has the highest count" {
   expect tab.count(css(".bars i")) == 28
 
   wait(20s)
-  counts = figures(tab, "#counts").flat_map(((yours, control)) => [yours, control])
+  counts = pairs_in(tab, "#counts").flat_map(((yours, control)) => [yours, control])
   full = tab.bounding_boxes(css(".bars"))[0].width
   for k, bar in tab.bounding_boxes(css(".bars i")) {
     expect (bar.width - full * F64(counts[k]) / F64(counts.max() else 0)).abs() < 0.1

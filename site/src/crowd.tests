@@ -4,7 +4,7 @@ import ./pool
 import ./stations { Station }
 
 // Runs the cell as the page does, with the crowd following each tick.
-fn play(edit life: Metabolism, edit crowd: Crowd, ticks: Int) {
+fn run_with_crowd(edit life: Metabolism, edit crowd: Crowd, ticks: Int) {
   for _ in 0..ticks {
     life.run(1)
     crowd.follow(life, 1)
@@ -14,7 +14,7 @@ fn play(edit life: Metabolism, edit crowd: Crowd, ticks: Int) {
 test "every molecule in the cell is in the crowd once, whole" {
   var life = Metabolism.settled(), crowd = Crowd(life)
   for _ in 0..20 {
-    play(edit life, edit crowd, 17)
+    run_with_crowd(edit life, edit crowd, 17)
     inside = life.cell.waiting.size
       + life.cell.rides.size
       + life.cell.batches.sum(batch => batch.ingredients.size)
@@ -28,7 +28,7 @@ test "no bead ever jumps, even as it passes into another molecule" {
   var life = Metabolism.settled(), crowd = Crowd(life)
   for _ in 0..600 {
     before = crowd.places
-    play(edit life, edit crowd, 1)
+    run_with_crowd(edit life, edit crowd, 1)
     for serial, place in crowd.places {
       if before.get(serial) is some(last) { expect (place - last).length() < 24 }
     }
@@ -46,7 +46,7 @@ test "leftovers heap up round the platform before a closed station, without pili
   life.set_drip(:sugar, :fast)
   run_for(edit life, 200)
   var crowd = Crowd(life)
-  play(edit life, edit crowd, 60)
+  run_with_crowd(edit life, edit crowd, 60)
 
   heap = life.cell.waiting
     .filter(molecule => molecule.substance == substance)
@@ -81,7 +81,7 @@ test "a swept heap drifts out of the cell with no jump, and then is gone" {
 
   for tick in 1..departure_ticks {
     before = crowd.places
-    play(edit life, edit crowd, 1)
+    run_with_crowd(edit life, edit crowd, 1)
     for serial in serials {
       (some(last), some(place)) =
         (before.get(serial), crowd.places.get(serial)) else panic("it's still drawn")
@@ -90,7 +90,7 @@ test "a swept heap drifts out of the cell with no jump, and then is gone" {
     }
   }
 
-  play(edit life, edit crowd, 1)
+  run_with_crowd(edit life, edit crowd, 1)
   expect serials.all(serial => not crowd.places.has(serial))
 }
 
@@ -125,7 +125,7 @@ test "the carriers stay inside the pool, even when they're all of one kind" {
   run_for(edit life, 30)
   var crowd = Crowd(life)
   for _ in 0..10 {
-    play(edit life, edit crowd, 30)
+    run_with_crowd(edit life, edit crowd, 30)
     for molecule in life.cell.waiting {
       if molecule.substance.is_carrier() {
         expect (crowd.center_of(molecule) - transit.pool).length() < pool.radius - 8

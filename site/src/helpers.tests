@@ -1,8 +1,13 @@
+// Helpers for tests that run a cell without the page.
 import ./cell { Cell }
-import ./metabolism { Metabolism }
+import ./enzymes { Dial }
+import ./metabolism { Food, Metabolism }
 import ./stations { Station }
 import ./timetable { ticks_per_second }
 import ./trial { Pair, Trial }
+
+// Something that a student can do, for tests that generate a list of them.
+pub type Touch = turn(Station, Dial) | drip(Food, Dial) | dye(Food) | sweep(Station) | wait(u8)
 
 pub fn finish_rides(edit cell: Cell) {
   while not cell.rides.is_empty() { cell.arrive(0) }

@@ -1,12 +1,12 @@
 import test_tabs { BrowserTab, css, open_tab, wait }
 import ./browsing { open_slowly }
 import ./experiments { first_cell }
-import ./tables { row }
+import ./tables { pairs_in, row }
 
 with test_tabs
 
 // The three numbers on each of the ledger's lines.
-fn figures(tab: BrowserTab) -> List<List<Int>> {
+fn ledger_numbers(tab: BrowserTab) -> List<List<Int>> {
   tab.texts(css(".ledger p span"))
     .map(line => line.replace(",", "").words().list().filter_map(word => word.to_int()))
 }
@@ -27,7 +27,7 @@ test "each element's line has that element's figures" {
   tab = open_tab("/")
   tab.click("Pause")
   tab.click("Ledger")
-  before = figures(tab)
+  before = ledger_numbers(tab)
   cell = first_cell().cell
   for k, element in [Element.carbon, :oxygen, :nitrogen] {
     inside =
@@ -39,7 +39,7 @@ test "each element's line has that element's figures" {
   // Six aminos have 18 carbons and 6 nitrogens, and they count from when they're served.
   tab.click("Dye aminos")
   for k, added in [18, 0, 6] {
-    expect figures(tab)[k] == [before[k][0] + added, before[k][1], before[k][2] + added]
+    expect ledger_numbers(tab)[k] == [before[k][0] + added, before[k][1], before[k][2] + added]
   }
 }
 
@@ -50,9 +50,10 @@ test "150 presses of a Dye button serve one meal, and it's unavailable until tha
   tab.click("Ledger")
   wait(10s)
   tab.click("Pause")
-  before = figures(tab)
+  before = ledger_numbers(tab)
   for _ in 0..150 { tab.click("Dye aminos") }
-  expect figures(tab)[0][2] == before[0][2] + 18 and figures(tab)[2][2] == before[2][2] + 6
+  expect ledger_numbers(tab)[0][2] == before[0][2] + 18
+    and ledger_numbers(tab)[2][2] == before[2][2] + 6
   expect row(tab, "Food") == (24, 24)
   expect tab.is_disabled("Dye aminos") and tab.is_enabled("Dye sugar")
 
@@ -123,10 +124,10 @@ test "the sums on the page hold, whatever is pressed while the cell runs" {
     tab.click("Three times as fast")
     wait(1s)
     tab.click("Ledger")
-    lines = figures(tab)
+    lines = ledger_numbers(tab)
     expect lines.size == 4 and lines.all(line => line[0] + line[1] == line[2]) and lines[3][2] == 24
     expect tab.count(css("#fates i")) == 24
-    fates = tables.figures(tab, "#fates")
+    fates = pairs_in(tab, "#fates")
     expect fates.sum(((yours, _)) => yours) == 24 and fates.sum(((_, control)) => control) == 24
   }
 }

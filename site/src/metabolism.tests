@@ -1,5 +1,5 @@
 import ./experiments { first_cell }
-import ./helpers { firings, run_for, running_cell }
+import ./helpers { Touch, firings, run_for, running_cell }
 import ./molecules { Element, Kind }
 
 test "left alone, a cell keeps every station going and fills both stores" {
@@ -75,8 +75,6 @@ test "a drip's dial sets how much food comes in" {
     <= expected + min(expected, 4)
 }
 
-type Touch = turn(Station, Dial) | drip(Food, Dial) | dye(Food) | sweep(Station) | wait(u8)
-
 test "whatever is touched, no platform overflows, no ring is lost and no bead is in two places" (
   touches: List<Touch>,
 ) {
@@ -124,7 +122,7 @@ test "a closed drip lets in the rest of its drop and a dyed meal, and nothing el
 }
 
 // The tick at which each molecule in this food's dropper or on its track leaves, and its meal.
-fn exits(life: Metabolism, food: Food) -> List<(Int, Int)> {
+fn dropper_times(life: Metabolism, food: Food) -> List<(Int, Int)> {
   life.cell.rides
     .filter(ride => ride.from is none and ride.molecule.substance == food.supply)
     .map(ride => (ride.since, ride.molecule.beads[0].kind.meal))
@@ -133,7 +131,10 @@ fn exits(life: Metabolism, food: Food) -> List<(Int, Int)> {
 // Runs a new cell until a drop of three sugars has just fallen due in an empty dropper.
 fn at_drop_of_three() -> Metabolism {
   var life = Metabolism(1)
-  while exits(life, :sugar) != [0, 32, 64].map(later => (life.now + later, 0)) { life.run(1) }
+  while dropper_times(life, :sugar) != [0, 32, 64].map(later => (life.now + later, 0)) {
+    life.run(1)
+  }
+
   life
 }
 
@@ -142,20 +143,20 @@ test "a meal waits for the drop before it, and the next drop waits for the meal"
   due = life.now
   life.run(10)
   life.dye(:sugar)
-  expect exits(life, :sugar).map(((tick, meal)) => (tick - due, meal))
+  expect dropper_times(life, :sugar).map(((tick, meal)) => (tick - due, meal))
     == [(0, 0), (32, 0), (64, 0), (96, 1), (128, 1), (160, 1), (192, 1)]
 
   // Even a fast drip takes 225 ticks to swell after a drop of three, so this one is hurried.
   life.drips[Int(Food.sugar)].wait = 0
   life.run(1)
-  expect exits(life, :sugar)[7] == (due + 224, 0)
+  expect dropper_times(life, :sugar)[7] == (due + 224, 0)
 }
 
 test "a second press of the same dye does nothing until the first meal has left its dropper" {
   var life = Metabolism(1)
   life.set_drip(:amino, :closed)
   for _ in 0..2 { life.dye(:amino) }
-  expect exits(life, :amino) == [0, 32, 64, 96, 128, 160].map(tick => (tick, 1))
+  expect dropper_times(life, :amino) == [0, 32, 64, 96, 128, 160].map(tick => (tick, 1))
 
   life.run(159)
   life.dye(:amino)
@@ -163,7 +164,7 @@ test "a second press of the same dye does nothing until the first meal has left 
 
   life.run(1)
   life.dye(:amino)
-  expect exits(life, :amino).filter(((_, meal)) => meal == 2)
+  expect dropper_times(life, :amino).filter(((_, meal)) => meal == 2)
     == [192, 224, 256, 288, 320, 352].map(tick => (tick, 2))
 }
 
@@ -231,7 +232,8 @@ test "a queue stays short, even when a fast drip's food is dyed at every tick" {
   for _ in 0..300 * timetable.ticks_per_second {
     life.dye(food)
     life.run(1)
-    expect exits(life, food).all(((tick, _)) => tick - life.now < 10 * timetable.ticks_per_second)
+    expect dropper_times(life, food)
+      .all(((tick, _)) => tick - life.now < 10 * timetable.ticks_per_second)
   }
 
   expect life.meal >= 50

@@ -1,7 +1,7 @@
 import test_tabs { BrowserTab, becomes_true, css, open_tab, wait }
 import ./browsing { open_slowly, set_dial }
 import ./experiments { Experiment }
-import ./tables { figures, row, your_fates }
+import ./tables { pairs_in, row, your_fates }
 import ./stations { Station }
 
 with test_tabs
@@ -49,7 +49,7 @@ test "with the wheel jammed, most of the meal spills, and none of the control's 
   tab.click("Experiments")
   tab.click("Jam the wheel")
   wait(60s)
-  expect figures(tab, "#fates") == [(0, 0), (0, 8), (0, 2), (8, 14), (0, 0), (16, 0)]
+  expect pairs_in(tab, "#fates") == [(0, 0), (0, 8), (0, 2), (8, 14), (0, 0), (16, 0)]
   expect tab.count(css("#fates tr:nth-child(6) i")) == 16
 }
 

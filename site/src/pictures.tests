@@ -22,7 +22,7 @@ pub fn look(tab: BrowserTab) {
 }
 
 // Lets the cell run, in few frames so that it's quick, and then draws it.
-pub fn play(tab: BrowserTab, time: Duration) {
+pub fn run_and_look(tab: BrowserTab, time: Duration) {
   use_few_frames(tab)
   wait(time)
   tab.set_frame_rate(60)

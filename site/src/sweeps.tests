@@ -4,8 +4,8 @@ import test_tabs { BrowserTab, TestColor, css, open_tab, wait }
 import ./browsing { changes, open_closed, open_slowly, set_dial }
 import ./experiments { Experiment }
 import ./molecules { Substance }
-import ./pictures { color_on_map, look, looks_like, open_cell, play }
-import ./tables { figures, row, your_fates }
+import ./pictures { color_on_map, look, looks_like, open_cell, run_and_look }
+import ./tables { pairs_in, row, your_fates }
 import ./colors
 import ./transit
 
@@ -32,7 +32,7 @@ test "sweeping a closed Splitter spills the whole meal at once, though the cell 
   sweep(tab, "Splitter")
   expect tab.texts(css("time")) == ["0:20"] and tab.attribute("Pause", "aria-pressed") == "true"
   expect platform(tab, "open sugar") == "open sugar"
-  expect figures(tab, "#fates") == [(0, 0), (0, 20), (0, 4), (0, 0), (0, 0), (24, 0)]
+  expect pairs_in(tab, "#fates") == [(0, 0), (0, 20), (0, 4), (0, 0), (0, 0), (24, 0)]
   expect ledger(tab)[0] == "carbon 166 inside + 157 out = 323 in"
   expect changes(tab) == "Changed: Splitter Closed. Last swept: Splitter at 0:20."
 
@@ -79,7 +79,7 @@ test "with nothing to sweep, a press leaves the two cells the same" {
   sweep(tab, each("Splitter", "Motor"))
   expect changes(tab) == "Every dial is at Normal."
   wait(60s)
-  pairs = figures(tab, "aside")
+  pairs = pairs_in(tab, "aside")
   expect tab.texts(css("time")) == ["1:00"]
   expect pairs.size == 14 + 3 + 6 and pairs.all(((yours, control)) => yours == control)
 }
@@ -118,11 +118,11 @@ test "a swept meal is seen to drift out, and none of it is left after starting o
   (heap, outside): (F32, F32) = (165, 45)
   tab = open_cell()
   set_dial(tab, "Splitter", "Closed")
-  play(tab, 20s)
+  run_and_look(tab, 20s)
   expect dyed_across(tab, heap) >= 2 and dyed_across(tab, outside) == 0
 
   tab.click("Sweep")
-  play(tab, 1800ms)
+  run_and_look(tab, 1800ms)
   expect dyed_across(tab, heap) == 0 and dyed_across(tab, outside) >= 2
 
   // Trails are wiped by the next frame, so that one has to be drawn.
@@ -150,7 +150,7 @@ test "a heap that's swept while paused leaves the picture for good, and the next
   set_time_limit(8m)
   tab = open_cell()
   set_dial(tab, "Splitter", "Closed")
-  play(tab, 20s)
+  run_and_look(tab, 20s)
   tab.click("Pause")
   look(tab)
   expect platform(tab, "open sugar") == "open sugar 9" and lit_in_heap(tab, :chain) >= 10
@@ -158,14 +158,14 @@ test "a heap that's swept while paused leaves the picture for good, and the next
   sugars = heap_colors(tab, :sugar)
 
   tab.click("Sweep")
-  play(tab, 900ms)
+  run_and_look(tab, 900ms)
   expect lit_in_heap(tab, :chain) == 0 and heap_colors(tab, :sugar) == sugars
   expect tab.texts(css("time")) == ["0:20"]
 
   tab.click("Play")
   look(tab)
   expect lit_in_heap(tab, :chain) == 0
-  play(tab, 1750ms)
+  run_and_look(tab, 1750ms)
   expect dyed_across(tab, 45) == 0
 }
 

@@ -1,8 +1,8 @@
 import ./experiments { first_cell }
-import ./helpers { pair, run_until }
+import ./helpers { Touch, pair, run_until }
 
 // The ticks after 0:00 at which the latest meal's molecules leave their dropper.
-fn exits(life: Metabolism) -> List<Int> {
+fn meal_times(life: Metabolism) -> List<Int> {
   life.cell.rides
     .filter(ride => ride.is_from_dropper() and ride.molecule.beads[0].is_dyed(life.meal))
     .map(ride => ride.since - first_cell().now)
@@ -22,8 +22,8 @@ test "each cell queues a meal in its own dropper, and the next has to wait for b
   trial.set_drip(:amino, :closed)
   trial.run(310)
   trial.dye(:amino)
-  expect exits(trial.yours) == [310, 342, 374, 406, 438, 470]
-  expect exits(trial.control) == [397, 429, 461, 493, 525, 557]
+  expect meal_times(trial.yours) == [310, 342, 374, 406, 438, 470]
+  expect meal_times(trial.control) == [397, 429, 461, 493, 525, 557]
 
   trial.run(190)
   before = copy trial
@@ -50,8 +50,6 @@ test "a meal that has left the control's dropper still holds up the next, until 
   trial.dye(:sugar)
   expect is_alike(trial.yours, before.yours) and is_alike(trial.control, before.control)
 }
-
-type Touch = turn(Station, Dial) | drip(Food, Dial) | dye(Food) | sweep(Station) | wait(u8)
 
 test "whatever is touched, yours is as it would be alone, and the control has had only the meals" (
   touches: List<Touch>,
