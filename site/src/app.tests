@@ -1,3 +1,4 @@
+// What the page draws as the cell runs.
 import math
 import shading { direction, vec2 }
 import test_tabs { BrowserTab, becomes_true, css, open_tab, wait }
@@ -5,7 +6,6 @@ import ./browsing { map_box, open_slowly, use_few_frames }
 import ./colors { Line }
 import ./pictures { color_on_map, look, looks_like, open_cell, run_and_look }
 import ./pool
-import ./stops
 import ./transit
 import ./tracks { track_shade }
 import ./tables { your_fates }
@@ -25,54 +25,6 @@ test "the cell and its lines are drawn under the map, even when it's zoomed" {
   look(tab)
   expect map_box(tab).height > 1000.0
   expect looks_like(color_on_map(tab, vec2(440, 490)), Line.nitrogen.color * track_shade)
-}
-
-fn lit_pips(tab: BrowserTab, center: shading.Vec2) -> Int {
-  [F32(0), 1, 2].count(
-    k => looks_like(
-      color_on_map(
-        tab,
-        center + direction(stops.first_pip + k * stops.pip_angle) * stops.pip_radius,
-      ),
-      colors.paper,
-      slack: 50,
-    )
-  )
-}
-
-test "a station's buttons turn its dial, and its ring shows the setting" {
-  set_time_limit(8m)
-  tab = open_cell()
-  press = transit.stop(:press)
-  expect lit_pips(tab, press) == 2
-
-  tab.click("Press")
-  tab.click("Turn the Press up")
-  look(tab)
-  expect lit_pips(tab, press) == 3 and tab.is_disabled("Turn the Press up")
-
-  for _ in 0..3 { tab.click("Turn the Press down") }
-  run_and_look(tab, 3s)
-  expect lit_pips(tab, press) == 0 and tab.texts(css("#stop-press small")) == ["closed"]
-  expect looks_like(color_on_map(tab, press), colors.closed)
-  expect lit_pips(tab, transit.stop(:packer)) == 2
-
-  // Those quick presses weren't taken for a call to zoom.
-  expect tab.is_disabled("Zoom out")
-}
-
-test "a dropper has a dial too" {
-  set_time_limit(8m)
-  tab = open_cell()
-  tab.hover(css("#dropper-amino"))
-  tab.click("Turn the amino drip down")
-  look(tab)
-  expect lit_pips(tab, transit.source(:amino)) == 1 and lit_pips(tab, transit.source(:sugar)) == 2
-  expect tab.attribute("Amino drip: Slow", "aria-pressed") == "true"
-
-  tab.click("Sugar drip: Fast")
-  look(tab)
-  expect lit_pips(tab, transit.source(:sugar)) == 3
 }
 
 test "leftovers heap up before a closed station, and the next one goes dark and says why" {

@@ -27,6 +27,11 @@ pub fn set_dial(tab: BrowserTab, name: Str, setting: Str) {
   tab.click("{name}: {setting}")
 }
 
+// The settings that look pressed in the panel's dial of this name.
+pub fn pressed(tab: BrowserTab, name: Str) -> List<Text> {
+  tab.texts(css("[aria-label='{name}'] [aria-pressed=true]"))
+}
+
 // The name of the panel's tab that's open.
 pub fn open_drawer(tab: BrowserTab) -> Text { tab.name_of(css("[role=tab][aria-selected=true]")) }
 

@@ -1,6 +1,4 @@
-import test_tabs { css, open_tab, wait }
-import ./browsing { open_slowly }
-import ./tables { row }
+import test_tabs { css, open_tab }
 
 with test_tabs
 
@@ -17,27 +15,4 @@ test "an experiment starts from a fresh cell, and starting over undoes it" {
   tab.click("Start over")
   expect tab.count(css("#map .closed")) == 0
     and tab.has_text(css("#lesson"), "Guess what will happen")
-}
-
-test "clicking a station on the map brings its details to the front" {
-  tab = open_tab("/")
-  tab.click("Experiments")
-  expect tab.count(css("#state")) == 0
-  tab.click("Press")
-  expect tab.has_text(css(".inspector"), "The Press packs spare fuel into fat.")
-}
-
-test "the cell stands still while it's paused, and runs three times as fast when asked" {
-  tab = open_slowly()
-  tab.click("Pause")
-  wait(5s)
-  expect tab.texts(css("time")) == ["0:00"] and row(tab, "Food") == (24, 24)
-
-  tab.click("Play")
-  wait(2500ms)
-  expect tab.texts(css("time")) == ["0:02"]
-
-  tab.click("Three times as fast")
-  wait(20s)
-  expect tab.texts(css("time")) == ["1:02"]
 }

@@ -1,8 +1,13 @@
 // What a mouse or a finger does to the stations and drips on the map.
-import test_tabs { BoundingBox, BrowserTab, css, open_blank_tab, wait }
-import ./browsing { changes, map_box, middle, set_dial }
+import shading { Vec2, direction }
+import test_tabs { BrowserTab, css, open_blank_tab, open_tab, wait }
+import ./browsing { changes, map_box, middle, pressed, set_dial }
+import ./colors
 import ./metabolism { Food }
+import ./pictures { color_on_map, look, looks_like, open_cell, run_and_look }
 import ./stations { Station }
+import ./stops
+import ./transit
 
 with test_tabs
 
@@ -20,6 +25,137 @@ fn chosen(tab: BrowserTab) -> Text { tab.name_of(css("#map [aria-pressed=true]")
 fn tap_at(tab: BrowserTab, target: Str, x: F64, y: F64) {
   tab.finger_down(target, x, y)
   tab.finger_up()
+}
+
+test "clicking a station on the map brings its details to the front" {
+  tab = open_tab("/")
+  tab.click("Experiments")
+  expect tab.count(css("#state")) == 0
+  tab.click("Press")
+  expect tab.has_text(css(".inspector"), "The Press packs spare fuel into fat.")
+}
+
+test "each station's buttons, on the map and in the panel, turn that station alone" {
+  tab = open_tab("/")
+  tab.click("Pause")
+  for station in Station.all {
+    tab.click(station.label)
+    expect pressed(tab, station.label) == ["Normal"]
+    tab.click("Turn the {station.label} down")
+    expect pressed(tab, station.label) == ["Slow"] and tab.count(css("#map .closed")) == 0
+
+    tab.click("{station.label}: Closed")
+    expect tab.count(css("#map .closed")) == 1
+    expect tab.texts(css("#stop-{station.name} small")) == ["closed"]
+
+    tab.click("Turn the {station.label} up")
+    expect pressed(tab, station.label) == ["Slow"]
+  }
+}
+
+test "a button on the map turns its own station, even while another is chosen" {
+  tab = open_tab("/")
+  tab.click("Pause")
+  tab.hover("Motor")
+  tab.click("Turn the Motor up")
+  expect pressed(tab, "Motor") == ["Fast"]
+
+  tab.click("Furnace")
+  expect pressed(tab, "Furnace") == ["Normal"]
+}
+
+fn lit_pips(tab: BrowserTab, center: Vec2) -> Int {
+  [F32(0), 1, 2].count(
+    k => looks_like(
+      color_on_map(
+        tab,
+        center + direction(stops.first_pip + k * stops.pip_angle) * stops.pip_radius,
+      ),
+      colors.paper,
+      slack: 50,
+    )
+  )
+}
+
+test "a station's buttons turn its dial, and its ring shows the setting" {
+  set_time_limit(8m)
+  tab = open_cell()
+  press = transit.stop(:press)
+  expect lit_pips(tab, press) == 2
+
+  tab.click("Press")
+  tab.click("Turn the Press up")
+  look(tab)
+  expect lit_pips(tab, press) == 3 and tab.is_disabled("Turn the Press up")
+
+  for _ in 0..3 { tab.click("Turn the Press down") }
+  run_and_look(tab, 3s)
+  expect lit_pips(tab, press) == 0 and tab.texts(css("#stop-press small")) == ["closed"]
+  expect looks_like(color_on_map(tab, press), colors.closed)
+  expect lit_pips(tab, transit.stop(:packer)) == 2
+
+  // Those quick presses weren't taken for a call to zoom.
+  expect tab.is_disabled("Zoom out")
+}
+
+test "a dropper has a dial too" {
+  set_time_limit(8m)
+  tab = open_cell()
+  tab.hover(css("#dropper-amino"))
+  tab.click("Turn the amino drip down")
+  look(tab)
+  expect lit_pips(tab, transit.source(:amino)) == 1 and lit_pips(tab, transit.source(:sugar)) == 2
+  expect tab.attribute("Amino drip: Slow", "aria-pressed") == "true"
+
+  tab.click("Sugar drip: Fast")
+  look(tab)
+  expect lit_pips(tab, transit.source(:sugar)) == 3
+}
+
+// Moves the pointer a pixel at a time from a stop's ring to one of its buttons, and presses it. As
+// a hand would, it misses the button's middle, here by `miss` times its width to the side.
+fn glide_and_press(tab: BrowserTab, ring: Str, button: Str, miss: F64) {
+  tab.hover(ring)
+  target = tab.bounding_box(button)
+  ((from_x, from_y), (to_x, to_y)) = (middle(tab.bounding_box(ring)), middle(target))
+  (across, down) = (to_x - from_x, to_y - from_y)
+  length = (across * across + down * down).sqrt()
+  aside = miss * target.width / length
+  for step in 0..=length.to_int_clamped() {
+    share = F64(step) / length
+    tab.point_at(
+      css("main"),
+      from_x + (across - down * aside) * share,
+      from_y + (down + across * aside) * share,
+    )
+  }
+
+  tab.pointer_down()
+  tab.pointer_up()
+}
+
+test "a dropper's button is still there when a slow pointer gets to it" {
+  set_time_limit(4m)
+  tab = open_tab("/")
+  tab.resize(1920, 1000)
+  tab.click("Pause")
+  glide_and_press(tab, css("#dropper-amino"), "Turn the amino drip up", -0.25)
+  expect pressed(tab, "Amino drip") == ["Fast"]
+}
+
+test "each stop's buttons overlap its ring, so the pointer never leaves the stop on the way" {
+  set_time_limit(4m)
+  tab = open_tab("/")
+  tab.click("Pause")
+  rings = tab.bounding_boxes(css(".stop .ring"))
+  expect rings.size == Station.all.size + 2
+  for side in ["down", "up"] {
+    for k, button in tab.bounding_boxes(css(".stop .{side}")) {
+      ((ring_x, ring_y), (x, y)) = (middle(rings[k]), middle(button))
+      apart = ((x - ring_x) * (x - ring_x) + (y - ring_y) * (y - ring_y)).sqrt()
+      expect (rings[k].width + button.width) / 2.0 - apart >= button.width / 8.0
+    }
+  }
 }
 
 test "a tap on the edge of a station only chooses it, and a tap on a button that's showing turns it" {
@@ -42,7 +178,7 @@ test "a tap on the edge of a station only chooses it, and a tap on a button that
 }
 
 // Each stop's selector, and the name of its dial.
-fn stops() -> List<(Text, Text)> {
+fn every_stop() -> List<(Text, Text)> {
   Food.all.map(food => (".stop:has(#dropper-{food.name})", "{food.name} drip"))
     + Station.all.map(station => ("#stop-{station.name}", "{station.label}"))
 }
@@ -54,7 +190,7 @@ test "wherever a stop is tapped while its buttons are hidden, it's chosen and no
 
   // A button that's disabled mustn't swallow the tap either.
   set_dial(tab, "Opener", "Closed")
-  for (stop, name) in stops() {
+  for (stop, name) in every_stop() {
     [ring, down, up] = tab.bounding_boxes(css("{stop} :is(.ring, .nudge)"))
       else panic("a stop has a ring and two buttons")
     elsewhere = if name == "Motor" { "Furnace" } else { "Motor" }
