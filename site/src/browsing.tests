@@ -32,6 +32,9 @@ pub fn pressed(tab: BrowserTab, name: Str) -> List<Text> {
   tab.texts(css("[aria-label='{name}'] [aria-pressed=true]"))
 }
 
+// The station that's chosen on the map.
+pub fn chosen_on_map(tab: BrowserTab) -> Text { tab.name_of(css("#map [aria-pressed=true]")) }
+
 // The name of the panel's tab that's open.
 pub fn open_drawer(tab: BrowserTab) -> Text { tab.name_of(css("[role=tab][aria-selected=true]")) }
 
@@ -45,4 +48,10 @@ pub fn map_box(tab: BrowserTab) -> BoundingBox { tab.bounding_box(css("#map")) }
 
 pub fn middle(box: BoundingBox) -> (F64, F64) {
   (box.x + box.width / 2.0, box.y + box.height / 2.0)
+}
+
+// Opens the Ledger, and reads its four lines.
+pub fn ledger_lines(tab: BrowserTab) -> List<Text> {
+  tab.click("Ledger")
+  tab.texts(css(".ledger p"))
 }

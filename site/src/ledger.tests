@@ -1,5 +1,5 @@
 import test_tabs { BrowserTab, css, open_tab, wait }
-import ./browsing { open_slowly }
+import ./browsing { ledger_lines, open_slowly }
 import ./experiments { first_cell }
 import ./tables { pairs_in, row }
 
@@ -41,6 +41,19 @@ test "each element's line has that element's figures" {
   for k, added in [18, 0, 6] {
     expect ledger_numbers(tab)[k] == [before[k][0] + added, before[k][1], before[k][2] + added]
   }
+}
+
+test "the ledger of a cell that has been left alone for five minutes" {
+  set_time_limit(4m)
+  tab = open_slowly()
+  wait(5m)
+  expect tab.texts(css("time")) == ["5:00"]
+  expect ledger_lines(tab) == [
+    "carbon 245 inside + 822 out = 1,067 in",
+    "oxygen 40 inside + 1,628 out = 1,668 in",
+    "nitrogen 25 inside + 88 out = 113 in",
+    "carriers 9 charged + 15 spent = 24",
+  ]
 }
 
 test "150 presses of a Dye button serve one meal, and it's unavailable until that has left" {

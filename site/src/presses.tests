@@ -1,7 +1,7 @@
 // What a mouse or a finger does to the stations and drips on the map.
 import shading { Vec2, direction }
 import test_tabs { BrowserTab, css, open_blank_tab, open_tab, wait }
-import ./browsing { changes, map_box, middle, pressed, set_dial }
+import ./browsing { changes, chosen_on_map, map_box, middle, open_drawer, pressed, set_dial }
 import ./colors
 import ./metabolism { Food }
 import ./pictures { color_on_map, look, looks_like, open_cell, run_and_look }
@@ -19,8 +19,6 @@ fn open_touch_screen(width: Int = 1180, height: Int = 820) -> BrowserTab {
   tab.click("Pause")
   tab
 }
-
-fn chosen(tab: BrowserTab) -> Text { tab.name_of(css("#map [aria-pressed=true]")) }
 
 fn tap_at(tab: BrowserTab, target: Str, x: F64, y: F64) {
   tab.finger_down(target, x, y)
@@ -62,6 +60,19 @@ test "a button on the map turns its own station, even while another is chosen" {
 
   tab.click("Furnace")
   expect pressed(tab, "Furnace") == ["Normal"]
+}
+
+test "a station's button chooses it and a drip's doesn't, and neither changes the open tab" {
+  set_time_limit(2m)
+  tab = open_tab("/")
+  tab.click("Ledger")
+  for (ring, name) in [("#stop-motor .ring", "Motor"), ("#dropper-amino", "amino drip")] {
+    tab.hover(css(ring))
+    tab.click("Turn the {name} up")
+    expect chosen_on_map(tab) == "Motor" and open_drawer(tab) == "Ledger"
+  }
+
+  expect changes(tab) == "Changed: amino drip Fast, Motor Fast."
 }
 
 fn lit_pips(tab: BrowserTab, center: Vec2) -> Int {
@@ -169,7 +180,7 @@ test "a tap on the edge of a station only chooses it, and a tap on a button that
     ("Packer", radius, 2.0),
   ] {
     tap_at(tab, station, x, y)
-    expect chosen(tab) == station
+    expect chosen_on_map(tab) == station
   }
 
   expect changes(tab) == "Every dial is at Normal."
@@ -203,7 +214,7 @@ test "wherever a stop is tapped while its buttons are hidden, it's chosen and no
         wait(1s)
         tap_at(tab, css(".stage"), x + (button_x - x) * share, y + (button_y - y) * share)
         if share == 0.74 {
-          expect chosen(tab) == if name.ends_with("drip") { elsewhere } else { name }
+          expect chosen_on_map(tab) == if name.ends_with("drip") { elsewhere } else { name }
         }
       }
 
@@ -223,6 +234,27 @@ test "once a stop has been tapped, each tap of its buttons turns its dial by one
     for _ in 0..2 { tab.tap("Turn the {name} up") }
     expect changes(tab) == "Every dial is at Normal."
   }
+}
+
+fn hold_mouse(tab: BrowserTab, target: Str) {
+  tab.hover(target)
+  tab.pointer_down()
+  wait(1500ms)
+  tab.pointer_up()
+}
+
+test "a press that's held for a second and a half still chooses a station, or turns its dial" {
+  set_time_limit(2m)
+  tab = open_touch_screen()
+  tab.finger_down("Motor", 20.0, 20.0)
+  wait(1500ms)
+  tab.finger_up()
+  expect chosen_on_map(tab) == "Motor"
+
+  hold_mouse(tab, "Packer")
+  expect chosen_on_map(tab) == "Packer"
+  hold_mouse(tab, "Turn the Packer up")
+  expect changes(tab) == "Changed: Packer Fast."
 }
 
 type Pointer = mouse | finger
@@ -268,7 +300,19 @@ test "a drag or a pinch from the Clipper moves the map as one from beside it doe
   ((x, y), width) = (middle(tab.bounding_box("Clipper")), map_box(tab).width)
   pinch(tab, [(x, y), (x + 300.0, y)], 1, -100.0)
   expect (map_box(tab).width / width - 2.0 / 3.0).abs() < 0.01
-  expect chosen(tab) == "Furnace" and changes(tab) == "Every dial is at Normal."
+  expect chosen_on_map(tab) == "Furnace" and changes(tab) == "Every dial is at Normal."
+}
+
+test "a drag that ends over the panel moves the map all the way, and doesn't spoil the next click" {
+  set_time_limit(2m)
+  tab = open_touch_screen()
+  for _ in 0..2 { tab.click("Zoom in") }
+  (x, y) = middle(tab.bounding_box("Clipper"))
+  expect (slide(tab, :mouse, (x, y), [50.0, 1000.0 - x]) - (1000.0 - x)).abs() < 1.0
+
+  for _ in 0..2 { tab.click("Zoom out") }
+  for button in ["Motor", "Turn the Motor up"] { tab.click(button) }
+  expect changes(tab) == "Changed: Motor Fast."
 }
 
 // One of each kind of thing that can be pressed on the map. The last is disabled once the Furnace
@@ -286,7 +330,7 @@ fn open_on(part: Str) -> BrowserTab {
 }
 
 fn is_as_opened(tab: BrowserTab) -> Bool {
-  chosen(tab) == "Furnace" and changes(tab) == "Changed: Furnace Fast."
+  chosen_on_map(tab) == "Furnace" and changes(tab) == "Changed: Furnace Fast."
 }
 
 test "a drag from any part of a stop moves the map and does nothing else, even if it comes back" {
@@ -325,7 +369,8 @@ test "however far a press on a station slips, it either chooses it or moves the 
   for slip in [1.0, 2.0, 3.0, 4.0, 5.0, 6.0, 8.0, 10.0, 12.0, 14.0, 20.0] {
     tab.click("Joiner")
     moved = slide(tab, pointer, middle(tab.bounding_box("Clipper")), [slip])
-    expect (moved, chosen(tab)) == (0.0, "Clipper") or (moved, chosen(tab)) == (slip, "Joiner")
+    expect (moved, chosen_on_map(tab)) == (0.0, "Clipper")
+      or (moved, chosen_on_map(tab)) == (slip, "Joiner")
     if slip <= 2.0 { expect moved == 0.0 }
     if slip == 20.0 { expect moved == slip }
   }
@@ -345,14 +390,14 @@ test "a right click chooses nothing, and a press that leaves the stage doesn't s
   set_time_limit(2m)
   tab = open_touch_screen()
   tab.right_click("Clipper")
-  expect chosen(tab) == "Furnace"
+  expect chosen_on_map(tab) == "Furnace"
 
   _ = slide(tab, :mouse, middle(tab.bounding_box("Zoom in")), [300.0])
   tab.finger_down("Motor", 20.0, 20.0)
   tab.cancel_touch()
-  expect chosen(tab) == "Furnace"
+  expect chosen_on_map(tab) == "Furnace"
   tab.tap("Clipper")
-  expect chosen(tab) == "Clipper"
+  expect chosen_on_map(tab) == "Clipper"
 }
 
 fn click_at(tab: BrowserTab, x: F64, y: F64) {
@@ -384,7 +429,7 @@ test "a quick press on a station and another just off it don't zoom, in either o
   ring = tab.bounding_box("Clipper")
   for heights in [[2.0, -2.0], [-2.0, 2.0]] {
     for down in heights { click_at(tab, middle(ring).0, ring.y + down) }
-    expect chosen(tab) == "Clipper" and tab.is_disabled("Zoom out")
+    expect chosen_on_map(tab) == "Clipper" and tab.is_disabled("Zoom out")
     wait(1s)
   }
 }
@@ -394,7 +439,7 @@ test "the keyboard still chooses and turns after a drag" {
   tab = open_on("#stop-clipper .ring")
   _ = slide(tab, :finger, middle(tab.bounding_box("Clipper")), [60.0])
   tab.press_in("Clipper", "enter")
-  expect chosen(tab) == "Clipper"
+  expect chosen_on_map(tab) == "Clipper"
   tab.press_in("Turn the Clipper down", "space")
   expect changes(tab) == "Changed: Furnace Fast, Clipper Slow."
 }

@@ -1,6 +1,6 @@
 // The clock, and starting over.
-import test_tabs { css, wait }
-import ./browsing { open_slowly }
+import test_tabs { css, open_tab, wait }
+import ./browsing { chosen_on_map, open_drawer, open_slowly }
 import ./tables { row }
 
 with test_tabs
@@ -18,4 +18,27 @@ test "the cell stands still while it's paused, and runs three times as fast when
   tab.click("Three times as fast")
   wait(20s)
   expect tab.texts(css("time")) == ["1:02"]
+}
+
+test "with only two frames a second, the clock counts a tenth of a second for each" {
+  tab = open_tab("/")
+  tab.set_frame_rate(2)
+  wait(10s)
+  expect tab.texts(css("time")) == ["0:02"]
+}
+
+test "Start over plays a paused cell from 0:00, and keeps the chosen station and the open tab" {
+  tab = open_slowly()
+  for button in ["Weaver", "Ledger"] { tab.click(button) }
+  wait(10s)
+  tab.click("Pause")
+  expect tab.texts(css("time")) == ["0:10"]
+
+  tab.click("Start over")
+  expect tab.attribute("Play", "aria-pressed") == "true"
+
+  // The first frame after a pause only notes the time.
+  wait(5s + 100ms)
+  expect tab.texts(css("time")) == ["0:05"]
+  expect chosen_on_map(tab) == "Weaver" and open_drawer(tab) == "Ledger"
 }

@@ -1,7 +1,7 @@
 // The Sweep button, and what the page shows after it's pressed.
 import shading { vec2 }
 import test_tabs { BrowserTab, TestColor, css, open_tab, wait }
-import ./browsing { changes, open_closed, open_slowly, set_dial }
+import ./browsing { changes, ledger_lines, open_closed, open_slowly, set_dial }
 import ./experiments { Experiment }
 import ./molecules { Substance }
 import ./pictures { color_on_map, look, looks_like, open_cell, run_and_look }
@@ -18,22 +18,17 @@ fn sweep(tab: BrowserTab, station: Str) {
 
 fn platform(tab: BrowserTab, name: Str) -> Text { tab.texts(css(".platform", showing: name))[0] }
 
-fn ledger(tab: BrowserTab) -> List<Text> {
-  tab.click("Ledger")
-  tab.texts(css(".ledger p"))
-}
-
 test "sweeping a closed Splitter spills the whole meal at once, though the cell is paused" {
   set_time_limit(2m)
   tab = open_closed(["Splitter"], 20s)
   expect platform(tab, "open sugar") == "open sugar 9" and your_fates(tab) == [24, 0, 0, 0, 0, 0]
-  expect ledger(tab)[0] == "carbon 220 inside + 103 out = 323 in"
+  expect ledger_lines(tab)[0] == "carbon 220 inside + 103 out = 323 in"
 
   sweep(tab, "Splitter")
   expect tab.texts(css("time")) == ["0:20"] and tab.attribute("Pause", "aria-pressed") == "true"
   expect platform(tab, "open sugar") == "open sugar"
   expect pairs_in(tab, "#fates") == [(0, 0), (0, 20), (0, 4), (0, 0), (0, 0), (24, 0)]
-  expect ledger(tab)[0] == "carbon 166 inside + 157 out = 323 in"
+  expect ledger_lines(tab)[0] == "carbon 166 inside + 157 out = 323 in"
   expect changes(tab) == "Changed: Splitter Closed. Last swept: Splitter at 0:20."
 
   tab.click("Start over")
@@ -66,11 +61,11 @@ test "sweeping the Stripper's one amino leaves the protein" {
   set_time_limit(2m)
   tab = open_closed(["Stripper"], 30s)
   expect platform(tab, "aminos") == "aminos 1" and platform(tab, "protein") == "protein 7"
-  expect ledger(tab)[2] == "nitrogen 26 inside + 6 out = 32 in"
+  expect ledger_lines(tab)[2] == "nitrogen 26 inside + 6 out = 32 in"
 
   sweep(tab, "Stripper")
   expect platform(tab, "aminos") == "aminos" and platform(tab, "protein") == "protein 7"
-  expect ledger(tab)[2] == "nitrogen 25 inside + 7 out = 32 in"
+  expect ledger_lines(tab)[2] == "nitrogen 25 inside + 7 out = 32 in"
 }
 
 test "with nothing to sweep, a press leaves the two cells the same" {
@@ -93,6 +88,19 @@ test "Compare names only the latest sweep that found something" {
   wait(2s)
   sweep(tab, "Motor")
   expect changes(tab) == "Every dial is at Normal. Last swept: Shredder at 1:05."
+}
+
+test "sweeps and a meal in a cell with two closures leave the control's meal alone" {
+  set_time_limit(2m)
+  tab = open_slowly()
+  set_dial(tab, "Opener", "Closed")
+  tab.click("Dye aminos")
+  set_dial(tab, "Stripper", "Closed")
+  wait(5s)
+  for station in ["Weaver", "Opener"] { sweep(tab, station) }
+  wait(25s)
+  expect changes(tab) == "Changed: Opener Closed, Stripper Closed. Last swept: Opener at 0:05."
+  expect pairs_in(tab, "#fates") == [(0, 0), (0, 0), (16, 20), (0, 2), (0, 2), (8, 0)]
 }
 
 test "Start over and each experiment forget the sweep" {
