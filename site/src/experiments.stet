@@ -8,7 +8,7 @@ pub table Experiment | title: Str          | watched: Station {
   jam                | "Jam the wheel"     | :press
   rest               | "Lie still"         | :trimmer
   sprint             | "Sprint"            | :motor
-  fast               | "Stop eating"       | :melter
+  starve             | "Stop eating"       | :melter
   clog               | "Close the Packer"  | :packer
 }
 
@@ -17,11 +17,12 @@ pub table lesson(experiment: Experiment) -> Str {
   :jam     => "With the Joiner closed, fuel heaps up. The Press could turn it into fat, but it needs carriers that the wheel would have recharged."
   :rest    => "With the Motor closed, most carriers stay charged. The wheel falls behind for want of spent ones. The Press makes extra fat, but the store soon fills and the rest spills."
   :sprint  => "After a burst, the Motor is only a little ahead of the control's, since it can only spend what's recharged. Other stations wait longer for carriers, but none falls behind."
-  :fast    => "The cell lives on its stores, and then stops. When it has, try sugar alone, and then aminos. Which one restarts it, and why?"
+  :starve  => "The cell lives on its stores, and then stops. When it has, try sugar alone, and then aminos. Which one restarts it, and why?"
   :clog    => "Ammonia heaps up and in time spills, but the Packer recharged nothing, so the other stations keep up with the control. Now try closing the Furnace."
 }
 
-// The page and every experiment begin with this cell, which a dyed meal is just entering.
+// The cell that a visitor first sees, which a dyed meal is just entering. Every experiment begins
+// with it too.
 pub fn first_cell() -> Metabolism {
   claim result.is_all_normal()
 
@@ -37,7 +38,7 @@ pub fn Experiment.set_up(self, edit trial: Trial) {
     :jam => trial.turn(:joiner, :closed)
     :rest => trial.turn(:motor, :closed)
     :sprint => trial.turn(:motor, :fast)
-    :fast => {
+    :starve => {
       for food in Food.all { trial.set_drip(food, :closed) }
     }
     :clog => trial.turn(:packer, :closed)

@@ -65,8 +65,8 @@ test "sprinting" {
 }
 
 test "not eating" {
-  expect strokes(after(:fast, 20)) > 10
-  var life = after(:fast, 240)
+  expect strokes(after(:starve, 20)) > 10
+  var life = after(:starve, 240)
   expect life.cell.at_hand(:fat) == 0 and life.cell.at_hand(:protein) == 0 and strokes(life) == 0
 
   life.set_drip(:sugar, :normal)
@@ -127,9 +127,9 @@ test "lying still, the Press makes extra fat, but the full store gains little on
 }
 
 test "not eating, the Motor keeps up while the stores last, and in the end every station is behind" {
-  early = trial_after(:fast, 60)
+  early = trial_after(:starve, 60)
   expect early.count(:motor) == pair(60, 57)
   expect early.at_hand(:fat) == pair(2, 6) and early.at_hand(:protein) == pair(1, 6)
-  late = trial_after(:fast, 180)
+  late = trial_after(:starve, 180)
   expect Station.all.all(station => late.is_behind(station))
 }

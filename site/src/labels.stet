@@ -97,7 +97,7 @@ view StationLabel(station: Station) {
     <button
       class="plain ring"
       aria-label={station.label}
-      aria-pressed={session.chosen == station}
+      aria-pressed={session.chosen_station == station}
       on.pointerdown={presses.land_on(:station(station))}
       on.click={if presses.may_choose(event) { session.choose(station) }}
     ></button>

@@ -76,15 +76,19 @@ pub fn Metabolism.new(seed: Int) -> Metabolism {
   }
 }
 
-// The cell that a visitor first sees. A new one is empty, so this one has had a minute to fill its
-// tracks and its stores.
+// A cell with busy tracks and something in both stores, and every dial at Normal. A new one is
+// empty, and left alone it would take minutes to lay down any protein.
 pub fn Metabolism.settled() -> Metabolism {
   claim result.is_all_normal()
 
+  // The stores fill quickly while the Melter and the Shredder can't break them down, the Motor
+  // leaves charge for the Press and the Weaver, and the Stripper leaves aminos for the Weaver.
   var life = Metabolism(1)
   for station in [Station.melter, :shredder, :motor] { life.turn(station, :closed) }
   life.turn(:stripper, :slow)
   life.run(55 * timetable.ticks_per_second)
+
+  // Then the stations that were held back get going again.
   for station in Station.all { life.turn(station, :normal) }
   life.run(15 * timetable.ticks_per_second)
   life

@@ -71,7 +71,7 @@ view Drawers() {
     </tabs.Tabs>
     <tabs.Panel id="drawers">
       match session.drawer {
-        :station => <Inspector station={session.chosen}/>
+        :station => <Inspector station={session.chosen_station}/>
         :compare => <Compare/>
         :experiments => <Lab/>
         :ledger => <Ledger/>

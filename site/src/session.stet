@@ -7,6 +7,13 @@ import ./stations { Station }
 import ./timetable { ticks_per_second }
 import ./trial { Trial }
 
+// The clock starts this many ticks ahead. A frame lasts very nearly a whole number of ticks, so
+// without it, rounding would give one frame a tick too few and the next a tick too many.
+const head_start = 0.25
+
+// A hidden tab gets no frames, so a longer gap than this counts as no more.
+const longest_frame_ms = 100.0
+
 pub table Pace | label: Str            | rate: F64 {
   paused       | "Pause"               | 0.0
   playing      | "Play"                | 1.0
@@ -25,7 +32,7 @@ pub var trial = Trial(first_cell())
 pub var picture = Scene(@trial.yours)
 pub var pace = Pace.playing
 pub var drawer = Drawer.station
-pub var chosen = Station.furnace
+pub var chosen_station = Station.furnace
 pub var experiment: Experiment? = none
 
 // How many times the dye has moved to another meal, in this cell or in a fresh one.
@@ -37,15 +44,15 @@ pub fn clock_text(seconds: Int) -> Text { "{seconds / 60}:{(seconds % 60).zero_p
 
 // Starts over with a fresh cell and control, and sets the cell up for the experiment if there is
 // one.
-pub fn start(chosen: Experiment?) {
+pub fn start(experiment: Experiment?) {
   @trial = Trial(first_cell())
   @picture = Scene(@trial.yours)
   @dyeings += 1
-  @experiment = chosen
+  @experiment = experiment
   if @pace == :paused { @pace = :playing }
-  if chosen is some(experiment) {
-    experiment.set_up(edit @trial)
-    @chosen = experiment.watched
+  if experiment is some(started) {
+    started.set_up(edit @trial)
+    @chosen_station = started.watched
   }
 }
 
@@ -56,11 +63,11 @@ pub fn set_pace(pace: Pace) {
 
 pub fn open(drawer: Drawer) { @drawer = drawer }
 
-pub fn choose(station: Station) { (@chosen, @drawer) = (station, :station) }
+pub fn choose(station: Station) { (@chosen_station, @drawer) = (station, :station) }
 
 pub fn turn(station: Station, dial: Dial) {
   @trial.turn(station, dial)
-  @chosen = station
+  @chosen_station = station
 }
 
 pub fn set_drip(food: Food, dial: Dial) { @trial.set_drip(food, dial) }
@@ -81,15 +88,15 @@ pub fn dye(food: Food) {
   @dyeings += 1
 }
 
+// Turns the time between frames into ticks. `unspent` is the part of a tick that's left over.
 task keep_time {
   run while @pace != :paused
 
-  var last_frame = await Window.next_frame(), unspent = 0.25
+  var last_frame = await Window.next_frame(), unspent = head_start
   loop {
     now = await Window.next_frame()
-
-    // A hidden tab gets no frames, so the gap is limited.
-    unspent += min(now - last_frame, 100.0) / 1000.0 * F64(ticks_per_second) * @pace.rate
+    elapsed = min(now - last_frame, longest_frame_ms) / 1000.0
+    unspent += elapsed * F64(ticks_per_second) * @pace.rate
     last_frame = now
     ticks = unspent.to_int_clamped(0, ticks_per_second)
     unspent -= F64(ticks)

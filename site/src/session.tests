@@ -36,9 +36,7 @@ test "Start over plays a paused cell from 0:00, and keeps the chosen station and
 
   tab.click("Start over")
   expect tab.attribute("Play", "aria-pressed") == "true"
-
-  // The first frame after a pause only notes the time.
-  wait(5s + 100ms)
+  wait(5s)
   expect tab.texts(css("time")) == ["0:05"]
   expect chosen_on_map(tab) == "Weaver" and open_drawer(tab) == "Ledger"
 }
