@@ -26,6 +26,8 @@ pub fn Ride.is_from_dropper(self) -> Bool {
   @from is none and @molecule.substance is :sugar | :amino
 }
 
+pub data Carriers { charged: Int, spent: Int }
+
 // The start of one reaction.
 pub data Firing { station: Station, tick: Int }
 
@@ -130,10 +132,12 @@ pub fn Cell.molecules(self) -> List<Molecule> {
 }
 
 // How many carriers are charged and how many are spent, wherever they are.
-pub fn Cell.carriers(self) -> (Int, Int) {
-  claim result == (@total(:charged), @total(:spent)) and result.0 + result.1 == pool_size
+pub fn Cell.carriers(self) -> Carriers {
+  claim result.charged == @total(:charged)
+    and result.spent == @total(:spent)
+    and result.charged + result.spent == pool_size
 
-  (@count(:charged), @count(:spent))
+  Carriers { charged: @count(:charged), spent: @count(:spent) }
 }
 
 fn Cell.count(self, substance: Substance) -> Int {

@@ -41,7 +41,7 @@ test "left alone, the cell has no heaps and its Motor keeps going" {
 test "closing the Furnace" {
   life = after(:smother, 60)
   expect life.cell.at_hand(:soot) == 48 and life.cell.at_hand(:sugar) >= 8
-  expect life.cell.carriers().0 <= 4 and time_short(life, :opener, :charged) > 50
+  expect life.cell.carriers().charged <= 4 and time_short(life, :opener, :charged) > 50
 }
 
 test "jamming the wheel" {
@@ -51,7 +51,7 @@ test "jamming the wheel" {
 
 test "lying still" {
   life = after(:rest, 60)
-  expect life.cell.carriers().0 >= 18 and life.cell.at_hand(:six) >= 4
+  expect life.cell.carriers().charged >= 18 and life.cell.at_hand(:six) >= 4
   expect time_short(life, :trimmer, :spent) > 40 and life.cell.at_hand(:fat) >= 8
 }
 

@@ -88,17 +88,21 @@ pub fn count(cell: Cell, kind: Kind) -> List<Int> {
   counts
 }
 
-// The latest meal's carbon and its nitrogen, each counted by fate. This is what the panel shows.
-pub fn of_meal(life: Metabolism) -> (List<Int>, List<Int>) {
-  claim life.meal == 0 or result.0.sum() + result.1.sum() == meal_beads
+// How many of a meal's atoms have met each fate, in the order of Fate.all.
+pub data MealFates { carbon: List<Int>, nitrogen: List<Int> }
+
+// The latest meal's fates. This is what the panel shows.
+pub fn of_meal(life: Metabolism) -> MealFates {
+  claim life.meal == 0 or result.carbon.sum() + result.nitrogen.sum() == meal_beads
   claim every fate: Fate {
-    result.0[Int(fate)] == beads_as(fate, life.cell, Kind { element: :carbon, meal: life.meal })
-      and result.1[Int(fate)]
+    result.carbon[Int(fate)]
+        == beads_as(fate, life.cell, Kind { element: :carbon, meal: life.meal })
+      and result.nitrogen[Int(fate)]
         == beads_as(fate, life.cell, Kind { element: :nitrogen, meal: life.meal })
   }
 
-  (
-    count(life.cell, Kind { element: :carbon, meal: life.meal }),
-    count(life.cell, Kind { element: :nitrogen, meal: life.meal }),
-  )
+  MealFates {
+    carbon: count(life.cell, Kind { element: :carbon, meal: life.meal }),
+    nitrogen: count(life.cell, Kind { element: :nitrogen, meal: life.meal }),
+  }
 }

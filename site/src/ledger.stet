@@ -12,7 +12,9 @@ pub view Ledger() {
     for element in [Element.carbon, :oxygen, :nitrogen] { <Balance element={element}/> }
     <p>
       <b class="carrier">"carriers "</b>
-      <span>"{@carriers.0} charged + {@carriers.1} spent = {@carriers.0 + @carriers.1}"</span>
+      <span>
+        "{@carriers.charged} charged + {@carriers.spent} spent = {@carriers.charged + @carriers.spent}"
+      </span>
     </p>
     <ChargeChart history={session.trial.history()}/>
   </div>

@@ -16,11 +16,11 @@ test "the ledger shows the cell's own figures" {
   tab.click("Pause")
   tab.click("Ledger")
   cell = first_cell().cell
-  (nitrogen, (charged, spent)) = (accounts.of(cell, :nitrogen), cell.carriers())
+  (nitrogen, carriers) = (accounts.of(cell, :nitrogen), cell.carriers())
   lines = tab.texts(css(".ledger p"))
   expect lines[2]
     == "nitrogen {nitrogen.inside} inside + {nitrogen.left} out = {nitrogen.entered} in"
-  expect lines[3] == "carriers {charged} charged + {spent} spent = 24"
+  expect lines[3] == "carriers {carriers.charged} charged + {carriers.spent} spent = 24"
 }
 
 test "each element's line has that element's figures" {
@@ -87,7 +87,7 @@ test "the chart falls when the Furnace is closed, and keeps only the latest read
   wait(10s)
   early = tab.attribute(css("polyline.yours"), "points") else ""
   heights = early.split(' ').list().map(point => 24 - (point.cut(',').1?.to_int() else 99))
-  expect heights[0] == first_cell().cell.carriers().0 and 0 <= heights[heights.size - 1] <= 5
+  expect heights[0] == first_cell().cell.carriers().charged and 0 <= heights[heights.size - 1] <= 5
 
   wait(25s)
   points = (tab.attribute(css("polyline.yours"), "points") else "").split(' ').list()
@@ -115,8 +115,8 @@ test "the chart has a labeled line for each cell, and both begin again on starti
   var closed = first_cell(), untouched = first_cell(), yours = List<Int>(), control = List<Int>()
   closed.turn(:furnace, :closed)
   for _ in 0..=12 {
-    yours.push(closed.cell.carriers().0)
-    control.push(untouched.cell.carriers().0)
+    yours.push(closed.cell.carriers().charged)
+    control.push(untouched.cell.carriers().charged)
     closed.run(60)
     untouched.run(60)
   }

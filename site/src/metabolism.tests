@@ -27,13 +27,13 @@ test "with the Furnace and the Trimmer closed the charge runs out, and either on
   var life = Metabolism.settled()
   for station in [Station.furnace, :trimmer] { life.turn(station, :closed) }
   run_for(edit life, 30)
-  expect life.cell.carriers().0 <= 1 and firings(edit life, :motor, 10) == 0
+  expect life.cell.carriers().charged <= 1 and firings(edit life, :motor, 10) == 0
 
   // Two seconds is too soon for any station to have spent the new charge.
-  left = life.cell.carriers().0
+  left = life.cell.carriers().charged
   life.turn(each(Station.furnace, Station.trimmer), :normal)
   run_for(edit life, 2)
-  expect life.cell.carriers().0 > left
+  expect life.cell.carriers().charged > left
 }
 
 test "a starved cell stops, sugar alone can't restart it, and amino can" {

@@ -100,8 +100,8 @@ view Dyeing() {
   live yours = fates.of_meal(session.trial.yours)
   live control = fates.of_meal(session.trial.control)
   live totals = List.filled_by(Fate.all.size, k => Pair {
-    yours: @yours.0[k] + @yours.1[k],
-    control: @control.0[k] + @control.1[k],
+    yours: @yours.carbon[k] + @yours.nitrogen[k],
+    control: @control.carbon[k] + @control.nitrogen[k],
   })
 
   <section class="meal">
@@ -120,7 +120,7 @@ view Dyeing() {
       pairs={@totals}
     >
       view picture(index) {
-        <Beads carbon={@yours.0[index]} nitrogen={@yours.1[index]}/>
+        <Beads carbon={@yours.carbon[index]} nitrogen={@yours.nitrogen[index]}/>
       }
     </PairTable>
   </section>

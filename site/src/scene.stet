@@ -42,7 +42,7 @@ pub fn Scene.draw(
 ) {
   var frame = Frame.new(canvas)
   grain = camera.size.y / F32(frame.height)
-  (charged, _) = life.cell.carriers()
+  charged = life.cell.carriers().charged
   weather = Weather {
     time: F32(life.now) / ticks_per_second,
     swum: F32(@swimmer.distance),

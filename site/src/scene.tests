@@ -63,7 +63,7 @@ test "a charged carrier is drawn solid and a spent one hollow, and the gauge cou
   for k in 0..24 {
     at = transit.pool + direction((F32(k) - 5.5) / 24 * tau) * pool.radius
     if figures.any(figure => (figure.places[0] - at).length() < 16) { continue }
-    expect looks_like(color_on_map(tab, at), colors.charge) == (k < life.cell.carriers().0)
+    expect looks_like(color_on_map(tab, at), colors.charge) == (k < life.cell.carriers().charged)
   }
 }
 

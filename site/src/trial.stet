@@ -120,7 +120,7 @@ pub fn Trial.new(first: Metabolism) -> Trial {
 }
 
 fn charged_in(yours: Metabolism, control: Metabolism) -> Pair {
-  Pair { yours: yours.cell.carriers().0, control: control.cell.carriers().0 }
+  Pair { yours: yours.cell.carriers().charged, control: control.cell.carriers().charged }
 }
 
 fn read_both(yours: Metabolism, control: Metabolism) -> Reading {
