@@ -38,7 +38,7 @@ spec fn supplies(supplier: Supplier, substance: Substance) -> Bool {
 
 // This goes by the platforms and the recipe, and not by what the station says that it lacks.
 spec fn is_idle_without(life: Metabolism, station: Station, substance: Substance) -> Bool {
-  life.status(station) is :idle(_) and life.cell.at_hand(substance) < station.needs(substance)
+  life.status(station) is :idle(_, _) and life.cell.at_hand(substance) < station.needs(substance)
 }
 
 // Whether the station is idle, and lacks anything that the supplier gives.
@@ -245,7 +245,8 @@ fn leads_at(life: Metabolism, station: Station, through: [Station], ranks: [Int]
     lead.through == through and is_idle_without(life, station, lead.lacking)
   }
 
-  lacks = life.shortages(station)
+  :idle(named, others) = life.status(station) else return []
+  lacks = [named] + others
   List.filled_by(lacks.size, rank => Lead { through, lacking: lacks[rank], ranks: ranks + [rank] })
 }
 

@@ -1,6 +1,6 @@
 import ./enzymes { Dial }
 import ./experiments { first_cell }
-import ./helpers { run_for }
+import ./helpers { named_lack, run_for }
 
 test "a shortage is traced through idle stations to the one that's closed" {
   var life = Metabolism.settled()
@@ -58,7 +58,7 @@ test "the Motor's hunger is traced across the cell to the Furnace" {
 
 // All that a station lacks if it's idle, by counting what's on the platforms.
 fn lacked_by(life: Metabolism, station: Station) -> List<Substance> {
-  if life.status(station) is not :idle(_) { return [] }
+  if life.status(station) is not :idle(_, _) { return [] }
   Substance.all.filter(
     substance => life.cell.waiting.count(molecule => molecule.substance == substance)
       < station.inputs.count(input => input == substance)
@@ -89,7 +89,7 @@ test "nothing is blamed for being slow or fast" {
   var life = Metabolism(1)
   for station in Station.all { life.turn(station, dial) }
   for food in Food.all { life.set_drip(food, dial) }
-  expect life.status(:opener) == :idle(:sugar) and life.status(:splitter) == :idle(:chain)
+  expect named_lack(life, :opener) == :sugar and named_lack(life, :splitter) == :chain
   expect Station.all.all(station => find(life, station).is_empty())
 }
 
@@ -101,7 +101,7 @@ data Route { through: List<Station>, is_unnamed: List<Bool>, culprit: Supplier }
 fn routes_from(life: Metabolism, station: Station, passed: [Station]) -> List<Route> {
   var routes = List<Route>()
   for lacking in lacked_by(life, station) {
-    step: List<Bool> = [life.status(station) != :idle(lacking)]
+    step: List<Bool> = [named_lack(life, station) != lacking]
     for food in Food.all {
       if food.supply != lacking or life.drip(food) != :closed { continue }
       routes.push(Route { through: [], is_unnamed: step, culprit: :drip(food) })
@@ -227,7 +227,7 @@ test "in a tie upstream, the way that keeps to what the map names is told first"
   life.set_drip(:amino, :closed)
   run_for(edit life, 30)
   life.set_drip(:amino, :normal)
-  expect life.shortages(:opener) == [:charged, :sugar]
+  expect life.status(:opener) == :idle(:charged, [:sugar])
   expect explain(find(life, :clipper))
     == "It waits on the Stripper, which waits on the Shredder, which waits on the Weaver, which is closed. It also waits on the sugar drip, which is closed."
 }
@@ -236,7 +236,7 @@ test "two open suppliers are joined by an and" {
   var life = Metabolism(1)
   life.turn(:clipper, :closed)
   life.turn(:motor, :fast)
-  while life.status(:furnace) != :idle(:soot) { life.run(1) }
+  while named_lack(life, :furnace) != :soot { life.run(1) }
   expect explain(find(life, :furnace))
     == "It waits on the Clipper, which is closed. The Trimmer and the Shaver are open, and can also give loose carbon."
 }

@@ -249,7 +249,9 @@ pub fn Cell.arrive(edit self, index: Size) {
   @waiting.push(@rides.remove(index).molecule)
 }
 
-// An ingredient that the station is short of, or none if it has them all.
+// An ingredient that the station is short of, or none if it has them all. The map names this one.
+// It's the last that's missing, since a recipe ends with its carriers or its ring, and a shortage
+// of those is the one that a student can't see by looking back along the station's own track.
 pub fn Cell.shortage(self, station: Station) -> Substance? {
   claim if result is some(lacking) { @at_hand(lacking) < station.needs(lacking) }
   claim if result is none {

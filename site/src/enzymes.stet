@@ -35,7 +35,9 @@ fn effort(station: Station, cell: Cell) -> Size {
 }
 
 // A station is working while it has a reaction under way, or has all that it needs for the next.
-pub type Status = closed | working | idle(lacks: Substance)
+// An idle one has all that it lacks: the ingredient that the map names, and then the others in its
+// recipe's order.
+pub type Status = closed | working | idle(named: Substance, others: List<Substance>)
 
 // `rest` is how much it has still to recover.
 pub data Enzyme { station: Station, dial: Dial = :normal, rest: Size = 0 }
@@ -84,17 +86,48 @@ pub fn Enzyme.step(edit self, edit cell: Cell, now: Int) {
 
 pub fn Enzyme.status(self, cell: Cell) -> Status {
   // An idle station names an ingredient that it really lacks.
-  claim if result is :idle(lacking) {
-    @station.inputs.has(lacking) and cell.at_hand(lacking) < @station.needs(lacking)
+  claim if result is :idle(named, _) {
+    @station.inputs.has(named) and cell.at_hand(named) < @station.needs(named)
+  }
+
+  // It lists everything that it lacks, once each, and nothing more.
+  claim if result is :idle(named, others) {
+    every substance: Substance {
+      is_lacked = cell.at_hand(substance) < @station.needs(substance)
+      ([named] + others).count_of(substance) == if is_lacked { 1 } else { 0 }
+    }
   }
 
   // One that's open, has no reaction under way and lacks something always says so.
   spec is_empty_handed = every batch in cell.batches { batch.station != @station }
   spec is_short = any input in @station.inputs { cell.at_hand(input) < @station.needs(input) }
-  claim (result is :idle(_)) == (@dial != :closed and is_empty_handed and is_short)
+  claim (result is :idle(_, _)) == (@dial != :closed and is_empty_handed and is_short)
   claim (result == :closed) == (@dial == :closed)
 
   if @dial == :closed { return :closed }
   if cell.batches.any(batch => batch.station == @station) { return :working }
-  if cell.shortage(@station) is some(lacking) { :idle(lacking) } else { :working }
+  named = cell.shortage(@station) else return :working
+  :idle(named, other_lacks(@station, cell, named))
+}
+
+fn other_lacks(station: Station, cell: Cell, named: Substance) -> List<Substance> {
+  claim every substance: Substance {
+    is_lacked = substance != named and cell.at_hand(substance) < station.needs(substance)
+    result.count_of(substance) == if is_lacked { 1 } else { 0 }
+  }
+
+  var others = List<Substance>()
+  for at, input in station.inputs {
+    invariant every substance: Substance {
+      is_listed = substance != named
+        and station.inputs[..at].has(substance)
+        and cell.at_hand(substance) < station.needs(substance)
+      others.count_of(substance) == if is_listed { 1 } else { 0 }
+    }
+
+    if input == named or others.has(input) { continue }
+    if cell.at_hand(input) < station.needs(input) { others.push(input) }
+  }
+
+  others
 }

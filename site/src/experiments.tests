@@ -1,5 +1,5 @@
 // Each lesson makes a prediction, which is checked here against a cell that's left alone.
-import ./helpers { firings, pair, run_for, run_until }
+import ./helpers { firings, named_lack, pair, run_for, run_until }
 import ./molecules { Substance }
 
 fn trial_after(experiment: Experiment?, seconds: Int) -> Trial {
@@ -18,7 +18,7 @@ fn time_short(take life: Metabolism, station: Station, substance: Substance) -> 
   var running = life, short = 0
   for _ in 0..1800 {
     running.run(1)
-    if running.status(station) == :idle(substance) { short += 1 }
+    if named_lack(running, station) == substance { short += 1 }
   }
 
   short / 18

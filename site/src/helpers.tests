@@ -2,6 +2,7 @@
 import ./cell { Cell }
 import ./enzymes { Dial }
 import ./metabolism { Food, Metabolism }
+import ./molecules { Substance }
 import ./stations { Station }
 import ./timetable { ticks_per_second }
 import ./trial { Pair, Trial }
@@ -24,6 +25,12 @@ pub fn firings(edit life: Metabolism, station: Station, seconds: Int) -> Int {
   }
 
   count
+}
+
+// The ingredient that the map says the station is short of, if it's idle.
+pub fn named_lack(life: Metabolism, station: Station) -> Substance? {
+  :idle(named, _) = life.status(station) else return none
+  named
 }
 
 pub fn running_cell(seed: Int) -> Metabolism {

@@ -32,7 +32,6 @@ fn lack_text(station: Station, lacking: Substance) -> Text {
 
 pub view Inspector(station: Station) {
   live status = session.trial.yours.status(station)
-  live shortages = session.trial.yours.shortages(station)
   live count = session.trial.count(station)
   live cause = causes.explain(causes.find(session.trial.yours, station))
   live has_closure = Station.all.any(other => session.trial.yours.dial(other) == :closed)
@@ -65,12 +64,10 @@ pub view Inspector(station: Station) {
       match @status {
         :closed => <b class="closed">"Closed."</b>
         :working => <b>"Working."</b>
-        :idle(lacking) => <b class.carrier={lacking.is_carrier()}>
-          "Short of {lack_text(station, lacking)}"
-        </b>
-      }
-      for k, lacking in @shortages key k {
-        if k > 0 { " " <b>"Also short of {lack_text(station, lacking)}"</b> }
+        :idle(named, others) => {
+          <b class.carrier={named.is_carrier()}>"Short of {lack_text(station, named)}"</b>
+          for other in others { " " <b>"Also short of {lack_text(station, other)}"</b> }
+        }
       }
       if @cause is some(sentence) { " {sentence}" }
     </p>

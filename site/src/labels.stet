@@ -107,8 +107,8 @@ view StationLabel(station: Station) {
       match @status {
         :working => {}
         :closed => <small class="closed">"closed"</small>
-        :idle(lacking) => <small class="lack" class.carrier={lacking.is_carrier()}>
-          "short of {lacking.label}"
+        :idle(named, _) => <small class="lack" class.carrier={named.is_carrier()}>
+          "short of {named.label}"
         </small>
       }
     </span>

@@ -229,43 +229,25 @@ pub fn Metabolism.sweep(edit self, station: Station) -> Bool {
 
 // This is what the page shows, so the rules are claimed again of the station that it asks about.
 pub fn Metabolism.status(self, station: Station) -> Status {
-  claim if result is :idle(lacking) {
-    station.inputs.has(lacking) and @cell.at_hand(lacking) < station.needs(lacking)
+  claim if result is :idle(named, _) {
+    station.inputs.has(named) and @cell.at_hand(named) < station.needs(named)
+  }
+
+  // It lists everything that it lacks, once each, and nothing more.
+  claim if result is :idle(named, others) {
+    every substance: Substance {
+      is_lacked = @cell.at_hand(substance) < station.needs(substance)
+      ([named] + others).count_of(substance) == if is_lacked { 1 } else { 0 }
+    }
   }
 
   // One that's open, has no reaction under way and lacks something always says so.
   spec is_empty_handed = every batch in @cell.batches { batch.station != station }
   spec is_short = any input in station.inputs { @cell.at_hand(input) < station.needs(input) }
-  claim (result is :idle(_)) == (@dial(station) != :closed and is_empty_handed and is_short)
+  claim (result is :idle(_, _)) == (@dial(station) != :closed and is_empty_handed and is_short)
   claim (result == :closed) == (@dial(station) == :closed)
 
   @enzymes[Int(station)].status(@cell)
-}
-
-// All that an idle station lacks: the ingredient that it names, and then the rest in its recipe's
-// order. Any other station has none.
-pub fn Metabolism.shortages(self, station: Station) -> List<Substance> {
-  claim every substance: Substance {
-    is_lacked = @status(station) is :idle(_) and @cell.at_hand(substance) < station.needs(substance)
-    result.count_of(substance) == if is_lacked { 1 } else { 0 }
-  }
-
-  claim if @status(station) is :idle(named) { result.first() == named }
-
-  :idle(named) = @status(station) else return []
-  var lacks: List<Substance> = [named]
-  for at, input in station.inputs {
-    invariant every substance: Substance {
-      is_listed = substance == named
-        or (station.inputs[..at].has(substance)
-          and @cell.at_hand(substance) < station.needs(substance))
-      lacks.count_of(substance) == if is_listed { 1 } else { 0 }
-    }
-
-    if @cell.at_hand(input) < station.needs(input) and not lacks.has(input) { lacks.push(input) }
-  }
-
-  lacks
 }
 
 // Whether the station is closed, is recovering from a firing, or lacks something.

@@ -1,5 +1,5 @@
 import ./experiments { first_cell }
-import ./helpers { Touch, firings, run_for, running_cell }
+import ./helpers { Touch, firings, named_lack, run_for, running_cell }
 import ./molecules { Element, Kind }
 
 test "left alone, a cell keeps every station going and fills both stores" {
@@ -42,7 +42,7 @@ test "a starved cell stops, sugar alone can't restart it, and amino can" {
   run_for(edit life, 400)
   life.set_drip(:sugar, :normal)
   expect firings(edit life, :motor, 30) == 0
-  expect life.status(:opener) == :idle(:charged) and life.status(:splitter) == :idle(:chain)
+  expect named_lack(life, :opener) == :charged and named_lack(life, :splitter) == :chain
 
   life.set_drip(:amino, :normal)
   run_for(edit life, 60)
@@ -304,7 +304,7 @@ test "sweeping the Press takes the fuel that the Joiner was to have had" {
   var life = blocked_at(:joiner)
   life.turn(:joiner, :normal)
   expect life.status(:joiner) == :working
-  expect life.sweep(:press) and life.status(:joiner) == :idle(:fuel)
+  expect life.sweep(:press) and named_lack(life, :joiner) == :fuel
 }
 
 test "a cell that has had every station swept gets going again" {

@@ -78,7 +78,7 @@ test "each station's button lies over its ring, and its label gives its real sta
       vec2(F32(button.x + button.width / 2.0 - map.x), F32(button.y + button.height / 2.0 - map.y))
     expect (center * (transit.size.x / F32(map.width)) - transit.stop(station)).length() < 2
 
-    words: List<Text> = if life.status(station) is :idle(lacking) {
+    words: List<Text> = if life.status(station) is :idle(lacking, _) {
       ["short of {lacking.label}"]
     } else {
       []

@@ -1,6 +1,7 @@
 // The enzymes, and what each one takes and gives.
 import ./molecules { Substance, spell }
 
+// Inputs end with any carriers or ring, since an idle station names the last that it lacks.
 pub table Station | label: Str | inputs: [Substance]                          | outputs: [Substance] {
   furnace         | "Furnace"  | [:soot, :oxygen, :spent]                     | [:exhaust, :charged]
   opener          | "Opener"   | [:sugar, :charged, :charged]                 | [:chain, :spent, :spent]

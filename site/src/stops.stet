@@ -58,9 +58,9 @@ fn station_stop(station: Station, life: Metabolism, rotors: Rotors) -> Stop {
 }
 
 table ring_color(status: Status) -> Rgb {
-  :closed  => colors.closed
-  :idle(_) => colors.idle
-  :working => colors.paper
+  :closed     => colors.closed
+  :idle(_, _) => colors.idle
+  :working    => colors.paper
 }
 
 fn dropper(food: Food, life: Metabolism) -> Stop {
