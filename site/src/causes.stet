@@ -1,12 +1,11 @@
 // Traces an idle station's shortage back to whatever has been closed, and finds who else could
-// help.
+// help. blame.stet puts that into words.
 import ./metabolism { Food, Metabolism }
 import ./molecules { Substance }
 import ./stations { Station }
+import ./suppliers { Supplier }
 
 part proofs/causes
-
-pub type Supplier = station(Station) | drip(Food)
 
 // `through` has the idle stations between the one that was asked about and the culprit, in order.
 // `lacking` is what the culprit would give to the station that waits directly on it, and `rivals`
@@ -266,35 +265,4 @@ fn sources(life: Metabolism, substance: Substance, closed: Bool) -> List<Supplie
     Food.all.filter(food => food.supply == substance and (life.drip(food) == :closed) == closed)
   makers = makers_of(substance).filter(maker => (life.dial(maker) == :closed) == closed)
   drips.map(food => Supplier.drip(food)) + makers.map(maker => Supplier.station(maker))
-}
-
-fn Supplier.title(self) -> Text {
-  match self {
-    :station(station) => "the {station.label}"
-    :drip(food) => "the {food.name} drip"
-  }
-}
-
-// As in "the A, the B and the C", with the verb that follows it. It's none if there are none.
-fn listed(suppliers: [Supplier]) -> (Text, Str)? {
-  var titles = suppliers.map(supplier => supplier.title())
-  last = try titles.pop()
-  if titles.is_empty() { (last, "is") } else { ("{titles.join(", ")} and {last}", "are") }
-}
-
-// Tells the way to the nearest closure, and then names the others, and the nearest one's rivals.
-pub fn explain(causes: [Cause]) -> Text? {
-  nearest = try causes.first()
-  steps = nearest.through.map(station => "the {station.label}, which waits on ").join("")
-  var told = "It waits on {steps}{nearest.culprit.title()}, which is closed."
-  if listed(causes[1..].map(cause => cause.culprit)) is some((others, verb)) {
-    told.add(" It also waits on {others}, which {verb} closed.")
-  }
-
-  if listed(nearest.rivals) is some((rivals, verb)) {
-    capitalized = rivals[..1].upper_ascii() + rivals[1..]
-    told.add(" {capitalized} {verb} open, and can also give {nearest.lacking.label}.")
-  }
-
-  told
 }

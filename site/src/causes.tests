@@ -1,3 +1,4 @@
+import ./blame { explain }
 import ./enzymes { Dial }
 import ./experiments { first_cell }
 import ./helpers { named_lack, run_for }
@@ -18,14 +19,6 @@ test "a shortage is traced through idle stations to the one that's closed" {
     Cause { through: [:splitter], culprit: :station(:opener), lacking: :chain, rivals: [] },
   ]
   expect find(life, :opener).is_empty()
-}
-
-test "a shortage can be traced to a drip" {
-  var life = Metabolism.settled()
-  life.set_drip(:sugar, :closed)
-  run_for(edit life, 20)
-  expect explain(find(life, :splitter))
-    == "It waits on the Opener, which waits on the sugar drip, which is closed."
 }
 
 test "the Opener and the Splitter blame a closed sugar drip on every tick from 2:00 to 5:00" {
@@ -57,7 +50,7 @@ test "the Motor's hunger is traced across the cell to the Furnace" {
 }
 
 // All that a station lacks if it's idle, by counting what's on the platforms.
-fn lacked_by(life: Metabolism, station: Station) -> List<Substance> {
+pub fn lacked_by(life: Metabolism, station: Station) -> List<Substance> {
   if life.status(station) is not :idle(_, _) { return [] }
   Substance.all.filter(
     substance => life.cell.waiting.count(molecule => molecule.substance == substance)
@@ -201,21 +194,6 @@ test "blame is whole and in order as the cell runs down, whichever one or two th
   }
 }
 
-test "a long chain is told in order" {
-  var life = Metabolism(1)
-  life.set_drip(:sugar, :closed)
-  expect explain(find(life, :clipper))
-    == "It waits on the Splitter, which waits on the Opener, which waits on the sugar drip, which is closed."
-}
-
-test "the other closures are listed after the nearest" {
-  var life = Metabolism(1)
-  for station in [Station.melter, :opener, :shredder] { life.turn(station, :closed) }
-  life.set_drip(:amino, :closed)
-  expect explain(find(life, :joiner))
-    == "It waits on the Melter, which is closed. It also waits on the Opener, the amino drip and the Shredder, which are closed. The Clipper is open, and can also give fuel."
-}
-
 test "in a tie upstream, the way that keeps to what the map names is told first" {
   var life = Metabolism(1)
   life.set_drip(:sugar, :closed)
@@ -230,65 +208,4 @@ test "in a tie upstream, the way that keeps to what the map names is told first"
   expect life.status(:opener) == :idle(:charged, [:sugar])
   expect explain(find(life, :clipper))
     == "It waits on the Stripper, which waits on the Shredder, which waits on the Weaver, which is closed. It also waits on the sugar drip, which is closed."
-}
-
-test "two open suppliers are joined by an and" {
-  var life = Metabolism(1)
-  life.turn(:clipper, :closed)
-  life.turn(:motor, :fast)
-  while named_lack(life, :furnace) != :soot { life.run(1) }
-  expect explain(find(life, :furnace))
-    == "It waits on the Clipper, which is closed. The Trimmer and the Shaver are open, and can also give loose carbon."
-}
-
-test "the station that's asked about isn't offered to itself, though it's offered to others" {
-  var life = Metabolism(1)
-  life.set_drip(:amino, :closed)
-  expect explain(find(life, :shredder))
-    == "It waits on the Weaver, which waits on the amino drip, which is closed."
-  expect explain(find(life, :weaver))
-    == "It waits on the amino drip, which is closed. The Shredder is open, and can also give aminos."
-}
-
-// The sentence about who else could give this, by looking at every dial.
-fn offer_of(life: Metabolism, substance: Substance, asked_about: Station) -> Text {
-  var names = List<Text>()
-  if substance == :sugar and life.drip(:sugar) != :closed { names.push("sugar drip") }
-  if substance == :amino and life.drip(:amino) != :closed { names.push("amino drip") }
-  for maker in Station.all {
-    if maker == asked_about { continue }
-    if maker.makes(substance) > 0 and life.dial(maker) != :closed { names.push(maker.label) }
-  }
-
-  ending = "open, and can also give {substance.label}."
-  match names {
-    [] => ""
-    [only] => " The {only} is {ending}"
-    else =>
-      " The {names[..names.size - 1].join(", the ")} and the {names[names.size - 1]} are {ending}"
-  }
-}
-
-test "the panel ends with each other open supplier of what the nearest closure would give, in order" (
-  turns: List<(Station, Dial)>,
-  sugar: Dial,
-  amino: Dial,
-  ticks: u8,
-) {
-  var life = Metabolism(1)
-  for (station, dial) in turns { life.turn(station, dial) }
-  life.set_drip(:sugar, sugar)
-  life.set_drip(:amino, amino)
-  life.run(Int(ticks) * 4)
-  for station in Station.all {
-    causes = find(life, station)
-    told = explain(causes) else continue
-    lacking = lacked_by(life, causes[0].through.last() else station)
-        .first_where(substance => match causes[0].culprit {
-          :station(culprit) => culprit.makes(substance) > 0
-          :drip(food) => food.supply == substance
-        })
-      else panic("it waits on the culprit")
-    expect told.ends_with("closed.{offer_of(life, lacking, station)}")
-  }
 }

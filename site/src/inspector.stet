@@ -1,4 +1,5 @@
 // The chosen station: its recipe in beads, its dial, its Sweep button, and why it's idle if it is.
+import ./blame
 import ./causes
 import ./dials { DialButtons }
 import ./enzymes { Status }
@@ -33,7 +34,7 @@ fn lack_text(station: Station, lacking: Substance) -> Text {
 pub view Inspector(station: Station) {
   live status = session.trial.yours.status(station)
   live count = session.trial.count(station)
-  live cause = causes.explain(causes.find(session.trial.yours, station))
+  live cause = blame.explain(causes.find(session.trial.yours, station))
   live has_closure = Station.all.any(other => session.trial.yours.dial(other) == :closed)
     or Food.all.any(food => session.trial.yours.drip(food) == :closed)
 
