@@ -1,13 +1,13 @@
-// The words and buttons that lie over the map.
+// The words and buttons that lie over the map. presses.stet has what pressing them does.
 import shading { Vec2 }
 import ./colors { line_of }
-import ./enzymes { Dial }
 import ./metabolism { Food }
 import ./molecules { Substance }
-import ./presses
+import ./presses { Target }
 import ./session
 import ./shapes { shape_of }
 import ./stations { Station }
+import ./suppliers { Supplier }
 import ./tracks
 import ./transit
 
@@ -44,27 +44,12 @@ pub view Labels() {
   <Pin at={transit.pool} class="pool above">
     <span class="words"><b>"Carrier pool"</b></span>
   </Pin>
-  for food in Food.all {
-    <Pin at={transit.source(food.supply)} class="stop dropper below">
-      <span class="ring" id="dropper-{food.name}"></span>
-      <span class="words"><b>"{food.label} drip"</b></span>
-      <Nudges
-        name="the {food.name} drip"
-        dial={session.trial.yours.drip(food)}
-        on.turn={session.set_drip(food, value)}
-      />
-    </Pin>
-  }
+  for food in Food.all { <DripLabel food={food}/> }
   for station in Station.all { <StationLabel station={station}/> }
 }
 
 view Pin(at: Vec2, children: view(), ...div) {
-  <div
-    style.left="{100 * at.x / transit.size.x}%"
-    style.top="{100 * at.y / transit.size.y}%"
-    on.pointerdown={presses.land_on(:stop)}
-    ...
-  >
+  <div style.left="{100 * at.x / transit.size.x}%" style.top="{100 * at.y / transit.size.y}%" ...>
     children()
   </div>
 }
@@ -85,6 +70,16 @@ view PlatformLabel(substance: Substance) {
   </Pin>
 }
 
+view DripLabel(food: Food) {
+  ring = Target { stop: :drip(food), piece: :ring }
+
+  <Pin at={transit.source(food.supply)} class="stop dropper below">
+    <span class="ring" id="dropper-{food.name}" data-target={ring.number()}></span>
+    <span class="words"><b>"{food.label} drip"</b></span>
+    <Nudges stop={:drip(food)}/>
+  </Pin>
+}
+
 view StationLabel(station: Station) {
   live status = session.trial.yours.status(station)
   live is_behind = session.trial.is_behind(station)
@@ -94,13 +89,12 @@ view StationLabel(station: Station) {
     class="stop {station_side(station).name}"
     id="stop-{station.name}"
   >
-    <button
+    <presses.Button
+      target={Target { stop: :station(station), piece: :ring }}
       class="plain ring"
       aria-label={station.label}
       aria-pressed={session.chosen_station == station}
-      on.pointerdown={presses.land_on(:station(station))}
-      on.click={if presses.may_choose(event) { session.choose(station) }}
-    ></button>
+    />
     <span class="words">
       <b>{station.label}</b>
       if @is_behind { <strong class="behind">"behind"</strong> }
@@ -112,41 +106,27 @@ view StationLabel(station: Station) {
         </small>
       }
     </span>
-    <Nudges
-      name="the {station.label}"
-      dial={session.trial.yours.dial(station)}
-      on.turn={session.turn(station, value)}
-    />
+    <Nudges stop={:station(station)}/>
   </Pin>
 }
 
-view Nudges(name: Str, dial: Dial, on.turn: Dial) {
-  <Nudge
-    class="down"
-    label="Turn {name} down"
-    disabled={dial == :closed}
-    on.press={on.turn(dial.nudged(-1))}
+view Nudges(stop: Supplier) {
+  live dial = stop.dial(session.trial.yours)
+
+  <presses.Button
+    target={Target { stop, piece: :down }}
+    class="plain nudge down"
+    aria-label="Turn {stop.title()} down"
+    disabled={@dial == :closed}
   >
     "−"
-  </Nudge>
-  <Nudge
-    class="up"
-    label="Turn {name} up"
-    disabled={dial == :fast}
-    on.press={on.turn(dial.nudged(1))}
+  </presses.Button>
+  <presses.Button
+    target={Target { stop, piece: :up }}
+    class="plain nudge up"
+    aria-label="Turn {stop.title()} up"
+    disabled={@dial == :fast}
   >
     "+"
-  </Nudge>
-}
-
-view Nudge(label: Str, children: view(), on.press, ...button) {
-  <button
-    class="plain nudge"
-    aria-label={label}
-    on.pointerdown={presses.land_on(:button(label))}
-    on.click={if presses.may_turn(event, label) { on.press() }}
-    ...
-  >
-    children()
-  </button>
+  </presses.Button>
 }

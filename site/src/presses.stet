@@ -1,53 +1,89 @@
-// What a press on the map is for. The map hears every press, so that it can be dragged or pinched
-// from anywhere, and only a tap or a click is for a stop. That goes by where the press began, since
-// a tap shows a stop's buttons before the browser picks the target of its click.
+// All that a press on the map does. The map hears every press, so that it can be dragged or pinched
+// from anywhere, and only a tap, a click or a key acts on a stop.
+import browser
 import extra/gestures { Pointers }
+import extra/zoomable { Zoom }
 import ./session
-import ./stations { Station }
+import ./suppliers { Supplier, all_suppliers }
 
-// A button that turns a dial is known by its label, and `stop` is any other part of a stop.
-pub type Target = map | stop | station(Station) | button(Text)
+// Each stop has a ring, a − button and a + button.
+pub type Piece = ring | down | up
 
-var pointers = Pointers()
+pub data Target { stop: Supplier, piece: Piece }
 
-// What a press has landed on, while it's on its way up to the stage.
-var landed_on = Target.map
+const targets = all_suppliers.flat_map(stop => Piece.all.map(piece => Target { stop, piece }))
 
-// What the latest press began on, and whether it ended as anything but a tap.
-var began_on = Target.map
-var is_drag = false
+// `target` is what it began on, or none for the bare map, and `zoom` is how the map lay then.
+data Press { target: Target? = none, zoom: Zoom = Zoom(), is_drag: Bool = false }
 
-var was_stop_tapped = false
+var latest = Press {}
 
-// The innermost target is the first to say so.
-pub fn land_on(target: Target) {
-  if @landed_on == :map { @landed_on = target }
+fn act_on(target: Target) {
+  match (target.stop, target.piece) {
+    (:station(station), :ring) => session.choose(station)
+    (:drip(_), :ring) => {}
+    (stop, :down) => session.nudge(stop, -1)
+    (stop, :up) => session.nudge(stop, 1)
+  }
 }
 
-pub fn begin(event: PointerEvent) {
-  (@began_on, @landed_on, @is_drag) = (@landed_on, :map, false)
-  if event.button == 0 { @pointers.press(event) }
+// Follows each press on what's inside it, from its start to its end.
+pub view Surface(edit zoom: Zoom, children: view(), ...div) {
+  var pointers = Pointers()
+  var was_stop_tapped = false
+
+  fn begin(event: PointerEvent) {
+    @latest = Press { target: target_of(event), zoom: @zoom }
+    if event.button == 0 { @pointers.press(event) }
+  }
+
+  fn end(event: PointerEvent) {
+    @latest.is_drag = not @pointers.lift(event)
+    if @latest.is_drag { return }
+
+    // A ring can't wait for its click. A long touch has none, and a short one's may go to a button
+    // that the touch has just revealed.
+    if @latest.target is some(target) and target.piece == :ring { act_on(target) }
+
+    // The map takes any two quick taps as a call to zoom, so that's undone if either was on a stop.
+    is_stop_tapped = @latest.target is not none
+    if is_stop_tapped or @was_stop_tapped { @zoom = @latest.zoom }
+    @was_stop_tapped = is_stop_tapped
+  }
+
+  // An element that heard both a press and its moves would capture them, so there are two.
+  <div
+    on.pointermove={_ = @pointers.move(event)}
+    on.pointerup={end(event)}
+    on.pointerleave={@pointers.cancel(event)}
+    ...
+  >
+    <div on.pointerdown={begin(event)}>children()</div>
+  </div>
 }
 
-pub fn move(event: PointerEvent) { _ = @pointers.move(event) }
-
-pub fn cancel(event: PointerEvent) { @pointers.cancel(event) }
-
-// Returns whether this was a tap that mustn't zoom, since it or the one before it was on a stop.
-pub fn end(event: PointerEvent) -> Bool {
-  @is_drag = not @pointers.lift(event)
-  if @is_drag { return false }
-
-  // A station doesn't wait for the click, which may go to a button that has just appeared.
-  if @began_on is :station(station) { session.choose(station) }
-  follows_stop = @was_stop_tapped
-  @was_stop_tapped = @began_on != :map
-  follows_stop or @was_stop_tapped
+// A click that comes from a key has no count, and belongs to no press. Any other counts only after
+// a tap, and turns a dial only by the button that the tap began on.
+fn is_meant(click: PointerEvent, target: Target) -> Bool {
+  click.click_count == 0
+    or (not @latest.is_drag and (target.piece == :ring or @latest.target == target))
 }
 
-// A click that comes from a key has no count, and belongs to no press.
-pub fn may_choose(click: PointerEvent) -> Bool { click.click_count == 0 or not @is_drag }
+pub view Button(target: Target, children: view() = view() {}, ...button) {
+  <button
+    data-target={target.number()}
+    on.click={if is_meant(event, target) { act_on(target) }}
+    ...
+  >
+    children()
+  </button>
+}
 
-pub fn may_turn(click: PointerEvent, label: Str) -> Bool {
-  click.click_count == 0 or (not @is_drag and @began_on == Target.button(label))
+// Each piece has its number in `data-target`, by which a press finds what it began on.
+pub fn Target.number(self) -> Int { targets.find(self) else panic("they're all listed") }
+
+fn target_of(event: PointerEvent) -> Target? {
+  pressed = try browser.event_of(event.handle)?.target
+  number = try pressed.as<Element>()?.get_attribute("data-target")?.to_int()
+  targets[number]
 }

@@ -4,6 +4,7 @@ import ./experiments { Experiment, first_cell }
 import ./metabolism { Food }
 import ./scene { Scene }
 import ./stations { Station }
+import ./suppliers { Supplier }
 import ./timetable { ticks_per_second }
 import ./trial { Trial }
 
@@ -71,6 +72,15 @@ pub fn turn(station: Station, dial: Dial) {
 }
 
 pub fn set_drip(food: Food, dial: Dial) { @trial.set_drip(food, dial) }
+
+// Turns a dial this many notches up from where it is.
+pub fn nudge(supplier: Supplier, notches: Int) {
+  dial = supplier.dial(@trial.yours).nudged(notches)
+  match supplier {
+    :station(station) => turn(station, dial)
+    :drip(food) => set_drip(food, dial)
+  }
+}
 
 pub fn sweep(station: Station) {
   @trial.sweep(station)

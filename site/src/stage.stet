@@ -71,37 +71,18 @@ fn follow_keyboard() {
 fn box_of(selector: Str) -> Rect { page.rect(selector) else panic("{selector} is always drawn") }
 
 pub view Stage() {
-  var zoom_at_press = Zoom()
-
-  // The map takes any two quick taps as a call to zoom, so that's undone for those on a stop. The
-  // press is heard further in, since an element that hears it and its moves would capture them.
-  <div
-    class="stage"
-    on.pointermove={presses.move(event)}
-    on.pointerup={if presses.end(event) { @zoom = @zoom_at_press }}
-    on.pointerleave={presses.cancel(event)}
-  >
+  <presses.Surface class="stage" zoom={edit @zoom}>
     <canvas
       id="picture"
       role="img"
       aria-label="A cell drawn as a transit map, with molecules of beads riding between its stations"
       on.mount={@screen = element}
     ></canvas>
-    <Zoomable
-      label="Map of the cell"
-      zoom={edit @zoom}
-      most={4.0}
-      fills={true}
-      wheel_zooms={true}
-      on.pointerdown={
-        presses.begin(event)
-        @zoom_at_press = @zoom
-      }
-    >
+    <Zoomable label="Map of the cell" zoom={edit @zoom} most={4.0} fills={true} wheel_zooms={true}>
       <div id="map" on.focusin={follow_keyboard()}><Labels/></div>
     </Zoomable>
     if @has_gpu == false {
       <p class="alert" role="alert">"This page needs WebGPU to draw the cell."</p>
     }
-  </div>
+  </presses.Surface>
 }
