@@ -25,15 +25,8 @@ const queue_ticks = 9
 // A molecule, with a place for each of its beads.
 pub data Figure { molecule: Molecule, places: List<Vec2>, opacity: F32 = 1 }
 
-// `places` has where each bead was last drawn, by its serial number. `hidden` has the swept
-// molecules that aren't to be seen drifting out, and `just_cleared` has how they lay, until the
-// cell runs again.
-pub type Crowd {
-  pub readonly figures: List<Figure> = [],
-  pub readonly just_cleared: List<Figure> = [],
-  places: Map<Int, Vec2> = Map(),
-  hidden: List<Molecule> = [],
-}
+// `places` has where each bead was last drawn, by its serial number.
+pub type Crowd { pub readonly figures: List<Figure> = [], places: Map<Int, Vec2> = Map() }
 
 pub fn Crowd.new(life: Metabolism) -> Crowd {
   // The heaps take a moment to spread out.
@@ -49,8 +42,10 @@ pub fn Crowd.follow(edit self, life: Metabolism, ticks: Int) {
     + life.cell.batches.flat_map(batch => reacting(batch, now))
   behind = lag.pow(F32(ticks))
   strength = min(most_push / (1 - behind), 1)
+
+  // A swept molecule drifts out only if it's still in the picture.
   var figures = life.departures
-    .filter(departure => not @hidden.has(departure.molecule))
+    .filter(departure => not departure.is_swept or @has(departure.molecule))
     .map(departure => drifting(departure, now))
   for substance in Substance.all {
     figures.append(@heap(substance, life.cell.waiting, moving, now, strength))
@@ -70,17 +65,22 @@ pub fn Crowd.follow(edit self, life: Metabolism, ticks: Int) {
   }
 
   (@figures, @places) = (figures, places)
-  @just_cleared.clear()
-  @hidden.retain(molecule => life.departures.any(departure => departure.molecule == molecule))
 }
 
-// Takes whatever has been swept out of the picture for good, and moves nothing else.
-pub fn Crowd.clear_swept(edit self, life: Metabolism) {
+fn Crowd.has(self, molecule: Molecule) -> Bool { @places.has(molecule.beads[0].serial) }
+
+// Takes whatever has been swept out of the picture for good, and returns how it lay. Nothing else
+// moves.
+pub fn Crowd.remove_swept(edit self, life: Metabolism) -> List<Figure> {
   swept =
     life.departures.filter(departure => departure.is_swept).map(departure => departure.molecule)
-  @just_cleared.append(@figures.filter(figure => swept.has(figure.molecule)))
+  removed = @figures.filter(figure => swept.has(figure.molecule))
   @figures.retain(figure => not swept.has(figure.molecule))
-  @hidden = swept
+  for molecule in swept {
+    for bead in molecule.beads { _ = @places.swap_remove(bead.serial) }
+  }
+
+  removed
 }
 
 // A number from 0 to 1 that stays with a molecule, to keep it out of step with the others.

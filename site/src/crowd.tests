@@ -103,7 +103,7 @@ test "what's cleared while paused never comes back, though a later sweep is seen
   var life = Metabolism.settled(), crowd = Crowd(life)
   for station in cleared {
     _ = life.sweep(station)
-    crowd.clear_swept(life)
+    _ = crowd.remove_swept(life)
   }
 
   inside = life.cell.molecules()

@@ -14,32 +14,31 @@ import ./stops { Rotors }
 import ./strokes
 import ./timetable { ticks_per_second }
 import ./tracks
-import ./trails
+import ./trails { Trails }
 
 const map_strokes = tracks.strokes()
 
 // What the picture has to remember from one frame to the next. None of it affects the cell.
-pub type Scene { crowd: Crowd, rotors: Rotors, swimmer: Swimmer = Swimmer {} }
+pub type Scene { crowd: Crowd, rotors: Rotors, trails: Trails, swimmer: Swimmer = Swimmer {} }
 
-pub fn Scene.new(life: Metabolism) -> Scene { Scene { crowd: Crowd(life), rotors: Rotors() } }
+pub fn Scene.new(life: Metabolism) -> Scene {
+  Scene { crowd: Crowd(life), rotors: Rotors(), trails: Trails(life) }
+}
 
 // Catches up with the cell, which has run for `ticks` since the last call.
 pub fn Scene.follow(edit self, life: Metabolism, ticks: Int) {
   @crowd.follow(life, ticks)
   @rotors.follow(life, ticks)
   @swimmer.follow(life, ticks)
+  @trails.end_wipes()
 }
 
-pub fn Scene.clear_swept(edit self, life: Metabolism) { @crowd.clear_swept(life) }
+// Swept molecules leave the picture at once, with their glow, in place of drifting out.
+pub fn Scene.remove_swept(edit self, life: Metabolism) {
+  @trails.wipe_round(@crowd.remove_swept(life), life.meal)
+}
 
-// `ticks` is how long the cell has run since the last frame, or none if this is a meal's first.
-pub fn Scene.draw(
-  self,
-  canvas: HTMLCanvasElement,
-  camera: Camera2d,
-  life: Metabolism,
-  ticks: Int?,
-) {
+pub fn Scene.draw(edit self, canvas: HTMLCanvasElement, camera: Camera2d, life: Metabolism) {
   var frame = Frame.new(canvas)
   grain = camera.size.y / F32(frame.height)
   charged = life.cell.carriers().charged
@@ -49,7 +48,7 @@ pub fn Scene.draw(
     charge: F32(charged) / pool_size,
   }
 
-  glow = trails.extend(edit frame, @crowd, life.meal, ticks)
+  glow = @trails.extend(edit frame, @crowd.figures, life)
   frame.render_to_screen(colors.water, (edit pass) => {
     pass.camera = camera
     pass.fill(pixel => membrane.color_at(pixel.position_2d(), weather, grain))

@@ -1,4 +1,6 @@
 // The cell that's on the page, its control, and the clock that runs them.
+import browser
+import shading { Camera2d }
 import ./enzymes { Dial }
 import ./experiments { Experiment, first_cell }
 import ./metabolism { Food }
@@ -30,14 +32,11 @@ pub table Drawer | label: Str {
 }
 
 pub var trial = Trial(first_cell())
-pub var picture = Scene(@trial.yours)
+var picture = Scene(@trial.yours)
 pub var pace = Pace.playing
 pub var drawer = Drawer.station
 pub var chosen_station = Station.furnace
 pub var experiment: Experiment? = none
-
-// How many times the dye has moved to another meal, in this cell or in a fresh one.
-pub var dyeings = 0
 
 pub live seconds = @trial.seconds()
 
@@ -48,7 +47,6 @@ pub fn clock_text(seconds: Int) -> Text { "{seconds / 60}:{(seconds % 60).zero_p
 pub fn start(experiment: Experiment?) {
   @trial = Trial(first_cell())
   @picture = Scene(@trial.yours)
-  @dyeings += 1
   @experiment = experiment
   if @pace == :paused { @pace = :playing }
   if experiment is some(started) {
@@ -59,7 +57,7 @@ pub fn start(experiment: Experiment?) {
 
 pub fn set_pace(pace: Pace) {
   @pace = pace
-  clear_if_paused()
+  remove_swept_if_paused()
 }
 
 pub fn open(drawer: Drawer) { @drawer = drawer }
@@ -84,18 +82,18 @@ pub fn nudge(supplier: Supplier, notches: Int) {
 
 pub fn sweep(station: Station) {
   @trial.sweep(station)
-  clear_if_paused()
+  remove_swept_if_paused()
 }
 
 // Swept molecules can only drift out while the clock runs.
-fn clear_if_paused() {
-  if @pace == :paused { @picture.clear_swept(@trial.yours) }
+fn remove_swept_if_paused() {
+  if @pace == :paused { @picture.remove_swept(@trial.yours) }
 }
 
-pub fn dye(food: Food) {
-  if @trial.is_serving(food) { return }
-  @trial.dye(food)
-  @dyeings += 1
+pub fn dye(food: Food) { @trial.dye(food) }
+
+pub fn draw(canvas: HTMLCanvasElement, camera: Camera2d) {
+  @picture.draw(canvas, camera, @trial.yours)
 }
 
 // Turns the time between frames into ticks. `unspent` is the part of a tick that's left over.

@@ -29,19 +29,13 @@ task find_gpu {
   }
 }
 
-// It starts afresh for each dyed meal, so that the last one's trails are wiped.
 task paint {
   run while @has_gpu == true and @screen is some(canvas)
-  restart on session.dyeings
 
-  var painted_at: Int? = none
   loop {
     _ = await Window.next_frame()
     graphics.resize_to_display(canvas)
-    camera = find_camera() else continue
-    now = session.trial.yours.now
-    session.picture.draw(canvas, camera, session.trial.yours, painted_at.map(then => now - then))
-    painted_at = now
+    if find_camera() is some(camera) { session.draw(canvas, camera) }
   }
 }
 
