@@ -1,5 +1,5 @@
 .compare { display: grid; gap: 0.4rem; }
-small { color: #7f9cba; }
+small { color: var(--caption); }
 
 .bars { position: relative; display: grid; flex: 1; gap: 1px; padding-block: 7px 1px; }
 .bars i { height: 5px; border-radius: 0 2px 2px 0; }

@@ -1,23 +1,21 @@
 .inspector { display: grid; align-content: start; gap: 0.4rem; }
 b { color: var(--paper); }
-p small { display: block; font-size: 0.75rem; color: #7f9cba; }
+p small { display: block; font-size: 0.75rem; color: var(--caption); }
 .closed { color: var(--closed); }
 .carrier { color: var(--charge); }
 
 /* Sweep shares the counts' row, since a short window has no room for another above the state. */
 .activity { display: flex; align-items: center; justify-content: space-between; }
-.activity button { background: #16293f; }
-.activity button:hover { background: #21405f; }
 
-.recipe { padding: 0.1rem 0.6rem; border-radius: 0.5rem; background: #10243a; }
+.recipe { padding: 0.1rem 0.6rem; border-radius: 0.5rem; background: var(--cytoplasm); }
 .parts { display: flex; align-items: center; gap: 8px; }
-.parts small { width: 2.5rem; flex: none; color: #7f9cba; }
+.parts small { width: 2.5rem; flex: none; color: var(--caption); }
 
 .carbon { fill: var(--paper); }
 .oxygen { fill: var(--oxygen); }
 .nitrogen { fill: var(--nitrogen); }
 .charged { fill: var(--charge); }
-.spent { fill: #081220; stroke: var(--spent); stroke-width: 1.6; }
+.spent { fill: var(--ink); stroke: var(--spent); stroke-width: 1.6; }
 
 /* What's below mustn't jump about as the station starts and stops. Blame takes two more lines. */
 #state { min-height: 2.8em; }
@@ -29,5 +27,5 @@ p small { display: block; font-size: 0.75rem; color: #7f9cba; }
 /* A molecule keeps the colors that it has on the map, so it needs the map's dark behind it. */
 @media (forced-colors: active) {
   .parts { margin-block: 1px; }
-  .parts svg { forced-color-adjust: none; border-radius: 0.4rem; background: #10243a; }
+  .parts svg { forced-color-adjust: none; border-radius: 0.4rem; background: var(--cytoplasm); }
 }

@@ -54,7 +54,7 @@ pub view Inspector(station: Station) {
         </span>
       </p>
       <button
-        class="small"
+        class="small filled"
         data-tip="Clears this station's leftovers out of the cell. Carriers and the wheel's rings stay."
         on.click={session.sweep(station)}
       >

@@ -6,7 +6,7 @@ pub view Lab() {
   <div class="lab">
     for experiment in Experiment.all {
       <button
-        class="small"
+        class="small filled"
         aria-pressed={session.experiment == experiment}
         on.click={session.start(experiment)}
       >

@@ -29,7 +29,7 @@
 .platform .words { display: block; font-size: calc(15 * var(--unit)); font-style: italic; color: var(--line); }
 .platform b { font-style: normal; color: var(--paper); }
 
-small { font-size: 0.82em; color: #9fb1c6; }
+small { font-size: 0.82em; color: var(--faint); }
 small.closed { color: var(--closed); font-weight: 600; }
 small.carrier { color: var(--charge); font-weight: 600; }
 
@@ -39,7 +39,7 @@ small.lack { animation: appear 0.4s 0.6s backwards; }
 
 .ring, .nudge { position: absolute; translate: -50% -50%; padding: 0; min-height: 0; border-radius: 50%; cursor: pointer; }
 .ring { width: calc(76 * var(--unit)); height: calc(76 * var(--unit)); }
-.ring:hover, .ring[aria-pressed="true"] { background: #ffffff0d; box-shadow: 0 0 0 1px #f1ede266; }
+.ring:hover, .ring[aria-pressed="true"] { background: var(--sheen); box-shadow: 0 0 0 1px #f1ede266; }
 
 /* A station that's behind gets a tag and a thick, broken ring, which nothing else on the map has. */
 .behind { justify-self: center; -webkit-text-stroke: 0; }
@@ -55,7 +55,7 @@ small.lack { animation: appear 0.4s 0.6s backwards; }
   height: calc(30 * var(--unit));
   font-size: calc(22 * var(--unit));
   font-weight: 700;
-  color: #081220;
+  color: var(--ink);
   background: var(--paper);
   --out: calc(48 * var(--unit));
   opacity: 0;
@@ -64,7 +64,7 @@ small.lack { animation: appear 0.4s 0.6s backwards; }
 }
 
 .stop:is(:hover, :focus-within, :has([aria-pressed="true"])) .nudge { opacity: 1; pointer-events: auto; }
-.nudge:disabled { background: #4b5a6e; cursor: default; }
+.nudge:disabled { background: var(--unavailable); cursor: default; }
 :is(.above, .below) .down { left: calc(-1 * var(--out)); }
 :is(.above, .below) .up { left: var(--out); }
 :is(.left, .right) .down { top: var(--out); }
@@ -75,5 +75,5 @@ small.lack { animation: appear 0.4s 0.6s backwards; }
 @media (forced-colors: active) {
   .ring, .nudge { border: 0; }
   .ring[aria-pressed="true"] { box-shadow: inset 0 0 0 max(2px, 5 * var(--unit)) var(--paper); }
-  .stop:has(.behind) .ring[aria-pressed="true"] { box-shadow: 0 0 0 1px #081220, 0 0 0 3px var(--paper); }
+  .stop:has(.behind) .ring[aria-pressed="true"] { box-shadow: 0 0 0 1px var(--ink), 0 0 0 3px var(--paper); }
 }

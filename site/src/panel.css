@@ -25,7 +25,7 @@ section :global([role="tablist"]) { justify-content: space-between; gap: 0; }
 .key :is(.key-charged, .key-spent)::before { border-radius: 1px; rotate: 45deg; }
 
 .pacing { display: flex; align-items: center; gap: 0.8rem; }
-.pacing time { flex: 1; font-variant-numeric: tabular-nums; color: #b4c3d6; }
+.pacing time { flex: 1; font-variant-numeric: tabular-nums; color: var(--prose); }
 
 .setting { display: grid; grid-template-columns: 3.4rem 1fr; align-items: center; }
 .setting b { color: var(--line); }
@@ -33,7 +33,7 @@ section :global([role="tablist"]) { justify-content: space-between; gap: 0; }
 .pair { display: grid; grid-template-columns: 1fr 1fr; gap: 0.5rem; }
 .dye { color: var(--dye); background: #5dff7a14; border: 1px solid #5dff7a70; font-weight: 600; }
 .dye:hover { background: #5dff7a2b; }
-.dye[aria-disabled="true"] { color: #9fb1c6; background: none; border-color: #4b5a6e; cursor: default; }
+.dye[aria-disabled="true"] { color: var(--faint); background: none; border-color: var(--unavailable); cursor: default; }
 
 /* Where there's room to spare, the meal stays put as the tabs above it change. */
 .meal { margin-top: auto; }
@@ -54,7 +54,7 @@ section :global([role="tablist"]) { justify-content: space-between; gap: 0; }
 
 /* These keep the colors that they have on the map, and a dark rim sets them off from a light theme. */
 @media (forced-colors: active) {
-  .key li::before, .beads i { forced-color-adjust: none; outline: 1.5px solid #081220; }
-  .key .key-spent::before { background: #081220; }
+  .key li::before, .beads i { forced-color-adjust: none; outline: 1.5px solid var(--ink); }
+  .key .key-spent::before { background: var(--ink); }
   .key li { gap: 0.45em; }
 }
