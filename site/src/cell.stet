@@ -249,16 +249,20 @@ pub fn Cell.arrive(edit self, index: Size) {
   @waiting.push(@rides.remove(index).molecule)
 }
 
-// An ingredient that the station is short of, or none if it has them all. The map names this one.
-// It's the last that's missing, since a recipe ends with its carriers or its ring, and a shortage
-// of those is the one that a student can't see by looking back along the station's own track.
-pub fn Cell.shortage(self, station: Station) -> Substance? {
-  claim if result is some(lacking) { @at_hand(lacking) < station.needs(lacking) }
-  claim if result is none {
-    every substance: Substance { @at_hand(substance) >= station.needs(substance) }
+// Everything that the station is short of, once each, in its recipe's order.
+pub fn Cell.lacks(self, station: Station) -> List<Substance> {
+  claim every substance: Substance {
+    result.count_of(substance) == if @at_hand(substance) < station.needs(substance) { 1 } else { 0 }
   }
 
-  station.inputs.last_where(input => @at_hand(input) < station.needs(input))
+  station.ingredients().filter(input => @at_hand(input) < station.needs(input))
+}
+
+pub fn Cell.has_all_for(self, station: Station) -> Bool {
+  claim result == every substance: Substance { @at_hand(substance) >= station.needs(substance) }
+
+  // Carriers come last, and are what a station most often waits for.
+  station.ingredients().last_where(input => @at_hand(input) < station.needs(input)) is none
 }
 
 // The station takes its ingredients off their platforms if they're all there, and else takes none.
@@ -280,7 +284,7 @@ pub fn Cell.fire(edit self, station: Station, now: Int) -> Bool {
 
   claim every substance: Substance { @total(substance) == (old self).total(substance) }
 
-  if @shortage(station) is not none { return false }
+  if not @has_all_for(station) { return false }
   @batches.push(Batch.gather(edit @waiting, station, now))
   @begun[Int(station)] += 1
   @firings = proof_only(@firings + [Firing { station, tick: now }])

@@ -1,8 +1,10 @@
+import ./enzymes { Enzyme }
 import ./helpers { finish_rides }
 
-test "the Furnace names each missing ingredient in turn, and fires only when it has them all" {
+test "the Furnace lacks each missing ingredient until it has arrived, and fires only when it has them all" {
   var cell = Cell()
-  expect cell.shortage(:furnace) == :spent and not cell.fire(:furnace, 0)
+  expect cell.lacks(:furnace) == [:soot, :oxygen, :spent] and not cell.fire(:furnace, 0)
+  expect Enzyme { station: :furnace }.status(cell) == :idle(:spent, [:soot, :oxygen])
 
   expect cell.fire(:motor, 0)
   cell.react(0, 0)
@@ -10,9 +12,9 @@ test "the Furnace names each missing ingredient in turn, and fires only when it 
   cell.admit(:amino, 0, 0)
 
   // What's still riding is of no use to a station.
-  expect cell.shortage(:furnace) == :spent
+  expect cell.lacks(:furnace) == [:soot, :oxygen, :spent]
   finish_rides(edit cell)
-  expect cell.shortage(:furnace) == :soot and not cell.fire(:furnace, 0)
+  expect cell.lacks(:furnace) == [:soot] and not cell.fire(:furnace, 0)
 
   for station in [Station.stripper, :clipper, :furnace] {
     expect cell.fire(station, 0)

@@ -46,13 +46,12 @@ pub data Enzyme { station: Station, dial: Dial = :normal, rest: Size = 0 }
 pub fn Enzyme.step(edit self, edit cell: Cell, now: Int) {
   // A closed station takes nothing, and an open one that has recovered waits only for ingredients.
   claim if @dial == :closed { identical(cell, old cell) }
-  claim @dial == :closed or @rest > 0 or cell.shortage(@station) is not none
+  claim @dial == :closed or @rest > 0 or not cell.has_all_for(@station)
   claim @station == old @station and @dial == old @dial
 
   // It fires whenever it's ready, and nothing but a firing sets it back.
   spec recovered = max(old @rest - (old @dial).speed, 0)
-  spec is_ready =
-    old @dial != :closed and recovered == 0 and (old cell).shortage(old @station) is none
+  spec is_ready = old @dial != :closed and recovered == 0 and (old cell).has_all_for(old @station)
   claim if is_ready {
     cell.has_begun(@station, now)
   } else {
@@ -106,28 +105,10 @@ pub fn Enzyme.status(self, cell: Cell) -> Status {
 
   if @dial == :closed { return :closed }
   if cell.batches.any(batch => batch.station == @station) { return :working }
-  named = cell.shortage(@station) else return :working
-  :idle(named, other_lacks(@station, cell, named))
-}
 
-fn other_lacks(station: Station, cell: Cell, named: Substance) -> List<Substance> {
-  claim every substance: Substance {
-    is_lacked = substance != named and cell.at_hand(substance) < station.needs(substance)
-    result.count_of(substance) == if is_lacked { 1 } else { 0 }
-  }
-
-  var others = List<Substance>()
-  for at, input in station.inputs {
-    invariant every substance: Substance {
-      is_listed = substance != named
-        and station.inputs[..at].has(substance)
-        and cell.at_hand(substance) < station.needs(substance)
-      others.count_of(substance) == if is_listed { 1 } else { 0 }
-    }
-
-    if input == named or others.has(input) { continue }
-    if cell.at_hand(input) < station.needs(input) { others.push(input) }
-  }
-
-  others
+  // The map names the last. A recipe ends with its carriers or its ring, and those are the shortage
+  // that a student can't see by looking back along the station's own track.
+  var lacks = cell.lacks(@station)
+  named = lacks.pop() else return :working
+  :idle(named, lacks)
 }

@@ -1,6 +1,7 @@
 // The words and buttons that lie over the map. presses.stet has what pressing them does.
 import shading { Vec2 }
 import ./colors { line_of }
+import ./enzymes { Dial }
 import ./metabolism { Food }
 import ./molecules { Substance }
 import ./presses { Target }
@@ -71,12 +72,12 @@ view PlatformLabel(substance: Substance) {
 }
 
 view DripLabel(food: Food) {
-  ring = Target { stop: :drip(food), piece: :ring }
+  live number = Target { stop: :drip(food), piece: :ring }.number()
 
   <Pin at={transit.source(food.supply)} class="stop dropper below">
-    <span class="ring" id="dropper-{food.name}" data-target={ring.number()}></span>
+    <span class="ring" id="dropper-{food.name}" data-target={@number}></span>
     <span class="words"><b>"{food.label} drip"</b></span>
-    <Nudges stop={:drip(food)}/>
+    <Nudges stop={:drip(food)} dial={session.trial.yours.drip(food)}/>
   </Pin>
 }
 
@@ -106,18 +107,16 @@ view StationLabel(station: Station) {
         </small>
       }
     </span>
-    <Nudges stop={:station(station)}/>
+    <Nudges stop={:station(station)} dial={session.trial.yours.dial(station)}/>
   </Pin>
 }
 
-view Nudges(stop: Supplier) {
-  live dial = stop.dial(session.trial.yours)
-
+view Nudges(stop: Supplier, dial: Dial) {
   <presses.Button
     target={Target { stop, piece: :down }}
     class="plain nudge down"
     aria-label="Turn {stop.title()} down"
-    disabled={@dial == :closed}
+    disabled={dial == :closed}
   >
     "−"
   </presses.Button>
@@ -125,7 +124,7 @@ view Nudges(stop: Supplier) {
     target={Target { stop, piece: :up }}
     class="plain nudge up"
     aria-label="Turn {stop.title()} up"
-    disabled={@dial == :fast}
+    disabled={dial == :fast}
   >
     "+"
   </presses.Button>

@@ -70,11 +70,9 @@ fn is_meant(click: PointerEvent, target: Target) -> Bool {
 }
 
 pub view Button(target: Target, children: view() = view() {}, ...button) {
-  <button
-    data-target={target.number()}
-    on.click={if is_meant(event, target) { act_on(target) }}
-    ...
-  >
+  live number = target.number()
+
+  <button data-target={@number} on.click={if is_meant(event, target) { act_on(target) }} ...>
     children()
   </button>
 }

@@ -32,6 +32,26 @@ pub fn Station.needs(self, substance: Substance) -> Int {
   @inputs.count(input => input == substance)
 }
 
+const ingredient_lists = Station.all.map(station => without_repeats(station.inputs))
+
+// Each of its inputs once, in the recipe's order.
+pub fn Station.ingredients(self) -> [Substance] {
+  claim every substance: Substance {
+    result.count_of(substance) == if @inputs.has(substance) { 1 } else { 0 }
+  }
+
+  ingredient_lists[Int(self)]
+}
+
+fn without_repeats(substances: [Substance]) -> List<Substance> {
+  var once = List<Substance>()
+  for substance in substances {
+    if not once.has(substance) { once.push(substance) }
+  }
+
+  once
+}
+
 pub fn Station.makes(self, substance: Substance) -> Int {
   @outputs.count(output => output == substance)
 }

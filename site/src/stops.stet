@@ -4,7 +4,7 @@ import graphics { RenderPass }
 import math
 import shading { Quad, Rgb, Rgba, Vec2, abs, exp, round, saturate, sin, smoothstep }
 import ./colors { line_of }
-import ./enzymes { Dial, Status }
+import ./enzymes { Dial }
 import ./metabolism { Food, Metabolism }
 import ./stations { Station }
 import ./strokes { coverage }
@@ -28,7 +28,7 @@ pub fn Rotors.new() -> Rotors { Rotors { turns: List.filled(Station.all.size, F3
 
 pub fn Rotors.follow(edit self, life: Metabolism, ticks: Int) {
   for station in Station.all {
-    if life.status(station) != :working { continue }
+    if not life.is_working(station) { continue }
     edit turn = @turns[Int(station)]
     turn = shading.fract(turn + F32(life.dial(station).speed * ticks) * 0.0025)
   }
@@ -50,17 +50,17 @@ fn station_stop(station: Station, life: Metabolism, rotors: Rotors) -> Stop {
   age = oldest.map(index => life.now - life.cell.batches[index].since) else 0
   Stop {
     at: transit.stop(station),
-    color: ring_color(life.status(station)),
+    color: ring_color(life.dial(station), life.is_working(station)),
     pips: F32(Int(life.dial(station))),
     spin: rotors.turns[Int(station)],
     flash: saturate(F32(age - approach_ticks) / F32(reaction_ticks)),
   }
 }
 
-table ring_color(status: Status) -> Rgb {
-  :closed     => colors.closed
-  :idle(_, _) => colors.idle
-  :working    => colors.paper
+table ring_color(dial: Dial, is_working: Bool) -> Rgb {
+  :closed | _     => colors.closed
+  _       | false => colors.idle
+  _       | true  => colors.paper
 }
 
 fn dropper(food: Food, life: Metabolism) -> Stop {

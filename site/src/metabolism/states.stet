@@ -37,3 +37,11 @@ pub fn Metabolism.status(self, station: Station) -> Status {
 
   @enzymes[Int(station)].status(@cell)
 }
+
+// The picture asks this of every station in every frame, so it doesn't list what's lacking.
+pub fn Metabolism.is_working(self, station: Station) -> Bool {
+  claim result == (@status(station) == :working)
+
+  @dial(station) != :closed
+    and (@cell.batches.any(batch => batch.station == station) or @cell.has_all_for(station))
+}
